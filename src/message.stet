@@ -1,0 +1,41 @@
+// What nodes send each other.
+import ./credit { Credit }
+import ./shares { NodeId, OrderId, Shares }
+
+// Each node numbers the messages that it sends. A repeat has the same id as the original.
+pub data MessageId { sender: NodeId, number: Size }
+
+// Work to do for one or more orders. `hops` counts the messages in the chain that led to it.
+pub data Job { shares: Shares, hops: Size }
+
+pub type Body = work(to: NodeId, job: Job) | credit_return(order: OrderId, amount: Credit)
+
+pub data Message { id: MessageId, body: Body }
+
+// A return has no address of its own, so it can only go to its order's origin.
+pub fn Message.recipient(self) -> NodeId {
+  match @body {
+    :work(to, _) => to
+    :credit_return(order, _) => order.origin
+  }
+}
+
+// The credit that this message passes on for more work.
+pub spec fn Body.work_grains(self, order: OrderId) -> Int {
+  claim result >= 0
+
+  if self is :work(_, job) { job.shares.grains(order) } else { 0 }
+}
+
+// The credit that this message takes back to the origin.
+pub spec fn Body.return_grains(self, order: OrderId) -> Int {
+  claim result >= 0
+
+  if self is :credit_return(returned, amount) and returned == order { amount.grains() } else { 0 }
+}
+
+pub spec fn Body.grains(self, order: OrderId) -> Int {
+  claim result >= 0
+
+  @work_grains(order) + @return_grains(order)
+}

@@ -1,0 +1,254 @@
+// The rules that every node follows. A Node is what a node has saved, and each method is one step,
+// which is saved whole before anything is sent. So a crash may lose packets, but not half a step.
+import ./credit { Credit, unit }
+import ./message { Body, Job, Message, MessageId }
+import ./shares { NodeId, OrderId, Shares }
+
+pub type Node {
+  pub readonly id: NodeId,
+  pub readonly jobs: Deque<Job>,            // waiting or in progress, oldest first
+  pub readonly accepted: Set<MessageId>,    // every message that has been counted here
+  pub readonly outbox: Map<Size, Message>,  // sent and not yet acknowledged, by number
+  pub readonly sent_count: Size,
+  pub readonly order_count: Size,  // how many orders started here
+  pub readonly returned: Shares,   // the credit that has come back for those orders
+}
+  claim every number, sent in @outbox {
+    number < @sent_count and sent.id == MessageId { sender: @id, number }
+  }
+
+// The credit that this node's unfinished jobs hold.
+pub spec fn Node.held_grains(self, order: OrderId) -> Int {
+  claim result >= 0
+
+  @jobs.items().sum(job => job.shares.grains(order))
+}
+
+pub fn Node.new(id: NodeId) -> Node {
+  claim result.id == id and result.order_count == 0
+  claim result.accepted.is_empty() and result.outbox.is_empty()
+  claim every order: OrderId {
+    result.held_grains(order) == 0 and result.returned.grains(order) == 0
+  }
+
+  Node {
+    id,
+    jobs: Deque(),
+    accepted: Set(),
+    outbox: Map(),
+    sent_count: 0,
+    order_count: 0,
+    returned: Shares.new(),
+  }
+}
+
+// Starts a new order, as a job here that holds its whole unit. Nothing else creates credit.
+pub fn Node.place_order(edit self) -> OrderId {
+  claim result == OrderId { origin: @id, number: old @order_count }
+  claim @order_count == old @order_count + 1
+  claim every order: OrderId {
+    @held_grains(order) == (old self).held_grains(order) + if order == result { unit() } else { 0 }
+  }
+
+  claim identical(self, Node { ..old self, jobs: @jobs, order_count: @order_count })
+
+  order = OrderId { origin: @id, number: @order_count }
+  @order_count += 1
+  @jobs.push_back(Job { shares: Shares.whole(order), hops: 0 })
+  order
+}
+
+// Takes in a message, and returns false if it's a repeat. Either way, it should be acknowledged.
+pub fn Node.receive(edit self, message: Message) -> Bool {
+  require message.recipient() == @id
+  claim result == not (old @accepted).has(message.id)
+  claim every id: MessageId {
+    @accepted.has(id) == (id == message.id or (old @accepted).has(id))
+  }
+
+  // A repeat changes nothing.
+  claim result or identical(self, old self)
+
+  claim if result {
+    every order: OrderId {
+      @held_grains(order) == (old self).held_grains(order) + message.body.work_grains(order)
+        and @returned.grains(order)
+          == (old @returned).grains(order) + message.body.return_grains(order)
+    }
+  }
+
+  claim identical(self, Node { ..old self, jobs: @jobs, accepted: @accepted, returned: @returned })
+
+  if @accepted.has(message.id) { return false }
+  @accepted.add(message.id)
+  match message.body {
+    :work(_, job) => @jobs.push_back(job)
+    :credit_return(order, amount) => @returned.add(order, amount)
+  }
+
+  true
+}
+
+// Finishes the oldest `count` jobs as one batch, and returns the messages that this sends. Each
+// order's share is divided among the targets, or goes back to its origin if there are none.
+pub fn Node.finish(edit self, count: Size, targets: [NodeId]) -> List<Message> {
+  require 1 <= count <= @jobs.size
+  claim @jobs.items() == (old @jobs).items()[count..]
+
+  // The messages carry exactly what the node gave up, order by order.
+  claim every order: OrderId {
+    @held_grains(order) + result.sum(sent => sent.body.grains(order))
+      == (old self).held_grains(order)
+  }
+
+  claim every sent in result { is_sent_on(sent.body, targets) }
+  claim if targets.size > 0 { result.size == targets.size }
+  claim @sent_count == old @sent_count + result.size
+  claim every at, sent in result {
+    sent.id.sender == @id and sent.id.number == old @sent_count + at
+  }
+
+  claim every number: Size {
+    if old @sent_count <= number < @sent_count {
+      @outbox.has(number) and identical(@outbox[number], result[number - old @sent_count])
+    } else {
+      identical(@outbox.get(number), (old @outbox).get(number))
+    }
+  }
+
+  claim identical(self, Node { ..old self, jobs: @jobs, outbox: @outbox, sent_count: @sent_count })
+
+  batch = take_batch(edit @jobs, count)
+  bodies = if targets.is_empty() { returns_of(batch) } else { follow_ups(batch, targets) }
+
+  var messages = List<Message>()
+  for at, body in bodies {
+    invariant messages.size == at and @sent_count == old @sent_count + at
+    invariant every i, sent in messages {
+      sent.id.sender == @id
+        and sent.id.number == old @sent_count + i
+        and identical(sent.body, bodies[i])
+    }
+
+    invariant every order: OrderId {
+      messages.sum(sent => sent.body.grains(order)) == bodies[..at].sum(each => each.grains(order))
+    }
+
+    invariant every number: Size {
+      if old @sent_count <= number < @sent_count {
+        @outbox.has(number) and identical(@outbox[number], messages[number - old @sent_count])
+      } else {
+        identical(@outbox.get(number), (old @outbox).get(number))
+      }
+    }
+
+    message = Message { id: MessageId { sender: @id, number: @sent_count }, body }
+    @outbox[@sent_count] = message
+    @sent_count += 1
+    messages.push(message)
+  }
+
+  messages
+}
+
+// Work only goes to a target, and credit is only returned when there's no more work to send.
+pub spec fn is_sent_on(body: Body, targets: [NodeId]) -> Bool {
+  match body {
+    :work(to, _) => targets.has(to)
+    :credit_return(_, amount) => targets.size == 0 and amount.grains() > 0
+  }
+}
+
+fn take_batch(edit jobs: Deque<Job>, count: Size) -> Job {
+  require count <= jobs.size
+  claim jobs.items() == (old jobs).items()[count..]
+  claim every order: OrderId {
+    jobs.items().sum(job => job.shares.grains(order)) + result.shares.grains(order)
+      == (old jobs).items().sum(job => job.shares.grains(order))
+  }
+
+  var batch = Job { shares: Shares.new(), hops: 0 }
+  for taken in 0..count {
+    invariant jobs.items() == (old jobs).items()[taken..]
+    invariant every order: OrderId {
+      jobs.items().sum(job => job.shares.grains(order)) + batch.shares.grains(order)
+        == (old jobs).items().sum(job => job.shares.grains(order))
+    }
+
+    oldest = jobs.pop_front() else panic("the batch is no larger than the queue")
+    batch.shares.add_all(oldest.shares)
+    batch.hops = max(batch.hops, oldest.hops)
+  }
+
+  batch
+}
+
+fn follow_ups(batch: Job, targets: [NodeId]) -> List<Body> {
+  require targets.size >= 1
+  claim result.size == targets.size
+  claim every body in result { is_sent_on(body, targets) }
+  claim every order: OrderId {
+    result.sum(body => body.grains(order)) == batch.shares.grains(order)
+  }
+
+  parts = batch.shares.split(targets.size)
+  var bodies = List<Body>()
+  for at, shares in parts {
+    invariant bodies.size == at
+    invariant every body in bodies { is_sent_on(body, targets) }
+    invariant every order: OrderId {
+      bodies.sum(body => body.grains(order)) == parts[..at].sum(part => part.grains(order))
+    }
+
+    bodies.push(:work(targets[at], Job { shares, hops: batch.hops + 1 }))
+  }
+
+  bodies
+}
+
+fn returns_of(batch: Job) -> List<Body> {
+  claim every body in result { is_sent_on(body, []) }
+  claim every order: OrderId {
+    result.sum(body => body.grains(order)) == batch.shares.grains(order)
+  }
+
+  var bodies = List<Body>()
+  by_order = batch.shares.by_order
+  for order, share in by_order {
+    invariant every body in bodies { is_sent_on(body, []) }
+    invariant every other: OrderId {
+      bodies.sum(body => body.grains(other))
+        == if _rest.has(other) { 0 } else { batch.shares.grains(other) }
+    }
+
+    bodies.push(:credit_return(order, share))
+  }
+
+  bodies
+}
+
+// The recipient has saved this message, so it needn't be sent again.
+pub fn Node.acknowledge(edit self, number: Size) {
+  claim not @outbox.has(number)
+  claim every other: Size {
+    other == number or identical(@outbox.get(other), (old @outbox).get(other))
+  }
+
+  claim identical(self, Node { ..old self, outbox: @outbox })
+
+  _ = @outbox.swap_remove(number)
+}
+
+pub fn Node.is_complete(self, order: OrderId) -> Bool {
+  claim result == (@returned.grains(order) == unit())
+
+  @returned.share_of(order).is_whole()
+}
+
+// The part of the order's unit that hasn't come back.
+pub fn Node.outstanding(self, order: OrderId) -> Credit {
+  proved require @returned.grains(order) <= unit()
+  claim result.grains() == unit() - @returned.grains(order)
+
+  Credit.whole().minus(@returned.share_of(order)) else panic("more than one unit came back")
+}

@@ -1,0 +1,60 @@
+// Places an order at the origin, and sends `count` messages for it to node 1.
+fn fan_out(edit origin: Node, count: Size) -> (OrderId, List<Message>) {
+  order = origin.place_order()
+  (order, origin.finish(1, List.filled(count, NodeId(1))))
+}
+
+// Has a service do one message's work, and returns the message that gives its credit back.
+fn work_on(edit service: Node, message: Message) -> Message {
+  expect service.receive(message)
+  [credit_return] = service.finish(1, []) else panic("one order has one return")
+  credit_return
+}
+
+test "an order is complete when its last share comes back" {
+  var origin = Node(0), service = Node(1)
+  (order, messages) = fan_out(edit origin, 3)
+  for at, outstanding in ["1", "1/2", "1/4"] {
+    expect "{origin.outstanding(order)}" == outstanding and not origin.is_complete(order)
+    expect origin.receive(work_on(edit service, messages[at]))
+  }
+
+  expect origin.is_complete(order) and origin.outstanding(order).is_zero()
+}
+
+test "a repeated return counts once" {
+  var origin = Node(0), service = Node(1)
+  (order, messages) = fan_out(edit origin, 2)
+  half = work_on(edit service, messages[0])
+  expect origin.receive(half)
+  expect not origin.receive(half)
+  expect "{origin.outstanding(order)}" == "1/2" and not origin.is_complete(order)
+}
+
+test "a repeated message is worked on once, even after its job is finished" {
+  var origin = Node(0), service = Node(1)
+  (_, messages) = fan_out(edit origin, 1)
+  _ = work_on(edit service, messages[0])
+  expect not service.receive(messages[0])
+  expect service.jobs.is_empty()
+}
+
+test "a batch returns each share to its own order" {
+  var europe = Node(0), batcher = Node(1), america = Node(2)
+  (first, first_messages) = fan_out(edit europe, 2)
+  (second, second_messages) = fan_out(edit america, 4)
+  expect batcher.receive(first_messages[0]) and batcher.receive(second_messages[0])
+
+  returns = batcher.finish(2, [])
+  expect returns.map(message => message.recipient()) == [0, 2]
+  expect europe.receive(returns[0]) and america.receive(returns[1])
+  expect "{europe.outstanding(first)}" == "1/2" and "{america.outstanding(second)}" == "3/4"
+}
+
+test "a message stays in the outbox until it's acknowledged" {
+  var origin = Node(0)
+  _ = fan_out(edit origin, 2)
+  origin.acknowledge(0)
+  origin.acknowledge(0)
+  expect origin.outbox.keys() == [1]
+}
