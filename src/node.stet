@@ -93,7 +93,7 @@ pub fn Node.receive(edit self, message: Message) -> Bool {
 // order's share is divided among the targets, or goes back to its origin if there are none.
 pub fn Node.finish(edit self, count: Size, targets: [NodeId]) -> List<Message> {
   require 1 <= count <= @jobs.size
-  claim @jobs.items() == (old @jobs).items()[count..]
+  claim identical(@jobs.items(), (old @jobs).items()[count..])
 
   // The messages carry exactly what the node gave up, order by order.
   claim every order: OrderId {
@@ -102,6 +102,10 @@ pub fn Node.finish(edit self, count: Size, targets: [NodeId]) -> List<Message> {
   }
 
   claim every sent in result { is_sent_on(sent.body, targets) }
+  claim every sent in result {
+    if sent.body is :credit_return(order, _) { (old self).held_grains(order) > 0 }
+  }
+
   claim if targets.size > 0 { result.size == targets.size }
   claim @sent_count == old @sent_count + result.size
   claim every at, sent in result {
@@ -161,7 +165,7 @@ pub spec fn is_sent_on(body: Body, targets: [NodeId]) -> Bool {
 
 fn take_batch(edit jobs: Deque<Job>, count: Size) -> Job {
   require count <= jobs.size
-  claim jobs.items() == (old jobs).items()[count..]
+  claim identical(jobs.items(), (old jobs).items()[count..])
   claim every order: OrderId {
     jobs.items().sum(job => job.shares.grains(order)) + result.shares.grains(order)
       == (old jobs).items().sum(job => job.shares.grains(order))
@@ -169,7 +173,7 @@ fn take_batch(edit jobs: Deque<Job>, count: Size) -> Job {
 
   var batch = Job { shares: Shares.new(), hops: 0 }
   for taken in 0..count {
-    invariant jobs.items() == (old jobs).items()[taken..]
+    invariant identical(jobs.items(), (old jobs).items()[taken..])
     invariant every order: OrderId {
       jobs.items().sum(job => job.shares.grains(order)) + batch.shares.grains(order)
         == (old jobs).items().sum(job => job.shares.grains(order))

@@ -1,0 +1,212 @@
+// The nodes, and the packets on the wire between them. The caller decides which packets are lost,
+// repeated or delivered, and when each node works, so the claims here hold under any schedule.
+import ./credit { Credit, unit }
+import ./message { Message, MessageId }
+import ./node { Node }
+import ./shares { NodeId, OrderId }
+
+part proofs/network
+
+pub type Packet = message(Message) | acknowledgment(MessageId)
+
+// Names one copy of a packet on the wire.
+pub type Ticket = Size
+
+pub type Network {
+  pub readonly nodes: List<Node>,
+  pub readonly wire: Map<Ticket, Packet>,
+  next_ticket: Ticket,
+
+  // The messages that have been sent and not yet accepted. A message's credit is counted here once,
+  // however many copies of it there are.
+  in_transit: ProofOnly<SpecMap<MessageId, Message>>,
+}
+  // Every order's credit adds up to exactly one unit, and there's none for any other id.
+  claim every order: OrderId {
+    @unfinished_grains(order) + @returned_grains(order)
+      == if @is_placed(order) { unit() } else { 0 }
+  }
+
+  // A message stays in its sender's outbox until it's accepted, so no loss or crash destroys it.
+  claim every id, message in @in_transit {
+    message.id == id
+      and @is_genuine(message)
+      and not @nodes[message.recipient()].accepted.has(id)
+      and identical(@nodes[id.sender].outbox.get(id.number), some(message))
+  }
+
+  claim every at, node in @nodes { node.id == at }
+  claim every node in @nodes {
+    every _, message in node.outbox { @is_genuine(message) }
+  }
+  claim every node in @nodes {
+    every id in node.accepted { @was_sent(id) }
+  }
+  claim every _, packet in @wire {
+    match packet {
+      :message(message) => @is_genuine(message)
+      :acknowledgment(id) => @was_sent(id) and not @in_transit.has(id)
+    }
+  }
+
+pub spec fn Network.is_placed(self, order: OrderId) -> Bool {
+  order.origin < @nodes.size and order.number < @nodes[order.origin].order_count
+}
+
+// The order's credit that's in a job at some node, or in a message that hasn't been accepted.
+pub spec fn Network.unfinished_grains(self, order: OrderId) -> Int {
+  @nodes.sum(node => node.held_grains(order)) + carried_grains(@in_transit, order)
+}
+
+spec fn carried_grains(messages: SpecMap<MessageId, Message>, order: OrderId) -> Int {
+  claim result >= 0
+
+  messages.entry_list().sum(entry => entry.value.body.grains(order))
+}
+
+spec fn Network.returned_grains(self, order: OrderId) -> Int {
+  if order.origin < @nodes.size { @nodes[order.origin].returned.grains(order) } else { 0 }
+}
+
+spec fn Network.was_sent(self, id: MessageId) -> Bool {
+  id.sender < @nodes.size and id.number < @nodes[id.sender].sent_count
+}
+
+// Either this is a true copy of a message in transit, or its recipient will see that it's a repeat.
+spec fn Network.is_genuine(self, message: Message) -> Bool {
+  @was_sent(message.id)
+    and message.recipient() < @nodes.size
+    and if @in_transit.get(message.id) is some(original) {
+      identical(original, message)
+    } else {
+      @nodes[message.recipient()].accepted.has(message.id)
+    }
+}
+
+pub fn Network.new(node_count: Size) -> Network {
+  claim result.nodes.size == node_count
+
+  var nodes = List<Node>()
+  for id in 0..node_count {
+    invariant nodes.size == id
+    invariant every at, node in nodes {
+      node.id == at
+        and node.order_count == 0
+        and node.accepted.is_empty()
+        and node.outbox.is_empty()
+        and every order: OrderId {
+          node.held_grains(order) == 0 and node.returned.grains(order) == 0
+        }
+    }
+
+    nodes.push(Node(id))
+  }
+
+  Network {
+    nodes,
+    wire: Map(),
+    next_ticket: 0,
+    in_transit: proof_only(SpecMap<MessageId, Message>()),
+  }
+}
+
+pub fn Network.place_order(edit self, origin: NodeId) -> OrderId {
+  require origin < @nodes.size
+  claim not (old self).is_placed(result) and @is_placed(result)
+
+  @nodes[origin].place_order()
+}
+
+// Has a node finish its oldest jobs. The new messages wait in its outbox until they're transmitted.
+pub fn Network.finish(edit self, at: NodeId, count: Size, targets: [NodeId]) -> List<Message> {
+  require at < @nodes.size, 1 <= count <= @nodes[at].jobs.size
+  require targets.all(target => target < @nodes.size)
+
+  proof only_placed_orders_are_held(self, at)
+  messages = @nodes[at].finish(count, targets)
+  proof adds_new_messages(@in_transit, messages, at, (old @nodes)[at].sent_count)
+  @in_transit = proof_only(with_messages(@in_transit, messages))
+  messages
+}
+
+spec fn with_messages(
+  transit: SpecMap<MessageId, Message>,
+  messages: [Message],
+) -> SpecMap<MessageId, Message> {
+  last = messages.last() else return transit
+  with_messages(transit, messages[..messages.size - 1]).with_entry(last.id, last)
+}
+
+// Puts a copy of a message from its sender's outbox on the wire.
+pub fn Network.transmit(edit self, id: MessageId) -> Ticket {
+  require id.sender < @nodes.size, @nodes[id.sender].outbox.has(id.number)
+
+  put(edit @wire, edit @next_ticket, :message(@nodes[id.sender].outbox[id.number]))
+}
+
+fn put(edit wire: Map<Ticket, Packet>, edit next_ticket: Ticket, take packet: Packet) -> Ticket {
+  ticket = next_ticket
+  next_ticket += 1
+  wire[ticket] = packet
+  ticket
+}
+
+// Puts a second copy of a packet on the wire.
+pub fn Network.repeat(edit self, ticket: Ticket) -> Ticket {
+  require @wire.has(ticket)
+
+  put(edit @wire, edit @next_ticket, @wire[ticket])
+}
+
+pub fn Network.lose(edit self, ticket: Ticket) { _ = @wire.swap_remove(ticket) }
+
+pub type Delivery =
+  | accepted(acknowledgment: Ticket)
+  | ignored_repeat(acknowledgment: Ticket)
+  | acknowledged
+
+// Hands a packet to the node that it's for. That node answers a message with an acknowledgment.
+pub fn Network.deliver(edit self, ticket: Ticket) -> Delivery {
+  require @wire.has(ticket)
+
+  packet = @wire.swap_remove(ticket) else panic("the packet is on the wire")
+  match packet {
+    :message(message) => {
+      is_new = @nodes[message.recipient()].receive(message)
+      @in_transit = proof_only(@in_transit.without(message.id))
+      reply = put(edit @wire, edit @next_ticket, :acknowledgment(message.id))
+      if is_new { :accepted(reply) } else { :ignored_repeat(reply) }
+    }
+    :acknowledgment(id) => {
+      @nodes[id.sender].acknowledge(id.number)
+      :acknowledged
+    }
+  }
+}
+
+// True if some job, or some message that hasn't been accepted yet, is for this order.
+pub spec fn Network.has_work_left(self, order: OrderId) -> Bool {
+  any node in @nodes {
+    (any job in node.jobs.items() { job.shares.by_order.has(order) })
+      or any _, message in node.outbox {
+        message.body.grains(order) > 0 and not @nodes[message.recipient()].accepted.has(message.id)
+      }
+  }
+}
+
+// The origin answers from its own records alone, and yet it's right about the whole network.
+pub fn Network.is_complete(self, order: OrderId) -> Bool {
+  require order.origin < @nodes.size
+  claim result == (@is_placed(order) and not @has_work_left(order))
+
+  proof credit_means_work(self, order)
+  proof work_holds_credit(self, order)
+  @nodes[order.origin].is_complete(order)
+}
+
+pub fn Network.outstanding(self, order: OrderId) -> Credit {
+  require order.origin < @nodes.size, order.number < @nodes[order.origin].order_count
+  claim result.grains() == @unfinished_grains(order)
+
+  @nodes[order.origin].outstanding(order)
+}

@@ -1,0 +1,79 @@
+// Carries a message to its recipient, and the acknowledgment back.
+fn Network.carry(edit self, id: MessageId) {
+  match @deliver(@transmit(id)) {
+    :accepted(reply) | :ignored_repeat(reply) => expect @deliver(reply) == :acknowledged
+    :acknowledged => panic("a message was sent")
+  }
+}
+
+test "a message whose acknowledgment was lost is sent again, and counts once" {
+  var network = Network(2)
+  order = network.place_order(0)
+  network.carry(network.finish(0, 1, [1, 1])[0].id)
+  half = network.finish(1, 1, [])[0].id
+
+  :accepted(reply) = network.deliver(network.transmit(half)) else panic("the return is new")
+  network.lose(reply)
+  expect network.deliver(network.transmit(half)) is :ignored_repeat(_)
+  expect "{network.outstanding(order)}" == "1/2" and not network.is_complete(order)
+}
+
+type Three = Int where 0 <= it <= 2
+
+type Move =
+  | place(Three)
+  | finish(at: Three, count: u8, targets: List<Three>)
+  | transmit(at: Three, choice: u8)
+  | repeat(u8)
+  | lose(u8)
+  | deliver(u8)
+
+fn pick(keys: [Size], choice: u8) -> Size? {
+  if keys.is_empty() { none } else { keys[Int(choice) % keys.size] }
+}
+
+// A move that isn't possible yet does nothing.
+fn Network.play(edit self, move: Move, edit orders: List<OrderId>) {
+  match move {
+    :place(at) => orders.push(@place_order(at))
+    :finish(at, count, targets) => if not @nodes[at].jobs.is_empty() {
+      _ = @finish(at, 1 + Int(count) % @nodes[at].jobs.size, targets.map(target => NodeId(target)))
+    }
+    :transmit(sender, choice) => if pick(@nodes[sender].outbox.keys(), choice) is some(number) {
+      _ = @transmit(MessageId { sender, number })
+    }
+    :repeat(choice) => if pick(@wire.keys(), choice) is some(ticket) { _ = @repeat(ticket) }
+    :lose(choice) => if pick(@wire.keys(), choice) is some(ticket) { @lose(ticket) }
+    :deliver(choice) => if pick(@wire.keys(), choice) is some(ticket) { _ = @deliver(ticket) }
+  }
+}
+
+fn Network.carry_everything(edit self) {
+  for sender in 0..@nodes.size {
+    for number in @nodes[sender].outbox.keys() { @carry(MessageId { sender, number }) }
+  }
+}
+
+test "whatever the nodes and the wire have done, every order can still complete" (
+  moves: List<Move>,
+) {
+  var network = Network(3), orders = List<OrderId>()
+  for origin in 0..3 { network.play(:place(origin), edit orders) }
+  for move in moves { network.play(move, edit orders) }
+
+  network.carry_everything()
+  for order in orders {
+    has_job = network.nodes.any(node => node.jobs.any(job => job.shares.by_order.has(order)))
+    expect network.is_complete(order) == not has_job
+  }
+
+  for at in 0..3 {
+    if not network.nodes[at].jobs.is_empty() {
+      _ = network.finish(at, network.nodes[at].jobs.size, [])
+    }
+  }
+
+  network.carry_everything()
+  for stale in network.wire.keys() { _ = network.deliver(stale) }
+  expect orders.all(order => network.is_complete(order))
+}
