@@ -1,0 +1,98 @@
+// The scenario file, which says what to simulate. README.md describes its fields.
+import graph { Graph }
+import json { Json }
+import ./shares { NodeId }
+
+// Names are printed in the report, where a line break in one could pass for another order's line.
+pub type Name = Text where is_printable(it), "must be one line of printable text"
+
+fn is_printable(text: Str) -> Bool {
+  not text.is_blank() and not text.chars.any(char => char.is_unsafe_to_print())
+}
+
+// A number that's drawn at random each time it's needed. Both ends are included.
+pub data Range { min: Size, max: Size } where min <= max, "min is above max"
+
+pub data Route {
+  to: Name,
+  count: Range = Range { min: 1, max: 1 },
+  max_hops: Size?,  // The route isn't taken once the chain has this many messages.
+}
+
+pub data Service { name: Name, region: Text = "", work_ticks: Size = 1, sends: List<Route> = [] }
+
+pub data Order { name: Name, origin: Name, at: Size = 0 }
+
+pub data Conditions {
+  local_delay: Range = Range { min: 1, max: 5 },
+  remote_delay: Range = Range { min: 20, max: 60 },
+}
+
+pub data Plan { services: List<Service>, orders: List<Order>, network: Conditions = Conditions {} }
+
+pub Plan is Json
+
+// A plan whose names all refer to something, and whose chains all end.
+pub type Scenario { pub readonly plan: Plan, ids: Map<Text, NodeId> }
+
+pub type Mistake =
+  | repeated_service(Text)
+  | repeated_order(Text)
+  | unknown_service(Text)
+  | endless_loop(List<Text>)
+
+pub Mistake is Shown {
+  fn text(self) -> Text {
+    match self {
+      :repeated_service(name) => "two services are named {name}"
+      :repeated_order(name) => "two orders are named {name}"
+      :unknown_service(name) => "no service is named {name}"
+      :endless_loop(names) => "the loop through {names.join(", ")} needs a route with max_hops"
+    }
+  }
+}
+
+pub fn Scenario.read(input: [u8]) -> Scenario { Scenario(json.decode_strict<Plan>(input)) }
+
+pub fn Scenario.new(take plan: Plan) -> Scenario {
+  var ids = Map<Text, NodeId>()
+  for id, service in plan.services {
+    if ids.has(service.name) { fail Mistake.repeated_service(service.name) }
+    ids[service.name] = id
+  }
+
+  var order_names = Set<Text>()
+  for order in plan.orders {
+    if order_names.has(order.name) { fail Mistake.repeated_order(order.name) }
+    order_names.add(order.name)
+    _ = look_up(ids, order.origin)
+  }
+
+  check_routes(plan.services, ids)
+  Scenario { plan, ids }
+}
+
+fn look_up(ids: Map<Text, NodeId>, name: Str) -> NodeId {
+  ids.get(name) else fail Mistake.unknown_service(name)
+}
+
+fn check_routes(services: [Service], ids: Map<Text, NodeId>) {
+  var unlimited = Graph.new()
+  for service in services {
+    for route in service.sends {
+      target = look_up(ids, route.to)
+      if route.max_hops is none { unlimited.add(target) }
+    }
+
+    unlimited.end_node()
+  }
+
+  _ = unlimited.reverse_toposort() catch cycle {
+    fail Mistake.endless_loop(cycle.nodes.map(id => Text(services[id].name)))
+  }
+}
+
+// The node of a service that the plan names.
+pub fn Scenario.node_of(self, name: Str) -> NodeId {
+  @ids.get(name) else panic("the plan's names were checked")
+}

@@ -1,0 +1,34 @@
+fn complaint(services: Str, orders: Str = "") -> Text {
+  _ = Scenario.read("\{\"services\": [{services}], \"orders\": [{orders}]}") catch e {
+    return "{e}"
+  }
+
+  "none"
+}
+
+const shop = `{"name": "shop"}`
+const order = `{"name": "A", "origin": "shop"}`
+
+expect complaint("") == "none"
+expect complaint(shop, order) == "none"
+expect complaint("{shop}, {shop}") == "two services are named shop"
+expect complaint(shop, "{order}, {order}") == "two orders are named A"
+expect complaint("", order) == "no service is named shop"
+expect complaint(`{"name": "shop", "sends": [{"to": "bank"}]}`) == "no service is named bank"
+
+test "a loop needs a limit on one of its routes" {
+  ask = `{"name": "ask", "sends": [{"to": "answer"}]}`
+  expect complaint(ask + `, {"name": "answer", "sends": [{"to": "ask"}]}`)
+    == "the loop through ask, answer needs a route with max_hops"
+  expect complaint(ask + `, {"name": "answer", "sends": [{"to": "ask", "max_hops": 9}]}`) == "none"
+  expect complaint(`{"name": "echo", "sends": [{"to": "echo"}]}`)
+    == "the loop through echo needs a route with max_hops"
+}
+
+test "a bad value is refused with its place" {
+  expect complaint(`{"name": "a\nb"}`) == `"services[0].name": must be one line of printable text`
+  expect complaint(`{"name": "a", "sends": [{"to": "a", "count": {"min": 2, "max": 1}}]}`)
+    == `"services[0].sends[0].count": min is above max`
+  expect complaint(`{"name": "a", "work_ticks": -1}`).starts_with(`"services[0].work_ticks"`)
+  expect complaint(`{"name": "a", "send": []}`).contains("send")
+}
