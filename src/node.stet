@@ -122,8 +122,9 @@ pub fn Node.finish(edit self, count: Size, targets: [NodeId]) -> List<Message> {
 
   claim identical(self, Node { ..old self, jobs: @jobs, outbox: @outbox, sent_count: @sent_count })
 
+  hops = @batch_hops(count)
   batch = take_batch(edit @jobs, count)
-  bodies = if targets.is_empty() { returns_of(batch) } else { follow_ups(batch, targets) }
+  bodies = if targets.is_empty() { returns_of(batch) } else { follow_ups(batch, hops + 1, targets) }
 
   var messages = List<Message>()
   for at, body in bodies {
@@ -155,6 +156,15 @@ pub fn Node.finish(edit self, count: Size, targets: [NodeId]) -> List<Message> {
   messages
 }
 
+// The length of the longest chain that led to one of the oldest `count` jobs.
+pub fn Node.batch_hops(self, count: Size) -> Size {
+  require count <= @jobs.size
+
+  var longest: Size = 0
+  for at in 0..count { longest = max(longest, @jobs[at].hops) }
+  longest
+}
+
 // Work only goes to a target, and credit is only returned when there's no more work to send.
 pub spec fn is_sent_on(body: Body, targets: [NodeId]) -> Bool {
   match body {
@@ -163,39 +173,38 @@ pub spec fn is_sent_on(body: Body, targets: [NodeId]) -> Bool {
   }
 }
 
-fn take_batch(edit jobs: Deque<Job>, count: Size) -> Job {
+fn take_batch(edit jobs: Deque<Job>, count: Size) -> Shares {
   require count <= jobs.size
   claim identical(jobs.items(), (old jobs).items()[count..])
   claim every order: OrderId {
-    jobs.items().sum(job => job.shares.grains(order)) + result.shares.grains(order)
+    jobs.items().sum(job => job.shares.grains(order)) + result.grains(order)
       == (old jobs).items().sum(job => job.shares.grains(order))
   }
 
-  var batch = Job { shares: Shares.new(), hops: 0 }
+  var batch = Shares.new()
   for taken in 0..count {
     invariant identical(jobs.items(), (old jobs).items()[taken..])
     invariant every order: OrderId {
-      jobs.items().sum(job => job.shares.grains(order)) + batch.shares.grains(order)
+      jobs.items().sum(job => job.shares.grains(order)) + batch.grains(order)
         == (old jobs).items().sum(job => job.shares.grains(order))
     }
 
     oldest = jobs.pop_front() else panic("the batch is no larger than the queue")
-    batch.shares.add_all(oldest.shares)
-    batch.hops = max(batch.hops, oldest.hops)
+    batch.add_all(oldest.shares)
   }
 
   batch
 }
 
-fn follow_ups(batch: Job, targets: [NodeId]) -> List<Body> {
+fn follow_ups(batch: Shares, hops: Size, targets: [NodeId]) -> List<Body> {
   require targets.size >= 1
   claim result.size == targets.size
   claim every body in result { is_sent_on(body, targets) }
   claim every order: OrderId {
-    result.sum(body => body.grains(order)) == batch.shares.grains(order)
+    result.sum(body => body.grains(order)) == batch.grains(order)
   }
 
-  parts = batch.shares.split(targets.size)
+  parts = batch.split(targets.size)
   var bodies = List<Body>()
   for at, shares in parts {
     invariant bodies.size == at
@@ -204,25 +213,24 @@ fn follow_ups(batch: Job, targets: [NodeId]) -> List<Body> {
       bodies.sum(body => body.grains(order)) == parts[..at].sum(part => part.grains(order))
     }
 
-    bodies.push(:work(targets[at], Job { shares, hops: batch.hops + 1 }))
+    bodies.push(:work(targets[at], Job { shares, hops }))
   }
 
   bodies
 }
 
-fn returns_of(batch: Job) -> List<Body> {
+fn returns_of(batch: Shares) -> List<Body> {
   claim every body in result { is_sent_on(body, []) }
   claim every order: OrderId {
-    result.sum(body => body.grains(order)) == batch.shares.grains(order)
+    result.sum(body => body.grains(order)) == batch.grains(order)
   }
 
   var bodies = List<Body>()
-  by_order = batch.shares.by_order
-  for order, share in by_order {
+  for order, share in batch.by_order {
     invariant every body in bodies { is_sent_on(body, []) }
     invariant every other: OrderId {
       bodies.sum(body => body.grains(other))
-        == if _rest.has(other) { 0 } else { batch.shares.grains(other) }
+        == if _rest.has(other) { 0 } else { batch.grains(other) }
     }
 
     bodies.push(:credit_return(order, share))

@@ -1,0 +1,38 @@
+// Simulated time, and what's due to happen in it.
+
+// This is wide enough that adding up a scenario's delays can't overflow it.
+pub type Tick = i128
+
+type Entry<T> { at: Tick, number: Int, action: T }
+
+pub type Agenda<T> { pub readonly now: Tick, entries: Heap<Entry<T>>, added_count: Int }
+
+pub fn Agenda.new<T>() -> Agenda<T> { Agenda { now: 0, entries: Heap(), added_count: 0 } }
+
+// Actions that are due at the same tick happen in the order in which they were added.
+fn is_earlier<T>(a: Entry<T>, b: Entry<T>) -> Bool { (a.at, a.number) < (b.at, b.number) }
+
+// Returns the tick at which the action is due.
+pub fn Agenda.after(edit self, delay: Size, take action: T) -> ignorable Tick {
+  at = @now + delay
+  @entries.push(Entry { at, number: @added_count, action }, is_earlier)
+  @added_count += 1
+  at
+}
+
+// Moves time on to the next action, unless there's none or it's due after `deadline`.
+pub fn Agenda.next(edit self, deadline: Size?) -> T? {
+  at = (try @entries.peek()).at
+  if deadline is some(last) and at > last { return none }
+  @now = at
+  entry = try @entries.pop(is_earlier)
+  take entry.action
+}
+
+test "actions come in order of time, and then of arrival" {
+  var agenda = Agenda<Int>()
+  for (delay, action) in [(5, 1), (2, 2), (5, 3), (6, 4)] { agenda.after(delay, action) }
+  for action in [2, 1, 3] { expect agenda.next(5) == action }
+  expect agenda.next(5) is none and agenda.now == 5
+  expect agenda.next(none) == 4 and agenda.next(none) is none
+}

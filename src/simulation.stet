@@ -1,0 +1,152 @@
+// Plays a scenario out in time. This module decides when things happen, but it can only move credit
+// by the Network's methods, so none of its choices can break the Network's claims.
+import random
+import ./agenda { Agenda, Tick }
+import ./credit { Credit }
+import ./message { Message }
+import ./network { Network, Ticket }
+import ./scenario { Range, Scenario }
+import ./shares { NodeId, OrderId }
+
+type Action = place(order_index: Size) | wake(NodeId) | arrive(Ticket)
+
+type Activity = idle | working(until: Tick)
+
+pub type Simulation {
+  pub readonly scenario: Scenario,
+  pub readonly network: Network,
+  pub readonly order_ids: List<OrderId?>,  // for each of the scenario's orders, once it's placed
+  completed_at: Map<OrderId, Tick>,
+  activities: List<Activity>,
+  agenda: Agenda<Action>,
+  dice: random.Rng,
+}
+
+pub fn Simulation.new(take scenario: Scenario, seed: Int) -> Simulation {
+  var agenda = Agenda<Action>()
+  for index, order in scenario.plan.orders { agenda.after(order.at, :place(index)) }
+
+  node_count = scenario.plan.services.size
+  order_ids = List.filled<OrderId?>(scenario.plan.orders.size, none)
+  Simulation {
+    scenario,
+    network: Network(node_count),
+    order_ids,
+    completed_at: Map(),
+    activities: List.filled(node_count, Activity.idle),
+    agenda,
+    dice: random.new(seed),
+  }
+}
+
+// Runs until nothing more can happen, or to the end of the tick `until`.
+pub fn Simulation.run(edit self, until: Size? = none) {
+  while @agenda.next(until) is some(action) {
+    match action {
+      :place(index) => @place(index)
+      :wake(node) => @advance(node)
+      :arrive(ticket) => @arrive(ticket)
+    }
+  }
+}
+
+fn Simulation.place(edit self, index: Size) {
+  origin = @scenario.node_of(@scenario.plan.orders[index].origin)
+  @order_ids[index] = @network.place_order(origin)
+  @advance(origin)
+}
+
+// Finishes the node's work if that's due, and starts on whatever is next.
+fn Simulation.advance(edit self, node: NodeId) {
+  if @activities[node] is :working(until) {
+    if until > @agenda.now { return }
+    @activities[node] = :idle
+    @finish(node, 1)
+  }
+
+  if @network.nodes[node].jobs.is_empty() { return }
+  work_ticks = @scenario.plan.services[node].work_ticks
+  @activities[node] = :working(@agenda.after(work_ticks, :wake(node)))
+}
+
+fn Simulation.finish(edit self, node: NodeId, count: Size) {
+  targets = @choose_targets(node, @network.nodes[node].batch_hops(count))
+
+  // allow(slow-guard): checking a target costs far less than sending to it.
+  for message in @network.finish(node, count, targets) { @send(message) }
+}
+
+// Stands in for a service's own logic. Nobody learns how many messages it sends until it does.
+fn Simulation.choose_targets(edit self, node: NodeId, hops: Size) -> List<NodeId> {
+  var targets = List<NodeId>()
+  for route in @scenario.plan.services[node].sends {
+    if route.max_hops is some(limit) and hops >= limit { continue }
+    target = @scenario.node_of(route.to)
+    for _ in 0..draw(edit @dice, route.count) { targets.push(target) }
+  }
+
+  targets
+}
+
+fn draw(edit dice: random.Rng, range: Range) -> Size { dice.between(range.min, range.max) }
+
+fn Simulation.send(edit self, message: Message) {
+  @launch(@network.transmit(message.id), @delay_between(message.id.sender, message.recipient()))
+}
+
+fn Simulation.delay_between(self, from: NodeId, to: NodeId) -> Range {
+  plan = @scenario.plan
+  is_local = plan.services[from].region == plan.services[to].region
+  if is_local { plan.network.local_delay } else { plan.network.remote_delay }
+}
+
+// Decides what becomes of a packet that has just been put on the wire.
+fn Simulation.launch(edit self, ticket: Ticket, delay: Range) {
+  @agenda.after(draw(edit @dice, delay), :arrive(ticket))
+}
+
+fn Simulation.arrive(edit self, ticket: Ticket) {
+  match copy @network.wire[ticket] {
+    :message(message) => @receive(ticket, message)
+    :acknowledgment(_) => _ = @network.deliver(ticket)
+  }
+}
+
+fn Simulation.receive(edit self, ticket: Ticket, message: Message) {
+  node = message.recipient()
+  delay = @delay_between(node, message.id.sender)
+  match @network.deliver(ticket) {
+    :accepted(reply) => {
+      @note_completion(message)
+      @launch(reply, delay)
+      @advance(node)
+    }
+    :ignored_repeat(reply) => @launch(reply, delay)
+    :acknowledged => panic("the packet was a message")
+  }
+}
+
+fn Simulation.note_completion(edit self, accepted: Message) {
+  if accepted.body is :credit_return(order, _) and @network.is_complete(order) {
+    @completed_at[order] = @agenda.now
+  }
+}
+
+pub type Status = not_placed | complete(at: Tick) | outstanding(Credit)
+
+// What the origin knows about one of the scenario's orders.
+pub fn Simulation.status(self, index: Size) -> Status {
+  require index < @order_ids.size
+  claim match @order_ids[index] {
+    none => result is :not_placed
+    some(order) => if @network.has_work_left(order) {
+      result is :outstanding(rest) and rest.grains() == @network.unfinished_grains(order)
+    } else {
+      result is :complete(_)
+    }
+  }
+
+  order = @order_ids[index] else return :not_placed
+  rest = @network.outstanding(order)
+  if @network.is_complete(order) { :complete(@completed_at[order]) } else { :outstanding(rest) }
+}
