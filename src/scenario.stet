@@ -19,7 +19,16 @@ pub data Route {
   max_hops: Size?,  // The route isn't taken once the chain has this many messages.
 }
 
-pub data Service { name: Name, region: Text = "", work_ticks: Size = 1, sends: List<Route> = [] }
+pub type BatchSize = Size where it >= 1
+
+pub data Service {
+  name: Name,
+  region: Text = "",
+  work_ticks: Size = 1,
+  batch_size: BatchSize = 1,
+  batch_wait: Size = 0,  // how many ticks to wait for a batch to fill
+  sends: List<Route> = [],
+}
 
 pub data Order { name: Name, origin: Name, at: Size = 0 }
 

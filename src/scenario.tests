@@ -31,4 +31,5 @@ test "a bad value is refused with its place" {
     == `"services[0].sends[0].count": min is above max`
   expect complaint(`{"name": "a", "work_ticks": -1}`).starts_with(`"services[0].work_ticks"`)
   expect complaint(`{"name": "a", "send": []}`).contains("send")
+  expect complaint(`{"name": "a", "batch_size": 0}`).starts_with(`"services[0].batch_size"`)
 }

@@ -10,7 +10,7 @@ import ./shares { NodeId, OrderId }
 
 type Action = place(order_index: Size) | wake(NodeId) | arrive(Ticket)
 
-type Activity = idle | working(until: Tick)
+type Activity = idle | gathering(until: Tick) | working(job_count: Size, until: Tick)
 
 pub type Simulation {
   pub readonly scenario: Scenario,
@@ -58,15 +58,24 @@ fn Simulation.place(edit self, index: Size) {
 
 // Finishes the node's work if that's due, and starts on whatever is next.
 fn Simulation.advance(edit self, node: NodeId) {
-  if @activities[node] is :working(until) {
+  if @activities[node] is :working(job_count, until) {
     if until > @agenda.now { return }
     @activities[node] = :idle
-    @finish(node, 1)
+    @finish(node, job_count)
   }
 
-  if @network.nodes[node].jobs.is_empty() { return }
-  work_ticks = @scenario.plan.services[node].work_ticks
-  @activities[node] = :working(@agenda.after(work_ticks, :wake(node)))
+  waiting = @network.nodes[node].jobs.size
+  if waiting == 0 { return }
+
+  // A batch starts when it's full or the wait is over, so that a quiet day can't strand an order.
+  service = @scenario.plan.services[node]
+  has_waited = @activities[node] is :gathering(until) and until <= @agenda.now
+  if waiting >= service.batch_size or has_waited {
+    done_at = @agenda.after(service.work_ticks, :wake(node))
+    @activities[node] = :working(min(waiting, service.batch_size), done_at)
+  } else if @activities[node] is :idle {
+    @activities[node] = :gathering(@agenda.after(service.batch_wait, :wake(node)))
+  }
 }
 
 fn Simulation.finish(edit self, node: NodeId, count: Size) {
