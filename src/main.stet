@@ -5,6 +5,7 @@ import system
 import ./report { report }
 import ./scenario { Scenario }
 import ./simulation { Simulation }
+import ./timeline
 
 // Simulates the services in a scenario, and reports each order as complete or with the exact
 // fraction of its credit that's still outstanding.
@@ -12,6 +13,7 @@ data Options {
   scenario: cli.File?,  // a JSON file, or standard input if there's none
   seed: Int = 1,        // the same seed repeats the same run
   until: Size?,         // stop at the end of this tick
+  trace: Bool,          // print each event before the report
 }
 
 Options is cli.Cli {
@@ -35,7 +37,12 @@ fn main() -> u8 {
 
   var simulation = Simulation(scenario, options.seed)
   io.with_stdout(print => {
-    simulation.run(options.until)
+    while simulation.step(options.until) is some(events) {
+      if options.trace {
+        for event in events { print(timeline.line(simulation, event)) }
+      }
+    }
+
     print(report(simulation))
   }) catch e {
     return complain(lost_output, "the output is incomplete: {e}")

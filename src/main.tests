@@ -49,3 +49,37 @@ test "bad input exits with 2" with scenarios {
     expect run_command("shop.json --until -1").exit_code == 2
   })
 }
+
+test "the trace shows each order's share of a batch" with scenarios {
+  input = `
+    {
+      "services": [
+        {"name": "shop", "batch_size": 2, "batch_wait": 9, "sends": [{"to": "van"}, {"to": "mail"}]},
+        {"name": "van", "work_ticks": 99},
+        {"name": "mail"}
+      ],
+      "orders": [{"name": "A", "origin": "shop"}, {"name": "B", "origin": "shop", "at": 3}],
+      "network": {"local_delay": {"min": 1, "max": 1}}
+    }
+    `
+  expected = """
+    [0] shop starts A
+    [3] shop starts B
+    [4] shop finishes 2 jobs
+    [4] shop#0 goes to van: work with 1/2 of A, 1/2 of B
+    [4] shop#1 goes to mail: work with 1/2 of A, 1/2 of B
+    [5] van accepts shop#0
+    [5] mail accepts shop#1
+    [6] mail finishes 1 job
+    [6] mail#0 goes to shop: return of 1/2 of A
+    [6] mail#1 goes to shop: return of 1/2 of B
+    [7] shop accepts mail#0
+    [7] shop accepts mail#1
+    A: 1/2 outstanding
+    B: 1/2 outstanding
+
+    """
+  with_tool(() => {
+    expect run_command("--trace --until 50", input: input) == CommandResult { stdout: expected }
+  })
+}

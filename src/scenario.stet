@@ -105,3 +105,5 @@ fn check_routes(services: [Service], ids: Map<Text, NodeId>) {
 pub fn Scenario.node_of(self, name: Str) -> NodeId {
   @ids.get(name) else panic("the plan's names were checked")
 }
+
+pub fn Scenario.name_of(self, node: NodeId) -> Str { @plan.services[node].name }

@@ -3,7 +3,7 @@
 import random
 import ./agenda { Agenda, Tick }
 import ./credit { Credit }
-import ./message { Message }
+import ./message { Message, MessageId }
 import ./network { Network, Ticket }
 import ./scenario { Range, Scenario }
 import ./shares { NodeId, OrderId }
@@ -12,14 +12,24 @@ type Action = place(order_index: Size) | wake(NodeId) | arrive(Ticket)
 
 type Activity = idle | gathering(until: Tick) | working(job_count: Size, until: Tick)
 
+pub type Event =
+  | placed(OrderId)
+  | finished(NodeId, job_count: Size)
+  | sent(Message)
+  | accepted(NodeId, MessageId)
+  | ignored_repeat(NodeId, MessageId)
+  | completed(OrderId)
+
 pub type Simulation {
   pub readonly scenario: Scenario,
   pub readonly network: Network,
   pub readonly order_ids: List<OrderId?>,  // for each of the scenario's orders, once it's placed
+  pub readonly order_names: Map<OrderId, Text>,
   completed_at: Map<OrderId, Tick>,
   activities: List<Activity>,
   agenda: Agenda<Action>,
   dice: random.Rng,
+  events: List<Event>,  // what has happened in the current step
 }
 
 pub fn Simulation.new(take scenario: Scenario, seed: Int) -> Simulation {
@@ -32,27 +42,35 @@ pub fn Simulation.new(take scenario: Scenario, seed: Int) -> Simulation {
     scenario,
     network: Network(node_count),
     order_ids,
+    order_names: Map(),
     completed_at: Map(),
     activities: List.filled(node_count, Activity.idle),
     agenda,
     dice: random.new(seed),
+    events: [],
   }
 }
 
-// Runs until nothing more can happen, or to the end of the tick `until`.
-pub fn Simulation.run(edit self, until: Size? = none) {
-  while @agenda.next(until) is some(action) {
-    match action {
-      :place(index) => @place(index)
-      :wake(node) => @advance(node)
-      :arrive(ticket) => @arrive(ticket)
-    }
+pub fn Simulation.now(self) -> Tick { @agenda.now }
+
+// Does the next thing that's due, and returns what came of it. Returns none once nothing more can
+// happen by the end of the tick `until`.
+pub fn Simulation.step(edit self, until: Size?) -> List<Event>? {
+  match try @agenda.next(until) {
+    :place(index) => @place(index)
+    :wake(node) => @advance(node)
+    :arrive(ticket) => @arrive(ticket)
   }
+
+  replace(edit @events, [])
 }
 
 fn Simulation.place(edit self, index: Size) {
   origin = @scenario.node_of(@scenario.plan.orders[index].origin)
-  @order_ids[index] = @network.place_order(origin)
+  order = @network.place_order(origin)
+  @order_ids[index] = order
+  @order_names[order] = @scenario.plan.orders[index].name
+  @events.push(:placed(order))
   @advance(origin)
 }
 
@@ -82,7 +100,12 @@ fn Simulation.finish(edit self, node: NodeId, count: Size) {
   targets = @choose_targets(node, @network.nodes[node].batch_hops(count))
 
   // allow(slow-guard): checking a target costs far less than sending to it.
-  for message in @network.finish(node, count, targets) { @send(message) }
+  messages = @network.finish(node, count, targets)
+  @events.push(:finished(node, count))
+  for message in messages {
+    @events.push(:sent(message))
+    @send(message)
+  }
 }
 
 // Stands in for a service's own logic. Nobody learns how many messages it sends until it does.
@@ -126,11 +149,15 @@ fn Simulation.receive(edit self, ticket: Ticket, message: Message) {
   delay = @delay_between(node, message.id.sender)
   match @network.deliver(ticket) {
     :accepted(reply) => {
+      @events.push(:accepted(node, message.id))
       @note_completion(message)
       @launch(reply, delay)
       @advance(node)
     }
-    :ignored_repeat(reply) => @launch(reply, delay)
+    :ignored_repeat(reply) => {
+      @events.push(:ignored_repeat(node, message.id))
+      @launch(reply, delay)
+    }
     :acknowledged => panic("the packet was a message")
   }
 }
@@ -138,6 +165,7 @@ fn Simulation.receive(edit self, ticket: Ticket, message: Message) {
 fn Simulation.note_completion(edit self, accepted: Message) {
   if accepted.body is :credit_return(order, _) and @network.is_complete(order) {
     @completed_at[order] = @agenda.now
+    @events.push(:completed(order))
   }
 }
 

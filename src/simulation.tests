@@ -4,7 +4,7 @@ fn start(json: Str, seed: Int = 1) -> Simulation { Simulation(Scenario.read(json
 
 // Runs on to the end of a tick, or to the very end, and describes each order.
 fn Simulation.orders_at(edit self, until: Size?) -> Text {
-  @run(until)
+  while @step(until) is not none {}
   List
     .filled_by(@order_ids.size, index => match @status(index) {
       :not_placed => "not placed"

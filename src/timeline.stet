@@ -1,0 +1,32 @@
+// The lines that --trace prints.
+import ./message { Message, MessageId }
+import ./simulation { Event, Simulation }
+
+// Describes an event of the step that the simulation has just taken.
+pub fn line(run: Simulation, event: Event) -> Text { "[{run.now()}] {describe(run, event)}\n" }
+
+fn describe(run: Simulation, event: Event) -> Text {
+  names = run.scenario
+  match event {
+    :placed(order) => "{names.name_of(order.origin)} starts {run.order_names[order]}"
+    :finished(node, count) => "{names.name_of(node)} finishes {count.with_noun("job", "jobs")}"
+    :sent(message) => {
+      "{label(run, message.id)} goes to {names.name_of(message.recipient())}: {contents(run, message)}"
+    }
+    :accepted(node, id) => "{names.name_of(node)} accepts {label(run, id)}"
+    :ignored_repeat(node, id) => "{names.name_of(node)} ignores a repeat of {label(run, id)}"
+    :completed(order) => "{names.name_of(order.origin)} has all of {run.order_names[order]} back"
+  }
+}
+
+fn label(run: Simulation, id: MessageId) -> Text { "{run.scenario.name_of(id.sender)}#{id.number}" }
+
+fn contents(run: Simulation, message: Message) -> Text {
+  match message.body {
+    :work(_, job) => {
+      shares = job.shares.by_order.map((order, share) => "{share} of {run.order_names[order]}")
+      "work with {shares.join(", ")}"
+    }
+    :credit_return(order, amount) => "return of {amount} of {run.order_names[order]}"
+  }
+}
