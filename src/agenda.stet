@@ -13,7 +13,9 @@ pub fn Agenda.new<T>() -> Agenda<T> { Agenda { now: 0, entries: Heap(), added_co
 fn is_earlier<T>(a: Entry<T>, b: Entry<T>) -> Bool { (a.at, a.number) < (b.at, b.number) }
 
 // Returns the tick at which the action is due.
-pub fn Agenda.after(edit self, delay: Size, take action: T) -> ignorable Tick {
+pub fn Agenda.after(edit self, delay: Int, take action: T) -> ignorable Tick {
+  require delay >= 0
+
   at = @now + delay
   @entries.push(Entry { at, number: @added_count, action }, is_earlier)
   @added_count += 1

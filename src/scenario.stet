@@ -32,7 +32,14 @@ pub data Service {
 
 pub data Order { name: Name, origin: Name, at: Size = 0 }
 
+pub type Percent = Int where 0 <= it <= 100
+
+// A network that lost every packet would keep its nodes retrying forever.
+pub type LossPercent = Int where 0 <= it <= 99
+
 pub data Conditions {
+  loss_percent: LossPercent = 0,
+  repeat_percent: Percent = 0,
   local_delay: Range = Range { min: 1, max: 5 },
   remote_delay: Range = Range { min: 20, max: 60 },
 }

@@ -33,3 +33,7 @@ test "a bad value is refused with its place" {
   expect complaint(`{"name": "a", "send": []}`).contains("send")
   expect complaint(`{"name": "a", "batch_size": 0}`).starts_with(`"services[0].batch_size"`)
 }
+
+expect Scenario.read(
+  `{"services": [], "orders": [], "network": {"loss_percent": 100}}`
+) fails json.Error { path: "network.loss_percent", .. }

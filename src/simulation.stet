@@ -4,11 +4,11 @@ import random
 import ./agenda { Agenda, Tick }
 import ./credit { Credit }
 import ./message { Message, MessageId }
-import ./network { Network, Ticket }
-import ./scenario { Range, Scenario }
+import ./network { Network, Packet, Ticket }
+import ./scenario { Percent, Range, Scenario }
 import ./shares { NodeId, OrderId }
 
-type Action = place(order_index: Size) | wake(NodeId) | arrive(Ticket)
+type Action = place(order_index: Size) | wake(NodeId) | arrive(Ticket) | retry(MessageId)
 
 type Activity = idle | gathering(until: Tick) | working(job_count: Size, until: Tick)
 
@@ -16,6 +16,8 @@ pub type Event =
   | placed(OrderId)
   | finished(NodeId, job_count: Size)
   | sent(Message)
+  | sent_again(MessageId)
+  | lost(Packet)
   | accepted(NodeId, MessageId)
   | ignored_repeat(NodeId, MessageId)
   | completed(OrderId)
@@ -60,6 +62,7 @@ pub fn Simulation.step(edit self, until: Size?) -> List<Event>? {
     :place(index) => @place(index)
     :wake(node) => @advance(node)
     :arrive(ticket) => @arrive(ticket)
+    :retry(id) => @retry(id)
   }
 
   replace(edit @events, [])
@@ -104,7 +107,7 @@ fn Simulation.finish(edit self, node: NodeId, count: Size) {
   @events.push(:finished(node, count))
   for message in messages {
     @events.push(:sent(message))
-    @send(message)
+    @send(message.id)
   }
 }
 
@@ -122,8 +125,20 @@ fn Simulation.choose_targets(edit self, node: NodeId, hops: Size) -> List<NodeId
 
 fn draw(edit dice: random.Rng, range: Range) -> Size { dice.between(range.min, range.max) }
 
-fn Simulation.send(edit self, message: Message) {
-  @launch(@network.transmit(message.id), @delay_between(message.id.sender, message.recipient()))
+fn happens(edit dice: random.Rng, chance: Percent) -> Bool { dice.below(100) < chance }
+
+// Transmits a message from an outbox, and sets a timer for just after the slowest round trip.
+fn Simulation.send(edit self, id: MessageId) {
+  delay = @delay_between(id.sender, @network.nodes[id.sender].outbox[id.number].recipient())
+  @launch(@network.transmit(id), delay)
+  @agenda.after(2 * delay.max + 1, :retry(id))
+}
+
+fn Simulation.retry(edit self, id: MessageId) {
+  is_acknowledged = not @network.nodes[id.sender].outbox.has(id.number)
+  if is_acknowledged { return }
+  @events.push(:sent_again(id))
+  @send(id)
 }
 
 fn Simulation.delay_between(self, from: NodeId, to: NodeId) -> Range {
@@ -134,7 +149,19 @@ fn Simulation.delay_between(self, from: NodeId, to: NodeId) -> Range {
 
 // Decides what becomes of a packet that has just been put on the wire.
 fn Simulation.launch(edit self, ticket: Ticket, delay: Range) {
-  @agenda.after(draw(edit @dice, delay), :arrive(ticket))
+  conditions = @scenario.plan.network
+  if happens(edit @dice, conditions.loss_percent) { return @lose(ticket) }
+
+  travel_ticks = draw(edit @dice, delay)
+  @agenda.after(travel_ticks, :arrive(ticket))
+  if happens(edit @dice, conditions.repeat_percent) {
+    @agenda.after(travel_ticks + draw(edit @dice, delay), :arrive(@network.repeat(ticket)))
+  }
+}
+
+fn Simulation.lose(edit self, ticket: Ticket) {
+  @events.push(:lost(@network.wire[ticket]))
+  @network.lose(ticket)
 }
 
 fn Simulation.arrive(edit self, ticket: Ticket) {

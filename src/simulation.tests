@@ -109,3 +109,142 @@ test "a long queue is taken one full batch at a time" {
     `)
   expect simulation.orders_at(none) == "done at 10, done at 20, done at 20, done at 30"
 }
+
+// Runs to the end, and counts the events of one kind.
+fn Simulation.count_events(edit self, is_wanted: fn(Event) -> Bool) -> Int {
+  var count = 0
+  while @step(none) is some(events) { count += events.count(is_wanted) }
+  count
+}
+
+fn with_faults(json: Str, faults: Str) -> Text {
+  json.replace(`"network": {`, `"network": {` + faults + ",")
+}
+
+test "repeating every packet changes nothing that the origin knows" {
+  json = with_faults(two_regions, `"repeat_percent": 100`)
+  var simulation = start(json)
+  expect simulation.orders_at(71) == "1/4"
+  expect simulation.orders_at(none) == "done at 72"
+
+  simulation = start(json)
+  expect simulation.count_events(event => event is :ignored_repeat(_, _)) == 6
+}
+
+test "a reliable network needs no retries" {
+  var simulation = start(packing)
+  expect simulation.count_events(event => event is :sent_again(_) | :lost(_)) == 0
+}
+
+test "an order gets through a network that loses 99 packets in 100" {
+  var simulation = start(with_faults(two_regions, `"loss_percent": 99`))
+  expect simulation.count_events(event => event is :lost(_)) > 1000
+  expect simulation.status(0) is :complete(_)
+}
+
+// An observer that follows each order by counting its jobs and messages, without any credit.
+type Census {
+  queues: List<List<Set<OrderId>>>,  // the orders in each job at each node
+  unaccepted: Map<MessageId, Message> = Map(),
+  batch: Set<OrderId> = Set(),  // the orders in the batch that finished last
+  completed: Set<OrderId> = Set(),
+}
+
+fn orders_in(message: Message) -> Set<OrderId> {
+  match message.body {
+    :work(_, job) => Set.of(job.shares.by_order.keys())
+    :credit_return(order, _) => Set.of([order])
+  }
+}
+
+fn Census.observe(edit self, event: Event) {
+  match event {
+    :placed(order) => @queues[order.origin].push(Set.of([order]))
+    :finished(node, count) => {
+      @batch = Set()
+      for _ in 0..count { @batch.add_all(@queues[node].remove(0)) }
+    }
+    :sent(message) => {
+      expect @batch.has_all(orders_in(message))
+      @unaccepted[message.id] = message
+    }
+    :accepted(node, id) => {
+      message = @unaccepted.swap_remove(id) else panic("a message was accepted twice")
+      if message.body is :work(_, _) { @queues[node].push(orders_in(message)) }
+    }
+    :ignored_repeat(_, id) => expect not @unaccepted.has(id)
+    :completed(order) => {
+      expect not @completed.has(order)
+      @completed.add(order)
+    }
+    else => {}
+  }
+}
+
+fn Census.is_busy_with(self, order: OrderId) -> Bool {
+  @queues.any(queue => queue.any(job => job.has(order)))
+    or @unaccepted.any((_, message) => orders_in(message).has(order))
+}
+
+// Runs to the end, and compares what each origin says with the census after every step.
+fn Simulation.run_beside_census(edit self) {
+  var census = Census { queues: List.filled(@network.nodes.size, List<Set<OrderId>>()) }
+  while @step(none) is some(events) {
+    for event in events { census.observe(event) }
+    for index, placed in @order_ids {
+      order = placed else continue
+      expect (@status(index) is :complete(_)) == not census.is_busy_with(order)
+      expect (@status(index) is :complete(_)) == census.completed.has(order)
+    }
+  }
+}
+
+type Place = Int where 0 <= it <= 2
+type Few = Int where 0 <= it <= 2
+type Soon = Int where 0 <= it <= 30
+type Often = Int where 0 <= it <= 60
+
+data Habits { is_abroad: Bool, work_ticks: Few, spare_room: Few, wait: Soon, sends: [Place?; 2] }
+
+data World {
+  services: [Habits; 3],
+  orders: [(Place, Soon); 4],
+  loss_percent: Often,
+  repeat_percent: Percent,
+}
+
+fn World.plan(self) -> scenario.Plan {
+  services = List.filled_by(3, id => {
+    habits = @services[id]
+    scenario.Service {
+      name: "s{id}",
+      region: if habits.is_abroad { "us" } else { "eu" },
+      work_ticks: habits.work_ticks,
+      batch_size: 1 + habits.spare_room,
+      batch_wait: habits.wait,
+      sends: habits.sends.filter_map(to => scenario.Route {
+        to: "s{try to}",
+        count: Range { min: 0, max: 2 },
+        max_hops: 3,
+      }),
+    }
+  })
+
+  scenario.Plan {
+    services,
+    orders: List.filled_by(4, i => scenario.Order {
+      name: "o{i}",
+      origin: "s{@orders[i].0}",
+      at: @orders[i].1,
+    }),
+    network: scenario.Conditions { loss_percent: @loss_percent, repeat_percent: @repeat_percent },
+  }
+}
+
+test "every order completes, and just when its last piece of work ends" (world: World, seed: Int) {
+  var simulation = Simulation(Scenario(world.plan()), seed)
+  simulation.run_beside_census()
+  for index in 0..4 { expect simulation.status(index) is :complete(_) }
+  expect simulation.network.wire.is_empty()
+  expect simulation.network.nodes.all(node => node.outbox.is_empty() and node.jobs.is_empty())
+}

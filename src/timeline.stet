@@ -13,6 +13,9 @@ fn describe(run: Simulation, event: Event) -> Text {
     :sent(message) => {
       "{label(run, message.id)} goes to {names.name_of(message.recipient())}: {contents(run, message)}"
     }
+    :sent_again(id) => "{label(run, id)} is sent again"
+    :lost(:message(message)) => "{label(run, message.id)} is lost"
+    :lost(:acknowledgment(id)) => "the acknowledgment of {label(run, id)} is lost"
     :accepted(node, id) => "{names.name_of(node)} accepts {label(run, id)}"
     :ignored_repeat(node, id) => "{names.name_of(node)} ignores a repeat of {label(run, id)}"
     :completed(order) => "{names.name_of(order.origin)} has all of {run.order_names[order]} back"
