@@ -32,6 +32,9 @@ pub data Service {
 
 pub data Order { name: Name, origin: Name, at: Size = 0 }
 
+// Without `down_for`, the service never restarts.
+pub data Crash { service: Name, at: Size, down_for: Size? }
+
 pub type Percent = Int where 0 <= it <= 100
 
 // A network that lost every packet would keep its nodes retrying forever.
@@ -44,7 +47,12 @@ pub data Conditions {
   remote_delay: Range = Range { min: 20, max: 60 },
 }
 
-pub data Plan { services: List<Service>, orders: List<Order>, network: Conditions = Conditions {} }
+pub data Plan {
+  services: List<Service>,
+  orders: List<Order>,
+  crashes: List<Crash> = [],
+  network: Conditions = Conditions {},
+}
 
 pub Plan is Json
 
@@ -84,6 +92,7 @@ pub fn Scenario.new(take plan: Plan) -> Scenario {
     _ = look_up(ids, order.origin)
   }
 
+  for crash in plan.crashes { _ = look_up(ids, crash.service) }
   check_routes(plan.services, ids)
   Scenario { plan, ids }
 }

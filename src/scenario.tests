@@ -37,3 +37,7 @@ test "a bad value is refused with its place" {
 expect Scenario.read(
   `{"services": [], "orders": [], "network": {"loss_percent": 100}}`
 ) fails json.Error { path: "network.loss_percent", .. }
+
+expect Scenario.read(
+  `{"services": [], "orders": [], "crashes": [{"service": "van", "at": 1}]}`
+) fails Mistake.unknown_service("van")

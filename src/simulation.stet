@@ -8,9 +8,23 @@ import ./network { Network, Packet, Ticket }
 import ./scenario { Percent, Range, Scenario }
 import ./shares { NodeId, OrderId }
 
-type Action = place(order_index: Size) | wake(NodeId) | arrive(Ticket) | retry(MessageId)
+type Action =
+  | place(order_index: Size)
+  | wake(NodeId)
+  | arrive(Ticket)
+  | retry(MessageId, crash_count: Size)
+  | crash(NodeId)
+  | restart(NodeId)
 
 type Activity = idle | gathering(until: Tick) | working(job_count: Size, until: Tick)
+
+// The running side of a node. All that it has saved is in the Network.
+type Process {
+  activity: Activity = :idle,
+  crash_count: Size = 0,  // A timer only goes off if this hasn't changed since it was set.
+  outages: Size = 0,  // Outages may overlap, and the node is down until the last has ended.
+  postponed: List<Action> = [],  // what others will try again when the node is back
+}
 
 pub type Event =
   | placed(OrderId)
@@ -21,6 +35,8 @@ pub type Event =
   | accepted(NodeId, MessageId)
   | ignored_repeat(NodeId, MessageId)
   | completed(OrderId)
+  | crashed(NodeId)
+  | restarted(NodeId)
 
 pub type Simulation {
   pub readonly scenario: Scenario,
@@ -28,7 +44,7 @@ pub type Simulation {
   pub readonly order_ids: List<OrderId?>,  // for each of the scenario's orders, once it's placed
   pub readonly order_names: Map<OrderId, Text>,
   completed_at: Map<OrderId, Tick>,
-  activities: List<Activity>,
+  processes: List<Process>,
   agenda: Agenda<Action>,
   dice: random.Rng,
   events: List<Event>,  // what has happened in the current step
@@ -36,6 +52,12 @@ pub type Simulation {
 
 pub fn Simulation.new(take scenario: Scenario, seed: Int) -> Simulation {
   var agenda = Agenda<Action>()
+  for crash in scenario.plan.crashes {
+    node = scenario.node_of(crash.service)
+    agenda.after(crash.at, :crash(node))
+    if crash.down_for is some(ticks) { agenda.after(crash.at + ticks, :restart(node)) }
+  }
+
   for index, order in scenario.plan.orders { agenda.after(order.at, :place(index)) }
 
   node_count = scenario.plan.services.size
@@ -46,7 +68,7 @@ pub fn Simulation.new(take scenario: Scenario, seed: Int) -> Simulation {
     order_ids,
     order_names: Map(),
     completed_at: Map(),
-    activities: List.filled(node_count, Activity.idle),
+    processes: List.filled(node_count, Process {}),
     agenda,
     dice: random.new(seed),
     events: [],
@@ -55,6 +77,8 @@ pub fn Simulation.new(take scenario: Scenario, seed: Int) -> Simulation {
 
 pub fn Simulation.now(self) -> Tick { @agenda.now }
 
+pub fn Simulation.is_down(self, node: NodeId) -> Bool { @processes[node].outages > 0 }
+
 // Does the next thing that's due, and returns what came of it. Returns none once nothing more can
 // happen by the end of the tick `until`.
 pub fn Simulation.step(edit self, until: Size?) -> List<Event>? {
@@ -62,7 +86,9 @@ pub fn Simulation.step(edit self, until: Size?) -> List<Event>? {
     :place(index) => @place(index)
     :wake(node) => @advance(node)
     :arrive(ticket) => @arrive(ticket)
-    :retry(id) => @retry(id)
+    :retry(id, crash_count) => @retry(id, crash_count)
+    :crash(node) => @crash(node)
+    :restart(node) => @restart(node)
   }
 
   replace(edit @events, [])
@@ -70,6 +96,8 @@ pub fn Simulation.step(edit self, until: Size?) -> List<Event>? {
 
 fn Simulation.place(edit self, index: Size) {
   origin = @scenario.node_of(@scenario.plan.orders[index].origin)
+  if @is_down(origin) { return @processes[origin].postponed.push(:place(index)) }
+
   order = @network.place_order(origin)
   @order_ids[index] = order
   @order_names[order] = @scenario.plan.orders[index].name
@@ -79,23 +107,23 @@ fn Simulation.place(edit self, index: Size) {
 
 // Finishes the node's work if that's due, and starts on whatever is next.
 fn Simulation.advance(edit self, node: NodeId) {
-  if @activities[node] is :working(job_count, until) {
+  if @processes[node].activity is :working(job_count, until) {
     if until > @agenda.now { return }
-    @activities[node] = :idle
+    @processes[node].activity = :idle
     @finish(node, job_count)
   }
 
   waiting = @network.nodes[node].jobs.size
-  if waiting == 0 { return }
+  if waiting == 0 or @is_down(node) { return }
 
   // A batch starts when it's full or the wait is over, so that a quiet day can't strand an order.
   service = @scenario.plan.services[node]
-  has_waited = @activities[node] is :gathering(until) and until <= @agenda.now
+  has_waited = @processes[node].activity is :gathering(until) and until <= @agenda.now
   if waiting >= service.batch_size or has_waited {
     done_at = @agenda.after(service.work_ticks, :wake(node))
-    @activities[node] = :working(min(waiting, service.batch_size), done_at)
-  } else if @activities[node] is :idle {
-    @activities[node] = :gathering(@agenda.after(service.batch_wait, :wake(node)))
+    @processes[node].activity = :working(min(waiting, service.batch_size), done_at)
+  } else if @processes[node].activity is :idle {
+    @processes[node].activity = :gathering(@agenda.after(service.batch_wait, :wake(node)))
   }
 }
 
@@ -131,12 +159,18 @@ fn happens(edit dice: random.Rng, chance: Percent) -> Bool { dice.below(100) < c
 fn Simulation.send(edit self, id: MessageId) {
   delay = @delay_between(id.sender, @network.nodes[id.sender].outbox[id.number].recipient())
   @launch(@network.transmit(id), delay)
-  @agenda.after(2 * delay.max + 1, :retry(id))
+  @agenda.after(2 * delay.max + 1, :retry(id, @processes[id.sender].crash_count))
 }
 
-fn Simulation.retry(edit self, id: MessageId) {
-  is_acknowledged = not @network.nodes[id.sender].outbox.has(id.number)
-  if is_acknowledged { return }
+fn Simulation.retry(edit self, id: MessageId, crash_count: Size) {
+  if crash_count != @processes[id.sender].crash_count { return }
+  recipient = (@network.nodes[id.sender].outbox.get(id.number) else return).recipient()
+
+  // Retries can't reach a node that's down. Pausing them lets a run end if it never comes back.
+  if @is_down(recipient) {
+    return @processes[recipient].postponed.push(:retry(id, crash_count))
+  }
+
   @events.push(:sent_again(id))
   @send(id)
 }
@@ -166,7 +200,9 @@ fn Simulation.lose(edit self, ticket: Ticket) {
 
 fn Simulation.arrive(edit self, ticket: Ticket) {
   match copy @network.wire[ticket] {
+    :message(message) if @is_down(message.recipient()) => @lose(ticket)
     :message(message) => @receive(ticket, message)
+    :acknowledgment(id) if @is_down(id.sender) => @lose(ticket)
     :acknowledgment(_) => _ = @network.deliver(ticket)
   }
 }
@@ -194,6 +230,30 @@ fn Simulation.note_completion(edit self, accepted: Message) {
     @completed_at[order] = @agenda.now
     @events.push(:completed(order))
   }
+}
+
+// The node's timers and its work in progress are lost.
+fn Simulation.crash(edit self, node: NodeId) {
+  if not @is_down(node) { @events.push(:crashed(node)) }
+  edit process = @processes[node]
+  process.activity = :idle
+  process.crash_count += 1
+  process.outages += 1
+}
+
+// The node carries on from what it saved. It can't know which of its messages got through, so it
+// sends all that aren't acknowledged, and it begins its unfinished jobs again.
+fn Simulation.restart(edit self, node: NodeId) {
+  @processes[node].outages -= 1
+  if @is_down(node) { return }
+
+  @events.push(:restarted(node))
+  for number in @network.nodes[node].outbox.keys().sorted() {
+    @retry(MessageId { sender: node, number }, @processes[node].crash_count)
+  }
+
+  for action in replace(edit @processes[node].postponed, []) { @agenda.after(0, action) }
+  @advance(node)
 }
 
 pub type Status = not_placed | complete(at: Tick) | outstanding(Credit)

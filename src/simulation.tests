@@ -142,6 +142,49 @@ test "an order gets through a network that loses 99 packets in 100" {
   expect simulation.status(0) is :complete(_)
 }
 
+fn with_crashes(json: Str, crashes: Str) -> Text {
+  json.replace(`"network":`, `"crashes": [` + crashes + `], "network":`)
+}
+
+test "work that a crash interrupts is begun again" {
+  var simulation =
+    start(with_crashes(two_regions, `{"service": "bank", "at": 16, "down_for": 100}`))
+  expect simulation.orders_at(122) == "1/2"
+  expect simulation.orders_at(none) == "done at 123"
+}
+
+test "an origin remembers what came back before it crashed, and gets what it missed" {
+  var simulation =
+    start(with_crashes(two_regions, `{"service": "shop", "at": 17, "down_for": 100}`))
+  expect simulation.orders_at(118) == "3/4"
+  expect simulation.orders_at(119) == "1/4"
+  expect simulation.orders_at(none) == "done at 147"
+}
+
+test "credit stays outstanding at a service that never restarts" {
+  var simulation = start(with_crashes(packing, `{"service": "van", "at": 50}`))
+  expect simulation.orders_at(none) == "1/4, 1/8, 1/4"
+}
+
+test "an order waits for its origin, until the last of its outages ends" {
+  crashes =
+    `{"service": "shop", "at": 5, "down_for": 95}, {"service": "shop", "at": 8, "down_for": 9}`
+  var simulation = start(with_crashes(two_regions, crashes))
+  expect simulation.orders_at(99) == "not placed"
+  expect simulation.orders_at(none) == "done at 162"
+}
+
+test "a crash of any service at any tick only delays the orders" {
+  service = each("europe", "america", "packer", "van", "mail")
+  down_for = each(0, 40)
+  for at in 0..190 {
+    crash = "\{\"service\": \"{service}\", \"at\": {at}, \"down_for\": {down_for}}"
+    var simulation = start(with_crashes(packing, crash))
+    simulation.run_beside_census()
+    for index in 0..3 { expect simulation.status(index) is :complete(_) }
+  }
+}
+
 // An observer that follows each order by counting its jobs and messages, without any credit.
 type Census {
   queues: List<List<Set<OrderId>>>,  // the orders in each job at each node
@@ -209,6 +252,7 @@ data Habits { is_abroad: Bool, work_ticks: Few, spare_room: Few, wait: Soon, sen
 data World {
   services: [Habits; 3],
   orders: [(Place, Soon); 4],
+  crashes: List<(Place, u8, Often)>,
   loss_percent: Often,
   repeat_percent: Percent,
 }
@@ -236,6 +280,11 @@ fn World.plan(self) -> scenario.Plan {
       name: "o{i}",
       origin: "s{@orders[i].0}",
       at: @orders[i].1,
+    }),
+    crashes: @crashes.map(((id, at, down_for)) => scenario.Crash {
+      service: "s{id}",
+      at,
+      down_for,
     }),
     network: scenario.Conditions { loss_percent: @loss_percent, repeat_percent: @repeat_percent },
   }

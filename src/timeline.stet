@@ -19,6 +19,8 @@ fn describe(run: Simulation, event: Event) -> Text {
     :accepted(node, id) => "{names.name_of(node)} accepts {label(run, id)}"
     :ignored_repeat(node, id) => "{names.name_of(node)} ignores a repeat of {label(run, id)}"
     :completed(order) => "{names.name_of(order.origin)} has all of {run.order_names[order]} back"
+    :crashed(node) => "{names.name_of(node)} crashes"
+    :restarted(node) => "{names.name_of(node)} restarts"
   }
 }
 
