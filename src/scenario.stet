@@ -43,6 +43,9 @@ pub type LossPercent = Int where 0 <= it <= 99
 pub data Conditions {
   loss_percent: LossPercent = 0,
   repeat_percent: Percent = 0,
+  // the chance of a crash between saving a step and sending its packets
+  crash_percent: Percent = 0,
+  downtime: Range = Range { min: 10, max: 100 },  // how long such a crash lasts
   local_delay: Range = Range { min: 1, max: 5 },
   remote_delay: Range = Range { min: 20, max: 60 },
 }

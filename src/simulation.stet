@@ -29,7 +29,7 @@ type Process {
 pub type Event =
   | placed(OrderId)
   | finished(NodeId, job_count: Size)
-  | sent(Message)
+  | sent(Message)  // It's now in its sender's outbox.
   | sent_again(MessageId)
   | lost(Packet)
   | accepted(NodeId, MessageId)
@@ -133,10 +133,9 @@ fn Simulation.finish(edit self, node: NodeId, count: Size) {
   // allow(slow-guard): checking a target costs far less than sending to it.
   messages = @network.finish(node, count, targets)
   @events.push(:finished(node, count))
-  for message in messages {
-    @events.push(:sent(message))
-    @send(message.id)
-  }
+  for message in messages { @events.push(:sent(message)) }
+  if @crashes_after_saving(node) { return }
+  for message in messages { @send(message.id) }
 }
 
 // Stands in for a service's own logic. Nobody learns how many messages it sends until it does.
@@ -214,6 +213,7 @@ fn Simulation.receive(edit self, ticket: Ticket, message: Message) {
     :accepted(reply) => {
       @events.push(:accepted(node, message.id))
       @note_completion(message)
+      if @crashes_after_saving(node) { return @lose(reply) }
       @launch(reply, delay)
       @advance(node)
     }
@@ -230,6 +230,16 @@ fn Simulation.note_completion(edit self, accepted: Message) {
     @completed_at[order] = @agenda.now
     @events.push(:completed(order))
   }
+}
+
+// Takes the chance of a crash at the worst moment, when the node has saved a step and nobody else
+// has heard of it.
+fn Simulation.crashes_after_saving(edit self, node: NodeId) -> Bool {
+  conditions = @scenario.plan.network
+  if not happens(edit @dice, conditions.crash_percent) { return false }
+  @crash(node)
+  @agenda.after(draw(edit @dice, conditions.downtime), :restart(node))
+  true
 }
 
 // The node's timers and its work in progress are lost.

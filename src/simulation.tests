@@ -185,6 +185,17 @@ test "a crash of any service at any tick only delays the orders" {
   }
 }
 
+test "orders complete even if a crash follows every step" {
+  json = with_faults(two_regions, `"crash_percent": 100`)
+  var simulation = start(json, each(0..20))
+  simulation.run_beside_census()
+  expect simulation.status(0) is :complete(_)
+
+  // Four jobs are finished, and six messages are accepted.
+  simulation = start(json)
+  expect simulation.count_events(event => event is :crashed(_)) == 10
+}
+
 // An observer that follows each order by counting its jobs and messages, without any credit.
 type Census {
   queues: List<List<Set<OrderId>>>,  // the orders in each job at each node
@@ -255,6 +266,7 @@ data World {
   crashes: List<(Place, u8, Often)>,
   loss_percent: Often,
   repeat_percent: Percent,
+  crash_percent: Percent,
 }
 
 fn World.plan(self) -> scenario.Plan {
@@ -286,7 +298,11 @@ fn World.plan(self) -> scenario.Plan {
       at,
       down_for,
     }),
-    network: scenario.Conditions { loss_percent: @loss_percent, repeat_percent: @repeat_percent },
+    network: scenario.Conditions {
+      loss_percent: @loss_percent,
+      repeat_percent: @repeat_percent,
+      crash_percent: @crash_percent,
+    },
   }
 }
 
