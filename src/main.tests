@@ -23,11 +23,27 @@ fn with_tool(scene: fn()) {
 
 test "each order is reported as complete, outstanding or not placed" with scenarios {
   with_tool(() => {
-    expect run_command("shop.json --until 100")
-      == CommandResult { stdout: "A: complete at tick 62\nB: 1/4 outstanding\nC: not placed\n" }
+    expect run_command("shop.json --until 100") == CommandResult {
+      stdout: "A: complete at tick 62\nB: 1/4 outstanding\n  1/4 returning from stock to shop\nC: not placed\n",
+    }
+
     expect run_command("", input: shop) == CommandResult {
       stdout: "A: complete at tick 62\nB: complete at tick 112\nC: complete at tick 202\n",
     }
+  })
+}
+
+test "the report shows credit that's stuck behind a service that's down" with scenarios {
+  input = shop.replace(`"network"`, `"crashes": [{"service": "bank", "at": 40}], "network"`)
+  expected = """
+    A: complete at tick 62
+    B: 3/4 outstanding
+      3/4 going from shop to bank (down)
+    C: not placed
+
+    """
+  with_tool(() => {
+    expect run_command("", input: input) == CommandResult { stdout: expected }
   })
 }
 
@@ -76,7 +92,9 @@ test "the trace shows each order's share of a batch" with scenarios {
     [7] shop accepts mail#0
     [7] shop accepts mail#1
     A: 1/2 outstanding
+      1/2 held by van
     B: 1/2 outstanding
+      1/2 held by van
 
     """
   with_tool(() => {

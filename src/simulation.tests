@@ -1,4 +1,5 @@
 import big
+import ./whereabouts { whereabouts }
 
 fn start(json: Str, seed: Int = 1) -> Simulation { Simulation(Scenario.read(json), seed) }
 
@@ -312,4 +313,22 @@ test "every order completes, and just when its last piece of work ends" (world: 
   for index in 0..4 { expect simulation.status(index) is :complete(_) }
   expect simulation.network.wire.is_empty()
   expect simulation.network.nodes.all(node => node.outbox.is_empty() and node.jobs.is_empty())
+}
+
+test "at every step, the credit that can be found adds up to what's outstanding" (
+  world: World,
+  seed: Int,
+) {
+  var simulation = Simulation(Scenario(world.plan()), seed)
+  while simulation.step(none) is not none {
+    found = whereabouts(simulation.network)
+    for order, _ in simulation.order_names {
+      var total = Credit.zero()
+      if found.get(order) is some(places) {
+        for _, amount in places { total = total.plus(amount) }
+      }
+
+      expect total == simulation.network.outstanding(order)
+    }
+  }
 }
