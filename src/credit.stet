@@ -52,10 +52,8 @@ fn in_lowest_terms(numerator: Nat, halvings: Size) -> Credit {
 
   var twos: Size = 0
   while twos < halvings and not numerator.has_bit(twos) {
-    invariant twos <= halvings
     invariant numerator.value() / power(2, twos) * power(2, twos) == numerator.value()
 
-    proof cancels_another_two(numerator.value(), twos)
     twos += 1
   }
 

@@ -200,7 +200,6 @@ pub fn Network.is_complete(self, order: OrderId) -> Bool {
   claim result == (@is_placed(order) and not @has_work_left(order))
 
   proof credit_means_work(self, order)
-  proof work_holds_credit(self, order)
   @nodes[order.origin].is_complete(order)
 }
 

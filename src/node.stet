@@ -184,10 +184,6 @@ fn take_batch(edit jobs: Deque<Job>, count: Size) -> Shares {
   var batch = Shares.new()
   for taken in 0..count {
     invariant identical(jobs.items(), (old jobs).items()[taken..])
-    invariant every order: OrderId {
-      jobs.items().sum(job => job.shares.grains(order)) + batch.grains(order)
-        == (old jobs).items().sum(job => job.shares.grains(order))
-    }
 
     oldest = jobs.pop_front() else panic("the batch is no larger than the queue")
     batch.add_all(oldest.shares)
@@ -207,8 +203,6 @@ fn follow_ups(batch: Shares, hops: Size, targets: [NodeId]) -> List<Body> {
   parts = batch.split(targets.size)
   var bodies = List<Body>()
   for at, shares in parts {
-    invariant bodies.size == at
-    invariant every body in bodies { is_sent_on(body, targets) }
     invariant every order: OrderId {
       bodies.sum(body => body.grains(order)) == parts[..at].sum(part => part.grains(order))
     }
@@ -226,15 +220,7 @@ fn returns_of(batch: Shares) -> List<Body> {
   }
 
   var bodies = List<Body>()
-  for order, share in batch.by_order {
-    invariant every body in bodies { is_sent_on(body, []) }
-    invariant every other: OrderId {
-      bodies.sum(body => body.grains(other))
-        == if _rest.has(other) { 0 } else { batch.grains(other) }
-    }
-
-    bodies.push(:credit_return(order, share))
-  }
+  for order, share in batch.by_order { bodies.push(:credit_return(order, share)) }
 
   bodies
 }

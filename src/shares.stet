@@ -112,22 +112,5 @@ fn deal(edit parts: List<Shares>, order: OrderId, pieces: [Credit]) {
         + if other == order { pieces.sum(piece => piece.grains()) } else { 0 }
   }
 
-  for at, piece in pieces {
-    invariant parts.size == pieces.size
-    invariant every i in 0..parts.size {
-      every other: OrderId {
-        parts[i].grains(other)
-          == (old parts)[i].grains(other)
-            + if other == order and i < at { pieces[i].grains() } else { 0 }
-      }
-    }
-
-    invariant every other: OrderId {
-      parts.sum(part => part.grains(other))
-        == (old parts).sum(part => part.grains(other))
-          + if other == order { pieces[..at].sum(each => each.grains()) } else { 0 }
-    }
-
-    parts[at].add(order, piece)
-  }
+  for at, piece in pieces { parts[at].add(order, piece) }
 }

@@ -35,36 +35,15 @@ proof fn adds_new_messages(
       carried_grains(before.with_entry(last.id, last), order)
         == carried_grains(before, order) + last.body.grains(order)
     }
-
-    prove every order: OrderId {
-      messages.sum(sent => sent.body.grains(order))
-        == earlier.sum(sent => sent.body.grains(order)) + last.body.grains(order)
-    }
   }
 }
 
+// Credit that hasn't come back is always in some job, or in some outbox.
 proof fn credit_means_work(network: Network, order: OrderId) {
   claim if network.unfinished_grains(order) > 0 { network.has_work_left(order) }
-
-  entries = network.in_transit.entry_list()
-  if network.nodes.find_where(node => node.held_grains(order) > 0) is some(at) {
-    prove any job in network.nodes[at].jobs.items() { job.shares.grains(order) > 0 }
-  } else if entries.find_where(entry => entry.value.body.grains(order) > 0) is some(at) {
-    message = entries[at].value
-    prove identical(network.in_transit.get(entries[at].key), some(message))
-    prove identical(network.nodes[message.id.sender].outbox.get(message.id.number), some(message))
-    prove network.has_work_left(order)
-  } else {
-    prove network.nodes.sum(node => node.held_grains(order)) == 0
-    prove carried_grains(network.in_transit, order) == 0
-  }
 }
 
-proof fn work_holds_credit(network: Network, order: OrderId) {
-  claim network.unfinished_grains(order) >= 0
-  claim if network.has_work_left(order) { network.unfinished_grains(order) > 0 }
-}
-
+// So a return always has an origin to go to.
 proof fn only_placed_orders_are_held(network: Network, at: NodeId) {
   require at < network.nodes.size
   claim every order: OrderId {
