@@ -15,3 +15,18 @@
 4. Credit never moves between orders, even when they travel in one batch.
 5. The fraction reported as outstanding is exactly what the unfinished work still holds.
 6. Losses, repeats and crashes only delay an order: if every node comes back, every order completes.
+
+## Other rules
+- Every message that a batch sends carries a part of each of its orders' shares. A batch that sends
+  no work returns each share to its order's origin, in a message of its own.
+- A service that sends work keeps no credit. The larger pieces go to its first routes.
+- For `max_hops`, a batch counts as the longest chain in it.
+- `batch_wait` starts when the service is free and has a job waiting, and starts over after a crash.
+- An order whose origin is down is placed when that restarts. It's reported as "not placed" if that
+  never happens, or if `--until` comes first.
+- A service is down from tick `at` until tick `at + down_for`, and until all overlapping outages end.
+- A message is sent again just after the slowest possible round trip, and when its sender restarts.
+  Retries pause while the recipient is down, so a run ends even if a service never comes back.
+- Returns and acknowledgments cross the network like any other packet, even from a node to itself.
+- The report lists orders as the scenario does, from what each origin has saved, even if it's down.
+- A name is one line of printable text. Unknown fields are refused, and so are numbers over 2^56.
