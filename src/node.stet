@@ -50,6 +50,9 @@ pub fn Node.place_order(edit self) -> OrderId {
     @held_grains(order) == (old self).held_grains(order) + if order == result { unit() } else { 0 }
   }
 
+  // The unit is in a job of its own, at the back of the queue.
+  claim @jobs.size == old @jobs.size + 1
+  claim identical(@jobs.items()[..old @jobs.size], (old @jobs).items())
   claim identical(self, Node { ..old self, jobs: @jobs, order_count: @order_count })
 
   order = OrderId { origin: @id, number: @order_count }
@@ -77,6 +80,13 @@ pub fn Node.receive(edit self, message: Message) -> Bool {
     }
   }
 
+  // New work joins the queue as it was sent, so it's still for the same orders.
+  claim if result and message.body is :work(_, job) {
+    identical(@jobs.items(), (old @jobs).items() + [job])
+  } else {
+    identical(@jobs.items(), (old @jobs).items())
+  }
+
   claim identical(self, Node { ..old self, jobs: @jobs, accepted: @accepted, returned: @returned })
 
   if @accepted.has(message.id) { return false }
@@ -101,7 +111,10 @@ pub fn Node.finish(edit self, count: Size, targets: [NodeId]) -> List<Message> {
       == (old self).held_grains(order)
   }
 
-  claim every sent in result { is_sent_on(sent.body, targets) }
+  claim every at, sent in result {
+    follows_from((old @jobs).items()[..count], targets.get(at), sent.body)
+  }
+
   claim every sent in result {
     if sent.body is :credit_return(order, _) { (old self).held_grains(order) > 0 }
   }
@@ -165,12 +178,23 @@ pub fn Node.batch_hops(self, count: Size) -> Size {
   longest
 }
 
-// Work only goes to a target, and credit is only returned when there's no more work to send.
-pub spec fn is_sent_on(body: Body, targets: [NodeId]) -> Bool {
+// What a batch may send. Work goes to its target, and holds some credit of every order in the batch
+// and of no other, so none of them can complete before it ends. With no target, all that the batch
+// holds of one order goes back.
+pub spec fn follows_from(batch: [Job], target: NodeId?, body: Body) -> Bool {
   match body {
-    :work(to, _) => targets.has(to)
-    :credit_return(_, amount) => targets.size == 0 and amount.grains() > 0
+    :work(to, job) => target == to and every order: OrderId {
+      (job.shares.grains(order) > 0) == (total_grains(batch, order) > 0)
+    }
+    :credit_return(order, amount) =>
+      target is none and amount.grains() == total_grains(batch, order) and amount.grains() > 0
   }
+}
+
+pub spec fn total_grains(jobs: [Job], order: OrderId) -> Int {
+  claim result >= 0
+
+  jobs.sum(job => job.shares.grains(order))
 }
 
 fn take_batch(edit jobs: Deque<Job>, count: Size) -> Shares {
@@ -179,6 +203,10 @@ fn take_batch(edit jobs: Deque<Job>, count: Size) -> Shares {
   claim every order: OrderId {
     jobs.items().sum(job => job.shares.grains(order)) + result.grains(order)
       == (old jobs).items().sum(job => job.shares.grains(order))
+  }
+
+  claim every order: OrderId {
+    result.grains(order) == total_grains((old jobs).items()[..count], order)
   }
 
   var batch = Shares.new()
@@ -195,7 +223,12 @@ fn take_batch(edit jobs: Deque<Job>, count: Size) -> Shares {
 fn follow_ups(batch: Shares, hops: Size, targets: [NodeId]) -> List<Body> {
   require targets.size >= 1
   claim result.size == targets.size
-  claim every body in result { is_sent_on(body, targets) }
+  claim every at, body in result {
+    body is :work(to, job)
+      and to == targets[at]
+      and every order: OrderId { (job.shares.grains(order) > 0) == (batch.grains(order) > 0) }
+  }
+
   claim every order: OrderId {
     result.sum(body => body.grains(order)) == batch.grains(order)
   }
@@ -214,7 +247,12 @@ fn follow_ups(batch: Shares, hops: Size, targets: [NodeId]) -> List<Body> {
 }
 
 fn returns_of(batch: Shares) -> List<Body> {
-  claim every body in result { is_sent_on(body, []) }
+  claim every body in result {
+    body is :credit_return(order, amount)
+      and amount.grains() == batch.grains(order)
+      and amount.grains() > 0
+  }
+
   claim every order: OrderId {
     result.sum(body => body.grains(order)) == batch.grains(order)
   }

@@ -51,6 +51,20 @@ test "a batch returns each share to its own order" {
   expect "{europe.outstanding(first)}" == "1/2" and "{america.outstanding(second)}" == "3/4"
 }
 
+test "each target of a batch gets a part of each order's share, and the first get the most" {
+  var origin = Node(0)
+  first = origin.place_order()
+  second = origin.place_order()
+  left_out = origin.place_order()
+
+  sent = origin.finish(2, [3, 1, 2]).map(message => {
+    :work(to, job) = message.body else panic("the batch has targets")
+    "{to}: {[first, second, left_out].map(order => "{job.shares.share_of(order)}").join(" ")}"
+  })
+
+  expect sent == ["3: 1/2 1/2 0", "1: 1/4 1/4 0", "2: 1/4 1/4 0"]
+}
+
 test "a message stays in the outbox until it's acknowledged" {
   var origin = Node(0)
   _ = fan_out(edit origin, 2)

@@ -197,13 +197,16 @@ test "orders complete even if a crash follows every step" {
   expect simulation.count_events(event => event is :crashed(_)) == 10
 }
 
-// An observer that follows each order by counting its jobs and messages, without any credit.
+// An observer that follows each order by counting its jobs and messages, without any credit. Work
+// is for every order in the batch that sent it, whatever shares it carries.
 type Census {
   queues: List<List<Set<OrderId>>>,  // the orders in each job at each node
-  unaccepted: Map<MessageId, Message> = Map(),
+  unaccepted: Map<MessageId, Errand> = Map(),
   batch: Set<OrderId> = Set(),  // the orders in the batch that finished last
   completed: Set<OrderId> = Set(),
 }
+
+type Errand { is_work: Bool, orders: Set<OrderId> }
 
 fn orders_in(message: Message) -> Set<OrderId> {
   match message.body {
@@ -221,11 +224,15 @@ fn Census.observe(edit self, event: Event) {
     }
     :sent(message) => {
       expect @batch.has_all(orders_in(message))
-      @unaccepted[message.id] = message
+      is_work = message.body is :work(_, _)
+      @unaccepted[message.id] = Errand {
+        is_work,
+        orders: if is_work { @batch } else { orders_in(message) },
+      }
     }
     :accepted(node, id) => {
-      message = @unaccepted.swap_remove(id) else panic("a message was accepted twice")
-      if message.body is :work(_, _) { @queues[node].push(orders_in(message)) }
+      errand = @unaccepted.swap_remove(id) else panic("a message was accepted twice")
+      if errand.is_work { @queues[node].push(errand.orders) }
     }
     :ignored_repeat(_, id) => expect not @unaccepted.has(id)
     :completed(order) => {
@@ -238,7 +245,7 @@ fn Census.observe(edit self, event: Event) {
 
 fn Census.is_busy_with(self, order: OrderId) -> Bool {
   @queues.any(queue => queue.any(job => job.has(order)))
-    or @unaccepted.any((_, message) => orders_in(message).has(order))
+    or @unaccepted.any((_, errand) => errand.orders.has(order))
 }
 
 // Runs to the end, and compares what each origin says with the census after every step.
