@@ -6,7 +6,23 @@ import ./shares { NodeId, OrderId, Shares }
 pub data MessageId { sender: NodeId, number: Size }
 
 // Work to do for one or more orders. `hops` counts the messages in the chain that led to it.
-pub data Job { shares: Shares, hops: Size }
+pub type Job { pub readonly shares: Shares, pub readonly hops: Size }
+  // No origin would wait for a job that held no credit.
+  claim not @shares.by_order.is_empty()
+
+pub fn Job.new(take shares: Shares, hops: Size) -> Job {
+  proved require any order: OrderId { shares.grains(order) > 0 }
+  claim identical(result.shares, shares) and result.hops == hops
+
+  Job { shares, hops }
+}
+
+// One of the orders that this job is for.
+pub spec fn Job.first_order(self) -> OrderId {
+  claim @shares.grains(result) > 0
+
+  @shares.by_order.entry_list()[0].key
+}
 
 pub type Body = work(to: NodeId, job: Job) | credit_return(order: OrderId, amount: Credit)
 

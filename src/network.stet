@@ -209,3 +209,23 @@ pub fn Network.outstanding(self, order: OrderId) -> Credit {
 
   @nodes[order.origin].outstanding(order)
 }
+
+// The harm that credit is there to prevent, stated without it: once every order is complete, no
+// node has a job of any kind, and no message is still to be accepted.
+pub proof fn nothing_outlives_the_orders(network: Network) {
+  require every order: OrderId {
+    if network.is_placed(order) { network.nodes[order.origin].is_complete(order) }
+  }
+
+  claim every node in network.nodes { node.jobs.is_empty() }
+  claim every node in network.nodes {
+    every _, message in node.outbox { network.nodes[message.recipient()].accepted.has(message.id) }
+  }
+
+  prove every order: OrderId { network.unfinished_grains(order) == 0 }
+  prove every node in network.nodes { node.jobs.is_empty() } by {
+    idle_without_credit(network, node)
+  }
+
+  prove every id, _ in network.in_transit { false } by { carries_credit(network, id) }
+}

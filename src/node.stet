@@ -17,6 +17,10 @@ pub type Node {
     number < @sent_count and sent.id == MessageId { sender: @id, number }
   }
 
+  claim every _, sent in @outbox {
+    if sent.body is :credit_return(_, amount) { amount.grains() > 0 }
+  }
+
 // The credit that this node's unfinished jobs hold.
 pub spec fn Node.held_grains(self, order: OrderId) -> Int {
   claim result >= 0
@@ -57,7 +61,7 @@ pub fn Node.place_order(edit self) -> OrderId {
 
   order = OrderId { origin: @id, number: @order_count }
   @order_count += 1
-  @jobs.push_back(Job { shares: Shares.whole(order), hops: 0 })
+  @jobs.push_back(Job(Shares.whole(order), 0))
   order
 }
 
@@ -137,6 +141,7 @@ pub fn Node.finish(edit self, count: Size, targets: [NodeId]) -> List<Message> {
 
   hops = @batch_hops(count)
   batch = take_batch(edit @jobs, count)
+  prove batch.grains((old @jobs)[0].first_order()) > 0
   bodies = if targets.is_empty() { returns_of(batch) } else { follow_ups(batch, hops + 1, targets) }
 
   var messages = List<Message>()
@@ -222,6 +227,7 @@ fn take_batch(edit jobs: Deque<Job>, count: Size) -> Shares {
 
 fn follow_ups(batch: Shares, hops: Size, targets: [NodeId]) -> List<Body> {
   require targets.size >= 1
+  proved require any order: OrderId { batch.grains(order) > 0 }
   claim result.size == targets.size
   claim every at, body in result {
     body is :work(to, job)
@@ -240,7 +246,7 @@ fn follow_ups(batch: Shares, hops: Size, targets: [NodeId]) -> List<Body> {
       bodies.sum(body => body.grains(order)) == parts[..at].sum(part => part.grains(order))
     }
 
-    bodies.push(:work(targets[at], Job { shares, hops }))
+    bodies.push(:work(targets[at], Job(shares, hops)))
   }
 
   bodies

@@ -50,3 +50,30 @@ proof fn only_placed_orders_are_held(network: Network, at: NodeId) {
     if network.nodes[at].held_grains(order) > 0 { network.is_placed(order) }
   }
 }
+
+proof fn idle_without_credit(network: Network, node: Node) {
+  require any each in network.nodes { identical(each, node) }
+  require every order: OrderId { network.unfinished_grains(order) == 0 }
+  claim node.jobs.is_empty()
+
+  if not node.jobs.is_empty() {
+    order = node.jobs[0].first_order()
+    prove node.held_grains(order) > 0
+    prove network.unfinished_grains(order) > 0
+  }
+}
+
+proof fn carries_credit(network: Network, id: MessageId) {
+  require network.in_transit.has(id)
+  claim any order: OrderId { network.unfinished_grains(order) > 0 }
+
+  if network.in_transit.get(id) is some(message) {
+    order = match message.body {
+      :work(_, job) => job.first_order()
+      :credit_return(returned, _) => returned
+    }
+
+    prove message.body.grains(order) > 0
+    prove network.unfinished_grains(order) > 0
+  }
+}
