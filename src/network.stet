@@ -2,7 +2,7 @@
 // repeated or delivered, and when each node works, so the claims here hold under any schedule.
 import ./credit { Credit, unit }
 import ./message { Message, MessageId }
-import ./node { Node }
+import ./node { Node, follows_from }
 import ./shares { NodeId, OrderId }
 
 part proofs/network
@@ -49,6 +49,8 @@ pub type Network {
     }
   }
 
+  claim every ticket, _ in @wire { ticket < @next_ticket }
+
 pub spec fn Network.is_placed(self, order: OrderId) -> Bool {
   order.origin < @nodes.size and order.number < @nodes[order.origin].order_count
 }
@@ -68,6 +70,10 @@ spec fn Network.returned_grains(self, order: OrderId) -> Int {
   if order.origin < @nodes.size { @nodes[order.origin].returned.grains(order) } else { 0 }
 }
 
+pub spec fn Network.has_accepted(self, message: Message) -> Bool {
+  message.recipient() < @nodes.size and @nodes[message.recipient()].accepted.has(message.id)
+}
+
 spec fn Network.was_sent(self, id: MessageId) -> Bool {
   id.sender < @nodes.size and id.number < @nodes[id.sender].sent_count
 }
@@ -84,7 +90,8 @@ spec fn Network.is_genuine(self, message: Message) -> Bool {
 }
 
 pub fn Network.new(node_count: Size) -> Network {
-  claim result.nodes.size == node_count
+  claim result.nodes.size == node_count and result.wire.is_empty()
+  claim every order: OrderId { not result.is_placed(order) }
 
   var nodes = List<Node>()
   for id in 0..node_count {
@@ -110,9 +117,23 @@ pub fn Network.new(node_count: Size) -> Network {
   }
 }
 
+spec fn differs_only_at(before: Network, after: Network, at: NodeId) -> Bool {
+  after.nodes.size == before.nodes.size and every other in 0..before.nodes.size {
+    other == at or identical(after.nodes[other], before.nodes[other])
+  }
+}
+
 pub fn Network.place_order(edit self, origin: NodeId) -> OrderId {
   require origin < @nodes.size
   claim not (old self).is_placed(result) and @is_placed(result)
+  claim result.origin == origin and differs_only_at(old self, self, origin)
+  claim identical(@wire, old @wire)
+
+  // All of the new order's unit is outstanding, and no other order is touched.
+  claim every order: OrderId {
+    @unfinished_grains(order)
+      == if order == result { unit() } else { (old self).unfinished_grains(order) }
+  }
 
   @nodes[origin].place_order()
 }
@@ -121,6 +142,24 @@ pub fn Network.place_order(edit self, origin: NodeId) -> OrderId {
 pub fn Network.finish(edit self, at: NodeId, count: Size, targets: [NodeId]) -> List<Message> {
   require at < @nodes.size, 1 <= count <= @nodes[at].jobs.size
   require targets.all(target => target < @nodes.size)
+  claim differs_only_at(old self, self, at) and identical(@wire, old @wire)
+  claim identical(@nodes[at].jobs.items(), (old @nodes)[at].jobs.items()[count..])
+  claim if targets.size > 0 { result.size == targets.size }
+  claim every i, sent in result {
+    follows_from((old @nodes)[at].jobs.items()[..count], targets.get(i), sent.body)
+  }
+
+  // Each message can be transmitted, and won't be taken for a repeat.
+  claim every sent in result {
+    sent.id.sender == at
+      and identical(@nodes[at].outbox.get(sent.id.number), some(sent))
+      and not @has_accepted(sent)
+  }
+
+  // Credit that's sent back doesn't count until it arrives.
+  claim every order: OrderId {
+    @unfinished_grains(order) == (old self).unfinished_grains(order)
+  }
 
   proof only_placed_orders_are_held(self, at)
   messages = @nodes[at].finish(count, targets)
@@ -140,8 +179,17 @@ spec fn with_messages(
 // Puts a copy of a message from its sender's outbox on the wire.
 pub fn Network.transmit(edit self, id: MessageId) -> Ticket {
   require id.sender < @nodes.size, @nodes[id.sender].outbox.has(id.number)
+  claim identical(@nodes, old @nodes) and adds_only(old @wire, @wire, result)
+  claim @wire[result] is :message(sent) and identical(sent, @nodes[id.sender].outbox[id.number])
 
   put(edit @wire, edit @next_ticket, :message(@nodes[id.sender].outbox[id.number]))
+}
+
+// The wire has one new packet, and keeps all that it had.
+spec fn adds_only(before: Map<Ticket, Packet>, after: Map<Ticket, Packet>, added: Ticket) -> Bool {
+  not before.has(added) and after.has(added) and every other: Ticket {
+    other == added or identical(after.get(other), before.get(other))
+  }
 }
 
 fn put(edit wire: Map<Ticket, Packet>, edit next_ticket: Ticket, take packet: Packet) -> Ticket {
@@ -154,11 +202,20 @@ fn put(edit wire: Map<Ticket, Packet>, edit next_ticket: Ticket, take packet: Pa
 // Puts a second copy of a packet on the wire.
 pub fn Network.repeat(edit self, ticket: Ticket) -> Ticket {
   require @wire.has(ticket)
+  claim identical(@nodes, old @nodes) and adds_only(old @wire, @wire, result)
+  claim identical(@wire[result], @wire[ticket])
 
   put(edit @wire, edit @next_ticket, @wire[ticket])
 }
 
-pub fn Network.lose(edit self, ticket: Ticket) { _ = @wire.swap_remove(ticket) }
+pub fn Network.lose(edit self, ticket: Ticket) {
+  claim identical(@nodes, old @nodes) and not @wire.has(ticket)
+  claim every other: Ticket {
+    other == ticket or identical(@wire.get(other), (old @wire).get(other))
+  }
+
+  _ = @wire.swap_remove(ticket)
+}
 
 pub type Delivery =
   | accepted(acknowledgment: Ticket)
