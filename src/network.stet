@@ -51,6 +51,27 @@ pub type Network {
 
   claim every ticket, _ in @wire { ticket < @next_ticket }
 
+  // No step forgets a message, so a copy is known for a repeat however late it comes.
+  claim every method {
+    every message: Message {
+      if (old self).has_accepted(message) { @has_accepted(message) }
+    }
+  }
+
+  // What's outstanding never grows, and a complete order stays complete.
+  claim every method {
+    every order: OrderId {
+      if (old self).is_placed(order) {
+        @is_placed(order) and @unfinished_grains(order) <= (old self).unfinished_grains(order)
+      }
+    }
+  }
+  claim every method {
+    every order: OrderId {
+      if (old self).returned_grains(order) == unit() { @returned_grains(order) == unit() }
+    }
+  }
+
 pub spec fn Network.is_placed(self, order: OrderId) -> Bool {
   order.origin < @nodes.size and order.number < @nodes[order.origin].order_count
 }
@@ -145,6 +166,7 @@ pub fn Network.finish(edit self, at: NodeId, count: Size, targets: [NodeId]) -> 
   claim differs_only_at(old self, self, at) and identical(@wire, old @wire)
   claim identical(@nodes[at].jobs.items(), (old @nodes)[at].jobs.items()[count..])
   claim if targets.size > 0 { result.size == targets.size }
+  claim every i, target in targets { result[i].recipient() == target }
   claim every i, sent in result {
     follows_from((old @nodes)[at].jobs.items()[..count], targets.get(i), sent.body)
   }
@@ -225,6 +247,31 @@ pub type Delivery =
 // Hands a packet to the node that it's for. That node answers a message with an acknowledgment.
 pub fn Network.deliver(edit self, ticket: Ticket) -> Delivery {
   require @wire.has(ticket)
+  claim not @wire.has(ticket)
+
+  // A message is accepted the first time that it arrives, and after that it changes no node.
+  claim if (old @wire)[ticket] is :message(message) {
+    if (old self).has_accepted(message) {
+      result is :ignored_repeat(_) and identical(@nodes, old @nodes)
+    } else {
+      result is :accepted(_) and takes_in(old self, self, message)
+    }
+  }
+
+  // Even a repeat is acknowledged, or its sender might never stop.
+  claim if (old @wire)[ticket] is :message(message) {
+    result is :accepted(reply) | :ignored_repeat(reply)
+      and @wire.get(reply) is some(:acknowledgment(id))
+      and id == message.id
+  }
+
+  claim if (old @wire)[ticket] is :acknowledgment(id) {
+    result is :acknowledged and clears(old self, self, id)
+  }
+
+  claim every other, packet in old @wire {
+    other == ticket or identical(@wire.get(other), some(packet))
+  }
 
   packet = @wire.swap_remove(ticket) else panic("the packet is on the wire")
   match packet {
@@ -239,6 +286,36 @@ pub fn Network.deliver(edit self, ticket: Ticket) -> Delivery {
       :acknowledged
     }
   }
+}
+
+// Work joins its recipient's queue, and a return is counted in full, for its own order alone.
+spec fn takes_in(before: Network, after: Network, message: Message) -> Bool {
+  at = message.recipient()
+  after.has_accepted(message)
+    and differs_only_at(before, after, at)
+    and identical(after.nodes[at].outbox, before.nodes[at].outbox)
+    and match message.body {
+      :work(_, job) =>
+        identical(after.nodes[at].jobs.items(), before.nodes[at].jobs.items() + [job])
+      :credit_return(_, _) => identical(after.nodes[at].jobs.items(), before.nodes[at].jobs.items())
+    }
+    and every order: OrderId {
+      after.returned_grains(order)
+        == before.returned_grains(order) + message.body.return_grains(order)
+    }
+}
+
+// An acknowledgment takes its message out of the sender's outbox, and moves no credit.
+spec fn clears(before: Network, after: Network, id: MessageId) -> Bool {
+  if id.sender >= before.nodes.size or not differs_only_at(before, after, id.sender) {
+    return false
+  }
+
+  was = before.nodes[id.sender]
+  now = after.nodes[id.sender]
+  not now.outbox.has(id.number)
+    and identical(now.jobs, was.jobs)
+    and identical(now.returned, was.returned)
 }
 
 // True if some job, or some message that hasn't been accepted yet, is for this order.

@@ -18,6 +18,23 @@ test "a message whose acknowledgment was lost is sent again, and counts once" {
   expect "{network.outstanding(order)}" == "1/2" and not network.is_complete(order)
 }
 
+test "copies that arrive after an order is complete start nothing and count for nothing" {
+  var network = Network(2)
+  order = network.place_order(0)
+  work = network.finish(0, 1, [1])[0].id
+  late_work = network.transmit(work)
+  network.carry(work)
+  credit_return = network.finish(1, 1, [])[0].id
+  late_return = network.transmit(credit_return)
+  network.carry(credit_return)
+  expect network.is_complete(order)
+
+  for late in [network.repeat(late_return), late_return, late_work] {
+    expect network.deliver(late) is :ignored_repeat(_)
+    expect network.is_complete(order) and network.nodes.all(node => node.jobs.is_empty())
+  }
+}
+
 type Three = Int where 0 <= it <= 2
 
 type Move =
