@@ -5,7 +5,7 @@ import os
 import re
 import subprocess
 import sys
-from collections import Counter, defaultdict, deque
+from collections import Counter, defaultdict, deque, namedtuple
 from fractions import Fraction
 from pathlib import Path
 
@@ -21,60 +21,174 @@ def run(scenario, *options):
     return done.stdout.splitlines()
 
 
-def audit(lines):
-    """Follows every share through a trace, and compares the report with what came back."""
-    queues, unaccepted = defaultdict(deque), {}
-    returned, completed_at = {}, {}
-    unsent = Counter()  # what the batch that finished last has yet to pass on
-    reported, located = {}, Counter()
-    for line in lines:
-        if sent := re.fullmatch(r"\[\d+\] (\S+) goes to \S+: (work with|return of) (.*)", line):
-            pairs = (share.split(" of ") for share in sent[3].split(", "))
-            shares = {order: Fraction(amount) for amount, order in pairs}
-            assert all(amount > 0 for amount in shares.values()), line
-            unsent.subtract(shares)
-            unaccepted[sent[1]] = (sent[2], shares)
-            continue
+Message = namedtuple("Message", "sender recipient is_work shares")
 
-        assert not any(unsent.values()), f"credit was created or lost before: {line}"
-        if found := re.fullmatch(r"\[\d+\] (\S+) starts (\S+)", line):
-            queues[found[1]].append({found[2]: 1})
-            returned[found[2]] = 0
-        elif found := re.fullmatch(r"\[\d+\] (\S+) finishes (\d+) jobs?", line):
-            for _ in range(int(found[2])):
-                unsent.update(queues[found[1]].popleft())
-        elif found := re.fullmatch(r"\[(\d+)\] (\S+) accepts (\S+)", line):
-            kind, shares = unaccepted.pop(found[3])
-            if kind == "work with":
-                queues[found[2]].append(shares)
-                continue
-            for order, amount in shares.items():
-                returned[order] += amount
-                if returned[order] == 1:
-                    completed_at[order] = found[1]
-        elif found := re.fullmatch(r"(\S+): (.*)", line):
-            last_reported = found[1]
-            reported[last_reported] = found[2]
-        elif line.startswith("  "):
-            located[last_reported] += Fraction(line.split()[0])
 
-    assert returned.keys() <= reported.keys()
-    for order, status in reported.items():
-        if order not in returned:
-            assert status == "not placed", (order, status)
-        elif returned[order] == 1:
-            assert status == f"complete at tick {completed_at[order]}", (order, status)
+class Ledger:
+    """Follows every share through a trace. Each method takes one kind of line, as in EVENTS."""
+
+    def __init__(self, scenario):
+        self.origins = {order["name"]: order["origin"] for order in scenario["orders"]}
+        self.queues = defaultdict(deque)  # the shares in each job at each service
+        self.messages = {}  # all that were ever sent, by label
+        self.accepted = set()
+        self.returned, self.completed_at, self.announced = {}, {}, set()
+        self.down = set()
+        self.batch = set()  # the orders in the batch that finished last
+        self.unsent = Counter()  # what that batch has yet to pass on
+
+    def read(self, line):
+        tick, text = re.fullmatch(r"\[(\d+)\] (.*)", line).groups()
+        self.now = int(tick)
+        [(handle, found)] = [
+            (handle, found) for form, handle in EVENTS if (found := re.fullmatch(form, text))
+        ]
+        if handle is not Ledger.send:
+            assert not any(self.unsent.values()), f"credit was created or lost before: {line}"
+        handle(self, *found.groups())
+
+    def start(self, service, order):
+        assert service == self.origins[order] and order not in self.returned
+        self.queues[service].append({order: 1})
+        self.returned[order] = 0
+
+    def finish(self, service, count):
+        self.unsent = Counter()
+        for _ in range(int(count)):
+            self.unsent.update(self.queues[service].popleft())
+        self.batch = set(self.unsent)
+
+    def send(self, label, sender, recipient, kind, contents):
+        pairs = (share.split(" of ") for share in contents.split(", "))
+        shares = {order: Fraction(amount) for amount, order in pairs}
+        assert all(amount > 0 for amount in shares.values()) and label not in self.messages
+        is_work = kind == "work with"
+        if is_work:
+            assert shares.keys() == self.batch
         else:
-            assert status == f"{1 - returned[order]} outstanding", (order, status)
-        assert located[order] == 1 - returned.get(order, 1), order
+            assert [self.origins[order] for order in shares] == [recipient]
+        self.unsent.subtract(shares)
+        self.messages[label] = Message(sender, recipient, is_work, shares)
+
+    def accept(self, service, label):
+        message = self.messages[label]
+        assert service == message.recipient and label not in self.accepted
+        self.accepted.add(label)
+        if message.is_work:
+            self.queues[service].append(message.shares)
+            return
+        for order, amount in message.shares.items():
+            self.returned[order] += amount
+            if self.returned[order] == 1:
+                self.completed_at[order] = self.now
+
+    def ignore(self, service, label):
+        assert service == self.messages[label].recipient and label in self.accepted
+
+    def announce(self, service, order):
+        assert service == self.origins[order] and self.completed_at[order] == self.now
+        assert order not in self.announced
+        self.announced.add(order)
+
+    def send_again(self, label):
+        assert label in self.messages
+
+    def lose(self, label):
+        assert label in self.messages
+
+    def lose_acknowledgment(self, label):
+        assert label in self.accepted
+
+    def crash(self, service):
+        assert service not in self.down
+        self.down.add(service)
+
+    def restart(self, service):
+        self.down.remove(service)
+
+    def status(self, order):
+        if order not in self.returned:
+            return "not placed"
+        if self.returned[order] == 1:
+            return f"complete at tick {self.completed_at[order]}"
+        return f"{1 - self.returned[order]} outstanding"
+
+    def places(self, order):
+        """The lines that should say where the order's credit is, sorted."""
+        amounts = Counter()
+        for service, queue in self.queues.items():
+            amounts[f"held by {self.name(service)}"] += sum(job.get(order, 0) for job in queue)
+        for label, message in self.messages.items():
+            if label not in self.accepted:
+                verb = "going" if message.is_work else "returning"
+                place = f"{verb} from {self.name(message.sender)} to {self.name(message.recipient)}"
+                amounts[place] += message.shares.get(order, 0)
+
+        assert sum(amounts.values()) == 1 - self.returned.get(order, 1), order
+        return sorted(f"  {amount} {place}" for place, amount in amounts.items() if amount)
+
+    def name(self, service):
+        return f"{service} (down)" if service in self.down else service
+
+
+EVENTS = [
+    (r"(\S+) starts (\S+)", Ledger.start),
+    (r"(\S+) finishes (\d+) jobs?", Ledger.finish),
+    (r"((\S+)#\d+) goes to (\S+): (work with|return of) (.*)", Ledger.send),
+    (r"(\S+) accepts (\S+)", Ledger.accept),
+    (r"(\S+) ignores a repeat of (\S+)", Ledger.ignore),
+    (r"(\S+) has all of (\S+) back", Ledger.announce),
+    (r"(\S+) is sent again", Ledger.send_again),
+    (r"(\S+) is lost", Ledger.lose),
+    (r"the acknowledgment of (\S+) is lost", Ledger.lose_acknowledgment),
+    (r"(\S+) crashes", Ledger.crash),
+    (r"(\S+) restarts", Ledger.restart),
+]
+
+forms_seen = set()  # the kinds of line on where credit is that the audits have met
+
+
+def audit(scenario, *options):
+    """Compares the whole report with what the trace says has happened."""
+    ledger, report = Ledger(scenario), []
+    for line in run(scenario, "--trace", *options):
+        if line.startswith("["):
+            try:
+                ledger.read(line)
+            except Exception as error:
+                raise AssertionError(f"{line}, with {options} and {scenario}") from error
+        elif line.startswith("  "):
+            report[-1][1].append(line)
+            forms_seen.add(tuple(re.findall(r"held|going|returning| to |\(down\)", line)))
+        else:
+            report.append((line, []))
+
+    assert not any(ledger.unsent.values()) and ledger.announced == ledger.completed_at.keys()
+    reported = [(status, sorted(places)) for status, places in report]
+    expected = [(f"{name}: {ledger.status(name)}", ledger.places(name)) for name in ledger.origins]
+    assert reported == expected, (reported, expected, options, scenario)
 
 
 shop = json.loads((Path(__file__).parent.parent / "examples/shop.json").read_text())
 stormy = {**shop, "network": {"loss_percent": 50, "repeat_percent": 80, "crash_percent": 20}}
 for seed in range(40):
     for scenario in (shop, stormy):
-        audit(run(scenario, "--trace", "--seed", seed))
-        audit(run(scenario, "--trace", "--seed", seed, "--until", 30 * seed))
+        audit(scenario, "--seed", seed)
+        audit(scenario, "--seed", seed, "--until", 30 * seed)
+        audit(scenario, "--seed", seed, "--until", 100 + 5 * seed)
+
+# Each kind of place was met, with every choice of its services being down.
+assert len(forms_seen) == 2 + 4 + 4, forms_seen
+
+# README.md shows this run.
+assert run(shop) == [
+    "boots: complete at tick 148",
+    "kettle: complete at tick 226",
+    "lamp: 5/16 outstanding",
+    "  5/16 going from packer to courier (down)",
+    "atlas: 1/8 outstanding",
+    "  1/8 going from packer to courier (down)",
+]
 
 faults = {"loss_percent": 10, "repeat_percent": 20}
 one_order = [{"name": "A", "origin": "first"}]
