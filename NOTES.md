@@ -24,7 +24,8 @@
 - `batch_wait` starts when the service is free and has a job waiting, and starts over after a crash.
 - An order whose origin is down is placed when that restarts. It's reported as "not placed" if that
   never happens, or if `--until` comes first.
-- A service is down from tick `at` until tick `at + down_for`, and until all overlapping outages end.
+- A service is down from tick `at` until tick `at + down_for`, and until all outages that overlap
+  or meet have ended.
 - A message is sent again just after the slowest possible round trip, and when its sender restarts.
   Retries pause while the recipient is down, so a run ends even if a service never comes back.
 - Returns and acknowledgments cross the network like any other packet, even from a node to itself.

@@ -53,9 +53,13 @@ pub type Simulation {
 pub fn Simulation.new(take scenario: Scenario, seed: Int) -> Simulation {
   var agenda = Agenda<Action>()
   for crash in scenario.plan.crashes {
-    node = scenario.node_of(crash.service)
-    agenda.after(crash.at, :crash(node))
-    if crash.down_for is some(ticks) { agenda.after(crash.at + ticks, :restart(node)) }
+    agenda.after(crash.at, :crash(scenario.node_of(crash.service)))
+  }
+
+  // Within a tick, restarts come after crashes, so a node can't act between two outages that meet.
+  for crash in scenario.plan.crashes {
+    ticks = crash.down_for else continue
+    agenda.after(crash.at + ticks, :restart(scenario.node_of(crash.service)))
   }
 
   for index, order in scenario.plan.orders { agenda.after(order.at, :place(index)) }

@@ -111,11 +111,15 @@ test "a long queue is taken one full batch at a time" {
   expect simulation.orders_at(none) == "done at 10, done at 20, done at 20, done at 30"
 }
 
-// Runs to the end, and counts the events of one kind.
+// Runs to the end, and returns the tick of each event of one kind.
+fn Simulation.ticks_of(edit self, is_wanted: fn(Event) -> Bool) -> List<Tick> {
+  var ticks = List<Tick>()
+  while @step(none) is some(events) { ticks.grow_by(events.count(is_wanted), @now()) }
+  ticks
+}
+
 fn Simulation.count_events(edit self, is_wanted: fn(Event) -> Bool) -> Int {
-  var count = 0
-  while @step(none) is some(events) { count += events.count(is_wanted) }
-  count
+  @ticks_of(is_wanted).size
 }
 
 fn with_faults(json: Str, faults: Str) -> Text {
@@ -173,6 +177,14 @@ test "an order waits for its origin, until the last of its outages ends" {
   var simulation = start(with_crashes(two_regions, crashes))
   expect simulation.orders_at(99) == "not placed"
   expect simulation.orders_at(none) == "done at 162"
+}
+
+test "a service stays down if one outage begins just as another ends" {
+  earlier = `{"service": "shop", "at": 12, "down_for": 8}`
+  later = `{"service": "shop", "at": 20, "down_for": 80}`
+  var simulation =
+    start(with_crashes(two_regions, each("{earlier}, {later}", "{later}, {earlier}")))
+  expect simulation.ticks_of(event => event is :restarted(_)) == [100]
 }
 
 test "a crash of any service at any tick only delays the orders" {
@@ -336,6 +348,36 @@ test "at every step, the credit that can be found adds up to what's outstanding"
       }
 
       expect total == simulation.network.outstanding(order)
+    }
+  }
+}
+
+// The node that has to be running for this to happen.
+fn actor(event: Event) -> NodeId? {
+  match event {
+    :placed(order) | :completed(order) => order.origin
+    :finished(node, _) | :accepted(node, _) | :ignored_repeat(node, _) | :restarted(node) => node
+    :sent(message) => message.id.sender
+    :sent_again(id) => id.sender
+    :lost(_) | :crashed(_) => none
+  }
+}
+
+test "a service does nothing during an outage, or between a crash and its restart" (
+  world: World,
+  seed: Int,
+) {
+  var simulation = Simulation(Scenario(world.plan()), seed), is_down = [false; 3]
+  while simulation.step(none) is some(events) {
+    now = simulation.now()
+    for event in events {
+      if event is :crashed(node) { is_down[node] = true }
+      if event is :restarted(node) { is_down[node] = false }
+      node = actor(event) else continue
+      expect not is_down[node]
+      expect not world.crashes.any(
+        ((id, at, down_for)) => id == node and at <= now < Int(at) + down_for
+      )
     }
   }
 }
