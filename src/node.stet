@@ -177,10 +177,20 @@ pub fn Node.finish(edit self, count: Size, targets: [NodeId]) -> List<Message> {
 // The length of the longest chain that led to one of the oldest `count` jobs.
 pub fn Node.batch_hops(self, count: Size) -> Size {
   require count <= @jobs.size
+  claim if count > 0 { is_longest_chain(result, @jobs.items()[..count]) }
 
   var longest: Size = 0
-  for at in 0..count { longest = max(longest, @jobs[at].hops) }
+  for at in 0..count {
+    invariant if at == 0 { longest == 0 } else { is_longest_chain(longest, @jobs.items()[..at]) }
+
+    longest = max(longest, @jobs[at].hops)
+  }
+
   longest
+}
+
+pub spec fn is_longest_chain(hops: Int, batch: [Job]) -> Bool {
+  (every job in batch { job.hops <= hops }) and any job in batch { job.hops == hops }
 }
 
 // What a batch may send. Work goes to its target, and holds some credit of every order in the batch
@@ -188,9 +198,11 @@ pub fn Node.batch_hops(self, count: Size) -> Size {
 // holds of one order goes back.
 pub spec fn follows_from(batch: [Job], target: NodeId?, body: Body) -> Bool {
   match body {
-    :work(to, job) => target == to and every order: OrderId {
-      (job.shares.grains(order) > 0) == (total_grains(batch, order) > 0)
-    }
+    :work(to, job) => target == to
+      and is_longest_chain(job.hops - 1, batch)
+      and every order: OrderId {
+        (job.shares.grains(order) > 0) == (total_grains(batch, order) > 0)
+      }
     :credit_return(order, amount) =>
       target is none and amount.grains() == total_grains(batch, order) and amount.grains() > 0
   }
@@ -232,6 +244,7 @@ fn follow_ups(batch: Shares, hops: Size, targets: [NodeId]) -> List<Body> {
   claim every at, body in result {
     body is :work(to, job)
       and to == targets[at]
+      and job.hops == hops
       and every order: OrderId { (job.shares.grains(order) > 0) == (batch.grains(order) > 0) }
   }
 

@@ -122,6 +122,62 @@ fn Simulation.count_events(edit self, is_wanted: fn(Event) -> Bool) -> Int {
   @ticks_of(is_wanted).size
 }
 
+// Runs to the end, and names the recipient of each piece of work that one node sends.
+fn Simulation.work_sent_by(edit self, sender: NodeId) -> Text {
+  var names = List<Text>()
+  while @step(none) is some(events) {
+    for event in events {
+      if event is :sent(message) and message.id.sender == sender and message.body is :work(to, _) {
+        names.push(@scenario.name_of(to))
+      }
+    }
+  }
+
+  names.join(" ")
+}
+
+test "a batch counts as its longest chain, and skips only the routes whose limit that reaches" {
+  // A reaches the packer at tick 2, after one hop. B starts there, with none.
+  json = `
+    {
+      "services": [
+        {
+          "name": "packer", "batch_size": 2, "batch_wait": 9,
+          "sends": [{"to": "van", "max_hops": 1}, {"to": "mail", "max_hops": 2}]
+        },
+        {"name": "shop", "sends": [{"to": "packer"}]},
+        {"name": "van"},
+        {"name": "mail"}
+      ],
+      "orders": [{"name": "A", "origin": "shop"}, {"name": "B", "origin": "packer", "at": TICK}],
+      "network": {"local_delay": {"min": 1, "max": 1}}
+    }
+    `
+  (tick, expected) = each(("0", "mail"), ("5", "mail"), ("50", "mail van mail"))
+  var simulation = start(json.replace("TICK", tick))
+  expect simulation.work_sent_by(0) == expected
+}
+
+test "a route sends any number of messages in its range, and no other" {
+  json = `
+    {
+      "services": [
+        {"name": "shop", "sends": [{"to": "a", "count": {"min": 1, "max": 3}}, {"to": "b"}]},
+        {"name": "a"},
+        {"name": "b"}
+      ],
+      "orders": [{"name": "A", "origin": "shop"}]
+    }
+    `
+  var seen = Set<Text>()
+  for seed in 0..50 {
+    var simulation = start(json, seed)
+    seen.add(simulation.work_sent_by(0))
+  }
+
+  expect seen.keys().sorted() == ["a a a b", "a a b", "a b"]
+}
+
 fn with_faults(json: Str, faults: Str) -> Text {
   json.replace(`"network": {`, `"network": {` + faults + ",")
 }
