@@ -101,3 +101,44 @@ test "the trace shows each order's share of a batch" with scenarios {
     expect run_command("--trace --until 50", input: input) == CommandResult { stdout: expected }
   })
 }
+
+test "the trace shows what each outage loses, and when that's sent again" with scenarios {
+  input = `
+    {
+      "services": [
+        {"name": "shop", "region": "eu", "sends": [{"to": "stock"}]},
+        {"name": "stock", "region": "us", "work_ticks": 100}
+      ],
+      "orders": [{"name": "A", "origin": "shop"}],
+      "crashes": [
+        {"service": "shop", "at": 55, "down_for": 10},
+        {"service": "shop", "at": 160, "down_for": 5}
+      ],
+      "network": {"remote_delay": {"min": 30, "max": 30}}
+    }
+    `
+  expected = """
+    [0] shop starts A
+    [1] shop finishes 1 job
+    [1] shop#0 goes to stock: work with 1 of A
+    [31] stock accepts shop#0
+    [55] shop crashes
+    [61] the acknowledgment of shop#0 is lost
+    [65] shop restarts
+    [65] shop#0 is sent again
+    [95] stock ignores a repeat of shop#0
+    [131] stock finishes 1 job
+    [131] stock#0 goes to shop: return of 1 of A
+    [160] shop crashes
+    [161] stock#0 is lost
+    [165] shop restarts
+    [192] stock#0 is sent again
+    [222] shop accepts stock#0
+    [222] shop has all of A back
+    A: complete at tick 222
+
+    """
+  with_tool(() => {
+    expect run_command("--trace", input: input) == CommandResult { stdout: expected }
+  })
+}

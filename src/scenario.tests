@@ -34,6 +34,14 @@ test "a bad value is refused with its place" {
   expect complaint(`{"name": "a", "batch_size": 0}`).starts_with(`"services[0].batch_size"`)
 }
 
+test "a blank name is refused, and so is a number over 2^56" {
+  expect complaint(each(`{"name": ""}`, `{"name": " "}`))
+    == `"services[0].name": must be one line of printable text`
+  expect complaint(`{"name": "a", "work_ticks": 72057594037927936}`) == "none"
+  expect complaint(`{"name": "a", "work_ticks": 72057594037927937}`)
+    .starts_with(`"services[0].work_ticks"`)
+}
+
 expect Scenario.read(
   `{"services": [], "orders": [], "network": {"loss_percent": 100}}`
 ) fails json.Error { path: "network.loss_percent", .. }

@@ -243,6 +243,68 @@ test "a service stays down if one outage begins just as another ends" {
   expect simulation.ticks_of(event => event is :restarted(_)) == [100]
 }
 
+test "a batch's wait isn't extended by later jobs, but starts over after a crash" {
+  json = `
+    {
+      "services": [{"name": "shop", "batch_size": 3, "batch_wait": 50}],
+      "orders": [{"name": "A", "origin": "shop"}, {"name": "B", "origin": "shop", "at": 10}],
+      "network": {}
+    }
+    `
+  (crash, finished_at) = each(("", 51), (`{"service": "shop", "at": 20, "down_for": 5}`, 76))
+  var simulation = start(with_crashes(json, crash))
+  expect simulation.ticks_of(event => event is :finished(_, _)) == [finished_at]
+}
+
+// One order sends a message across regions at tick 1, and its credit comes back much later.
+const one_hop = `
+  {
+    "services": [
+      {"name": "shop", "region": "eu", "sends": [{"to": "stock"}]},
+      {"name": "stock", "region": "us", "work_ticks": 1000}
+    ],
+    "orders": [{"name": "A", "origin": "shop"}],
+    "network": {"remote_delay": {"min": 27, "max": 30}}
+  }
+  `
+
+test "a packet takes any time in its range, and no other" {
+  var seen = Set<Tick>()
+  for seed in 0..50 {
+    var simulation = start(one_hop, seed)
+    seen.extend(simulation.ticks_of(event => event is :accepted(1, _)))
+  }
+
+  expect seen.keys().sorted() == [28, 29, 30, 31]
+}
+
+test "a message is sent again after the slowest round trip, or once its recipient is back" {
+  (down_for, again_at) = each((40, 62), (500, 500))
+  crash = "\{\"service\": \"stock\", \"at\": 0, \"down_for\": {down_for}}"
+  var simulation = start(with_crashes(one_hop, crash))
+  expect simulation.ticks_of(event => event is :sent_again(_)) == [again_at]
+}
+
+test "a crash after saving lets no packet out, and lasts for the downtime" {
+  faults = `"crash_percent": 100, "downtime": {"min": 7, "max": 7}`
+  json = with_faults(one_hop.replace("27", "30"), faults)
+
+  // The message first leaves when the shop restarts, and again since the stock couldn't answer.
+  var simulation = start(json)
+  expect simulation.ticks_of(event => event is :sent_again(MessageId { sender: 0, .. })) == [8, 69]
+}
+
+test "packets are lost and repeated about as often as the scenario says" {
+  json = one_hop.replace(`{"to": "stock"}`, `{"to": "stock", "count": {"min": 1000, "max": 1000}}`)
+
+  // Each of 2,000 messages is sent until one copy has got through and been acknowledged.
+  var simulation = start(with_faults(json, `"loss_percent": 50`))
+  expect 3700 < simulation.count_events(event => event is :lost(:message(_))) < 4300
+
+  simulation = start(with_faults(json, `"repeat_percent": 25`))
+  expect 430 < simulation.count_events(event => event is :ignored_repeat(_, _)) < 570
+}
+
 test "a crash of any service at any tick only delays the orders" {
   service = each("europe", "america", "packer", "van", "mail")
   down_for = each(0, 40)

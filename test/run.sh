@@ -36,5 +36,10 @@ expect_text out 'A: complete at tick'
 expect_exit 2 "$PROGRAM" missing
 expect_text err 'no such file or folder'
 
+if [ -e /dev/full ]; then
+  expect_exit 3 sh -c '"$PROGRAM" shop.json > /dev/full'
+  expect_text err 'the output is incomplete'
+fi
+
 expect_exit 0 "$PROGRAM" --help
 expect_text out usage
