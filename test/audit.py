@@ -171,8 +171,17 @@ def audit(scenario, *options):
 
 shop = json.loads((Path(__file__).parent.parent / "examples/shop.json").read_text())
 stormy = {**shop, "network": {"loss_percent": 50, "repeat_percent": 80, "crash_percent": 20}}
+# Two services that are often down together, and whose batches mix orders from both origins.
+frail = {
+    "services": [
+        {"name": name, "batch_size": 3, "sends": [{"to": other, "max_hops": 2}] * 2}
+        for name, other in (("east", "west"), ("west", "east"))
+    ],
+    "orders": [{"name": f"o{n}", "origin": ("east", "west")[n % 2], "at": 9 * n} for n in range(6)],
+    "network": {"repeat_percent": 20, "crash_percent": 30, "downtime": {"min": 5, "max": 20}},
+}
 for seed in range(40):
-    for scenario in (shop, stormy):
+    for scenario in (shop, stormy, frail):
         audit(scenario, "--seed", seed)
         audit(scenario, "--seed", seed, "--until", 30 * seed)
         audit(scenario, "--seed", seed, "--until", 100 + 5 * seed)
