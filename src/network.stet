@@ -356,7 +356,6 @@ pub proof fn nothing_outlives_the_orders(network: Network) {
     every _, message in node.outbox { network.nodes[message.recipient()].accepted.has(message.id) }
   }
 
-  prove every order: OrderId { network.unfinished_grains(order) == 0 }
   prove every node in network.nodes { node.jobs.is_empty() } by {
     idle_without_credit(network, node)
   }

@@ -59,7 +59,6 @@ proof fn idle_without_credit(network: Network, node: Node) {
   if not node.jobs.is_empty() {
     order = node.jobs[0].first_order()
     prove node.held_grains(order) > 0
-    prove network.unfinished_grains(order) > 0
   }
 }
 
@@ -74,6 +73,5 @@ proof fn carries_credit(network: Network, id: MessageId) {
     }
 
     prove message.body.grains(order) > 0
-    prove network.unfinished_grains(order) > 0
   }
 }
