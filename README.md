@@ -49,18 +49,33 @@ These hold for any number of nodes and orders, any depth, and any sequence of wo
 losses and repeats. They assume that a node saves each step whole, and that a crash spares what it saved.
 
 - An order is complete exactly when one whole unit has come back, and that's exactly when none of its
-  jobs is unfinished and none of its messages is still to be accepted.
+  jobs is unfinished and none of its messages is still to be accepted. It then stays complete.
+- An order's work is all that it set off. Each piece of work that a batch sends holds some credit of
+  every order in that batch and of no other, and joins its recipient's queue as it was sent. Once
+  every order is complete, no node has any job, and no message is still to be accepted.
+- A batch sends one message to each target that it's given, one hop further than its longest chain.
+  With no targets, it returns all that it holds of each order to that order's origin.
 - Each order's credit in jobs, in transit and returned always adds up to exactly one unit. So
   splitting and batching never create it, lose it or move it to another order.
-- A repeated return or message changes nothing that its recipient has saved.
-- A message stays in its sender's outbox until its recipient has accepted it.
-- The amount outstanding is exactly what the order's unfinished jobs and messages hold.
+- A message is accepted the first time that it's delivered, and a return is then counted in full.
+  A repeat, however late, changes nothing that any node has saved. Both are acknowledged.
+- A message stays in its sender's outbox until its recipient has accepted it, and leaves when the
+  acknowledgment is delivered. Transmitting, repeating or losing a packet changes no node.
+- The amount outstanding is exactly what the order's unfinished jobs and messages hold, and it never
+  grows. The amount that's found at each place is exactly what's there.
+
+The proofs stop at the values that the report is made from, and cover the calls that return. They
+don't rule out a panic or a run that never ends. That the simulation only asks for possible steps,
+such as delivering a packet that's on the wire, is checked at run time.
 
 ## What's only tested
 - That every order does complete if every node comes back: retries, restarts and batch timers.
-- Reading the scenario and following its routes and times.
-- The printed report: which name goes with which order, the digits of a fraction, the tick of
-  completion, and the lines on where the credit is. test/audit.py checks these against the trace.
+- That a service does nothing while it's down.
+- Reading the scenario, and following its routes, times and chances. That includes choosing a batch's
+  targets, and giving the larger shares to the first of them.
+- The printed text: which name goes with which order or service, the digits of a fraction, the tick
+  of completion and the "(down)" marks. test/audit.py replays traces with Python's fractions, and
+  compares every line of the report with what it finds.
 
 A chain 100,000 splits deep takes about a second, and that grows with the square of the depth. A job
 that sends a million messages takes about 10 seconds and 900 MB.
