@@ -327,6 +327,35 @@ test "orders complete even if a crash follows every step" {
   expect simulation.count_events(event => event is :crashed(_)) == 10
 }
 
+// A shop takes 200 orders at once, and crashes after every step. Its van never comes back.
+fn stranded(work_ticks: Int) -> Simulation {
+  orders = List.filled_by(200, i => "\{\"name\": \"o{i}\", \"origin\": \"shop\"}").join(", ")
+  json = `
+    {
+      "services": [{"name": "shop", "work_ticks": TICKS, "sends": [{"to": "van"}]}, {"name": "van"}],
+      "orders": [ORDERS],
+      "crashes": [{"service": "van", "at": 0}],
+      "network": {"crash_percent": 100}
+    }
+    `
+  start(json.replace("TICKS", "{work_ticks}").replace("ORDERS", orders))
+}
+
+test "retries for a service that's down don't pile up when their sender keeps restarting" {
+  var simulation = stranded(1)
+  expect simulation.count_events(event => event is :restarted(_)) == 200
+  expect simulation.processes[1].postponed.size == 200
+}
+
+test "orders that wait for their origin aren't all tried again at each of its restarts" {
+  var simulation = stranded(0), step_count = 0
+  while simulation.step(none) is not none { step_count += 1 }
+  expect simulation.order_names.size == 200
+
+  // An order takes a few steps: it's put off, placed and finished, and the shop restarts.
+  expect step_count <= 5 * 200
+}
+
 // An observer that follows each order by counting its jobs and messages, without any credit. Work
 // is for every order in the batch that sent it, whatever shares it carries.
 type Census {
