@@ -528,3 +528,102 @@ test "a service does nothing during an outage, or between a crash and its restar
     }
   }
 }
+
+// Starts a world in which one service may also go down for good.
+fn World.start_with(self, last_crash: (Place, u8)?, seed: Int) -> Simulation {
+  var plan = @plan()
+  if last_crash is some((id, at)) {
+    plan.crashes.push(scenario.Crash { service: "s{id}", at, down_for: none })
+  }
+
+  Simulation(Scenario(plan), seed)
+}
+
+test "an order or a message waits for a service only once, however often anything restarts" (
+  world: World,
+  last_crash: (Place, u8)?,
+  seed: Int,
+) {
+  var simulation = world.start_with(last_crash, seed)
+  while simulation.step(none) is not none {
+    for process in simulation.processes {
+      waiting = process.postponed.map(action => match action {
+        :retry(id, _) => "{id}"
+        else => "{action}"
+      })
+
+      expect Set.of(waiting).size == waiting.size
+    }
+  }
+}
+
+// Some steps print nothing, such as a timer that's no longer needed. An event can set up two.
+test "the work of a run is in proportion to its scenario and its trace" (
+  world: World,
+  copies: Soon,
+  has_routes: Bool,
+  seed: Int,
+) {
+  var plan = world.plan()
+  for i in 0..copies {
+    plan.orders.push(scenario.Order { ..plan.orders[0], name: "copy{i}" })
+  }
+
+  for edit service in plan.services {
+    service.sends.retain(_ => has_routes)
+    for edit route in service.sends { route.max_hops = 1 }
+  }
+
+  var allowance = plan.orders.size + 2 * plan.crashes.size
+  var simulation = Simulation(Scenario(plan), seed)
+  while simulation.step(none) is some(events) {
+    allowance += if events.is_empty() { -1 } else { 2 * events.size }
+    expect allowance >= 0
+  }
+}
+
+test "a message is sent again just when it's due, and both of its ends are up" (
+  world: World,
+  last_crash: (Place, u8)?,
+  seed: Int,
+) {
+  var simulation = world.start_with(last_crash, seed)
+  var due = Map<MessageId, Tick>(), recipients = Map<MessageId, NodeId>()
+  var next_due: Tick? = none
+  while simulation.step(none) is some(events) {
+    now = simulation.now()
+    for event in events {
+      match event {
+        :sent(message) => {
+          recipients[message.id] = message.recipient()
+          due[message.id] = now + world.patience(message.id.sender, message.recipient())
+        }
+        :sent_again(id) => {
+          expect due[id] <= now
+          due[id] = now + world.patience(id.sender, recipients[id])
+        }
+        :crashed(node) => for id in due.keys() {
+          if id.sender == node { due[id] = now }
+        }
+        else => {}
+      }
+    }
+
+    // Time hasn't passed a message by.
+    expect next_due is none or next_due is some(tick) and now <= tick
+    due.retain((id, _) => simulation.network.nodes[id.sender].outbox.has(id.number))
+    next_due = due
+      .filter_map((id, tick) => {
+        if simulation.is_down(id.sender) or simulation.is_down(recipients[id]) { return none }
+        max(tick, now)
+      })
+      .min()
+  }
+
+  expect next_due is none
+}
+
+// One tick more than the slowest round trip, with the default delays.
+fn World.patience(self, from: NodeId, to: NodeId) -> Tick {
+  if @services[from].is_abroad == @services[to].is_abroad { 11 } else { 121 }
+}
