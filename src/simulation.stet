@@ -15,6 +15,10 @@ type Action =
   | retry(MessageId, crash_count: Size)
   | crash(NodeId)
   | restart(NodeId)
+  | catch_up(NodeId)
+
+// What has to wait for a node that's down.
+type Postponed = order(index: Size) | message(MessageId)
 
 type Activity = idle | gathering(until: Tick) | working(job_count: Size, until: Tick)
 
@@ -23,7 +27,11 @@ type Process {
   activity: Activity = :idle,
   crash_count: Size = 0,  // A timer only goes off if this hasn't changed since it was set.
   outages: Size = 0,  // Outages may overlap, and the node is down until the last has ended.
-  postponed: List<Action> = [],  // what others will try again when the node is back
+  postponed: Deque<Postponed> = Deque(),  // what waits for this node to be back, oldest first
+
+  // The numbers of the messages that it has yet to retry. Each one in its outbox is either here or
+  // postponed at its recipient, so a restart spends nothing on those that still can't be sent.
+  to_retry: Set<Size> = Set(),
 }
 
 pub type Event =
@@ -90,9 +98,10 @@ pub fn Simulation.step(edit self, until: Size?) -> List<Event>? {
     :place(index) => @place(index)
     :wake(node) => @advance(node)
     :arrive(ticket) => @arrive(ticket)
-    :retry(id, crash_count) => @retry(id, crash_count)
+    :retry(id, crash_count) => if crash_count == @processes[id.sender].crash_count { @retry(id) }
     :crash(node) => @crash(node)
     :restart(node) => @restart(node)
+    :catch_up(node) => @catch_up(node)
   }
 
   replace(edit @events, [])
@@ -100,7 +109,7 @@ pub fn Simulation.step(edit self, until: Size?) -> List<Event>? {
 
 fn Simulation.place(edit self, index: Size) {
   origin = @scenario.node_of(@scenario.plan.orders[index].origin)
-  if @is_down(origin) { return @processes[origin].postponed.push(:place(index)) }
+  if @is_down(origin) { return @processes[origin].postponed.push_back(:order(index)) }
 
   order = @network.place_order(origin)
   @order_ids[index] = order
@@ -137,7 +146,11 @@ fn Simulation.finish(edit self, node: NodeId, count: Size) {
   // allow(slow-guard): checking a target costs far less than sending to it.
   messages = @network.finish(node, count, targets)
   @events.push(:finished(node, count))
-  for message in messages { @events.push(:sent(message)) }
+  for message in messages {
+    @events.push(:sent(message))
+    @processes[node].to_retry.add(message.id.number)
+  }
+
   if @crashes_after_saving(node) { return }
   for message in messages { @send(message.id) }
 }
@@ -165,15 +178,18 @@ fn Simulation.send(edit self, id: MessageId) {
   @agenda.after(2 * delay.max + 1, :retry(id, @processes[id.sender].crash_count))
 }
 
-fn Simulation.retry(edit self, id: MessageId, crash_count: Size) {
-  if crash_count != @processes[id.sender].crash_count { return }
+// Sends a message again if it's still unacknowledged, or leaves it to wait for an end that's down.
+fn Simulation.retry(edit self, id: MessageId) {
+  _ = @processes[id.sender].to_retry.swap_remove(id.number)
   recipient = (@network.nodes[id.sender].outbox.get(id.number) else return).recipient()
 
   // Retries can't reach a node that's down. Pausing them lets a run end if it never comes back.
   if @is_down(recipient) {
-    return @processes[recipient].postponed.push(:retry(id, crash_count))
+    return @processes[recipient].postponed.push_back(:message(id))
   }
 
+  @processes[id.sender].to_retry.add(id.number)
+  if @is_down(id.sender) { return }
   @events.push(:sent_again(id))
   @send(id)
 }
@@ -262,12 +278,22 @@ fn Simulation.restart(edit self, node: NodeId) {
   if @is_down(node) { return }
 
   @events.push(:restarted(node))
-  for number in @network.nodes[node].outbox.keys().sorted() {
-    @retry(MessageId { sender: node, number }, @processes[node].crash_count)
+  for number in @processes[node].to_retry.keys().sorted() {
+    @retry(MessageId { sender: node, number })
   }
 
-  for action in replace(edit @processes[node].postponed, []) { @agenda.after(0, action) }
+  @agenda.after(0, :catch_up(node))
   @advance(node)
+}
+
+// Does what was waiting for the node. If it crashes again, the rest stays where it is.
+fn Simulation.catch_up(edit self, node: NodeId) {
+  while not @is_down(node) {
+    match @processes[node].postponed.pop_front() else return {
+      :order(index) => @place(index)
+      :message(id) => @retry(id)
+    }
+  }
 }
 
 pub type Status = not_placed | complete(at: Tick) | outstanding(Credit)

@@ -547,11 +547,7 @@ test "an order or a message waits for a service only once, however often anythin
   var simulation = world.start_with(last_crash, seed)
   while simulation.step(none) is not none {
     for process in simulation.processes {
-      waiting = process.postponed.map(action => match action {
-        :retry(id, _) => "{id}"
-        else => "{action}"
-      })
-
+      waiting = process.postponed.map(each => "{each}")
       expect Set.of(waiting).size == waiting.size
     }
   }

@@ -223,6 +223,16 @@ orders = [{"name": f"o{n}", "origin": "shop-eu", "at": 40 * n} for n in range(20
 lines = run({**shop, "orders": orders, "crashes": shop["crashes"][:1]})
 assert len(lines) == len(orders) and all(": complete at" in line for line in lines)
 
+# 50,000 orders wait for their origin, which crashes after every step, and whose van is gone.
+orders = [{"name": f"o{n}", "origin": "first"} for n in range(50_000)]
+stranded = {
+    "services": [{"name": "first", "work_ticks": 0, "sends": [{"to": "van"}]}, {"name": "van"}],
+    "orders": orders,
+    "crashes": [{"service": "van", "at": 0}],
+    "network": {"crash_percent": 100},
+}
+assert run(stranded)[1::2] == ["  1 going from first to van (down)"] * len(orders)
+
 # The longest times that a scenario can give add up to more than 64 bits.
 longest = 2**56
 routes = [{"to": "first", "max_hops": 199}]
