@@ -2,7 +2,7 @@
 // repeated or delivered, and when each node works, so the claims here hold under any schedule.
 import ./credit { Credit, unit }
 import ./message { Message, MessageId }
-import ./node { Node, follows_from }
+import ./node { Node, follows_from, total_grains }
 import ./shares { NodeId, OrderId }
 
 part proofs/network
@@ -169,6 +169,12 @@ pub fn Network.finish(edit self, at: NodeId, count: Size, targets: [NodeId]) -> 
   claim every i, target in targets { result[i].recipient() == target }
   claim every i, sent in result {
     follows_from((old @nodes)[at].jobs.items()[..count], targets.get(i), sent.body)
+  }
+
+  // The caller is told of every message, since one that it didn't transmit would strand its credit.
+  claim every order: OrderId {
+    result.sum(sent => sent.body.grains(order))
+      == total_grains((old @nodes)[at].jobs.items()[..count], order)
   }
 
   // Each message can be transmitted, and won't be taken for a repeat.
