@@ -57,6 +57,21 @@ pub type Simulation {
   dice: random.Rng,
   events: List<Event>,  // what has happened in the current step
 }
+  // Nothing, not even a crash, takes the network back to an earlier state, or gives one of the
+  // scenario's orders a second unit.
+  claim every method { carries_on(old self, self) }
+
+// Each order that was placed keeps its id, and has no more outstanding than it had.
+spec fn carries_on(before: Simulation, after: Simulation) -> Bool {
+  after.order_ids.size == before.order_ids.size
+    and (every index, id in before.order_ids { id is none or after.order_ids[index] == id })
+    and every order: OrderId {
+      if before.network.is_placed(order) {
+        after.network.is_placed(order)
+          and after.network.unfinished_grains(order) <= before.network.unfinished_grains(order)
+      }
+    }
+}
 
 pub fn Simulation.new(take scenario: Scenario, seed: Int) -> Simulation {
   var agenda = Agenda<Action>()
@@ -108,6 +123,8 @@ pub fn Simulation.step(edit self, until: Size?) -> List<Event>? {
 }
 
 fn Simulation.place(edit self, index: Size) {
+  require index < @order_ids.size, @order_ids[index] is none
+
   origin = @scenario.node_of(@scenario.plan.orders[index].origin)
   if @is_down(origin) { return @processes[origin].postponed.push_back(:order(index)) }
 
