@@ -27,7 +27,7 @@ pub fn Agenda.next(edit self, deadline: Size?) -> T? {
   at = (try @entries.peek()).at
   if deadline is some(last) and at > last { return none }
   @now = at
-  entry = try @entries.pop(is_earlier)
+  entry = @entries.pop(is_earlier) else panic("an entry was just seen")
   take entry.action
 }
 

@@ -4,6 +4,8 @@ import big { Nat, power }
 
 part proofs/credit
 
+must only panic explicitly
+
 // The amount `numerator / 2^halvings`, in lowest terms.
 pub type Credit { numerator: Nat, halvings: Size }
   claim @halvings == 0 or @numerator.value() % 2 == 1
@@ -90,7 +92,7 @@ pub fn Credit.minus(self, other: Credit) -> Credit? {
 pub fn Credit.half(self) -> Credit {
   claim 2 * result.grains() == @grains()
 
-  halvings: Size = @halvings + 1
+  halvings = Size.of(@halvings + 1) else panic("no run halves a share 2^56 times")
   proof same_grains(@numerator.value(), @halvings, halvings)
   in_lowest_terms(@numerator, halvings)
 }

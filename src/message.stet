@@ -2,6 +2,8 @@
 import ./credit { Credit }
 import ./shares { NodeId, OrderId, Shares }
 
+must only panic explicitly
+
 // Each node numbers the messages that it sends. A repeat has the same id as the original.
 pub data MessageId { sender: NodeId, number: Size }
 

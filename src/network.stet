@@ -7,6 +7,8 @@ import ./shares { NodeId, OrderId }
 
 part proofs/network
 
+must only panic explicitly
+
 pub type Packet = message(Message) | acknowledgment(MessageId)
 
 // Names one copy of a packet on the wire.

@@ -4,6 +4,8 @@ import ./credit { Credit, unit }
 import ./message { Body, Job, Message, MessageId }
 import ./shares { NodeId, OrderId, Shares }
 
+must only panic explicitly
+
 pub type Node {
   pub readonly id: NodeId,
   pub readonly jobs: Deque<Job>,            // waiting or in progress, oldest first
@@ -139,10 +141,10 @@ pub fn Node.finish(edit self, count: Size, targets: [NodeId]) -> List<Message> {
 
   claim identical(self, Node { ..old self, jobs: @jobs, outbox: @outbox, sent_count: @sent_count })
 
-  hops = @batch_hops(count)
+  hops = Size.of(@batch_hops(count) + 1) else panic("no run has a chain of 2^56 messages")
   batch = take_batch(edit @jobs, count)
   prove batch.grains((old @jobs)[0].first_order()) > 0
-  bodies = if targets.is_empty() { returns_of(batch) } else { follow_ups(batch, hops + 1, targets) }
+  bodies = if targets.is_empty() { returns_of(batch) } else { follow_ups(batch, hops, targets) }
 
   var messages = List<Message>()
   for at, body in bodies {

@@ -1,6 +1,8 @@
 // The credit of several orders, kept apart. A batch carries one share for each order in it.
 import ./credit { Credit, unit }
 
+must only panic explicitly
+
 // A node's position among the nodes of its network.
 pub type NodeId = Size
 

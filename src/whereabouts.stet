@@ -5,6 +5,8 @@ import ./network { Network }
 import ./node { total_grains }
 import ./shares { NodeId, OrderId, Shares }
 
+must only panic explicitly
+
 pub type Place = held_by(NodeId) | going_to(from: NodeId, to: NodeId) | returning_from(NodeId)
 
 pub type Whereabouts = Map<OrderId, Map<Place, Credit>>
