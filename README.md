@@ -17,7 +17,8 @@ Build it with `stet build`, and then:
 
 With no file, it reads standard input. `--seed N` picks another run, `--until TICK` stops early, and
 `--trace` prints each event, with the shares in each message. It exits with 0 whether or not orders
-are outstanding, with 2 for a bad scenario or option, and with 3 if it can't write its output.
+are outstanding, with 2 for a bad scenario or option, and with 3 if it can't write its report. If
+its reader closes the pipe, as `head` does, it ends quietly with 141.
 
 ## Scenarios
 A scenario is a JSON file, such as [examples/shop.json](examples/shop.json). Times are in ticks. A

@@ -41,5 +41,10 @@ if [ -e /dev/full ]; then
   expect_text err 'the output is incomplete'
 fi
 
+# This trace is far longer than a pipe holds.
+sed 's/"to": "bank"/&, "count": {"min": 20000, "max": 20000}/' shop.json > wide.json
+expect_exit 0 sh -c '{ "$PROGRAM" wide.json --trace; echo "exit $?" > code; } | head -n 1'
+expect_text code 'exit 141'
+
 expect_exit 0 "$PROGRAM" --help
 expect_text out usage
