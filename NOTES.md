@@ -6,6 +6,18 @@
 - **What does a crash destroy?** Here a node saves each step whole before it sends anything, and
   what it saved survives. A crash destroys its timers, the work in progress and whatever arrives
   while it's down. Credit at a node that never restarts stays outstanding for good.
+- **Should a batch take every job that arrives in the tick when its wait ends?** Here it starts at the
+  first arrival or timer of that tick. So five orders at tick 0, with `batch_size` 5 and no
+  `batch_wait`, go as a batch of two and then one of three. Starting at the end of the tick would
+  make that one batch, and change when orders complete. The credit is exact either way.
+- **Should an order that waited for its origin go first?** Here one that's due in the very tick of
+  the restart is placed ahead of it. They could be placed by their `at` instead.
+- **Should a sender hold back after losses?** Here it retries every unacknowledged message, so a burst
+  to a service that often crashes is sent many times over. A limit on the messages in flight would
+  make such runs quicker to simulate, and change their timing.
+- **Should a scenario that's too large be refused?** Here none is. A `count` in the billions, or a loop
+  that doubles its messages at each of many hops, runs until memory is used up, even with `--until`
+  if one job sends them all. A limit would have to come from the owner.
 
 ## Rules that must always hold
 1. An order is complete only when exactly one whole unit has come back, so it's never called

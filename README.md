@@ -51,11 +51,14 @@ losses and repeats. They assume that a node saves each step whole, and that a cr
 
 - An order is complete exactly when one whole unit has come back, and that's exactly when none of its
   jobs is unfinished and none of its messages is still to be accepted. It then stays complete.
+- No step of the simulation, not even a crash, changes which order a scenario's entry was placed as,
+  or makes more of it outstanding. That an order is placed only once is checked on every call.
 - An order's work is all that it set off. Each piece of work that a batch sends holds some credit of
   every order in that batch and of no other, and joins its recipient's queue as it was sent. Once
   every order is complete, no node has any job, and no message is still to be accepted.
 - A batch sends one message to each target that it's given, one hop further than its longest chain.
-  With no targets, it returns all that it holds of each order to that order's origin.
+  With no targets, it returns all that it holds of each order to that order's origin. The messages
+  that it hands over for transmitting carry all of the batch's credit.
 - Each order's credit in jobs, in transit and returned always adds up to exactly one unit. So
   splitting and batching never create it, lose it or move it to another order.
 - A message is accepted the first time that it's delivered, and a return is then counted in full.
@@ -65,13 +68,15 @@ losses and repeats. They assume that a node saves each step whole, and that a cr
 - The amount outstanding is exactly what the order's unfinished jobs and messages hold, and it never
   grows. The amount that's found at each place is exactly what's there.
 
-The proofs stop at the values that the report is made from, and cover the calls that return. They
-don't rule out a panic or a run that never ends. That the simulation only asks for possible steps,
-such as delivering a packet that's on the wire, is checked at run time.
+The proofs stop at the values that the report is made from, and cover the calls that return. Given a
+possible step, the code for credit, nodes and the network can only panic where it calls `panic`, or
+when a count passes 2^56. That the simulation only asks for possible steps, such as delivering a
+packet that's on the wire, is checked at run time. A panic in the simulation itself isn't ruled
+out, and nor is running out of memory or a run that never ends.
 
 ## What's only tested
 - That every order does complete if every node comes back: retries, restarts and batch timers.
-- That a service does nothing while it's down.
+- That a service does nothing while it's down, and that what waits for it doesn't pile up.
 - Reading the scenario, and following its routes, times and chances. That includes choosing a batch's
   targets, and giving the larger shares to the first of them.
 - The printed text: which name goes with which order or service, the digits of a fraction, the tick
@@ -79,4 +84,6 @@ such as delivering a packet that's on the wire, is checked at run time.
   compares every line of the report with what it finds.
 
 A chain 100,000 splits deep takes about a second, and that grows with the square of the depth. A job
-that sends a million messages takes about 10 seconds and 900 MB.
+that sends a million messages takes about 10 seconds and 900 MB. With random crashes, the time for
+one job's messages grows with the square of their number, since each crash of their recipient loses
+all that are on their way. At 2%, 32,000 take about 9 seconds. Nothing limits a scenario's size.
