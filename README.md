@@ -71,8 +71,8 @@ losses and repeats. They assume that a node saves each step whole, and that a cr
 The proofs stop at the values that the report is made from, and cover the calls that return. Given a
 possible step, the code for credit, nodes and the network can only panic where it calls `panic`, or
 when a count passes 2^56. That the simulation only asks for possible steps, such as delivering a
-packet that's on the wire, is checked at run time. A panic in the simulation itself isn't ruled
-out, and nor is running out of memory or a run that never ends.
+packet that's on the wire, is checked at run time. A panic in the rest of the program or in a
+library isn't ruled out, and nor is running out of memory or a run that never ends.
 
 ## What's only tested
 - That every order does complete if every node comes back: retries, restarts and batch timers.
@@ -86,4 +86,4 @@ out, and nor is running out of memory or a run that never ends.
 A chain 100,000 splits deep takes about a second, and that grows with the square of the depth. A job
 that sends a million messages takes about 10 seconds and 900 MB. With random crashes, the time for
 one job's messages grows with the square of their number, since each crash of their recipient loses
-all that are on their way. At 2%, 32,000 take about 9 seconds. Nothing limits a scenario's size.
+all that arrive while it's down. At 2%, 32,000 take about 9 seconds. Nothing limits a scenario's size.
