@@ -243,6 +243,64 @@ test "a service stays down if one outage begins just as another ends" {
   expect simulation.ticks_of(event => event is :restarted(_)) == [100]
 }
 
+// Orders at one origin, which are due at these ticks.
+fn with_orders(json: Str, origin: Str, ticks: [Int]) -> Text {
+  orders = List.filled_by(ticks.size, i => {
+    "\{\"name\": \"o{i}\", \"origin\": \"{origin}\", \"at\": {ticks[i]}}"
+  })
+
+  json.replace("ORDERS", orders.join(", "))
+}
+
+const lone_packer = `
+  {
+    "services": [{"name": "packer", "batch_size": 5, "work_ticks": 10}],
+    "orders": [ORDERS],
+    "network": {"local_delay": {"min": 1, "max": 1}}
+  }
+  `
+
+test "orders that are placed together go as one batch, even if it takes no time" {
+  (work_ticks, done_at) = each((10, 11), (0, 1))
+  count = each(3, 5)
+  json = with_orders(lone_packer.replace("10", "{work_ticks}"), "packer", List.filled(count, 0))
+  var simulation = start(json)
+  expect simulation.ticks_of(event => event is :finished(_, _)) == [work_ticks]
+  expect simulation.orders_at(none) == List.filled(count, "done at {done_at}").join(", ")
+}
+
+test "a batch takes the messages that arrive just as its wait ends, and no later one" {
+  var simulation = start(`
+    {
+      "services": [
+        {"name": "east", "sends": [{"to": "packer"}]},
+        {"name": "west", "sends": [{"to": "packer"}]},
+        {"name": "packer", "batch_size": 5, "work_ticks": 10, "batch_wait": 10}
+      ],
+      "orders": [
+        {"name": "a", "origin": "packer"},
+        {"name": "b", "origin": "east", "at": 7},
+        {"name": "c", "origin": "west", "at": 7},
+        {"name": "d", "origin": "east", "at": 8}
+      ],
+      "network": {"local_delay": {"min": 2, "max": 2}}
+    }
+    `)
+  expect simulation.orders_at(none) == "done at 22, done at 22, done at 22, done at 42"
+}
+
+test "a batch takes what's left over, and what arrives just as its service becomes free" {
+  var simulation = start(with_orders(lone_packer, "packer", [0, 0, 0, 0, 0, 0, 0, 10, 11]))
+  expect simulation.orders_at(none)
+    == "{"done at 11, ".repeat(5)}{"done at 21, ".repeat(3)}done at 31"
+}
+
+test "a batch after a restart takes the saved job, the order that waited and the new one" {
+  crash = `{"service": "packer", "at": 5, "down_for": 15}`
+  var simulation = start(with_crashes(with_orders(lone_packer, "packer", [0, 10, 20]), crash))
+  expect simulation.orders_at(none) == "done at 31, done at 31, done at 31"
+}
+
 test "a batch's wait isn't extended by later jobs, but starts over after a crash" {
   json = `
     {
