@@ -681,3 +681,103 @@ test "a message is sent again just when it's due, and both of its ends are up" (
 fn World.patience(self, from: NodeId, to: NodeId) -> Tick {
   if @services[from].is_abroad == @services[to].is_abroad { 11 } else { 121 }
 }
+
+type Early = Int where 0 <= it <= 6
+
+// A world in which much happens within each tick: its times are all short, and many are 0.
+data Rush {
+  world: World,
+  orders: [(Place, Early); 10],
+  outages: [(Place, Early, Early)?; 3],
+  least_delay: Few,
+  has_random_crashes: Bool,
+}
+
+fn Rush.plan(self) -> scenario.Plan {
+  var plan = @world.plan()
+  plan.crashes = @outages.filter_map(outage => {
+    (id, at, down_for) = try outage
+    scenario.Crash { service: "s{id}", at, down_for }
+  })
+
+  for i, (id, at) in @orders {
+    plan.orders.push(scenario.Order { name: "rush{i}", origin: "s{id}", at })
+  }
+
+  for edit service in plan.services {
+    service.batch_size = 2 * service.batch_size - 1
+    service.batch_wait %= 4
+    for edit route in service.sends { route.max_hops = 2 }
+  }
+
+  plan.network.local_delay = Range { min: @least_delay, max: 2 }
+  plan.network.remote_delay = Range { min: @least_delay, max: 3 }
+  plan.network.downtime = Range { min: 0, max: 3 }
+  if not @has_random_crashes { plan.network.crash_percent = 0 }
+  plan
+}
+
+// A job may miss a batch of its own tick only if its message took no time.
+type Arrival { at: Tick, may_miss: Bool }
+
+// An observer of one service, which works out from the trace when each batch should have started.
+type Loader {
+  service: scenario.Service,
+  queue: List<Arrival> = [],
+  free_since: Tick = 0,
+  left_with_room: Tick = -1,  // when the last batch that wasn't full started
+}
+
+fn Loader.arrive(edit self, arrival: Arrival) {
+  @queue.push(arrival)
+  @expect_nobody_left_behind()
+}
+
+fn Loader.finish(edit self, count: Size, now: Tick) {
+  started = now - @service.work_ticks
+  ready = max(@free_since, @queue[0].at)
+  last_arrived = @queue[count - 1].at
+  expect count <= @service.batch_size and last_arrived <= started <= ready + @service.batch_wait
+  if count == @service.batch_size {
+    expect started == max(ready, last_arrived)
+  } else {
+    expect started == ready + @service.batch_wait
+    @left_with_room = started
+  }
+
+  @queue.remove_range(0, count)
+  @free_since = now
+  @expect_nobody_left_behind()
+}
+
+fn Loader.expect_nobody_left_behind(self) {
+  expect @queue.all(job => job.at > @left_with_room or job.at == @left_with_room and job.may_miss)
+}
+
+test "a batch starts when it's full or its wait ends, and leaves no job behind if it has room" (
+  rush: Rush,
+  seed: Int,
+) {
+  var simulation = Simulation(Scenario(rush.plan()), seed)
+  var loaders = simulation.scenario.plan.services.map(service => Loader { service })
+  var work_sent_at = Map<MessageId, Tick>()
+  while simulation.step(none) is some(events) {
+    now = simulation.now()
+    for event in events {
+      match event {
+        :placed(order) => loaders[order.origin].arrive(Arrival { at: now, may_miss: false })
+        :sent(message) if message.body is :work(_, _) => work_sent_at[message.id] = now
+        :sent_again(id) if work_sent_at.has(id) => work_sent_at[id] = now
+        :accepted(node, id) => if work_sent_at.get(id) is some(sent_at) {
+          may_miss = sent_at == now and rush.least_delay == 0
+          loaders[node].arrive(Arrival { at: now, may_miss })
+        }
+        :finished(node, count) => loaders[node].finish(count, now)
+        :restarted(node) => loaders[node].free_since = now
+        else => {}
+      }
+    }
+  }
+
+  expect loaders.all(loader => loader.queue.is_empty())
+}
