@@ -6,10 +6,6 @@
 - **What does a crash destroy?** Here a node saves each step whole before it sends anything, and
   what it saved survives. A crash destroys its timers, the work in progress and whatever arrives
   while it's down. Credit at a node that never restarts stays outstanding for good.
-- **Should a batch take every job that arrives in the tick when its wait ends?** Here it starts at the
-  first arrival or timer of that tick. So five orders at tick 0, with `batch_size` 5 and no
-  `batch_wait`, go as a batch of two and then one of three. Starting at the end of the tick would
-  make that one batch, and change when orders complete. The credit is exact either way.
 - **Should an order that waited for its origin go first?** Here one that's due in the very tick of
   the restart is placed ahead of it. They could be placed by their `at` instead.
 - **Should a sender hold back after losses?** Here it retries every unacknowledged message, so a burst
@@ -27,6 +23,8 @@
 4. Credit never moves between orders, even when they travel in one batch.
 5. The fraction reported as outstanding is exactly what the unfinished work still holds.
 6. Losses, repeats and crashes only delay an order: if every node comes back, every order completes.
+7. A batch with room to spare never leaves behind a job that had arrived by the end of its starting
+   tick. Only a message that's sent in that very tick, with a delay of 0, may miss it.
 
 ## Other rules
 - Every message that a batch sends carries a part of each of its orders' shares. A batch that sends
@@ -34,6 +32,8 @@
 - A service that sends work keeps no credit. The larger pieces go to its first routes.
 - For `max_hops`, a batch counts as the longest chain in it.
 - `batch_wait` starts when the service is free and has a job waiting, and starts over after a crash.
+- A batch takes the oldest jobs. A full one starts at once, and any other at the end of the tick in
+  which its wait is over.
 - An order whose origin is down is placed when that restarts. It's reported as "not placed" if that
   never happens, or if `--until` comes first.
 - A service is down from tick `at` until tick `at + down_for`, and until all outages that overlap

@@ -11,6 +11,7 @@ import ./shares { NodeId, OrderId }
 type Action =
   | place(order_index: Size)
   | wake(NodeId)
+  | end_wait(NodeId)
   | arrive(Ticket)
   | retry(MessageId, crash_count: Size)
   | crash(NodeId)
@@ -112,6 +113,7 @@ pub fn Simulation.step(edit self, until: Size?) -> List<Event>? {
   match try @agenda.next(until) {
     :place(index) => @place(index)
     :wake(node) => @advance(node)
+    :end_wait(node) => @end_wait(node)
     :arrive(ticket) => @arrive(ticket)
     :retry(id, crash_count) => if crash_count == @processes[id.sender].crash_count { @retry(id) }
     :crash(node) => @crash(node)
@@ -146,15 +148,27 @@ fn Simulation.advance(edit self, node: NodeId) {
   waiting = @network.nodes[node].jobs.size
   if waiting == 0 or @is_down(node) { return }
 
-  // A batch starts when it's full or the wait is over, so that a quiet day can't strand an order.
+  // A full batch starts at once. Any other waits until the very end of its last tick, so that it
+  // takes every job which arrives in that tick.
   service = @scenario.plan.services[node]
-  has_waited = @processes[node].activity is :gathering(until) and until <= @agenda.now
-  if waiting >= service.batch_size or has_waited {
-    done_at = @agenda.after(service.work_ticks, :wake(node))
-    @processes[node].activity = :working(min(waiting, service.batch_size), done_at)
+  if waiting >= service.batch_size {
+    @start_batch(node, service.batch_size)
   } else if @processes[node].activity is :idle {
-    @processes[node].activity = :gathering(@agenda.after(service.batch_wait, :wake(node)))
+    until = @agenda.after(service.batch_wait, :end_wait(node), is_at_end: true)
+    @processes[node].activity = :gathering(until)
   }
+}
+
+// Starts a batch that didn't fill, so that a quiet day can't strand an order.
+fn Simulation.end_wait(edit self, node: NodeId) {
+  if @processes[node].activity is :gathering(until) and until <= @agenda.now {
+    @start_batch(node, @network.nodes[node].jobs.size)
+  }
+}
+
+fn Simulation.start_batch(edit self, node: NodeId, job_count: Size) {
+  done_at = @agenda.after(@scenario.plan.services[node].work_ticks, :wake(node))
+  @processes[node].activity = :working(job_count, done_at)
 }
 
 fn Simulation.finish(edit self, node: NodeId, count: Size) {
