@@ -301,6 +301,12 @@ test "a batch after a restart takes the saved job, the order that waited and the
   expect simulation.orders_at(none) == "done at 31, done at 31, done at 31"
 }
 
+test "an order that's due just as its origin restarts goes behind those that waited" {
+  json = with_orders(lone_packer.replace(`"batch_size": 5, `, ""), "packer", [20, 9, 5, 9])
+  var simulation = start(with_crashes(json, `{"service": "packer", "at": 0, "down_for": 20}`))
+  expect simulation.orders_at(none) == "done at 61, done at 41, done at 31, done at 51"
+}
+
 test "a batch's wait isn't extended by later jobs, but starts over after a crash" {
   json = `
     {
