@@ -787,3 +787,32 @@ test "a batch starts when it's full or its wait ends, and leaves no job behind i
 
   expect loaders.all(loader => loader.queue.is_empty())
 }
+
+test "each origin places its orders by their time, and ties as listed, as soon as it's up" (
+  rush: Rush,
+  seed: Int,
+) {
+  plan = rush.plan()
+  var simulation = Simulation(Scenario(plan), seed)
+  var unplaced = plan.orders.sorted_by(order => order.at)  // The sort is stable.
+  var next_due: Tick? = none
+  while simulation.step(none) is some(events) {
+    now = simulation.now()
+    for event in events {
+      :placed(order) = event else continue
+      first =
+        unplaced.find_where(each => each.origin == "s{order.origin}") else panic("none is left")
+      expected = unplaced.remove(first)
+      expect simulation.order_names[order] == expected.name and expected.at <= now
+    }
+
+    // Time hasn't passed an order by.
+    expect next_due is none or next_due is some(tick) and now <= tick
+    next_due = unplaced
+      .filter(order => not simulation.is_down(simulation.scenario.node_of(order.origin)))
+      .map(order => max(Tick(order.at), now))
+      .min()
+  }
+
+  expect unplaced.is_empty()
+}
