@@ -6,8 +6,6 @@
 - **What does a crash destroy?** Here a node saves each step whole before it sends anything, and
   what it saved survives. A crash destroys its timers, the work in progress and whatever arrives
   while it's down. Credit at a node that never restarts stays outstanding for good.
-- **Should an order that waited for its origin go first?** Here one that's due in the very tick of
-  the restart is placed ahead of it. They could be placed by their `at` instead.
 - **Should a sender hold back after losses?** Here it retries every unacknowledged message, so a burst
   to a service that often crashes is sent many times over. A limit on the messages in flight would
   make such runs quicker to simulate, and change their timing.
@@ -25,6 +23,8 @@
 6. Losses, repeats and crashes only delay an order: if every node comes back, every order completes.
 7. A batch with room to spare never leaves behind a job that had arrived by the end of its starting
    tick. Only a message that's sent in that very tick, with a delay of 0, may miss it.
+8. No order is placed while an earlier one still waits for the same origin. Earlier means by `at`,
+   and for ties, as the scenario lists them.
 
 ## Other rules
 - Every message that a batch sends carries a part of each of its orders' shares. A batch that sends

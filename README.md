@@ -77,6 +77,7 @@ library isn't ruled out, and nor is running out of memory or a run that never en
 ## What's only tested
 - That every order does complete if every node comes back: retries, restarts and batch timers.
 - That a batch starts at the right tick, and if it has room, takes every job that arrives in that tick.
+- That each origin places its orders by their `at`, and ties as they're listed, whatever crashes.
 - That a service does nothing while it's down, and that what waits for it doesn't pile up.
 - Reading the scenario, and following its routes, times and chances. That includes choosing a batch's
   targets, and giving the larger shares to the first of them.

@@ -9,7 +9,7 @@ import ./scenario { Percent, Range, Scenario }
 import ./shares { NodeId, OrderId }
 
 type Action =
-  | place(order_index: Size)
+  | line_up(order_index: Size)
   | wake(NodeId)
   | end_wait(NodeId)
   | arrive(Ticket)
@@ -19,7 +19,7 @@ type Action =
   | catch_up(NodeId)
 
 // What has to wait for a node that's down.
-type Postponed = order(index: Size) | message(MessageId)
+type Postponed = next_order | message(MessageId)
 
 type Activity = idle | gathering(until: Tick) | working(job_count: Size, until: Tick)
 
@@ -29,6 +29,7 @@ type Process {
   crash_count: Size = 0,  // A timer only goes off if this hasn't changed since it was set.
   outages: Size = 0,  // Outages may overlap, and the node is down until the last has ended.
   postponed: Deque<Postponed> = Deque(),  // what waits for this node to be back, oldest first
+  due_orders: Deque<Size> = Deque(),  // the orders that it has yet to place, earliest first
 
   // The numbers of the messages that it has yet to retry. Each one in its outbox is either here or
   // postponed at its recipient, so a restart spends nothing on those that still can't be sent.
@@ -86,7 +87,7 @@ pub fn Simulation.new(take scenario: Scenario, seed: Int) -> Simulation {
     agenda.after(crash.at + ticks, :restart(scenario.node_of(crash.service)))
   }
 
-  for index, order in scenario.plan.orders { agenda.after(order.at, :place(index)) }
+  for index, order in scenario.plan.orders { agenda.after(order.at, :line_up(index)) }
 
   node_count = scenario.plan.services.size
   order_ids = List.filled<OrderId?>(scenario.plan.orders.size, none)
@@ -111,7 +112,7 @@ pub fn Simulation.is_down(self, node: NodeId) -> Bool { @processes[node].outages
 // happen by the end of the tick `until`.
 pub fn Simulation.step(edit self, until: Size?) -> List<Event>? {
   match try @agenda.next(until) {
-    :place(index) => @place(index)
+    :line_up(index) => @line_up(index)
     :wake(node) => @advance(node)
     :end_wait(node) => @end_wait(node)
     :arrive(ticket) => @arrive(ticket)
@@ -124,11 +125,21 @@ pub fn Simulation.step(edit self, until: Size?) -> List<Event>? {
   replace(edit @events, [])
 }
 
-fn Simulation.place(edit self, index: Size) {
-  require index < @order_ids.size, @order_ids[index] is none
-
+// Every order goes through its origin's line, even if that's empty, so none can pass another.
+fn Simulation.line_up(edit self, index: Size) {
   origin = @scenario.node_of(@scenario.plan.orders[index].origin)
-  if @is_down(origin) { return @processes[origin].postponed.push_back(:order(index)) }
+  @processes[origin].due_orders.push_back(index)
+  @place_next(origin)
+}
+
+fn Simulation.place_next(edit self, origin: NodeId) {
+  if @is_down(origin) { return @processes[origin].postponed.push_back(:next_order) }
+  index = @processes[origin].due_orders.pop_front() else panic("each order has one turn")
+  @place(index, origin)
+}
+
+fn Simulation.place(edit self, index: Size, origin: NodeId) {
+  require index < @order_ids.size, @order_ids[index] is none
 
   order = @network.place_order(origin)
   @order_ids[index] = order
@@ -321,7 +332,7 @@ fn Simulation.restart(edit self, node: NodeId) {
 fn Simulation.catch_up(edit self, node: NodeId) {
   while not @is_down(node) {
     match @processes[node].postponed.pop_front() else return {
-      :order(index) => @place(index)
+      :next_order => @place_next(node)
       :message(id) => @retry(id)
     }
   }

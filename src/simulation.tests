@@ -611,8 +611,9 @@ test "an order or a message waits for a service only once, however often anythin
   var simulation = world.start_with(last_crash, seed)
   while simulation.step(none) is not none {
     for process in simulation.processes {
-      waiting = process.postponed.map(each => "{each}")
-      expect Set.of(waiting).size == waiting.size
+      messages = process.postponed.filter(each => each is :message(_))
+      waiting = messages.map(each => "{each}") + process.due_orders.map(index => "{index}")
+      expect Set.of(waiting).size == waiting.size == process.postponed.size
     }
   }
 }
