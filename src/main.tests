@@ -142,3 +142,56 @@ test "the trace shows what each outage loses, and when that's sent again" with s
     expect run_command("--trace", input: input) == CommandResult { stdout: expected }
   })
 }
+
+// One job sends as many messages as COUNT says.
+const burst = `
+  {
+    "services": [
+      {"name": "a", "sends": [{"to": "b", "count": {"min": COUNT, "max": COUNT}}]},
+      {"name": "b"}
+    ],
+    "orders": [{"name": "o", "origin": "a"}],
+    "network": {"local_delay": {"min": 1, "max": 1}}
+  }
+  `
+
+test "a run may reach its limit, but not pass it" with scenarios {
+  input = burst.replace("COUNT", "3")
+  with_tool(() => {
+    expect run_command("--limit 3", input: input)
+      == CommandResult { stdout: "o: complete at tick 6\n" }
+    expect run_command("--limit 2 --trace", input: input) == CommandResult {
+      exit_code: 4,
+      stdout: "[0] a starts o\no: 1 outstanding\n  1 held by a\n",
+      stderr: "accounted: stopped at tick 1: a would pass --limit 2\n",
+    }
+  })
+}
+
+test "a service that runs away is named, and the report shows how things stood" with scenarios {
+  input = `
+    {
+      "services": [
+        {"name": "shop", "sends": [{"to": "mail"}, {"to": "fan"}]},
+        {"name": "mail"},
+        {
+          "name": "fan", "work_ticks": 10,
+          "sends": [{"to": "fan", "count": {"min": 2, "max": 2}, "max_hops": 50}]
+        }
+      ],
+      "orders": [
+        {"name": "small", "origin": "mail"},
+        {"name": "big", "origin": "shop"},
+        {"name": "later", "origin": "mail", "at": 100}
+      ],
+      "network": {"local_delay": {"min": 1, "max": 1}}
+    }
+    `
+  with_tool(() => {
+    expect run_command("--limit 4", input: input) == CommandResult {
+      exit_code: 4,
+      stdout: "small: complete at tick 2\nbig: 1/2 outstanding\n  1/2 held by fan\nlater: not placed\n",
+      stderr: "accounted: stopped at tick 43: fan would pass --limit 4\n",
+    }
+  })
+}

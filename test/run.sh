@@ -46,5 +46,11 @@ sed 's/"to": "bank"/&, "count": {"min": 20000, "max": 20000}/' shop.json > wide.
 expect_exit 0 sh -c '{ "$PROGRAM" wide.json --trace; echo "exit $?" > code; } | head -n 1'
 expect_text code 'exit 141'
 
+# With the message to the stock, this is one more than the default limit allows.
+sed 's/20000/1000000/g' wide.json > too_wide.json
+expect_exit 4 "$PROGRAM" too_wide.json --until 1
+expect_text out 'A: 1 outstanding'
+expect_text err 'accounted: stopped at tick 1: shop would pass --limit 1000000'
+
 expect_exit 0 "$PROGRAM" --help
 expect_text out usage
