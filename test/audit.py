@@ -7,17 +7,19 @@ import subprocess
 import sys
 from collections import Counter, defaultdict, deque, namedtuple
 from fractions import Fraction
+from itertools import accumulate
 from pathlib import Path
 
 if hasattr(sys, "set_int_max_str_digits"):
     sys.set_int_max_str_digits(0)
 
 
-def run(scenario, *options):
+def run(scenario, *options, stop=None):
+    """Returns the output's lines. `stop` is what the run should say, if its limit is to stop it."""
     command = [os.environ["PROGRAM"], *map(str, options)]
-    done = subprocess.run(
-        command, input=json.dumps(scenario), capture_output=True, text=True, check=True
-    )
+    done = subprocess.run(command, input=json.dumps(scenario), capture_output=True, text=True)
+    ending = (4, f"accounted: {stop}\n") if stop else (0, "")
+    assert (done.returncode, done.stderr) == ending, (done.returncode, done.stderr, ending, options)
     return done.stdout.splitlines()
 
 
@@ -106,6 +108,10 @@ class Ledger:
     def restart(self, service):
         self.down.remove(service)
 
+    def load(self):
+        """The number of unfinished jobs, and of messages that are still to be accepted."""
+        return sum(map(len, self.queues.values())) + len(self.messages) - len(self.accepted)
+
     def status(self, order):
         if order not in self.returned:
             return "not placed"
@@ -148,11 +154,12 @@ EVENTS = [
 forms_seen = set()  # the kinds of line on where credit is that the audits have met
 
 
-def audit(scenario, *options):
-    """Compares the whole report with what the trace says has happened."""
-    ledger, report = Ledger(scenario), []
-    for line in run(scenario, "--trace", *options):
+def audit(scenario, *options, stop=None):
+    """Compares the whole report with what the trace says has happened, and returns the trace."""
+    ledger, trace, report = Ledger(scenario), [], []
+    for line in run(scenario, "--trace", *options, stop=stop):
         if line.startswith("["):
+            trace.append(line)
             try:
                 ledger.read(line)
             except Exception as error:
@@ -167,6 +174,28 @@ def audit(scenario, *options):
     reported = [(status, sorted(places)) for status, places in report]
     expected = [(f"{name}: {ledger.status(name)}", ledger.places(name)) for name in ledger.origins]
     assert reported == expected, (reported, expected, options, scenario)
+    return trace
+
+
+def audit_limits(scenario, *options):
+    """Tries the limits on both sides of each new peak in a run. Each should only cut it short."""
+    trace, ledger = audit(scenario, *options), Ledger(scenario)
+    loads = {}  # what each job or batch leaves, by the position of the line where it finishes
+    for at, line in enumerate(trace):
+        ledger.read(line)
+        if " finishes " in line:
+            finished_at = at
+        elif " goes to " in line:
+            loads[finished_at] = ledger.load()
+
+    peaks = set(accumulate(loads.values(), max))
+    for limit in sorted((peaks | {peak - 1 for peak in peaks}) - {0}):
+        cut, stop = next((at for at, load in loads.items() if load > limit), None), None
+        if cut is not None:
+            tick, service = re.match(r"\[(\d+)\] (\S+)", trace[cut]).groups()
+            stop = f"stopped at tick {tick}: {service} would pass --limit {limit}"
+        limited = audit(scenario, *options, "--limit", limit, stop=stop)
+        assert limited == trace[:cut], (limit, options, scenario)
 
 
 shop = json.loads((Path(__file__).parent.parent / "examples/shop.json").read_text())
@@ -185,6 +214,28 @@ for seed in range(40):
         audit(scenario, "--seed", seed)
         audit(scenario, "--seed", seed, "--until", 30 * seed)
         audit(scenario, "--seed", seed, "--until", 100 + 5 * seed)
+
+# Steps that take no time, so that a job often finishes amid other events. Orders pile up behind an
+# outage, and a batch may hold several jobs of one order, or send nothing on.
+routes = [{"to": "hub", "count": {"min": 0, "max": 3}, "max_hops": 3}]
+hasty = {
+    "services": [
+        {"name": "gate", "work_ticks": 0, "sends": routes},
+        {"name": "hub", "work_ticks": 0, "batch_size": 3, "sends": routes},
+    ],
+    "orders": [{"name": f"o{n}", "origin": ("gate", "hub")[n % 2], "at": n // 2} for n in range(10)],
+    "crashes": [{"service": "gate", "at": 1, "down_for": 3}],
+    "network": {
+        "loss_percent": 20,
+        "repeat_percent": 30,
+        "crash_percent": 10,
+        "downtime": {"min": 0, "max": 2},
+        "local_delay": {"min": 0, "max": 1},
+    },
+}
+for seed in range(12):
+    for scenario in (shop, stormy, frail, hasty):
+        audit_limits(scenario, "--seed", seed)
 
 # Each kind of place was met, with every choice of its services being down.
 assert len(forms_seen) == 2 + 4 + 4, forms_seen
