@@ -9,9 +9,6 @@
 - **Should a sender hold back after losses?** Here it retries every unacknowledged message, so a burst
   to a service that often crashes is sent many times over. A limit on the messages in flight would
   make such runs quicker to simulate, and change their timing.
-- **Should a scenario that's too large be refused?** Here none is. A `count` in the billions, or a loop
-  that doubles its messages at each of many hops, runs until memory is used up, even with `--until`
-  if one job sends them all. A limit would have to come from the owner.
 
 ## Rules that must always hold
 1. An order is complete only when exactly one whole unit has come back, so it's never called
@@ -25,6 +22,8 @@
    tick. Only a message that's sent in that very tick, with a delay of 0, may miss it.
 8. No order is placed while an earlier one still waits for the same origin. Earlier means by `at`,
    and for ties, as the scenario lists them.
+9. A limit only cuts a run short. Up to the stop, the trace is that of the same seed with a higher
+   limit, and the report still accounts for every order's credit exactly.
 
 ## Other rules
 - Every message that a batch sends carries a part of each of its orders' shares. A batch that sends
@@ -43,3 +42,7 @@
 - Returns and acknowledgments cross the network like any other packet, even from a node to itself.
 - The report lists orders as the scenario does, from what each origin has saved, even if it's down.
 - A name is one line of printable text. Unknown fields are refused, and so are numbers over 2^56.
+- If orders alone take a run past its limit, it stops at the next job or batch that would leave it
+  past the limit, even one that adds nothing.
+- If a stopped run's output is lost, it ends with 3 or 141, and says nothing of the stop.
+- `--limit` is read as a 128-bit number, so one of 2^127 or more is a bad option.

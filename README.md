@@ -20,6 +20,18 @@ With no file, it reads standard input. `--seed N` picks another run, `--until TI
 are outstanding, with 2 for a bad scenario or option, and with 3 if it can't write its report. If
 its reader closes the pipe, as `head` does, it ends quietly with 141.
 
+`--limit N` stops a scenario that runs away. It's a whole number from 1 up, and 1,000,000 by default.
+It counts the unfinished jobs and the messages that are still to be accepted, over the whole network.
+Returns count, and repeats and acknowledgments don't. If finishing a job or batch would leave more
+than N, the run stops just before that. Placing an order never stops it. A stopped run prints its
+report as things stand, exits with 4, and names the service on standard error:
+
+    accounted: stopped at tick 43: fan would pass --limit 4
+
+The limit counts pieces of work and not bytes. A message grows with the orders in its batch and the
+depth of its chain, and a node remembers all that it has accepted, so a run can stay within the limit
+and still use up memory.
+
 ## Scenarios
 A scenario is a JSON file, such as [examples/shop.json](examples/shop.json). Times are in ticks. A
 range, such as `{"min": 1, "max": 3}`, is drawn from afresh each time. Defaults are in parentheses.
@@ -88,4 +100,4 @@ library isn't ruled out, and nor is running out of memory or a run that never en
 A chain 100,000 splits deep takes about a second, and that grows with the square of the depth. A job
 that sends a million messages takes about 10 seconds and 900 MB. With random crashes, the time for
 one job's messages grows with the square of their number, since each crash of their recipient loses
-all that arrive while it's down. At 2%, 32,000 take about 9 seconds. Nothing limits a scenario's size.
+all that arrive while it's down. At 2%, 32,000 take about 9 seconds.

@@ -4,24 +4,26 @@ import io
 import system
 import ./report { report }
 import ./scenario { Scenario }
-import ./simulation { Simulation }
+import ./simulation { Limit, Simulation, default_limit }
 import ./timeline
 
 // Simulates the services in a scenario, and reports each order as complete or with the exact
 // fraction of its credit that's still outstanding.
 data Options {
-  scenario: cli.File?,  // a JSON file, or standard input if there's none
-  seed: Int = 1,        // the same seed repeats the same run
-  until: Size?,         // stop at the end of this tick
-  trace: Bool,          // print each event before the report
+  scenario: cli.File?,           // a JSON file, or standard input if there's none
+  seed: Int = 1,                 // the same seed repeats the same run
+  until: Size?,                  // stop at the end of this tick
+  limit: Limit = default_limit,  // stop before unfinished jobs and messages outnumber this
+  trace: Bool,                   // print each event before the report
 }
 
 Options is cli.Cli {
-  scenario as "SCENARIO", seed as "--seed N", until as "--until TICK"
+  scenario as "SCENARIO", seed as "--seed N", until as "--until TICK", limit as "--limit N"
 }
 
 const bad_input: u8 = 2
 const lost_output: u8 = 3
+const over_limit: u8 = 4
 
 fn read_scenario(file: cli.File?) -> Scenario {
   Scenario.read(io.reader_or_stdin(file?.path()).read_all())
@@ -35,7 +37,7 @@ fn main() -> u8 {
   options = cli.read<Options>("accounted") catch e { return cli.report(e) }
   scenario = read_scenario(options.scenario) catch e { return complain(bad_input, "{e}") }
 
-  var simulation = Simulation(scenario, options.seed)
+  var simulation = Simulation(scenario, options.seed, options.limit)
   io.with_stdout(print => {
     while simulation.step(options.until) is some(events) {
       if options.trace {
@@ -48,5 +50,7 @@ fn main() -> u8 {
     return complain(lost_output, "the output is incomplete: {e}")
   }
 
-  0
+  node = simulation.stopped_by else return 0
+  reason = "{simulation.scenario.name_of(node)} would pass --limit {options.limit}"
+  complain(over_limit, "stopped at tick {simulation.now()}: {reason}")
 }

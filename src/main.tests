@@ -63,6 +63,9 @@ test "bad input exits with 2" with scenarios {
       == CommandResult { exit_code: 2, stderr: "accounted: no service is named stok\n" }
     expect run_command("", input: "[").exit_code == 2
     expect run_command("shop.json --until -1").exit_code == 2
+    for limit in ["0", "-1", "1.5", "many", ""] {
+      expect run_command("shop.json --limit {limit}").exit_code == 2
+    }
   })
 }
 
@@ -192,6 +195,16 @@ test "a service that runs away is named, and the report shows how things stood" 
       exit_code: 4,
       stdout: "small: complete at tick 2\nbig: 1/2 outstanding\n  1/2 held by fan\nlater: not placed\n",
       stderr: "accounted: stopped at tick 43: fan would pass --limit 4\n",
+    }
+  })
+}
+
+test "a count that's far too large for memory stops at the default limit" with scenarios {
+  with_tool(() => {
+    expect run_command("", input: burst.replace("COUNT", "1000000000000")) == CommandResult {
+      exit_code: 4,
+      stdout: "o: 1 outstanding\n  1 held by a\n",
+      stderr: "accounted: stopped at tick 1: a would pass --limit 1000000\n",
     }
   })
 }

@@ -17,6 +17,7 @@ pub type Ticket = Size
 pub type Network {
   pub readonly nodes: List<Node>,
   pub readonly wire: Map<Ticket, Packet>,
+  pub readonly load: Size,  // the unfinished jobs, and the messages that are still to be accepted
   next_ticket: Ticket,
 
   // The messages that have been sent and not yet accepted. A message's credit is counted here once,
@@ -135,6 +136,7 @@ pub fn Network.new(node_count: Size) -> Network {
   Network {
     nodes,
     wire: Map(),
+    load: 0,
     next_ticket: 0,
     in_transit: proof_only(SpecMap<MessageId, Message>()),
   }
@@ -158,7 +160,17 @@ pub fn Network.place_order(edit self, origin: NodeId) -> OrderId {
       == if order == result { unit() } else { (old self).unfinished_grains(order) }
   }
 
+  @load += 1
   @nodes[origin].place_order()
+}
+
+// The load that finishing a node's oldest jobs would leave. With no targets, they send one return
+// for each of their orders.
+pub fn Network.load_after(self, at: NodeId, count: Size, target_count: i128) -> i128 {
+  require at < @nodes.size, count <= @nodes[at].jobs.size
+
+  sent_count = if target_count > 0 { target_count } else { @nodes[at].batch_order_count(count) }
+  @load - count + sent_count
 }
 
 // Has a node finish its oldest jobs. The new messages wait in its outbox until they're transmitted.
@@ -195,6 +207,7 @@ pub fn Network.finish(edit self, at: NodeId, count: Size, targets: [NodeId]) -> 
   messages = @nodes[at].finish(count, targets)
   proof adds_new_messages(@in_transit, messages, at, (old @nodes)[at].sent_count)
   @in_transit = proof_only(with_messages(@in_transit, messages))
+  @load = @load - count + messages.size
   messages
 }
 
@@ -286,6 +299,7 @@ pub fn Network.deliver(edit self, ticket: Ticket) -> Delivery {
     :message(message) => {
       is_new = @nodes[message.recipient()].receive(message)
       @in_transit = proof_only(@in_transit.without(message.id))
+      if is_new and message.body is :credit_return(_, _) { @load -= 1 }
       reply = put(edit @wire, edit @next_ticket, :acknowledgment(message.id))
       if is_new { :accepted(reply) } else { :ignored_repeat(reply) }
     }

@@ -191,6 +191,18 @@ pub fn Node.batch_hops(self, count: Size) -> Size {
   longest
 }
 
+// The number of different orders that the oldest `count` jobs are for.
+pub fn Node.batch_order_count(self, count: Size) -> Size {
+  require count <= @jobs.size
+
+  var orders = Set<OrderId>()
+  for at in 0..count {
+    for order, _ in @jobs[at].shares.by_order { orders.add(order) }
+  }
+
+  orders.size
+}
+
 pub spec fn is_longest_chain(hops: Int, batch: [Job]) -> Bool {
   (every job in batch { job.hops <= hops }) and any job in batch { job.hops == hops }
 }

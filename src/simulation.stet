@@ -48,8 +48,17 @@ pub type Event =
   | crashed(NodeId)
   | restarted(NodeId)
 
+// The largest load that finishing a job or batch may leave in the network.
+pub type Limit = i128 where it >= 1, "must be 1 or more"
+
+pub const default_limit: Limit = 1_000_000
+
+type OverLimit { node: NodeId }
+
 pub type Simulation {
   pub readonly scenario: Scenario,
+  pub readonly limit: Limit,
+  pub readonly stopped_by: NodeId?,  // the node that would have passed the limit
   pub readonly network: Network,
   pub readonly order_ids: List<OrderId?>,  // for each of the scenario's orders, once it's placed
   pub readonly order_names: Map<OrderId, Text>,
@@ -75,7 +84,11 @@ spec fn carries_on(before: Simulation, after: Simulation) -> Bool {
     }
 }
 
-pub fn Simulation.new(take scenario: Scenario, seed: Int) -> Simulation {
+pub fn Simulation.new(
+  take scenario: Scenario,
+  seed: Int,
+  limit: Limit = default_limit,
+) -> Simulation {
   var agenda = Agenda<Action>()
   for crash in scenario.plan.crashes {
     agenda.after(crash.at, :crash(scenario.node_of(crash.service)))
@@ -93,6 +106,8 @@ pub fn Simulation.new(take scenario: Scenario, seed: Int) -> Simulation {
   order_ids = List.filled<OrderId?>(scenario.plan.orders.size, none)
   Simulation {
     scenario,
+    limit,
+    stopped_by: none,
     network: Network(node_count),
     order_ids,
     order_names: Map(),
@@ -109,9 +124,18 @@ pub fn Simulation.now(self) -> Tick { @agenda.now }
 pub fn Simulation.is_down(self, node: NodeId) -> Bool { @processes[node].outages > 0 }
 
 // Does the next thing that's due, and returns what came of it. Returns none once nothing more can
-// happen by the end of the tick `until`.
+// happen by the end of the tick `until`, or the limit has stopped the run.
 pub fn Simulation.step(edit self, until: Size?) -> List<Event>? {
-  match try @agenda.next(until) {
+  if @stopped_by is not none { return none }
+  action = try @agenda.next(until)
+
+  // What the step did before it met the limit, such as placing an order, stays done.
+  @perform(action) catch OverLimit { node } { @stopped_by = node }
+  replace(edit @events, [])
+}
+
+fn Simulation.perform(edit self, action: Action) {
+  match action {
     :line_up(index) => @line_up(index)
     :wake(node) => @advance(node)
     :end_wait(node) => @end_wait(node)
@@ -121,8 +145,6 @@ pub fn Simulation.step(edit self, until: Size?) -> List<Event>? {
     :restart(node) => @restart(node)
     :catch_up(node) => @catch_up(node)
   }
-
-  replace(edit @events, [])
 }
 
 // Every order goes through its origin's line, even if that's empty, so none can pass another.
@@ -183,10 +205,14 @@ fn Simulation.start_batch(edit self, node: NodeId, job_count: Size) {
 }
 
 fn Simulation.finish(edit self, node: NodeId, count: Size) {
-  targets = @choose_targets(node, @network.nodes[node].batch_hops(count))
+  // The targets are counted before they're listed, since the list alone might not fit in memory.
+  bursts = @choose_bursts(node, @network.nodes[node].batch_hops(count))
+  if @network.load_after(node, count, bursts.sum(burst => i128(burst.count))) > @limit {
+    fail OverLimit { node }
+  }
 
   // allow(slow-guard): checking a target costs far less than sending to it.
-  messages = @network.finish(node, count, targets)
+  messages = @network.finish(node, count, targets_of(bursts))
   @events.push(:finished(node, count))
   for message in messages {
     @events.push(:sent(message))
@@ -197,14 +223,23 @@ fn Simulation.finish(edit self, node: NodeId, count: Size) {
   for message in messages { @send(message.id) }
 }
 
+// The messages that a batch sends along one route.
+type Burst { to: NodeId, count: Size }
+
 // Stands in for a service's own logic. Nobody learns how many messages it sends until it does.
-fn Simulation.choose_targets(edit self, node: NodeId, hops: Size) -> List<NodeId> {
-  var targets = List<NodeId>()
+fn Simulation.choose_bursts(edit self, node: NodeId, hops: Size) -> List<Burst> {
+  var bursts = List<Burst>()
   for route in @scenario.plan.services[node].sends {
     if route.max_hops is some(limit) and hops >= limit { continue }
-    target = @scenario.node_of(route.to)
-    for _ in 0..draw(edit @dice, route.count) { targets.push(target) }
+    bursts.push(Burst { to: @scenario.node_of(route.to), count: draw(edit @dice, route.count) })
   }
+
+  bursts
+}
+
+fn targets_of(bursts: [Burst]) -> List<NodeId> {
+  var targets = List<NodeId>()
+  for burst in bursts { targets.grow_by(burst.count, burst.to) }
 
   targets
 }

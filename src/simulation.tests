@@ -391,6 +391,31 @@ test "orders complete even if a crash follows every step" {
   expect simulation.count_events(event => event is :crashed(_)) == 10
 }
 
+test "orders are placed whatever the limit, and the run stops when a batch would leave too many" {
+  json = with_orders(lone_packer, "packer", List.filled(7, 0))
+  var simulation = Simulation(Scenario.read(json), 1, limit: 6)
+  expect simulation.orders_at(9) == "1, 1, 1, 1, 1, 1, 1" and simulation.stopped_by is none
+  expect simulation.orders_at(none) == "1, 1, 1, 1, 1, 1, 1"
+  expect simulation.stopped_by == 0 and simulation.now() == 10
+}
+
+test "a batch counts one return for each order, however many jobs it has for it" {
+  // The packer's five jobs become one return, while B's job is still unfinished.
+  json = `
+    {
+      "services": [
+        {"name": "shop", "sends": [{"to": "packer", "count": {"min": 5, "max": 5}}]},
+        {"name": "packer", "batch_size": 5, "work_ticks": 10},
+        {"name": "slow", "work_ticks": 100}
+      ],
+      "orders": [{"name": "A", "origin": "shop"}, {"name": "B", "origin": "slow", "at": 5}],
+      "network": {"local_delay": {"min": 1, "max": 1}}
+    }
+    `
+  var simulation = Simulation(Scenario.read(json), 1, limit: 5)
+  expect simulation.orders_at(none) == "done at 13, done at 106"
+}
+
 // A shop takes 200 orders at once, and crashes after every step. Its van never comes back.
 fn stranded(work_ticks: Int) -> Simulation {
   orders = List.filled_by(200, i => "\{\"name\": \"o{i}\", \"origin\": \"shop\"}").join(", ")

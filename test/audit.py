@@ -269,6 +269,27 @@ routes = [{"to": "leaf", "count": {"min": 100_000, "max": 100_000}}]
 wide = {"services": [{"name": "first", "sends": routes}, {"name": "leaf"}], "orders": one_order}
 assert run({**wide, "network": faults})[0].startswith("A: complete")
 
+# The default limit lets a job send exactly a million.
+routes = [{"to": "leaf", "count": {"min": 10**6, "max": 10**6}}]
+widest = {**wide, "services": [{"name": "first", "sends": routes}, {"name": "leaf"}]}
+assert run(widest, "--until", 1) == ["A: 1 outstanding", "  1 going from first to leaf"]
+
+# Counts that add up to more than 64 bits.
+routes = [{"to": "leaf", "count": {"min": 2**56, "max": 2**56}}] * 257
+endless = {**wide, "services": [{"name": "first", "sends": routes}, {"name": "leaf"}]}
+stop = f"stopped at tick 1: first would pass --limit {2**64}"
+assert run(endless, "--limit", 2**64, stop=stop) == ["A: 1 outstanding", "  1 held by first"]
+
+# A service that doubles its work at each hop. Its nth job ends at tick n, and leaves n + 1.
+routes = [{"to": "first", "count": {"min": 2, "max": 2}, "max_hops": 50}]
+runaway = {
+    "services": [{"name": "first", "sends": routes}],
+    "orders": one_order,
+    "network": {"local_delay": {"min": 0, "max": 0}},
+}
+stop = "stopped at tick 1000000: first would pass --limit 1000000"
+assert run(runaway, stop=stop)[0] == "A: 1 outstanding"
+
 # 20,000 orders, with only the crash that ends.
 orders = [{"name": f"o{n}", "origin": "shop-eu", "at": 40 * n} for n in range(20_000)]
 lines = run({**shop, "orders": orders, "crashes": shop["crashes"][:1]})

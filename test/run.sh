@@ -52,5 +52,12 @@ expect_exit 4 "$PROGRAM" too_wide.json --until 1
 expect_text out 'A: 1 outstanding'
 expect_text err 'accounted: stopped at tick 1: shop would pass --limit 1000000'
 
+# Lost output is reported in place of the stop.
+if [ -e /dev/full ]; then
+  expect_exit 3 sh -c '"$PROGRAM" too_wide.json > /dev/full'
+  expect_text err 'the output is incomplete'
+  [ "$(wc -l < err)" -eq 1 ]
+fi
+
 expect_exit 0 "$PROGRAM" --help
 expect_text out usage
