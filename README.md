@@ -79,6 +79,9 @@ losses and repeats. They assume that a node saves each step whole, and that a cr
   acknowledgment is delivered. Transmitting, repeating or losing a packet changes no node.
 - The amount outstanding is exactly what the order's unfinished jobs and messages hold, and it never
   grows. The amount that's found at each place is exactly what's there.
+- The count that's held to `--limit` is exactly the unfinished jobs and the messages that are still to
+  be accepted. No job or batch finishes if it would leave more than the limit, and one that's refused
+  changes no node and sends nothing. The count is never above the limit plus the orders placed.
 
 The proofs stop at the values that the report is made from, and cover the calls that return. Given a
 possible step, the code for credit, nodes and the network can only panic where it calls `panic`, or
@@ -90,6 +93,8 @@ library isn't ruled out, and nor is running out of memory or a run that never en
 - That every order does complete if every node comes back: retries, restarts and batch timers.
 - That a batch starts at the right tick, and if it has room, takes every job that arrives in that tick.
 - That each origin places its orders by their `at`, and ties as they're listed, whatever crashes.
+- That a run stops only when it would pass its limit, that it does nothing more, and that until then
+  its trace is the same as with a higher limit.
 - That a service does nothing while it's down, and that what waits for it doesn't pile up.
 - Reading the scenario, and following its routes, times and chances. That includes choosing a batch's
   targets, and giving the larger shares to the first of them.

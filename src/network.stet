@@ -38,6 +38,9 @@ pub type Network {
       and identical(@nodes[id.sender].outbox.get(id.number), some(message))
   }
 
+  // The load counts each job and each message in transit once, and no copy or acknowledgment.
+  claim @load == @nodes.sum(node => node.jobs.size) + @in_transit.size()
+
   claim every at, node in @nodes { node.id == at }
   claim every node in @nodes {
     every _, message in node.outbox { @is_genuine(message) }
@@ -114,7 +117,7 @@ spec fn Network.is_genuine(self, message: Message) -> Bool {
 }
 
 pub fn Network.new(node_count: Size) -> Network {
-  claim result.nodes.size == node_count and result.wire.is_empty()
+  claim result.nodes.size == node_count and result.wire.is_empty() and result.load == 0
   claim every order: OrderId { not result.is_placed(order) }
 
   var nodes = List<Node>()
@@ -152,7 +155,7 @@ pub fn Network.place_order(edit self, origin: NodeId) -> OrderId {
   require origin < @nodes.size
   claim not (old self).is_placed(result) and @is_placed(result)
   claim result.origin == origin and differs_only_at(old self, self, origin)
-  claim identical(@wire, old @wire)
+  claim identical(@wire, old @wire) and @load == old @load + 1
 
   // All of the new order's unit is outstanding, and no other order is touched.
   claim every order: OrderId {
@@ -169,7 +172,7 @@ pub fn Network.place_order(edit self, origin: NodeId) -> OrderId {
 pub fn Network.load_after(self, at: NodeId, count: Size, target_count: i128) -> i128 {
   require at < @nodes.size, count <= @nodes[at].jobs.size
 
-  sent_count = if target_count > 0 { target_count } else { @nodes[at].batch_order_count(count) }
+  sent_count = if target_count > 0 { target_count } else { @nodes[at].batch_orders(count).size }
   @load - count + sent_count
 }
 
@@ -180,6 +183,7 @@ pub fn Network.finish(edit self, at: NodeId, count: Size, targets: [NodeId]) -> 
   claim differs_only_at(old self, self, at) and identical(@wire, old @wire)
   claim identical(@nodes[at].jobs.items(), (old @nodes)[at].jobs.items()[count..])
   claim if targets.size > 0 { result.size == targets.size }
+  claim @load == (old self).load_after(at, count, targets.size)
   claim every i, target in targets { result[i].recipient() == target }
   claim every i, sent in result {
     follows_from((old @nodes)[at].jobs.items()[..count], targets.get(i), sent.body)
@@ -205,9 +209,11 @@ pub fn Network.finish(edit self, at: NodeId, count: Size, targets: [NodeId]) -> 
 
   proof only_placed_orders_are_held(self, at)
   messages = @nodes[at].finish(count, targets)
+  prove every sent in messages { sent.recipient() < @nodes.size }
   proof adds_new_messages(@in_transit, messages, at, (old @nodes)[at].sent_count)
   @in_transit = proof_only(with_messages(@in_transit, messages))
-  @load = @load - count + messages.size
+  @load -= count
+  @load = Size.of(@load + messages.size) else panic("no run holds 2^56 jobs and messages")
   messages
 }
 
@@ -268,7 +274,7 @@ pub type Delivery =
 // Hands a packet to the node that it's for. That node answers a message with an acknowledgment.
 pub fn Network.deliver(edit self, ticket: Ticket) -> Delivery {
   require @wire.has(ticket)
-  claim not @wire.has(ticket)
+  claim not @wire.has(ticket) and @load <= old @load
 
   // A message is accepted the first time that it arrives, and after that it changes no node.
   claim if (old @wire)[ticket] is :message(message) {

@@ -4,6 +4,8 @@ import ./credit { Credit, unit }
 import ./message { Body, Job, Message, MessageId }
 import ./shares { NodeId, OrderId, Shares }
 
+part proofs/node
+
 must only panic explicitly
 
 pub type Node {
@@ -126,6 +128,7 @@ pub fn Node.finish(edit self, count: Size, targets: [NodeId]) -> List<Message> {
   }
 
   claim if targets.size > 0 { result.size == targets.size }
+  claim if targets.size == 0 { result.size == (old self).batch_orders(count).size }
   claim @sent_count == old @sent_count + result.size
   claim every at, sent in result {
     sent.id.sender == @id and sent.id.number == old @sent_count + at
@@ -144,6 +147,7 @@ pub fn Node.finish(edit self, count: Size, targets: [NodeId]) -> List<Message> {
   hops = Size.of(@batch_hops(count) + 1) else panic("no run has a chain of 2^56 messages")
   batch = take_batch(edit @jobs, count)
   prove batch.grains((old @jobs)[0].first_order()) > 0
+  proof one_share_each(batch, (old self).batch_orders(count))
   bodies = if targets.is_empty() { returns_of(batch) } else { follow_ups(batch, hops, targets) }
 
   var messages = List<Message>()
@@ -191,16 +195,32 @@ pub fn Node.batch_hops(self, count: Size) -> Size {
   longest
 }
 
-// The number of different orders that the oldest `count` jobs are for.
-pub fn Node.batch_order_count(self, count: Size) -> Size {
+// The orders that the oldest `count` jobs are for.
+pub fn Node.batch_orders(self, count: Size) -> Set<OrderId> {
   require count <= @jobs.size
+  claim every order: OrderId {
+    result.has(order) == (total_grains(@jobs.items()[..count], order) > 0)
+  }
 
   var orders = Set<OrderId>()
   for at in 0..count {
-    for order, _ in @jobs[at].shares.by_order { orders.add(order) }
+    invariant every order: OrderId {
+      orders.has(order) == (total_grains(@jobs.items()[..at], order) > 0)
+    }
+
+    shares = @jobs[at].shares.by_order
+    for order, _ in shares {
+      invariant every other: OrderId {
+        orders.has(other)
+          == (total_grains(@jobs.items()[..at], other) > 0
+            or shares.has(other) and not _rest.has(other))
+      }
+
+      orders.add(order)
+    }
   }
 
-  orders.size
+  orders
 }
 
 pub spec fn is_longest_chain(hops: Int, batch: [Job]) -> Bool {
@@ -280,6 +300,7 @@ fn follow_ups(batch: Shares, hops: Size, targets: [NodeId]) -> List<Body> {
 }
 
 fn returns_of(batch: Shares) -> List<Body> {
+  claim result.size == batch.by_order.size
   claim every body in result {
     body is :credit_return(order, amount)
       and amount.grains() == batch.grains(order)

@@ -72,6 +72,10 @@ pub type Simulation {
   // scenario's orders a second unit.
   claim every method { carries_on(old self, self) }
 
+  // Only the orders themselves, with one job each, can take a run past its limit.
+  claim @network.load <= @limit + @order_ids.count(id => id is not none)
+  claim every method { @limit == old @limit }
+
 // Each order that was placed keeps its id, and has no more outstanding than it had.
 spec fn carries_on(before: Simulation, after: Simulation) -> Bool {
   after.order_ids.size == before.order_ids.size
@@ -205,6 +209,11 @@ fn Simulation.start_batch(edit self, node: NodeId, job_count: Size) {
 }
 
 fn Simulation.finish(edit self, node: NodeId, count: Size) {
+  claim if succeeds { @network.load <= @limit }
+  claim if fails {
+    identical(@network, old @network) and identical(@events, old @events)
+  }
+
   // The targets are counted before they're listed, since the list alone might not fit in memory.
   bursts = @choose_bursts(node, @network.nodes[node].batch_hops(count))
   if @network.load_after(node, count, bursts.sum(burst => i128(burst.count))) > @limit {
@@ -238,6 +247,8 @@ fn Simulation.choose_bursts(edit self, node: NodeId, hops: Size) -> List<Burst> 
 }
 
 fn targets_of(bursts: [Burst]) -> List<NodeId> {
+  claim result.size == bursts.sum(burst => burst.count)
+
   var targets = List<NodeId>()
   for burst in bursts { targets.grow_by(burst.count, burst.to) }
 

@@ -20,6 +20,7 @@ proof fn adds_new_messages(
     }
   }
 
+  claim with_messages(transit, messages).size() == transit.size() + messages.size
   claim every order: OrderId {
     carried_grains(with_messages(transit, messages), order)
       == carried_grains(transit, order) + messages.sum(sent => sent.body.grains(order))
