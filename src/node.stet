@@ -153,6 +153,8 @@ pub fn Node.finish(edit self, count: Size, targets: [NodeId]) -> List<Message> {
   var messages = List<Message>()
   for at, body in bodies {
     invariant messages.size == at and @sent_count == old @sent_count + at
+
+    // Each body so far has become a message, under the next number.
     invariant every i, sent in messages {
       sent.id.sender == @id
         and sent.id.number == old @sent_count + i
@@ -163,6 +165,7 @@ pub fn Node.finish(edit self, count: Size, targets: [NodeId]) -> List<Message> {
       messages.sum(sent => sent.body.grains(order)) == bodies[..at].sum(each => each.grains(order))
     }
 
+    // The outbox has gained those messages, and is otherwise as it was.
     invariant every number: Size {
       if old @sent_count <= number < @sent_count {
         @outbox.has(number) and identical(@outbox[number], messages[number - old @sent_count])

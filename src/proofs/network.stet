@@ -30,8 +30,6 @@ proof fn adds_new_messages(
     earlier = messages[..messages.size - 1]
     adds_new_messages(transit, earlier, sender, first)
     before = with_messages(transit, earlier)
-    prove not before.has(last.id)
-    prove identical(with_messages(transit, messages), before.with_entry(last.id, last))
     prove every order: OrderId {
       carried_grains(before.with_entry(last.id, last), order)
         == carried_grains(before, order) + last.body.grains(order)
