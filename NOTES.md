@@ -1,14 +1,7 @@
 # Notes
 
 ## Open questions about the spec
-- **Must shares be equal?** The spec only asks for exact ones. Here credit is divided by halving, so
-  three messages get 1/2, 1/4 and 1/4, and every fraction has a power of two below the line.
-- **What does a crash destroy?** Here a node saves each step whole before it sends anything, and
-  what it saved survives. A crash destroys its timers, the work in progress and whatever arrives
-  while it's down. Credit at a node that never restarts stays outstanding for good.
-- **Should a sender hold back after losses?** Here it retries every unacknowledged message, so a burst
-  to a service that often crashes is sent many times over. A limit on the messages in flight would
-  make such runs quicker to simulate, and change their timing.
+None.
 
 ## Rules that must always hold
 1. An order is complete only when exactly one whole unit has come back, so it's never called
@@ -26,6 +19,8 @@
    limit, and the report still accounts for every order's credit exactly.
 
 ## Other rules
+- Shares are exact, and needn't be equal. Credit is divided by halving, so three messages get 1/2,
+  1/4 and 1/4, and every fraction has a power of two below the line.
 - Every message that a batch sends carries a part of each of its orders' shares. A batch that sends
   no work returns each share to its order's origin, in a message of its own.
 - A service that sends work keeps no credit. The larger pieces go to its first routes.
@@ -35,10 +30,14 @@
   which its wait is over.
 - An order whose origin is down is placed when that restarts. It's reported as "not placed" if that
   never happens, or if `--until` comes first.
+- Each step is saved whole before anything is sent, and a crash spares what a node saved. It destroys
+  the node's timers, the work in progress and whatever arrives while it's down. Credit at a node that
+  never restarts stays outstanding for good.
 - A service is down from tick `at` until tick `at + down_for`, and until all outages that overlap
   or meet have ended.
 - A message is sent again just after the slowest possible round trip, and when its sender restarts.
   Retries pause while the recipient is down, so a run ends even if a service never comes back.
+  Senders don't hold back after losses.
 - Returns and acknowledgments cross the network like any other packet, even from a node to itself.
 - The report lists orders as the scenario does, from what each origin has saved, even if it's down.
 - A name is one line of printable text. Unknown fields are refused, and so are numbers over 2^56.

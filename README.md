@@ -103,6 +103,7 @@ library isn't ruled out, and nor is running out of memory or a run that never en
   compares every line of the report with what it finds.
 
 A chain 100,000 splits deep takes about a second, and that grows with the square of the depth. A job
-that sends a million messages takes about 10 seconds and 900 MB. With random crashes, the time for
-one job's messages grows with the square of their number, since each crash of their recipient loses
-all that arrive while it's down. At 2%, 32,000 take about 9 seconds.
+that sends a million messages takes about 10 seconds and 900 MB. Senders don't hold back after
+losses. So with random crashes, the time for one job's messages grows with the square of their number,
+since each crash of their recipient loses all that arrive while it's down. At 2%, 32,000 take about
+9 seconds.
