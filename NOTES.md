@@ -29,7 +29,7 @@ None.
 - A batch takes the oldest jobs. A full one starts at once, and any other at the end of the tick in
   which its wait is over.
 - An order whose origin is down is placed when that restarts. It's reported as "not placed" if that
-  never happens, or if `--until` comes first.
+  never happens, or if `--until` or the limit ends the run first.
 - Each step is saved whole before anything is sent, and a crash spares what a node saved. It destroys
   the node's timers, the work in progress and whatever arrives while it's down. Credit at a node that
   never restarts stays outstanding for good.

@@ -91,7 +91,8 @@ library isn't ruled out, and nor is running out of memory or a run that never en
 
 ## What's only tested
 - That every order does complete if every node comes back: retries, restarts and batch timers.
-- That a batch starts at the right tick, and if it has room, takes every job that arrives in that tick.
+- That a batch starts in the right tick, and if it has room, takes every job that arrives in that
+  tick. Only a message that's sent in that very tick, with a delay of 0, may miss it.
 - That each origin places its orders by their `at`, and ties as they're listed, whatever crashes.
 - That a run stops only when it would pass its limit, that it does nothing more, and that until then
   its trace is the same as with a higher limit.
