@@ -10,21 +10,38 @@ None.
 3. A repeated return counts once, and a repeated message is worked on once.
 4. Credit never moves between orders, even when they travel in one batch.
 5. The fraction reported as outstanding is exactly what the unfinished work still holds.
-6. Losses, repeats and crashes only delay an order: if every node comes back, every order completes.
+6. Losses, repeats and crashes only delay an order: if every node comes back, every order ends.
 7. A batch with room to spare never leaves behind a job that had arrived by the end of its starting
    tick. Only a message that's sent in that very tick, with a delay of 0, may miss it.
 8. No order is placed while an earlier one still waits for the same origin. Earlier means by `at`,
    and for ties, as the scenario lists them.
 9. A limit only cuts a run short. Up to the stop, the trace is that of the same seed with a higher
    limit, and the report still accounts for every order's credit exactly.
+10. Once a service has heard that an order is cancelled, it starts no batch with that order in it and
+    sends no new work for it, whatever is late, repeats or crashes.
+11. An order is reported as cancelled only when exactly one whole unit has come back, so none of its
+    work is waiting, under way or on its way. It's complete only if none was dropped or declined.
+12. Cancelling or declining one order never takes credit or work from another, even in the same batch.
+13. No order is cancelled twice, or once all its credit is back.
 
 ## Other rules
 - Shares are exact, and needn't be equal. Credit is divided by halving, so three messages get 1/2,
   1/4 and 1/4, and every fraction has a power of two below the line.
-- Every message that a batch sends carries a part of each of its orders' shares. A batch that sends
-  no work returns each share to its order's origin, in a message of its own.
+- All the work that a batch sends carries a part of the share of each order that goes on. Every other
+  share goes back to its order's origin, in a message of its own, which is numbered after the work.
 - A service that sends work keeps no credit. The larger pieces go to its first routes.
-- For `max_hops`, a batch counts as the longest chain in it.
+- For `max_hops`, a batch counts as the longest chain in it, even if that chain's order is cancelled
+  or declined. So the other orders take the routes that they would have taken anyway.
+- A batch's routes call for work if the counts that it draws add up to 1 or more.
+- A declined return that brings the last of an order's credit back cancels nothing, and no notices go
+  out. The order is still reported as cancelled.
+- An order whose `cancel_at` has come is cancelled as it's placed, and an origin that restarts
+  cancels what's due before it starts a batch. Its notices are numbered before its own return.
+- Accepting a message, and the cancelling and dropping that follow from it, are saved as one step. So
+  are the cancelling and dropping at a restart. `crash_percent` applies to each such step.
+- If a crash cuts a batch short, a cancelled order's share is dropped even where it would have been
+  declined. Until the restart, it's reported as held there.
+- In a cancelled order's report, a service's declined and dropped totals are next to each other.
 - `batch_wait` starts when the service is free and has a job waiting, and starts over after a crash.
 - A batch takes the oldest jobs. A full one starts at once, and any other at the end of the tick in
   which its wait is over.
@@ -41,7 +58,8 @@ None.
 - Returns and acknowledgments cross the network like any other packet, even from a node to itself.
 - The report lists orders as the scenario does, from what each origin has saved, even if it's down.
 - A name is one line of printable text. Unknown fields are refused, and so are numbers over 2^56.
-- If orders alone take a run past its limit, it stops at the next job or batch that would leave it
-  past the limit, even one that adds nothing.
+- If orders, notices or dropped shares take a run past its limit, it stops at the next job or batch
+  that would leave it past the limit, even one that adds nothing. A notice to a service that never
+  comes back counts for good. Work that isn't sent, since no order goes on, doesn't count.
 - If a stopped run's output is lost, it ends with 3 or 141, and says nothing of the stop.
 - `--limit` is read as a 128-bit number, so one of 2^127 or more is a bad option.
