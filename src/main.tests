@@ -208,3 +208,55 @@ test "a count that's far too large for memory stops at the default limit" with s
     }
   })
 }
+
+test "a declined share goes back, and the rest of its batch goes on" with scenarios {
+  input = `
+    {
+      "services": [
+        {"name": "shop", "batch_size": 3, "declines": ["A"], "sends": [{"to": "van"}, {"to": "van"}]},
+        {"name": "van", "batch_size": 2, "declines": ["C"]}
+      ],
+      "orders": [
+        {"name": "A", "origin": "shop"}, {"name": "B", "origin": "shop"}, {"name": "C", "origin": "shop"}
+      ],
+      "network": {"local_delay": {"min": 1, "max": 1}}
+    }
+    `
+  expected = """
+    [0] shop starts A
+    [0] shop starts B
+    [0] shop starts C
+    [1] shop finishes 3 jobs
+    [1] shop#0 goes to van: work with 1/2 of B, 1/2 of C
+    [1] shop#1 goes to van: work with 1/2 of B, 1/2 of C
+    [1] shop#2 goes to shop: return of 1 of A, declined
+    [2] van accepts shop#0
+    [2] van accepts shop#1
+    [2] shop accepts shop#2
+    [2] shop has all of A back
+    [3] van finishes 2 jobs
+    [3] van#0 goes to shop: return of 1 of B
+    [3] van#1 goes to shop: return of 1 of C, declined
+    [4] shop accepts van#0
+    [4] shop has all of B back
+    [4] shop accepts van#1
+    [4] shop has all of C back
+    A: cancelled at tick 2
+      1 declined by shop
+    B: complete at tick 4
+    C: cancelled at tick 4
+      1 declined by van
+
+    """
+  with_tool(() => {
+    expect run_command("--trace", input: input) == CommandResult { stdout: expected }
+  })
+}
+
+test "work that no order goes on to doesn't count towards the limit" with scenarios {
+  input = burst.replace("COUNT", "1000000000000").replace(`"sends"`, `"declines": ["o"], "sends"`)
+  with_tool(() => {
+    expect run_command("--limit 1", input: input)
+      == CommandResult { stdout: "o: cancelled at tick 2\n  1 declined by a\n" }
+  })
+}

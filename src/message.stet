@@ -26,7 +26,10 @@ pub spec fn Job.first_order(self) -> OrderId {
   @shares.by_order.entry_list()[0].key
 }
 
-pub type Body = work(to: NodeId, job: Job) | credit_return(order: OrderId, amount: Credit)
+// Why a share goes back. It's `done` if nothing was left undone.
+pub type Fate = done | declined
+
+pub type Body = work(to: NodeId, job: Job) | credit_return(order: OrderId, amount: Credit, Fate)
 
 pub data Message { id: MessageId, body: Body }
 
@@ -34,7 +37,7 @@ pub data Message { id: MessageId, body: Body }
 pub fn Message.recipient(self) -> NodeId {
   match @body {
     :work(to, _) => to
-    :credit_return(order, _) => order.origin
+    :credit_return(order, _, _) => order.origin
   }
 }
 
@@ -49,7 +52,11 @@ pub spec fn Body.work_grains(self, order: OrderId) -> Int {
 pub spec fn Body.return_grains(self, order: OrderId) -> Int {
   claim result >= 0
 
-  if self is :credit_return(returned, amount) and returned == order { amount.grains() } else { 0 }
+  if self is :credit_return(returned, amount, _) and returned == order {
+    amount.grains()
+  } else {
+    0
+  }
 }
 
 pub spec fn Body.grains(self, order: OrderId) -> Int {

@@ -2,7 +2,7 @@
 // repeated or delivered, and when each node works, so the claims here hold under any schedule.
 import ./credit { Credit, unit }
 import ./message { Message, MessageId }
-import ./node { Node, follows_from, total_grains }
+import ./node { Node, total_grains }
 import ./shares { NodeId, OrderId }
 
 part proofs/network
@@ -167,26 +167,39 @@ pub fn Network.place_order(edit self, origin: NodeId) -> OrderId {
   @nodes[origin].place_order()
 }
 
-// The load that finishing a node's oldest jobs would leave. With no targets, they send one return
-// for each of their orders.
-pub fn Network.load_after(self, at: NodeId, count: Size, target_count: i128) -> i128 {
+// The load that finishing a node's oldest jobs would leave.
+pub fn Network.load_after(
+  self,
+  at: NodeId,
+  count: Size,
+  target_count: i128,
+  declined: Set<OrderId>,
+) -> i128 {
   require at < @nodes.size, count <= @nodes[at].jobs.size
 
-  sent_count = if target_count > 0 { target_count } else { @nodes[at].batch_orders(count).size }
-  @load - count + sent_count
+  @load - count + @nodes[at].message_count(count, target_count, declined)
 }
 
 // Has a node finish its oldest jobs. The new messages wait in its outbox until they're transmitted.
-pub fn Network.finish(edit self, at: NodeId, count: Size, targets: [NodeId]) -> List<Message> {
+pub fn Network.finish(
+  edit self,
+  at: NodeId,
+  count: Size,
+  targets: [NodeId],
+  declined: Set<OrderId> = Set(),
+) -> List<Message> {
   require at < @nodes.size, 1 <= count <= @nodes[at].jobs.size
   require targets.all(target => target < @nodes.size)
   claim differs_only_at(old self, self, at) and identical(@wire, old @wire)
   claim identical(@nodes[at].jobs.items(), (old @nodes)[at].jobs.items()[count..])
-  claim if targets.size > 0 { result.size == targets.size }
-  claim @load == (old self).load_after(at, count, targets.size)
-  claim every i, target in targets { result[i].recipient() == target }
+  claim @load == (old self).load_after(at, count, targets.size, declined)
+  claim if (old @nodes)[at].can_go_on(count, declined) {
+    result.size >= targets.size
+      and every i, target in targets { result[i].body is :work(to, _) and to == target }
+  }
+
   claim every i, sent in result {
-    follows_from((old @nodes)[at].jobs.items()[..count], targets.get(i), sent.body)
+    (old @nodes)[at].may_send(count, targets, declined, i, sent.body)
   }
 
   // The caller is told of every message, since one that it didn't transmit would strand its credit.
@@ -208,7 +221,7 @@ pub fn Network.finish(edit self, at: NodeId, count: Size, targets: [NodeId]) -> 
   }
 
   proof only_placed_orders_are_held(self, at)
-  messages = @nodes[at].finish(count, targets)
+  messages = @nodes[at].finish(count, targets, declined)
   prove every sent in messages { sent.recipient() < @nodes.size }
   proof adds_new_messages(@in_transit, messages, at, (old @nodes)[at].sent_count)
   @in_transit = proof_only(with_messages(@in_transit, messages))
@@ -305,7 +318,7 @@ pub fn Network.deliver(edit self, ticket: Ticket) -> Delivery {
     :message(message) => {
       is_new = @nodes[message.recipient()].receive(message)
       @in_transit = proof_only(@in_transit.without(message.id))
-      if is_new and message.body is :credit_return(_, _) { @load -= 1 }
+      if is_new and message.body is :credit_return(_, _, _) { @load -= 1 }
       reply = put(edit @wire, edit @next_ticket, :acknowledgment(message.id))
       if is_new { :accepted(reply) } else { :ignored_repeat(reply) }
     }
@@ -325,7 +338,8 @@ spec fn takes_in(before: Network, after: Network, message: Message) -> Bool {
     and match message.body {
       :work(_, job) =>
         identical(after.nodes[at].jobs.items(), before.nodes[at].jobs.items() + [job])
-      :credit_return(_, _) => identical(after.nodes[at].jobs.items(), before.nodes[at].jobs.items())
+      :credit_return(_, _, _) =>
+        identical(after.nodes[at].jobs.items(), before.nodes[at].jobs.items())
     }
     and every order: OrderId {
       after.returned_grains(order)

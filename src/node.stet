@@ -1,12 +1,15 @@
 // The rules that every node follows. A Node is what a node has saved, and each method is one step,
 // which is saved whole before anything is sent. So a crash may lose packets, but not half a step.
 import ./credit { Credit, unit }
-import ./message { Body, Job, Message, MessageId }
+import ./message { Body, Fate, Job, Message, MessageId }
 import ./shares { NodeId, OrderId, Shares }
 
 part proofs/node
 
 must only panic explicitly
+
+// Where and why some of an order's work stopped short.
+pub data Stop { node: NodeId, fate: Fate }
 
 pub type Node {
   pub readonly id: NodeId,
@@ -15,14 +18,15 @@ pub type Node {
   pub readonly outbox: Map<Size, Message>,  // sent and not yet acknowledged, by number
   pub readonly sent_count: Size,
   pub readonly order_count: Size,  // how many orders started here
-  pub readonly returned: Shares,   // the credit that has come back for those orders
+  pub readonly returned: Shares,  // the credit that has come back for those orders
+  pub readonly stops: Map<OrderId, Map<Stop, Credit>>,  // the part of it whose work stopped short
 }
   claim every number, sent in @outbox {
     number < @sent_count and sent.id == MessageId { sender: @id, number }
   }
 
   claim every _, sent in @outbox {
-    if sent.body is :credit_return(_, amount) { amount.grains() > 0 }
+    if sent.body is :credit_return(_, amount, _) { amount.grains() > 0 }
   }
 
 // The credit that this node's unfinished jobs hold.
@@ -47,6 +51,7 @@ pub fn Node.new(id: NodeId) -> Node {
     sent_count: 0,
     order_count: 0,
     returned: Shares.new(),
+    stops: Map(),
   }
 }
 
@@ -95,21 +100,48 @@ pub fn Node.receive(edit self, message: Message) -> Bool {
     identical(@jobs.items(), (old @jobs).items())
   }
 
-  claim identical(self, Node { ..old self, jobs: @jobs, accepted: @accepted, returned: @returned })
+  claim identical(self, Node {
+    ..old self,
+    jobs: @jobs,
+    accepted: @accepted,
+    returned: @returned,
+    stops: @stops,
+  })
 
   if @accepted.has(message.id) { return false }
   @accepted.add(message.id)
   match message.body {
     :work(_, job) => @jobs.push_back(job)
-    :credit_return(order, amount) => @returned.add(order, amount)
+    :credit_return(order, amount, fate) => {
+      @returned.add(order, amount)
+      if fate != :done {
+        add_stop(edit @stops, order, Stop { node: message.id.sender, fate }, amount)
+      }
+    }
   }
 
   true
 }
 
+fn add_stop(
+  edit stops: Map<OrderId, Map<Stop, Credit>>,
+  order: OrderId,
+  stop: Stop,
+  amount: Credit,
+) {
+  edit total = stops.get_or_insert(order, Map()).get_or_insert(stop, Credit.zero())
+  total = total.plus(amount)
+}
+
 // Finishes the oldest `count` jobs as one batch, and returns the messages that this sends. Each
-// order's share is divided among the targets, or goes back to its origin if there are none.
-pub fn Node.finish(edit self, count: Size, targets: [NodeId]) -> List<Message> {
+// order's share is divided among the targets, or goes back to its origin if there are none or the
+// order is declined.
+pub fn Node.finish(
+  edit self,
+  count: Size,
+  targets: [NodeId],
+  declined: Set<OrderId> = Set(),
+) -> List<Message> {
   require 1 <= count <= @jobs.size
   claim identical(@jobs.items(), (old @jobs).items()[count..])
 
@@ -119,16 +151,13 @@ pub fn Node.finish(edit self, count: Size, targets: [NodeId]) -> List<Message> {
       == (old self).held_grains(order)
   }
 
-  claim every at, sent in result {
-    follows_from((old @jobs).items()[..count], targets.get(at), sent.body)
-  }
+  claim every at, sent in result { (old self).may_send(count, targets, declined, at, sent.body) }
 
   claim every sent in result {
-    if sent.body is :credit_return(order, _) { (old self).held_grains(order) > 0 }
+    if sent.body is :credit_return(order, _, _) { (old self).held_grains(order) > 0 }
   }
 
-  claim if targets.size > 0 { result.size == targets.size }
-  claim if targets.size == 0 { result.size == (old self).batch_orders(count).size }
+  claim result.size == (old self).message_count(count, targets.size, declined)
   claim @sent_count == old @sent_count + result.size
   claim every at, sent in result {
     sent.id.sender == @id and sent.id.number == old @sent_count + at
@@ -145,10 +174,15 @@ pub fn Node.finish(edit self, count: Size, targets: [NodeId]) -> List<Message> {
   claim identical(self, Node { ..old self, jobs: @jobs, outbox: @outbox, sent_count: @sent_count })
 
   hops = Size.of(@batch_hops(count) + 1) else panic("no run has a chain of 2^56 messages")
-  batch = take_batch(edit @jobs, count)
-  prove batch.grains((old @jobs)[0].first_order()) > 0
+  stopped = @stopped_orders(count, declined)
+  var batch = take_batch(edit @jobs, count)
   proof one_share_each(batch, (old self).batch_orders(count))
-  bodies = if targets.is_empty() { returns_of(batch) } else { follow_ups(batch, hops, targets) }
+  bodies = if targets.is_empty() or stopped.size == batch.by_order.size {
+    returns_of(batch, declined)
+  } else {
+    returns = returns_of(batch.split_off(stopped), declined)
+    follow_ups(batch, hops, targets) + returns
+  }
 
   var messages = List<Message>()
   for at, body in bodies {
@@ -226,22 +260,63 @@ pub fn Node.batch_orders(self, count: Size) -> Set<OrderId> {
   orders
 }
 
+// The orders in the batch that go no further, whatever its routes.
+fn Node.stopped_orders(self, count: Size, declined: Set<OrderId>) -> Set<OrderId> {
+  require count <= @jobs.size
+
+  if declined.is_empty() { return Set() }
+  @batch_orders(count).filter(order => declined.has(order))
+}
+
+// True if the batch has an order that its routes would send work for.
+pub fn Node.can_go_on(self, count: Size, declined: Set<OrderId>) -> Bool {
+  require count <= @jobs.size
+
+  stopped = @stopped_orders(count, declined)
+  stopped.is_empty() or stopped.size < @batch_orders(count).size
+}
+
+// How many messages finishing the batch would send: its work, and a return for each other order.
+pub fn Node.message_count(self, count: Size, target_count: i128, declined: Set<OrderId>) -> i128 {
+  require count <= @jobs.size
+
+  if target_count > 0 and @can_go_on(count, declined) {
+    target_count + @stopped_orders(count, declined).size
+  } else {
+    @batch_orders(count).size
+  }
+}
+
 pub spec fn is_longest_chain(hops: Int, batch: [Job]) -> Bool {
   (every job in batch { job.hops <= hops }) and any job in batch { job.hops == hops }
 }
 
-// What a batch may send. Work goes to its target, and holds some credit of every order in the batch
-// and of no other, so none of them can complete before it ends. With no target, all that the batch
-// holds of one order goes back.
-pub spec fn follows_from(batch: [Job], target: NodeId?, body: Body) -> Bool {
+// What a batch may send as its message number `at`. Work goes to its target, and holds some credit
+// of every order in the batch that goes on and of no other, so none of them can end before it does.
+// All that the batch holds of any other order goes back.
+pub spec fn Node.may_send(
+  self,
+  count: Size,
+  targets: [NodeId],
+  declined: Set<OrderId>,
+  at: Int,
+  body: Body,
+) -> Bool {
+  if count > @jobs.size { return false }
+  batch = @jobs.items()[..count]
   match body {
-    :work(to, job) => target == to
+    :work(to, job) => targets.get(at) == to
       and is_longest_chain(job.hops - 1, batch)
       and every order: OrderId {
-        (job.shares.grains(order) > 0) == (total_grains(batch, order) > 0)
+        (job.shares.grains(order) > 0)
+          == (total_grains(batch, order) > 0 and not declined.has(order))
       }
-    :credit_return(order, amount) =>
-      target is none and amount.grains() == total_grains(batch, order) and amount.grains() > 0
+    :credit_return(order, amount, fate) => amount.grains() == total_grains(batch, order)
+      and amount.grains() > 0
+      and match fate {
+        :done => targets.size == 0 and not declined.has(order)
+        :declined => declined.has(order)
+      }
   }
 }
 
@@ -302,10 +377,11 @@ fn follow_ups(batch: Shares, hops: Size, targets: [NodeId]) -> List<Body> {
   bodies
 }
 
-fn returns_of(batch: Shares) -> List<Body> {
+fn returns_of(batch: Shares, declined: Set<OrderId>) -> List<Body> {
   claim result.size == batch.by_order.size
   claim every body in result {
-    body is :credit_return(order, amount)
+    body is :credit_return(order, amount, fate)
+      and fate == (if declined.has(order) { :declined } else { :done })
       and amount.grains() == batch.grains(order)
       and amount.grains() > 0
   }
@@ -315,7 +391,9 @@ fn returns_of(batch: Shares) -> List<Body> {
   }
 
   var bodies = List<Body>()
-  for order, share in batch.by_order { bodies.push(:credit_return(order, share)) }
+  for order, share in batch.by_order {
+    bodies.push(:credit_return(order, share, if declined.has(order) { :declined } else { :done }))
+  }
 
   bodies
 }

@@ -1,25 +1,38 @@
 // What the command prints at the end of a run.
-import ./shares { NodeId }
+import ./shares { NodeId, OrderId }
 import ./simulation { Simulation }
 import ./whereabouts { Place, whereabouts }
 
-// Lists the orders as the scenario does, and below an unfinished one, where its credit is.
+// Lists the orders as the scenario does. Below an unfinished one is where its credit is, and below
+// a cancelled one, where its work stopped.
 pub fn report(run: Simulation) -> Text {
   found = whereabouts(run.network)
   var text = ""
   for index, order in run.scenario.plan.orders {
-    text.add(match run.status(index) {
+    status = run.status(index)
+    text.add(match status {
       :not_placed => "{order.name}: not placed\n"
       :complete(at) => "{order.name}: complete at tick {at}\n"
+      :cancelled(at) => "{order.name}: cancelled at tick {at}\n"
       :outstanding(rest) => "{order.name}: {rest} outstanding\n"
     })
 
-    if run.order_ids[index] is some(id) and found.get(id) is some(places) {
+    id = run.order_ids[index] else continue
+    if status is :cancelled(_) { text.add(stop_lines(run, id)) }
+    if found.get(id) is some(places) {
       for place, amount in places { text.add("  {amount} {describe(run, place, id.origin)}\n") }
     }
   }
 
   text
+}
+
+fn stop_lines(run: Simulation, order: OrderId) -> Text {
+  totals = run.network.nodes[order.origin].stops[order]
+  totals.keys()
+    .sorted_by(stop => (stop.node, stop.fate != :declined))
+    .map(stop => "  {totals[stop]} {stop.fate.name} by {run.scenario.name_of(stop.node)}\n")
+    .join("")
 }
 
 fn describe(run: Simulation, place: Place, origin: NodeId) -> Text {

@@ -28,6 +28,7 @@ pub data Service {
   batch_size: BatchSize = 1,
   batch_wait: Size = 0,  // how many ticks to wait for a batch to fill
   sends: List<Route> = [],
+  declines: List<Name> = [],  // the orders that go no further than this service
 }
 
 pub data Order { name: Name, origin: Name, at: Size = 0 }
@@ -60,12 +61,17 @@ pub data Plan {
 pub Plan is Json
 
 // A plan whose names all refer to something, and whose chains all end.
-pub type Scenario { pub readonly plan: Plan, ids: Map<Text, NodeId> }
+pub type Scenario {
+  pub readonly plan: Plan,
+  ids: Map<Text, NodeId>,
+  pub readonly decliners: List<List<NodeId>>,  // for each order, the services that decline it
+}
 
 pub type Mistake =
   | repeated_service(Text)
   | repeated_order(Text)
   | unknown_service(Text)
+  | unknown_order(Text)
   | endless_loop(List<Text>)
 
 pub Mistake is Shown {
@@ -74,6 +80,7 @@ pub Mistake is Shown {
       :repeated_service(name) => "two services are named {name}"
       :repeated_order(name) => "two orders are named {name}"
       :unknown_service(name) => "no service is named {name}"
+      :unknown_order(name) => "no order is named {name}"
       :endless_loop(names) => "the loop through {names.join(", ")} needs a route with max_hops"
     }
   }
@@ -88,16 +95,25 @@ pub fn Scenario.new(take plan: Plan) -> Scenario {
     ids[service.name] = id
   }
 
-  var order_names = Set<Text>()
-  for order in plan.orders {
-    if order_names.has(order.name) { fail Mistake.repeated_order(order.name) }
-    order_names.add(order.name)
+  var order_indexes = Map<Text, Size>()
+  for index, order in plan.orders {
+    if order_indexes.has(order.name) { fail Mistake.repeated_order(order.name) }
+    order_indexes[order.name] = index
     _ = look_up(ids, order.origin)
   }
 
   for crash in plan.crashes { _ = look_up(ids, crash.service) }
   check_routes(plan.services, ids)
-  Scenario { plan, ids }
+
+  var decliners = List.filled(plan.orders.size, List<NodeId>())
+  for id, service in plan.services {
+    for name in service.declines {
+      index = order_indexes.get(name) else fail Mistake.unknown_order(name)
+      decliners[index].push(id)
+    }
+  }
+
+  Scenario { plan, ids, decliners }
 }
 
 fn look_up(ids: Map<Text, NodeId>, name: Str) -> NodeId {

@@ -49,3 +49,8 @@ expect Scenario.read(
 expect Scenario.read(
   `{"services": [], "orders": [], "crashes": [{"service": "van", "at": 1}]}`
 ) fails Mistake.unknown_service("van")
+
+test "a service can only decline orders that exist" {
+  expect complaint(`{"name": "shop", "declines": ["A", "A"]}`, order) == "none"
+  expect complaint(`{"name": "shop", "declines": ["A", "B"]}`, order) == "no order is named B"
+}

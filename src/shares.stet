@@ -67,6 +67,19 @@ pub fn Shares.add_all(edit self, more: Shares) {
   }
 }
 
+// Takes out the shares of these orders. Both parts list their orders as the whole did.
+pub fn Shares.split_off(edit self, orders: Set<OrderId>) -> Shares {
+  claim every order: OrderId {
+    result.grains(order) == (if orders.has(order) { (old self).grains(order) } else { 0 })
+      and @grains(order) + result.grains(order) == (old self).grains(order)
+  }
+
+  if orders.is_empty() { return Shares.new() }
+  taken = @by_order.filter((order, _) => orders.has(order))
+  @by_order.retain((order, _) => not orders.has(order))
+  Shares { by_order: taken }
+}
+
 // Divides each order's share among `count` messages.
 pub fn Shares.split(self, count: Size) -> List<Shares> {
   require count >= 1

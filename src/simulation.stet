@@ -30,6 +30,7 @@ type Process {
   outages: Size = 0,  // Outages may overlap, and the node is down until the last has ended.
   postponed: Deque<Postponed> = Deque(),  // what waits for this node to be back, oldest first
   due_orders: Deque<Size> = Deque(),  // the orders that it has yet to place, earliest first
+  declined: Set<OrderId> = Set(),  // the placed orders that its service declines
 
   // The numbers of the messages that it has yet to retry. Each one in its outbox is either here or
   // postponed at its recipient, so a restart spends nothing on those that still can't be sent.
@@ -170,6 +171,7 @@ fn Simulation.place(edit self, index: Size, origin: NodeId) {
   order = @network.place_order(origin)
   @order_ids[index] = order
   @order_names[order] = @scenario.plan.orders[index].name
+  for node in @scenario.decliners[index] { @processes[node].declined.add(order) }
   @events.push(:placed(order))
   @advance(origin)
 }
@@ -214,14 +216,21 @@ fn Simulation.finish(edit self, node: NodeId, count: Size) {
     identical(@network, old @network) and identical(@events, old @events)
   }
 
+  var bursts = @choose_bursts(node, @network.nodes[node].batch_hops(count))
+  declined = @processes[node].declined
+
+  // If no order goes on, no work is sent, and it only matters whether any was called for.
+  if not @network.nodes[node].can_go_on(count, declined) {
+    for edit burst in bursts { burst.count = min(burst.count, 1) }
+  }
+
   // The targets are counted before they're listed, since the list alone might not fit in memory.
-  bursts = @choose_bursts(node, @network.nodes[node].batch_hops(count))
-  if @network.load_after(node, count, bursts.sum(burst => i128(burst.count))) > @limit {
+  if @network.load_after(node, count, bursts.sum(burst => i128(burst.count)), declined) > @limit {
     fail OverLimit { node }
   }
 
   // allow(slow-guard): checking a target costs far less than sending to it.
-  messages = @network.finish(node, count, targets_of(bursts))
+  messages = @network.finish(node, count, targets_of(bursts), declined)
   @events.push(:finished(node, count))
   for message in messages {
     @events.push(:sent(message))
@@ -334,7 +343,7 @@ fn Simulation.receive(edit self, ticket: Ticket, message: Message) {
 }
 
 fn Simulation.note_completion(edit self, accepted: Message) {
-  if accepted.body is :credit_return(order, _) and @network.is_complete(order) {
+  if accepted.body is :credit_return(order, _, _) and @network.is_complete(order) {
     @completed_at[order] = @agenda.now
     @events.push(:completed(order))
   }
@@ -384,7 +393,7 @@ fn Simulation.catch_up(edit self, node: NodeId) {
   }
 }
 
-pub type Status = not_placed | complete(at: Tick) | outstanding(Credit)
+pub type Status = not_placed | complete(at: Tick) | cancelled(at: Tick) | outstanding(Credit)
 
 // What the origin knows about one of the scenario's orders.
 pub fn Simulation.status(self, index: Size) -> Status {
@@ -393,6 +402,8 @@ pub fn Simulation.status(self, index: Size) -> Status {
     none => result is :not_placed
     some(order) => if @network.has_work_left(order) {
       result is :outstanding(rest) and rest.grains() == @network.unfinished_grains(order)
+    } else if @network.nodes[order.origin].stops.has(order) {
+      result is :cancelled(_)
     } else {
       result is :complete(_)
     }
@@ -400,5 +411,7 @@ pub fn Simulation.status(self, index: Size) -> Status {
 
   order = @order_ids[index] else return :not_placed
   rest = @network.outstanding(order)
-  if @network.is_complete(order) { :complete(@completed_at[order]) } else { :outstanding(rest) }
+  if not @network.is_complete(order) { return :outstanding(rest) }
+  at = @completed_at[order]
+  if @network.nodes[order.origin].stops.has(order) { :cancelled(at) } else { :complete(at) }
 }

@@ -10,6 +10,7 @@ fn Simulation.orders_at(edit self, until: Size?) -> Text {
     .filled_by(@order_ids.size, index => match @status(index) {
       :not_placed => "not placed"
       :complete(at) => "done at {at}"
+      :cancelled(at) => "cancelled at {at}"
       :outstanding(rest) => "{rest}"
     })
     .join(", ")
@@ -459,7 +460,7 @@ type Errand { is_work: Bool, orders: Set<OrderId> }
 fn orders_in(message: Message) -> Set<OrderId> {
   match message.body {
     :work(_, job) => Set.of(job.shares.by_order.keys())
-    :credit_return(order, _) => Set.of([order])
+    :credit_return(order, _, _) => Set.of([order])
   }
 }
 

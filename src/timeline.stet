@@ -32,6 +32,9 @@ fn contents(run: Simulation, message: Message) -> Text {
       shares = job.shares.by_order.map((order, share) => "{share} of {run.order_names[order]}")
       "work with {shares.join(", ")}"
     }
-    :credit_return(order, amount) => "return of {amount} of {run.order_names[order]}"
+    :credit_return(order, amount, fate) => {
+      reason = if fate is :done { "" } else { ", {fate.name}" }
+      "return of {amount} of {run.order_names[order]}{reason}"
+    }
   }
 }

@@ -125,7 +125,7 @@ fn add_messages(edit found: Whereabouts, network: Network, at: NodeId) {
     if network.nodes[message.recipient()].accepted.has(message.id) { continue }
     match message.body {
       :work(to, job) => add_all(edit found, :going_to(at, to), job.shares)
-      :credit_return(order, amount) => add(edit found, order, :returning_from(at), amount)
+      :credit_return(order, amount, _) => add(edit found, order, :returning_from(at), amount)
     }
   }
 }

@@ -68,7 +68,7 @@ proof fn carries_credit(network: Network, id: MessageId) {
   if network.in_transit.get(id) is some(message) {
     order = match message.body {
       :work(_, job) => job.first_order()
-      :credit_return(returned, _) => returned
+      :credit_return(returned, _, _) => returned
     }
 
     prove message.body.grains(order) > 0
