@@ -2,7 +2,8 @@
 // repeated or delivered, and when each node works, so the claims here hold under any schedule.
 import ./credit { Credit, unit }
 import ./message { Message, MessageId }
-import ./node { Node, total_grains }
+import ./node { Node }
+import ./queue { total_grains }
 import ./shares { NodeId, OrderId }
 
 part proofs/network
@@ -167,45 +168,61 @@ pub fn Network.place_order(edit self, origin: NodeId) -> OrderId {
   @nodes[origin].place_order()
 }
 
-// The load that finishing a node's oldest jobs would leave.
-pub fn Network.load_after(
-  self,
-  at: NodeId,
-  count: Size,
-  target_count: i128,
-  declined: Set<OrderId>,
-) -> i128 {
-  require at < @nodes.size, count <= @nodes[at].jobs.size
+// Has a node start on its oldest jobs, as one batch.
+pub fn Network.start(edit self, at: NodeId, count: Size) {
+  require at < @nodes.size, @nodes[at].jobs.batch_size == 0, 1 <= count <= @nodes[at].jobs.size
+  claim moves_nothing(old self, self, at) and @nodes[at].jobs.batch_size == count
 
-  @load - count + @nodes[at].message_count(count, target_count, declined)
+  @nodes[at].start(count)
 }
 
-// Has a node finish its oldest jobs. The new messages wait in its outbox until they're transmitted.
+// Has a node give up any batch that it was working on when it crashed.
+pub fn Network.interrupt(edit self, at: NodeId) {
+  require at < @nodes.size
+  claim moves_nothing(old self, self, at) and @nodes[at].jobs.batch_size == 0
+
+  @nodes[at].interrupt()
+}
+
+spec fn moves_nothing(before: Network, after: Network, at: NodeId) -> Bool {
+  at < before.nodes.size
+    and differs_only_at(before, after, at)
+    and identical(after.nodes[at].jobs.slots, before.nodes[at].jobs.slots)
+    and identical(after.nodes[at].outbox, before.nodes[at].outbox)
+    and identical(after.wire, before.wire)
+    and after.load == before.load
+}
+
+// The load that finishing a node's batch would leave.
+pub fn Network.load_after(self, at: NodeId, target_count: i128, declined: Set<OrderId>) -> i128 {
+  require at < @nodes.size
+
+  @load - @nodes[at].jobs.batch_size + @nodes[at].message_count(target_count, declined)
+}
+
+// Has a node finish its batch. The new messages wait in its outbox until they're transmitted.
 pub fn Network.finish(
   edit self,
   at: NodeId,
-  count: Size,
   targets: [NodeId],
   declined: Set<OrderId> = Set(),
 ) -> List<Message> {
-  require at < @nodes.size, 1 <= count <= @nodes[at].jobs.size
+  require at < @nodes.size, @nodes[at].jobs.batch_size >= 1
   require targets.all(target => target < @nodes.size)
   claim differs_only_at(old self, self, at) and identical(@wire, old @wire)
-  claim identical(@nodes[at].jobs.items(), (old @nodes)[at].jobs.items()[count..])
-  claim @load == (old self).load_after(at, count, targets.size, declined)
-  claim if (old @nodes)[at].can_go_on(count, declined) {
+  claim identical(@nodes[at].jobs.slots.items(), (old @nodes)[at].jobs.waiting())
+  claim @load == (old self).load_after(at, targets.size, declined)
+  claim if (old @nodes)[at].can_go_on(declined) {
     result.size >= targets.size
       and every i, target in targets { result[i].body is :work(to, _) and to == target }
   }
 
-  claim every i, sent in result {
-    (old @nodes)[at].may_send(count, targets, declined, i, sent.body)
-  }
+  claim every i, sent in result { (old @nodes)[at].may_send(targets, declined, i, sent.body) }
 
   // The caller is told of every message, since one that it didn't transmit would strand its credit.
   claim every order: OrderId {
     result.sum(sent => sent.body.grains(order))
-      == total_grains((old @nodes)[at].jobs.items()[..count], order)
+      == total_grains((old @nodes)[at].jobs.batch(), order)
   }
 
   // Each message can be transmitted, and won't be taken for a repeat.
@@ -221,11 +238,11 @@ pub fn Network.finish(
   }
 
   proof only_placed_orders_are_held(self, at)
-  messages = @nodes[at].finish(count, targets, declined)
+  @load -= @nodes[at].jobs.batch_size
+  messages = @nodes[at].finish(targets, declined)
   prove every sent in messages { sent.recipient() < @nodes.size }
   proof adds_new_messages(@in_transit, messages, at, (old @nodes)[at].sent_count)
   @in_transit = proof_only(with_messages(@in_transit, messages))
-  @load -= count
   @load = Size.of(@load + messages.size) else panic("no run holds 2^56 jobs and messages")
   messages
 }
@@ -337,9 +354,9 @@ spec fn takes_in(before: Network, after: Network, message: Message) -> Bool {
     and identical(after.nodes[at].outbox, before.nodes[at].outbox)
     and match message.body {
       :work(_, job) =>
-        identical(after.nodes[at].jobs.items(), before.nodes[at].jobs.items() + [job])
+        identical(after.nodes[at].jobs.slots.items(), before.nodes[at].jobs.slots.items() + [job])
       :credit_return(_, _, _) =>
-        identical(after.nodes[at].jobs.items(), before.nodes[at].jobs.items())
+        identical(after.nodes[at].jobs.slots.items(), before.nodes[at].jobs.slots.items())
     }
     and every order: OrderId {
       after.returned_grains(order)
@@ -363,7 +380,7 @@ spec fn clears(before: Network, after: Network, id: MessageId) -> Bool {
 // True if some job, or some message that hasn't been accepted yet, is for this order.
 pub spec fn Network.has_work_left(self, order: OrderId) -> Bool {
   any node in @nodes {
-    (any job in node.jobs.items() { job.shares.by_order.has(order) })
+    (any job in node.jobs.slots.items() { job.shares.by_order.has(order) })
       or any _, message in node.outbox {
         message.body.grains(order) > 0 and not @nodes[message.recipient()].accepted.has(message.id)
       }

@@ -1,3 +1,8 @@
+fn Network.do_batch(edit self, at: NodeId, count: Size, targets: [NodeId]) -> List<Message> {
+  @start(at, count)
+  @finish(at, targets)
+}
+
 // Carries a message to its recipient, and the acknowledgment back.
 fn Network.carry(edit self, id: MessageId) {
   match @deliver(@transmit(id)) {
@@ -9,8 +14,8 @@ fn Network.carry(edit self, id: MessageId) {
 test "a message whose acknowledgment was lost is sent again, and counts once" {
   var network = Network(2)
   order = network.place_order(0)
-  network.carry(network.finish(0, 1, [1, 1])[0].id)
-  half = network.finish(1, 1, [])[0].id
+  network.carry(network.do_batch(0, 1, [1, 1])[0].id)
+  half = network.do_batch(1, 1, [])[0].id
 
   :accepted(reply) = network.deliver(network.transmit(half)) else panic("the return is new")
   network.lose(reply)
@@ -21,10 +26,10 @@ test "a message whose acknowledgment was lost is sent again, and counts once" {
 test "copies that arrive after an order is complete start nothing and count for nothing" {
   var network = Network(2)
   order = network.place_order(0)
-  work = network.finish(0, 1, [1])[0].id
+  work = network.do_batch(0, 1, [1])[0].id
   late_work = network.transmit(work)
   network.carry(work)
-  credit_return = network.finish(1, 1, [])[0].id
+  credit_return = network.do_batch(1, 1, [])[0].id
   late_return = network.transmit(credit_return)
   network.carry(credit_return)
   expect network.is_complete(order)
@@ -54,7 +59,11 @@ fn Network.play(edit self, move: Move, edit orders: List<OrderId>) {
   match move {
     :place(at) => orders.push(@place_order(at))
     :finish(at, count, targets) => if not @nodes[at].jobs.is_empty() {
-      _ = @finish(at, 1 + Int(count) % @nodes[at].jobs.size, targets.map(target => NodeId(target)))
+      _ = @do_batch(
+        at,
+        1 + Int(count) % @nodes[at].jobs.size,
+        targets.map(target => NodeId(target)),
+      )
     }
     :transmit(sender, choice) => if pick(@nodes[sender].outbox.keys(), choice) is some(number) {
       _ = @transmit(MessageId { sender, number })
@@ -80,13 +89,13 @@ test "whatever the nodes and the wire have done, every order can still complete"
 
   network.carry_everything()
   for order in orders {
-    has_job = network.nodes.any(node => node.jobs.any(job => job.shares.by_order.has(order)))
+    has_job = network.nodes.any(node => node.jobs.slots.any(job => job.shares.by_order.has(order)))
     expect network.is_complete(order) == not has_job
   }
 
   for at in 0..3 {
     if not network.nodes[at].jobs.is_empty() {
-      _ = network.finish(at, network.nodes[at].jobs.size, [])
+      _ = network.do_batch(at, network.nodes[at].jobs.size, [])
     }
   }
 

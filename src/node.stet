@@ -2,6 +2,7 @@
 // which is saved whole before anything is sent. So a crash may lose packets, but not half a step.
 import ./credit { Credit, unit }
 import ./message { Body, Fate, Job, Message, MessageId }
+import ./queue { Queue, is_longest_chain, total_grains }
 import ./shares { NodeId, OrderId, Shares }
 
 part proofs/node
@@ -13,7 +14,7 @@ pub data Stop { node: NodeId, fate: Fate }
 
 pub type Node {
   pub readonly id: NodeId,
-  pub readonly jobs: Deque<Job>,            // waiting or in progress, oldest first
+  pub readonly jobs: Queue,
   pub readonly accepted: Set<MessageId>,    // every message that has been counted here
   pub readonly outbox: Map<Size, Message>,  // sent and not yet acknowledged, by number
   pub readonly sent_count: Size,
@@ -33,7 +34,7 @@ pub type Node {
 pub spec fn Node.held_grains(self, order: OrderId) -> Int {
   claim result >= 0
 
-  @jobs.items().sum(job => job.shares.grains(order))
+  total_grains(@jobs.slots.items(), order)
 }
 
 pub fn Node.new(id: NodeId) -> Node {
@@ -45,7 +46,7 @@ pub fn Node.new(id: NodeId) -> Node {
 
   Node {
     id,
-    jobs: Deque(),
+    jobs: Queue(),
     accepted: Set(),
     outbox: Map(),
     sent_count: 0,
@@ -65,12 +66,12 @@ pub fn Node.place_order(edit self) -> OrderId {
 
   // The unit is in a job of its own, at the back of the queue.
   claim @jobs.size == old @jobs.size + 1
-  claim identical(@jobs.items()[..old @jobs.size], (old @jobs).items())
+  claim identical(@jobs.slots.items()[..old @jobs.size], (old @jobs).slots.items())
   claim identical(self, Node { ..old self, jobs: @jobs, order_count: @order_count })
 
   order = OrderId { origin: @id, number: @order_count }
   @order_count += 1
-  @jobs.push_back(Job(Shares.whole(order), 0))
+  @jobs.push(Job(Shares.whole(order), 0))
   order
 }
 
@@ -95,9 +96,9 @@ pub fn Node.receive(edit self, message: Message) -> Bool {
 
   // New work joins the queue as it was sent, so it's still for the same orders.
   claim if result and message.body is :work(_, job) {
-    identical(@jobs.items(), (old @jobs).items() + [job])
+    identical(@jobs.slots.items(), (old @jobs).slots.items() + [job])
   } else {
-    identical(@jobs.items(), (old @jobs).items())
+    identical(@jobs.slots.items(), (old @jobs).slots.items())
   }
 
   claim identical(self, Node {
@@ -111,7 +112,7 @@ pub fn Node.receive(edit self, message: Message) -> Bool {
   if @accepted.has(message.id) { return false }
   @accepted.add(message.id)
   match message.body {
-    :work(_, job) => @jobs.push_back(job)
+    :work(_, job) => @jobs.push(job)
     :credit_return(order, amount, fate) => {
       @returned.add(order, amount)
       if fate != :done {
@@ -133,17 +134,28 @@ fn add_stop(
   total = total.plus(amount)
 }
 
-// Finishes the oldest `count` jobs as one batch, and returns the messages that this sends. Each
-// order's share is divided among the targets, or goes back to its origin if there are none or the
-// order is declined.
-pub fn Node.finish(
-  edit self,
-  count: Size,
-  targets: [NodeId],
-  declined: Set<OrderId> = Set(),
-) -> List<Message> {
-  require 1 <= count <= @jobs.size
-  claim identical(@jobs.items(), (old @jobs).items()[count..])
+// Starts on the oldest `count` jobs, as one batch.
+pub fn Node.start(edit self, count: Size) {
+  require @jobs.batch_size == 0, 1 <= count <= @jobs.size
+  claim identical(@jobs.slots, old @jobs.slots) and @jobs.batch_size == count
+  claim identical(self, Node { ..old self, jobs: @jobs })
+
+  @jobs.start(count)
+}
+
+// A crash cut the batch short, so its jobs have to be begun again.
+pub fn Node.interrupt(edit self) {
+  claim identical(@jobs.slots, old @jobs.slots) and @jobs.batch_size == 0
+  claim identical(self, Node { ..old self, jobs: @jobs })
+
+  @jobs.interrupt()
+}
+
+// Finishes the batch, and returns the messages that this sends. Each order's share is divided among
+// the targets, or goes back to its origin if there are none or the order is declined.
+pub fn Node.finish(edit self, targets: [NodeId], declined: Set<OrderId> = Set()) -> List<Message> {
+  require @jobs.batch_size >= 1
+  claim identical(@jobs.slots.items(), (old @jobs).waiting()) and @jobs.batch_size == 0
 
   // The messages carry exactly what the node gave up, order by order.
   claim every order: OrderId {
@@ -151,13 +163,13 @@ pub fn Node.finish(
       == (old self).held_grains(order)
   }
 
-  claim every at, sent in result { (old self).may_send(count, targets, declined, at, sent.body) }
+  claim every at, sent in result { (old self).may_send(targets, declined, at, sent.body) }
 
   claim every sent in result {
     if sent.body is :credit_return(order, _, _) { (old self).held_grains(order) > 0 }
   }
 
-  claim result.size == (old self).message_count(count, targets.size, declined)
+  claim result.size == (old self).message_count(targets.size, declined)
   claim @sent_count == old @sent_count + result.size
   claim every at, sent in result {
     sent.id.sender == @id and sent.id.number == old @sent_count + at
@@ -173,10 +185,10 @@ pub fn Node.finish(
 
   claim identical(self, Node { ..old self, jobs: @jobs, outbox: @outbox, sent_count: @sent_count })
 
-  hops = Size.of(@batch_hops(count) + 1) else panic("no run has a chain of 2^56 messages")
-  stopped = @stopped_orders(count, declined)
-  var batch = take_batch(edit @jobs, count)
-  proof one_share_each(batch, (old self).batch_orders(count))
+  hops = Size.of(@jobs.batch_hops() + 1) else panic("no run has a chain of 2^56 messages")
+  stopped = @stopped_orders(declined)
+  var batch = @jobs.take_batch()
+  proof one_share_each(batch, (old @jobs).batch_orders())
   bodies = if targets.is_empty() or stopped.size == batch.by_order.size {
     returns_of(batch, declined)
   } else {
@@ -217,78 +229,25 @@ pub fn Node.finish(
   messages
 }
 
-// The length of the longest chain that led to one of the oldest `count` jobs.
-pub fn Node.batch_hops(self, count: Size) -> Size {
-  require count <= @jobs.size
-  claim if count > 0 { is_longest_chain(result, @jobs.items()[..count]) }
-
-  var longest: Size = 0
-  for at in 0..count {
-    invariant if at == 0 { longest == 0 } else { is_longest_chain(longest, @jobs.items()[..at]) }
-
-    longest = max(longest, @jobs[at].hops)
-  }
-
-  longest
-}
-
-// The orders that the oldest `count` jobs are for.
-pub fn Node.batch_orders(self, count: Size) -> Set<OrderId> {
-  require count <= @jobs.size
-  claim every order: OrderId {
-    result.has(order) == (total_grains(@jobs.items()[..count], order) > 0)
-  }
-
-  var orders = Set<OrderId>()
-  for at in 0..count {
-    invariant every order: OrderId {
-      orders.has(order) == (total_grains(@jobs.items()[..at], order) > 0)
-    }
-
-    shares = @jobs[at].shares.by_order
-    for order, _ in shares {
-      invariant every other: OrderId {
-        orders.has(other)
-          == (total_grains(@jobs.items()[..at], other) > 0
-            or shares.has(other) and not _rest.has(other))
-      }
-
-      orders.add(order)
-    }
-  }
-
-  orders
-}
-
 // The orders in the batch that go no further, whatever its routes.
-fn Node.stopped_orders(self, count: Size, declined: Set<OrderId>) -> Set<OrderId> {
-  require count <= @jobs.size
-
+fn Node.stopped_orders(self, declined: Set<OrderId>) -> Set<OrderId> {
   if declined.is_empty() { return Set() }
-  @batch_orders(count).filter(order => declined.has(order))
+  @jobs.batch_orders().filter(order => declined.has(order))
 }
 
 // True if the batch has an order that its routes would send work for.
-pub fn Node.can_go_on(self, count: Size, declined: Set<OrderId>) -> Bool {
-  require count <= @jobs.size
-
-  stopped = @stopped_orders(count, declined)
-  stopped.is_empty() or stopped.size < @batch_orders(count).size
+pub fn Node.can_go_on(self, declined: Set<OrderId>) -> Bool {
+  stopped = @stopped_orders(declined)
+  stopped.is_empty() or stopped.size < @jobs.batch_orders().size
 }
 
 // How many messages finishing the batch would send: its work, and a return for each other order.
-pub fn Node.message_count(self, count: Size, target_count: i128, declined: Set<OrderId>) -> i128 {
-  require count <= @jobs.size
-
-  if target_count > 0 and @can_go_on(count, declined) {
-    target_count + @stopped_orders(count, declined).size
+pub fn Node.message_count(self, target_count: i128, declined: Set<OrderId>) -> i128 {
+  if target_count > 0 and @can_go_on(declined) {
+    target_count + @stopped_orders(declined).size
   } else {
-    @batch_orders(count).size
+    @jobs.batch_orders().size
   }
-}
-
-pub spec fn is_longest_chain(hops: Int, batch: [Job]) -> Bool {
-  (every job in batch { job.hops <= hops }) and any job in batch { job.hops == hops }
 }
 
 // What a batch may send as its message number `at`. Work goes to its target, and holds some credit
@@ -296,14 +255,12 @@ pub spec fn is_longest_chain(hops: Int, batch: [Job]) -> Bool {
 // All that the batch holds of any other order goes back.
 pub spec fn Node.may_send(
   self,
-  count: Size,
   targets: [NodeId],
   declined: Set<OrderId>,
   at: Int,
   body: Body,
 ) -> Bool {
-  if count > @jobs.size { return false }
-  batch = @jobs.items()[..count]
+  batch = @jobs.batch()
   match body {
     :work(to, job) => targets.get(at) == to
       and is_longest_chain(job.hops - 1, batch)
@@ -318,35 +275,6 @@ pub spec fn Node.may_send(
         :declined => declined.has(order)
       }
   }
-}
-
-pub spec fn total_grains(jobs: [Job], order: OrderId) -> Int {
-  claim result >= 0
-
-  jobs.sum(job => job.shares.grains(order))
-}
-
-fn take_batch(edit jobs: Deque<Job>, count: Size) -> Shares {
-  require count <= jobs.size
-  claim identical(jobs.items(), (old jobs).items()[count..])
-  claim every order: OrderId {
-    jobs.items().sum(job => job.shares.grains(order)) + result.grains(order)
-      == (old jobs).items().sum(job => job.shares.grains(order))
-  }
-
-  claim every order: OrderId {
-    result.grains(order) == total_grains((old jobs).items()[..count], order)
-  }
-
-  var batch = Shares.new()
-  for taken in 0..count {
-    invariant identical(jobs.items(), (old jobs).items()[taken..])
-
-    oldest = jobs.pop_front() else panic("the batch is no larger than the queue")
-    batch.add_all(oldest.shares)
-  }
-
-  batch
 }
 
 fn follow_ups(batch: Shares, hops: Size, targets: [NodeId]) -> List<Body> {

@@ -1,13 +1,18 @@
+fn Node.do_batch(edit self, count: Size, targets: [NodeId]) -> List<Message> {
+  @start(count)
+  @finish(targets)
+}
+
 // Places an order at the origin, and sends `count` messages for it to node 1.
 fn fan_out(edit origin: Node, count: Size) -> (OrderId, List<Message>) {
   order = origin.place_order()
-  (order, origin.finish(1, List.filled(count, NodeId(1))))
+  (order, origin.do_batch(1, List.filled(count, NodeId(1))))
 }
 
 // Has a service do one message's work, and returns the message that gives its credit back.
 fn work_on(edit service: Node, message: Message) -> Message {
   expect service.receive(message)
-  [credit_return] = service.finish(1, []) else panic("one order has one return")
+  [credit_return] = service.do_batch(1, []) else panic("one order has one return")
   credit_return
 }
 
@@ -45,7 +50,7 @@ test "a batch returns each share to its own order" {
   (second, second_messages) = fan_out(edit america, 4)
   expect batcher.receive(first_messages[0]) and batcher.receive(second_messages[0])
 
-  returns = batcher.finish(2, [])
+  returns = batcher.do_batch(2, [])
   expect returns.map(message => message.recipient()) == [0, 2]
   expect europe.receive(returns[0]) and america.receive(returns[1])
   expect "{europe.outstanding(first)}" == "1/2" and "{america.outstanding(second)}" == "3/4"
@@ -57,7 +62,7 @@ test "each target of a batch gets a part of each order's share, and the first ge
   second = origin.place_order()
   left_out = origin.place_order()
 
-  sent = origin.finish(2, [3, 1, 2]).map(message => {
+  sent = origin.do_batch(2, [3, 1, 2]).map(message => {
     :work(to, job) = message.body else panic("the batch has targets")
     "{to}: {[first, second, left_out].map(order => "{job.shares.share_of(order)}").join(" ")}"
   })
@@ -71,4 +76,17 @@ test "a message stays in the outbox until it's acknowledged" {
   origin.acknowledge(0)
   origin.acknowledge(0)
   expect origin.outbox.keys() == [1]
+}
+
+test "a batch that's interrupted is begun again, and may then take more jobs" {
+  var origin = Node(0)
+  first = origin.place_order()
+  origin.start(1)
+  second = origin.place_order()
+  expect origin.jobs.batch_orders().keys() == [first]
+
+  origin.interrupt()
+  origin.start(2)
+  expect origin.jobs.batch_orders().keys() == [first, second]
+  expect origin.finish([]).size == 2 and origin.jobs.is_empty()
 }

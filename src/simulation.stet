@@ -21,7 +21,7 @@ type Action =
 // What has to wait for a node that's down.
 type Postponed = next_order | message(MessageId)
 
-type Activity = idle | gathering(until: Tick) | working(job_count: Size, until: Tick)
+type Activity = idle | gathering(until: Tick) | working(until: Tick)
 
 // The running side of a node. All that it has saved is in the Network.
 type Process {
@@ -178,10 +178,10 @@ fn Simulation.place(edit self, index: Size, origin: NodeId) {
 
 // Finishes the node's work if that's due, and starts on whatever is next.
 fn Simulation.advance(edit self, node: NodeId) {
-  if @processes[node].activity is :working(job_count, until) {
+  if @processes[node].activity is :working(until) {
     if until > @agenda.now { return }
     @processes[node].activity = :idle
-    @finish(node, job_count)
+    @finish(node)
   }
 
   waiting = @network.nodes[node].jobs.size
@@ -206,31 +206,33 @@ fn Simulation.end_wait(edit self, node: NodeId) {
 }
 
 fn Simulation.start_batch(edit self, node: NodeId, job_count: Size) {
+  @network.start(node, job_count)
   done_at = @agenda.after(@scenario.plan.services[node].work_ticks, :wake(node))
-  @processes[node].activity = :working(job_count, done_at)
+  @processes[node].activity = :working(done_at)
 }
 
-fn Simulation.finish(edit self, node: NodeId, count: Size) {
+fn Simulation.finish(edit self, node: NodeId) {
   claim if succeeds { @network.load <= @limit }
   claim if fails {
     identical(@network, old @network) and identical(@events, old @events)
   }
 
-  var bursts = @choose_bursts(node, @network.nodes[node].batch_hops(count))
+  count = @network.nodes[node].jobs.batch_size
+  var bursts = @choose_bursts(node, @network.nodes[node].jobs.batch_hops())
   declined = @processes[node].declined
 
   // If no order goes on, no work is sent, and it only matters whether any was called for.
-  if not @network.nodes[node].can_go_on(count, declined) {
+  if not @network.nodes[node].can_go_on(declined) {
     for edit burst in bursts { burst.count = min(burst.count, 1) }
   }
 
   // The targets are counted before they're listed, since the list alone might not fit in memory.
-  if @network.load_after(node, count, bursts.sum(burst => i128(burst.count)), declined) > @limit {
+  if @network.load_after(node, bursts.sum(burst => i128(burst.count)), declined) > @limit {
     fail OverLimit { node }
   }
 
   // allow(slow-guard): checking a target costs far less than sending to it.
-  messages = @network.finish(node, count, targets_of(bursts), declined)
+  messages = @network.finish(node, targets_of(bursts), declined)
   @events.push(:finished(node, count))
   for message in messages {
     @events.push(:sent(message))
@@ -375,6 +377,7 @@ fn Simulation.restart(edit self, node: NodeId) {
   if @is_down(node) { return }
 
   @events.push(:restarted(node))
+  @network.interrupt(node)
   for number in @processes[node].to_retry.keys().sorted() {
     @retry(MessageId { sender: node, number })
   }

@@ -2,7 +2,7 @@
 import ./credit { Credit }
 import ./message { Message }
 import ./network { Network }
-import ./node { total_grains }
+import ./queue { total_grains }
 import ./shares { NodeId, OrderId, Shares }
 
 must only panic explicitly
@@ -77,7 +77,7 @@ fn add_jobs(edit found: Whereabouts, network: Network, at: NodeId) {
     }
   }
 
-  jobs = network.nodes[at].jobs
+  jobs = network.nodes[at].jobs.slots
   for i in 0..jobs.size {
     invariant every order: OrderId {
       every place: Place {

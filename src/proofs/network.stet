@@ -56,7 +56,7 @@ proof fn idle_without_credit(network: Network, node: Node) {
   claim node.jobs.is_empty()
 
   if not node.jobs.is_empty() {
-    order = node.jobs[0].first_order()
+    order = node.jobs.slots[0].first_order()
     prove node.held_grains(order) > 0
   }
 }
