@@ -19,6 +19,13 @@ pub fn Job.new(take shares: Shares, hops: Size) -> Job {
   Job { shares, hops }
 }
 
+// What's left of this job without one order's share, if anything is.
+pub fn Job.without(take self, order: OrderId) -> Job? {
+  var shares = take @shares
+  shares.remove(order)
+  if shares.by_order.is_empty() { none } else { Job { shares, hops: @hops } }
+}
+
 // One of the orders that this job is for.
 pub spec fn Job.first_order(self) -> OrderId {
   claim @shares.grains(result) > 0

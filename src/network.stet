@@ -3,7 +3,7 @@
 import ./credit { Credit, unit }
 import ./message { Message, MessageId }
 import ./node { Node }
-import ./queue { total_grains }
+import ./queue { grains_in, total_grains }
 import ./shares { NodeId, OrderId }
 
 part proofs/network
@@ -353,8 +353,10 @@ spec fn takes_in(before: Network, after: Network, message: Message) -> Bool {
     and differs_only_at(before, after, at)
     and identical(after.nodes[at].outbox, before.nodes[at].outbox)
     and match message.body {
-      :work(_, job) =>
-        identical(after.nodes[at].jobs.slots.items(), before.nodes[at].jobs.slots.items() + [job])
+      :work(_, job) => identical(
+        after.nodes[at].jobs.slots.items(),
+        before.nodes[at].jobs.slots.items() + [some(job)],
+      )
       :credit_return(_, _, _) =>
         identical(after.nodes[at].jobs.slots.items(), before.nodes[at].jobs.slots.items())
     }
@@ -380,7 +382,7 @@ spec fn clears(before: Network, after: Network, id: MessageId) -> Bool {
 // True if some job, or some message that hasn't been accepted yet, is for this order.
 pub spec fn Network.has_work_left(self, order: OrderId) -> Bool {
   any node in @nodes {
-    (any job in node.jobs.slots.items() { job.shares.by_order.has(order) })
+    (any slot in node.jobs.slots.items() { grains_in(slot, order) > 0 })
       or any _, message in node.outbox {
         message.body.grains(order) > 0 and not @nodes[message.recipient()].accepted.has(message.id)
       }

@@ -89,7 +89,9 @@ test "whatever the nodes and the wire have done, every order can still complete"
 
   network.carry_everything()
   for order in orders {
-    has_job = network.nodes.any(node => node.jobs.slots.any(job => job.shares.by_order.has(order)))
+    has_job = network.nodes.any(
+      node => node.jobs.slots.any(slot => slot is some(job) and job.shares.by_order.has(order))
+    )
     expect network.is_complete(order) == not has_job
   }
 

@@ -96,7 +96,7 @@ pub fn Node.receive(edit self, message: Message) -> Bool {
 
   // New work joins the queue as it was sent, so it's still for the same orders.
   claim if result and message.body is :work(_, job) {
-    identical(@jobs.slots.items(), (old @jobs).slots.items() + [job])
+    identical(@jobs.slots.items(), (old @jobs).slots.items() + [some(job)])
   } else {
     identical(@jobs.slots.items(), (old @jobs).slots.items())
   }

@@ -1,31 +1,85 @@
 // A node's unfinished jobs. The oldest of them may be under way as a batch, and the rest wait.
+import ./credit { Credit }
 import ./message { Job }
 import ./shares { OrderId, Shares }
 
 must only panic explicitly
 
+// A job that's gone leaves a gap, so that no other job has to move.
+pub type Slot = Job?
+
+// The numbers of the slots that each order has been seen in. It may have left some of them since.
+type Index = Map<OrderId, Set<Size>>
+
 pub type Queue {
-  pub readonly slots: Deque<Job>,  // oldest first
-  pub readonly size: Size,
-  pub readonly batch_size: Size,  // how many of the jobs are under way
+  pub readonly slots: Deque<Slot>,  // oldest first
+  pub readonly size: Size,  // how many jobs there are, without the gaps
+  pub readonly batch_size: Size,  // how many of those are under way
+  pub readonly batch_end: Size,  // the slot where the waiting ones begin
+  first_number: Size,  // Slots are numbered as they're added, and this is the oldest one's number.
+
+  // The index is only brought up to date when an order is removed, so it costs other runs nothing.
+  index: Index,
+  indexed_end: Size,
+
+  // Removing a share shuffles a job's other shares. This is how each such job first listed them.
+  listings: Map<Size, List<OrderId>>,
 }
-  claim @batch_size <= @size == @slots.size
+  claim @batch_end <= @slots.size and @indexed_end <= @slots.size
+  claim @size == job_count(@slots.items()) and @batch_size == job_count(@batch())
+  claim @batch_size > 0 or @batch_end == 0
+  claim is_indexed(@index, @slots.items(), @first_number, @batch_end, @indexed_end)
 
-pub spec fn Queue.batch(self) -> [Job] { @slots.items()[..@batch_size] }
+pub spec fn Queue.batch(self) -> [Slot] { @slots.items()[..@batch_end] }
 
-pub spec fn Queue.waiting(self) -> [Job] { @slots.items()[@batch_size..] }
+pub spec fn Queue.waiting(self) -> [Slot] { @slots.items()[@batch_end..] }
 
-pub spec fn total_grains(jobs: [Job], order: OrderId) -> Int {
+pub spec fn job_count(slots: [Slot]) -> Int { slots.count(slot => slot is not none) }
+
+pub spec fn grains_in(slot: Slot, order: OrderId) -> Int {
   claim result >= 0
 
-  jobs.sum(job => job.shares.grains(order))
+  if slot is some(job) { job.shares.grains(order) } else { 0 }
 }
 
-pub spec fn is_longest_chain(hops: Int, batch: [Job]) -> Bool {
-  (every job in batch { job.hops <= hops }) and any job in batch { job.hops == hops }
+pub spec fn total_grains(slots: [Slot], order: OrderId) -> Int {
+  claim result >= 0
+
+  slots.sum(slot => grains_in(slot, order))
 }
 
-pub fn Queue.new() -> Queue { Queue { slots: Deque(), size: 0, batch_size: 0 } }
+pub spec fn hops_in(slot: Slot) -> Int {
+  if slot is some(job) { job.hops } else { 0 }
+}
+
+pub spec fn is_longest_chain(hops: Int, batch: [Slot]) -> Bool {
+  (every slot in batch { hops_in(slot) <= hops }) and any slot in batch { hops_in(slot) == hops }
+}
+
+spec fn has_entry(index: Index, order: OrderId, number: Int) -> Bool {
+  index.get(order) is some(numbers) and 0 <= number <= Size.largest() and numbers.has(number)
+}
+
+spec fn is_indexed(index: Index, slots: [Slot], first_number: Int, from: Size, to: Size) -> Bool {
+  to <= slots.size and every at in from..to {
+    every order: OrderId {
+      if grains_in(slots[at], order) > 0 { has_entry(index, order, first_number + at) }
+    }
+  }
+}
+
+pub fn Queue.new() -> Queue {
+  Queue {
+    slots: Deque(),
+    size: 0,
+    batch_size: 0,
+    batch_end: 0,
+    first_number: 0,
+    index: Map(),
+    indexed_end: 0,
+    listings: Map(),
+  }
+}
 
 pub fn Queue.is_empty(self) -> Bool { @size == 0 }
 
@@ -38,21 +92,69 @@ pub fn Queue.push(edit self, take job: Job) {
 pub fn Queue.start(edit self, count: Size) {
   require @batch_size == 0, 1 <= count <= @size
 
+  @batch_end = if @size == @slots.size { count } else { end_of_oldest(@slots, count) }
   @batch_size = count
 }
 
+fn end_of_oldest(slots: Deque<Slot>, count: Size) -> Size {
+  var end: Size = 0, found: Size = 0
+  while found < count {
+    if slots[end] is not none { found += 1 }
+    end += 1
+  }
+
+  end
+}
+
 // The batch's jobs go back to waiting, in the places that they had.
-pub fn Queue.interrupt(edit self) { @batch_size = 0 }
+pub fn Queue.interrupt(edit self) {
+  add_to_index(edit @index, @slots, @first_number, 0, min(@batch_end, @indexed_end))
+  @batch_size = 0
+  @batch_end = 0
+}
+
+fn add_to_index(edit index: Index, slots: Deque<Slot>, first_number: Size, from: Size, to: Size) {
+  require to <= slots.size
+
+  for at in from..to {
+    job = slots[at] else continue
+    for order, _ in job.shares.by_order { index.get_or_insert(order, Set()).add(first_number + at) }
+  }
+}
+
+// Takes an order's share out of the waiting jobs, and returns it. A job with no shares left is
+// gone.
+pub fn Queue.remove(edit self, order: OrderId) -> Credit {
+  add_to_index(edit @index, @slots, @first_number, max(@batch_end, @indexed_end), @slots.size)
+  @indexed_end = @slots.size
+
+  var total = Credit.zero()
+  numbers = @index.swap_remove(order) else return total
+  for number in numbers {
+    at = number - @first_number
+    if at < @batch_end { continue }
+    job = @slots[at].take() else continue
+    total = total.plus(job.shares.share_of(order))
+    _ = @listings.get_or_insert_by(number, () => job.shares.by_order.keys())
+    @slots[at] = job.without(order)
+    if @slots[at] is none {
+      @size -= 1
+      _ = @listings.swap_remove(number)
+    }
+  }
+
+  total
+}
 
 // The length of the longest chain that led to one of the batch's jobs.
 pub fn Queue.batch_hops(self) -> Size {
   claim if @batch_size > 0 { is_longest_chain(result, @batch()) }
 
   var longest: Size = 0
-  for at in 0..@batch_size {
+  for at in 0..@batch_end {
     invariant if at == 0 { longest == 0 } else { is_longest_chain(longest, @slots.items()[..at]) }
 
-    longest = max(longest, @slots[at].hops)
+    if @slots[at] is some(job) { longest = max(longest, job.hops) }
   }
 
   longest
@@ -63,12 +165,13 @@ pub fn Queue.batch_orders(self) -> Set<OrderId> {
   claim every order: OrderId { result.has(order) == (total_grains(@batch(), order) > 0) }
 
   var orders = Set<OrderId>()
-  for at in 0..@batch_size {
+  for at in 0..@batch_end {
     invariant every order: OrderId {
       orders.has(order) == (total_grains(@slots.items()[..at], order) > 0)
     }
 
-    shares = @slots[at].shares.by_order
+    job = @slots[at] else continue
+    shares = job.shares.by_order
     for order, _ in shares {
       invariant every other: OrderId {
         orders.has(other)
@@ -97,14 +200,21 @@ pub fn Queue.take_batch(edit self) -> Shares {
   }
 
   var batch = Shares.new()
-  for taken in 0..@batch_size {
+  for taken in 0..@batch_end {
     invariant identical(@slots.items(), (old @slots).items()[taken..])
 
     oldest = @slots.pop_front() else panic("the batch is no larger than the queue")
-    batch.add_all(oldest.shares)
+    job = oldest else continue
+    match @listings.swap_remove(@first_number + taken) {
+      some(orders) => batch.add_all(job.shares.listed_as(orders))
+      none => batch.add_all(job.shares)
+    }
   }
 
+  @first_number += @batch_end
+  @indexed_end = max(@indexed_end - @batch_end, 0)
   @size -= @batch_size
   @batch_size = 0
+  @batch_end = 0
   batch
 }

@@ -67,6 +67,26 @@ pub fn Shares.add_all(edit self, more: Shares) {
   }
 }
 
+// Takes out one order's share. The last share that's listed moves into its place.
+pub fn Shares.remove(edit self, order: OrderId) -> ignorable Credit {
+  claim result.grains() == (old self).grains(order)
+  claim every other: OrderId {
+    @grains(other) == if other == order { 0 } else { (old self).grains(other) }
+  }
+
+  @by_order.swap_remove(order) else Credit.zero()
+}
+
+// The same shares, with these orders listed first and in this sequence.
+pub fn Shares.listed_as(take self, orders: [OrderId]) -> Shares {
+  claim every order: OrderId { result.grains(order) == (old self).grains(order) }
+
+  var listed = Shares.new()
+  for order in orders { listed.add(order, @remove(order)) }
+  listed.add_all(self)
+  listed
+}
+
 // Takes out the shares of these orders. Both parts list their orders as the whole did.
 pub fn Shares.split_off(edit self, orders: Set<OrderId>) -> Shares {
   claim every order: OrderId {

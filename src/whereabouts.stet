@@ -87,7 +87,7 @@ fn add_jobs(edit found: Whereabouts, network: Network, at: NodeId) {
       }
     }
 
-    add_all(edit found, :held_by(at), jobs[i].shares)
+    if jobs[i] is some(job) { add_all(edit found, :held_by(at), job.shares) }
   }
 }
 

@@ -55,9 +55,8 @@ proof fn idle_without_credit(network: Network, node: Node) {
   require every order: OrderId { network.unfinished_grains(order) == 0 }
   claim node.jobs.is_empty()
 
-  if not node.jobs.is_empty() {
-    order = node.jobs.slots[0].first_order()
-    prove node.held_grains(order) > 0
+  prove every slot in node.jobs.slots.items() { slot is none } by {
+    if slot is some(job) { prove node.held_grains(job.first_order()) > 0 }
   }
 }
 
