@@ -34,16 +34,19 @@ pub spec fn Job.first_order(self) -> OrderId {
 }
 
 // Why a share goes back. It's `done` if nothing was left undone.
-pub type Fate = done | declined
+pub type Fate = done | declined | dropped
 
-pub type Body = work(to: NodeId, job: Job) | credit_return(order: OrderId, amount: Credit, Fate)
+pub type Body =
+  | work(to: NodeId, job: Job)
+  | credit_return(order: OrderId, amount: Credit, Fate)
+  | notice(to: NodeId, cancelled: OrderId)  // It holds no credit.
 
 pub data Message { id: MessageId, body: Body }
 
 // A return has no address of its own, so it can only go to its order's origin.
 pub fn Message.recipient(self) -> NodeId {
   match @body {
-    :work(to, _) => to
+    :work(to, _) | :notice(to, _) => to
     :credit_return(order, _, _) => order.origin
   }
 }

@@ -171,6 +171,7 @@ pub fn Network.place_order(edit self, origin: NodeId) -> OrderId {
 // Has a node start on its oldest jobs, as one batch.
 pub fn Network.start(edit self, at: NodeId, count: Size) {
   require at < @nodes.size, @nodes[at].jobs.batch_size == 0, 1 <= count <= @nodes[at].jobs.size
+  require @nodes[at].to_drop.is_empty()
   claim moves_nothing(old self, self, at) and @nodes[at].jobs.batch_size == count
 
   @nodes[at].start(count)
@@ -243,8 +244,33 @@ pub fn Network.finish(
   prove every sent in messages { sent.recipient() < @nodes.size }
   proof adds_new_messages(@in_transit, messages, at, (old @nodes)[at].sent_count)
   @in_transit = proof_only(with_messages(@in_transit, messages))
-  @load = Size.of(@load + messages.size) else panic("no run holds 2^56 jobs and messages")
+  @load = plus_messages(@load, messages)
   messages
+}
+
+// Has an order's origin cancel it, and returns the notices. Returns none if it's too late for that.
+pub fn Network.cancel(edit self, order: OrderId) -> List<Message>? {
+  require order.origin < @nodes.size
+
+  notices = try @nodes[order.origin].cancel(order, @nodes.size)
+  @in_transit = proof_only(with_messages(@in_transit, notices))
+  @load = plus_messages(@load, notices)
+  notices
+}
+
+// Has a node take the orders that it knows to be cancelled out of its waiting jobs.
+pub fn Network.drop_cancelled(edit self, at: NodeId) -> List<Message> {
+  require at < @nodes.size
+
+  @load -= @nodes[at].jobs.size
+  messages = @nodes[at].drop_cancelled()
+  @in_transit = proof_only(with_messages(@in_transit, messages))
+  @load = plus_messages(@load + @nodes[at].jobs.size, messages)
+  messages
+}
+
+fn plus_messages(load: Size, messages: [Message]) -> Size {
+  Size.of(load + messages.size) else panic("no run holds 2^56 jobs and messages")
 }
 
 spec fn with_messages(
@@ -335,7 +361,7 @@ pub fn Network.deliver(edit self, ticket: Ticket) -> Delivery {
     :message(message) => {
       is_new = @nodes[message.recipient()].receive(message)
       @in_transit = proof_only(@in_transit.without(message.id))
-      if is_new and message.body is :credit_return(_, _, _) { @load -= 1 }
+      if is_new and message.body is not :work(_, _) { @load -= 1 }
       reply = put(edit @wire, edit @next_ticket, :acknowledgment(message.id))
       if is_new { :accepted(reply) } else { :ignored_repeat(reply) }
     }
@@ -357,7 +383,7 @@ spec fn takes_in(before: Network, after: Network, message: Message) -> Bool {
         after.nodes[at].jobs.slots.items(),
         before.nodes[at].jobs.slots.items() + [some(job)],
       )
-      :credit_return(_, _, _) =>
+      :credit_return(_, _, _) | :notice(_, _) =>
         identical(after.nodes[at].jobs.slots.items(), before.nodes[at].jobs.slots.items())
     }
     and every order: OrderId {
@@ -406,7 +432,7 @@ pub fn Network.outstanding(self, order: OrderId) -> Credit {
 }
 
 // The harm that credit is there to prevent, stated without it: once every order is complete, no
-// node has a job of any kind, and no message is still to be accepted.
+// node has a job of any kind, and no message but a notice is still to be accepted.
 pub proof fn nothing_outlives_the_orders(network: Network) {
   require every order: OrderId {
     if network.is_placed(order) { network.nodes[order.origin].is_complete(order) }
@@ -414,12 +440,16 @@ pub proof fn nothing_outlives_the_orders(network: Network) {
 
   claim every node in network.nodes { node.jobs.is_empty() }
   claim every node in network.nodes {
-    every _, message in node.outbox { network.nodes[message.recipient()].accepted.has(message.id) }
+    every _, message in node.outbox {
+      message.body is :notice(_, _) or network.nodes[message.recipient()].accepted.has(message.id)
+    }
   }
 
   prove every node in network.nodes { node.jobs.is_empty() } by {
     idle_without_credit(network, node)
   }
 
-  prove every id, _ in network.in_transit { false } by { carries_credit(network, id) }
+  prove every id, message in network.in_transit { message.body is :notice(_, _) } by {
+    carries_credit(network, id)
+  }
 }

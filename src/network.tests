@@ -45,6 +45,7 @@ type Three = Int where 0 <= it <= 2
 type Move =
   | place(Three)
   | finish(at: Three, count: u8, targets: List<Three>)
+  | cancel(choice: u8)
   | transmit(at: Three, choice: u8)
   | repeat(u8)
   | lose(u8)
@@ -65,6 +66,7 @@ fn Network.play(edit self, move: Move, edit orders: List<OrderId>) {
         targets.map(target => NodeId(target)),
       )
     }
+    :cancel(choice) => _ = @cancel(orders[Int(choice) % orders.size])
     :transmit(sender, choice) => if pick(@nodes[sender].outbox.keys(), choice) is some(number) {
       _ = @transmit(MessageId { sender, number })
     }
@@ -72,6 +74,8 @@ fn Network.play(edit self, move: Move, edit orders: List<OrderId>) {
     :lose(choice) => if pick(@wire.keys(), choice) is some(ticket) { @lose(ticket) }
     :deliver(choice) => if pick(@wire.keys(), choice) is some(ticket) { _ = @deliver(ticket) }
   }
+
+  for at in 0..@nodes.size { _ = @drop_cancelled(at) }
 }
 
 fn Network.carry_everything(edit self) {
@@ -96,6 +100,7 @@ test "whatever the nodes and the wire have done, every order can still complete"
   }
 
   for at in 0..3 {
+    _ = network.drop_cancelled(at)
     if not network.nodes[at].jobs.is_empty() {
       _ = network.do_batch(at, network.nodes[at].jobs.size, [])
     }

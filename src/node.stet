@@ -21,6 +21,8 @@ pub type Node {
   pub readonly order_count: Size,  // how many orders started here
   pub readonly returned: Shares,  // the credit that has come back for those orders
   pub readonly stops: Map<OrderId, Map<Stop, Credit>>,  // the part of it whose work stopped short
+  pub readonly cancelled: Set<OrderId>,  // the orders that it has heard are cancelled
+  pub readonly to_drop: Set<OrderId>,  // those of them that a waiting job may still be for
 }
   claim every number, sent in @outbox {
     number < @sent_count and sent.id == MessageId { sender: @id, number }
@@ -53,6 +55,8 @@ pub fn Node.new(id: NodeId) -> Node {
     order_count: 0,
     returned: Shares.new(),
     stops: Map(),
+    cancelled: Set(),
+    to_drop: Set(),
   }
 }
 
@@ -107,12 +111,21 @@ pub fn Node.receive(edit self, message: Message) -> Bool {
     accepted: @accepted,
     returned: @returned,
     stops: @stops,
+    cancelled: @cancelled,
+    to_drop: @to_drop,
   })
 
   if @accepted.has(message.id) { return false }
   @accepted.add(message.id)
   match message.body {
-    :work(_, job) => @jobs.push(job)
+    :work(_, job) => {
+      for order, _ in job.shares.by_order {
+        if @cancelled.has(order) { @to_drop.add(order) }
+      }
+
+      @jobs.push(job)
+    }
+    :notice(_, order) => @hear(order)
     :credit_return(order, amount, fate) => {
       @returned.add(order, amount)
       if fate != :done {
@@ -136,7 +149,7 @@ fn add_stop(
 
 // Starts on the oldest `count` jobs, as one batch.
 pub fn Node.start(edit self, count: Size) {
-  require @jobs.batch_size == 0, 1 <= count <= @jobs.size
+  require @jobs.batch_size == 0, 1 <= count <= @jobs.size, @to_drop.is_empty()
   claim identical(@jobs.slots, old @jobs.slots) and @jobs.batch_size == count
   claim identical(self, Node { ..old self, jobs: @jobs })
 
@@ -146,13 +159,15 @@ pub fn Node.start(edit self, count: Size) {
 // A crash cut the batch short, so its jobs have to be begun again.
 pub fn Node.interrupt(edit self) {
   claim identical(@jobs.slots, old @jobs.slots) and @jobs.batch_size == 0
-  claim identical(self, Node { ..old self, jobs: @jobs })
+  claim identical(self, Node { ..old self, jobs: @jobs, to_drop: @to_drop })
 
+  @to_drop.add_all(@stopped_orders(Set()))
   @jobs.interrupt()
 }
 
 // Finishes the batch, and returns the messages that this sends. Each order's share is divided among
-// the targets, or goes back to its origin if there are none or the order is declined.
+// the targets, or goes back to its origin if there are none or the order is declined or
+// cancelled.
 pub fn Node.finish(edit self, targets: [NodeId], declined: Set<OrderId> = Set()) -> List<Message> {
   require @jobs.batch_size >= 1
   claim identical(@jobs.slots.items(), (old @jobs).waiting()) and @jobs.batch_size == 0
@@ -189,13 +204,53 @@ pub fn Node.finish(edit self, targets: [NodeId], declined: Set<OrderId> = Set())
   stopped = @stopped_orders(declined)
   var batch = @jobs.take_batch()
   proof one_share_each(batch, (old @jobs).batch_orders())
-  bodies = if targets.is_empty() or stopped.size == batch.by_order.size {
-    returns_of(batch, declined)
+  bodies = if targets.is_empty() {
+    returns_of(batch, declined, otherwise: :done)
+  } else if stopped.size == batch.by_order.size {
+    returns_of(batch, declined, otherwise: :dropped)
   } else {
-    returns = returns_of(batch.split_off(stopped), declined)
-    follow_ups(batch, hops, targets) + returns
+    going_back = returns_of(batch.split_off(stopped), declined, otherwise: :dropped)
+    follow_ups(batch, hops, targets) + going_back
   }
 
+  @post(bodies)
+}
+
+// Cancels an order that started here, and returns a notice for each other node. Returns none if the
+// order is cancelled already, or all its credit is back.
+pub fn Node.cancel(edit self, order: OrderId, node_count: Size) -> List<Message>? {
+  require order.origin == @id, @id < node_count
+
+  if @cancelled.has(order) or @is_complete(order) { return none }
+  @hear(order)
+
+  var notices = List<Body>()
+  for to in 0..node_count {
+    if to != @id { notices.push(:notice(to, order)) }
+  }
+
+  @post(notices)
+}
+
+fn Node.hear(edit self, order: OrderId) {
+  @cancelled.add(order)
+  @to_drop.add(order)
+}
+
+// Takes the cancelled orders out of the waiting jobs, and returns each one's share in one message.
+// This belongs to the same saved step as the cancel, message or interruption that called for it.
+pub fn Node.drop_cancelled(edit self) -> List<Message> {
+  var bodies = List<Body>()
+  for order in replace(edit @to_drop, Set()) {
+    share = @jobs.remove(order)
+    if not share.is_zero() { bodies.push(:credit_return(order, share, :dropped)) }
+  }
+
+  @post(bodies)
+}
+
+// Numbers these messages, and puts them in the outbox.
+fn Node.post(edit self, bodies: [Body]) -> List<Message> {
   var messages = List<Message>()
   for at, body in bodies {
     invariant messages.size == at and @sent_count == old @sent_count + at
@@ -231,8 +286,8 @@ pub fn Node.finish(edit self, targets: [NodeId], declined: Set<OrderId> = Set())
 
 // The orders in the batch that go no further, whatever its routes.
 fn Node.stopped_orders(self, declined: Set<OrderId>) -> Set<OrderId> {
-  if declined.is_empty() { return Set() }
-  @jobs.batch_orders().filter(order => declined.has(order))
+  if declined.is_empty() and @cancelled.is_empty() { return Set() }
+  @jobs.batch_orders().filter(order => declined.has(order) or @cancelled.has(order))
 }
 
 // True if the batch has an order that its routes would send work for.
@@ -266,14 +321,18 @@ pub spec fn Node.may_send(
       and is_longest_chain(job.hops - 1, batch)
       and every order: OrderId {
         (job.shares.grains(order) > 0)
-          == (total_grains(batch, order) > 0 and not declined.has(order))
+          == (total_grains(batch, order) > 0
+            and not declined.has(order)
+            and not @cancelled.has(order))
       }
     :credit_return(order, amount, fate) => amount.grains() == total_grains(batch, order)
       and amount.grains() > 0
       and match fate {
         :done => targets.size == 0 and not declined.has(order)
         :declined => declined.has(order)
+        :dropped => targets.size > 0 and not declined.has(order) and @cancelled.has(order)
       }
+    :notice(_, _) => false
   }
 }
 
@@ -305,11 +364,11 @@ fn follow_ups(batch: Shares, hops: Size, targets: [NodeId]) -> List<Body> {
   bodies
 }
 
-fn returns_of(batch: Shares, declined: Set<OrderId>) -> List<Body> {
+fn returns_of(batch: Shares, declined: Set<OrderId>, otherwise: Fate) -> List<Body> {
   claim result.size == batch.by_order.size
   claim every body in result {
     body is :credit_return(order, amount, fate)
-      and fate == (if declined.has(order) { :declined } else { :done })
+      and fate == (if declined.has(order) { :declined } else { otherwise })
       and amount.grains() == batch.grains(order)
       and amount.grains() > 0
   }
@@ -320,7 +379,9 @@ fn returns_of(batch: Shares, declined: Set<OrderId>) -> List<Body> {
 
   var bodies = List<Body>()
   for order, share in batch.by_order {
-    bodies.push(:credit_return(order, share, if declined.has(order) { :declined } else { :done }))
+    bodies.push(
+      :credit_return(order, share, if declined.has(order) { :declined } else { otherwise })
+    )
   }
 
   bodies

@@ -90,3 +90,56 @@ test "a batch that's interrupted is begun again, and may then take more jobs" {
   expect origin.jobs.batch_orders().keys() == [first, second]
   expect origin.finish([]).size == 2 and origin.jobs.is_empty()
 }
+
+// Describes what each message returns, with the order's number.
+fn returns_in(messages: [Message]) -> List<Text> {
+  messages.filter_map(message => {
+    :credit_return(order, amount, fate) = message.body else return none
+    "{amount} of {order.number} {fate.name}"
+  })
+}
+
+test "an origin sends a notice to each other node, once, and only while credit is out" {
+  var origin = Node(1)
+  order = origin.place_order()
+  expect origin.cancel(order, 4)?.map(notice => notice.recipient()) == [0, 2, 3]
+  expect origin.cancel(order, 4) is none
+
+  origin = Node(0)
+  finished = origin.place_order()
+  expect origin.receive(origin.do_batch(1, [])[0])
+  expect origin.cancel(finished, 4) is none and origin.cancelled.is_empty()
+}
+
+test "a node that has heard drops what waits in one return, and then what arrives later" {
+  var origin = Node(0), service = Node(1)
+  (order, messages) = fan_out(edit origin, 4)
+  for message in messages[..3] { expect service.receive(message) }
+  service.start(1)
+
+  notices = origin.cancel(order, 2) else panic("the order is under way")
+  expect service.receive(notices[0])
+  expect returns_in(service.drop_cancelled()) == ["1/2 of 0 dropped"]
+  expect service.receive(messages[3])
+  expect returns_in(service.drop_cancelled()) == ["1/4 of 0 dropped"]
+
+  service.interrupt()
+  expect returns_in(service.drop_cancelled()) == ["1/4 of 0 dropped"]
+  expect service.jobs.is_empty() and service.drop_cancelled().is_empty()
+}
+
+test "a cancelled share in a batch is only dropped if there was more to do, and not if it's declined" {
+  var origin = Node(0)
+  orders = List.filled_by(3, _ => origin.place_order())
+  origin.start(3)
+  for order in orders[..2] { expect origin.cancel(order, 1) is some([]) }
+  expect origin.drop_cancelled().is_empty()
+
+  var at_the_end = copy origin
+  expect returns_in(at_the_end.finish([], Set.of([orders[1]])))
+    == ["1 of 0 done", "1 of 1 declined", "1 of 2 done"]
+
+  sent = origin.finish([0], Set.of([orders[1]]))
+  expect returns_in(sent) == ["1 of 0 dropped", "1 of 1 declined"]
+  expect sent[0].body is :work(_, job) and job.shares.by_order.keys() == [orders[2]]
+}

@@ -461,6 +461,7 @@ fn orders_in(message: Message) -> Set<OrderId> {
   match message.body {
     :work(_, job) => Set.of(job.shares.by_order.keys())
     :credit_return(order, _, _) => Set.of([order])
+    :notice(_, _) => Set()
   }
 }
 

@@ -36,5 +36,6 @@ fn contents(run: Simulation, message: Message) -> Text {
       reason = if fate is :done { "" } else { ", {fate.name}" }
       "return of {amount} of {run.order_names[order]}{reason}"
     }
+    :notice(_, order) => "notice that {run.order_names[order]} is cancelled"
   }
 }

@@ -126,6 +126,7 @@ fn add_messages(edit found: Whereabouts, network: Network, at: NodeId) {
     match message.body {
       :work(to, job) => add_all(edit found, :going_to(at, to), job.shares)
       :credit_return(order, amount, _) => add(edit found, order, :returning_from(at), amount)
+      :notice(_, _) => {}
     }
   }
 }

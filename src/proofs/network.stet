@@ -62,12 +62,14 @@ proof fn idle_without_credit(network: Network, node: Node) {
 
 proof fn carries_credit(network: Network, id: MessageId) {
   require network.in_transit.has(id)
-  claim any order: OrderId { network.unfinished_grains(order) > 0 }
+  claim if network.in_transit.get(id) is some(message) and message.body is not :notice(_, _) {
+    any order: OrderId { network.unfinished_grains(order) > 0 }
+  }
 
-  if network.in_transit.get(id) is some(message) {
+  if network.in_transit.get(id) is some(message) and message.body is not :notice(_, _) {
     order = match message.body {
       :work(_, job) => job.first_order()
-      :credit_return(returned, _, _) => returned
+      :credit_return(named, _, _) | :notice(_, named) => named
     }
 
     prove message.body.grains(order) > 0
