@@ -38,7 +38,8 @@ None.
 - An order whose `cancel_at` has come is cancelled as it's placed, and an origin that restarts
   cancels what's due before it starts a batch. Its notices are numbered before its own return.
 - Accepting a message, and the cancelling and dropping that follow from it, are saved as one step. So
-  are the cancelling and dropping at a restart. `crash_percent` applies to each such step.
+  are the cancelling and dropping at a restart. `crash_percent` applies to each such step that sends
+  a packet.
 - If a crash cuts a batch short, a cancelled order's share is dropped even where it would have been
   declined. Until the restart, it's reported as held there.
 - In a cancelled order's report, a service's declined and dropped totals are next to each other.

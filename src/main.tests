@@ -260,3 +260,252 @@ test "work that no order goes on to doesn't count towards the limit" with scenar
       == CommandResult { stdout: "o: cancelled at tick 2\n  1 declined by a\n" }
   })
 }
+
+test "a cancel stops an order that's still going, and comes too late for one that has ended"
+    with scenarios {
+  input = `
+    {
+      "services": [
+        {"name": "shop", "sends": [{"to": "warehouse"}, {"to": "mail"}]},
+        {"name": "warehouse", "work_ticks": 20, "sends": [{"to": "courier"}]},
+        {"name": "courier"},
+        {"name": "mail"}
+      ],
+      "orders": [
+        {"name": "boots", "origin": "shop", "cancel_at": 40},
+        {"name": "lamp", "origin": "shop", "at": 2, "cancel_at": 10}
+      ],
+      "network": {"local_delay": {"min": 2, "max": 2}}
+    }
+    `
+  expected = """
+    boots: complete at tick 28
+    lamp: cancelled at tick 14
+      1/2 dropped by warehouse
+
+    """
+  with_tool(() => {
+    expect run_command("", input: input) == CommandResult { stdout: expected }
+  })
+}
+
+test "the other order in a cancelled one's job goes on" with scenarios {
+  input = `
+    {
+      "services": [
+        {"name": "shop", "sends": [{"to": "packer"}]},
+        {
+          "name": "packer", "batch_size": 2, "batch_wait": 10, "work_ticks": 5,
+          "sends": [{"to": "courier"}, {"to": "mail"}]
+        },
+        {"name": "courier", "work_ticks": 30},
+        {"name": "mail"}
+      ],
+      "orders": [
+        {"name": "a", "origin": "shop"},
+        {"name": "b", "origin": "shop", "at": 2},
+        {"name": "c", "origin": "shop", "at": 4, "cancel_at": 25},
+        {"name": "d", "origin": "shop", "at": 6}
+      ],
+      "network": {"local_delay": {"min": 2, "max": 2}}
+    }
+    `
+  expected = """
+    a: complete at tick 44
+    b: complete at tick 44
+    c: cancelled at tick 29
+      1/2 dropped by courier
+    d: complete at tick 74
+
+    """
+  with_tool(() => {
+    expect run_command("", input: input) == CommandResult { stdout: expected }
+  })
+}
+
+test "a batch that's under way runs to its end, and a declined share stays declined"
+    with scenarios {
+  input = `
+    {
+      "services": [
+        {"name": "shop", "sends": [{"to": "packer"}]},
+        {
+          "name": "packer", "batch_size": 3, "batch_wait": 10, "work_ticks": 20, "declines": ["c"],
+          "sends": [{"to": "courier"}]
+        },
+        {"name": "courier", "work_ticks": 20}
+      ],
+      "orders": [
+        {"name": "a", "origin": "shop", "cancel_at": 35},
+        {"name": "b", "origin": "shop", "at": 2, "cancel_at": 10},
+        {"name": "c", "origin": "shop", "at": 4, "cancel_at": 15}
+      ],
+      "network": {"local_delay": {"min": 2, "max": 2}}
+    }
+    `
+  expected = """
+    a: complete at tick 51
+    b: cancelled at tick 29
+      1 dropped by packer
+    c: cancelled at tick 29
+      1 declined by packer
+
+    """
+  with_tool(() => {
+    expect run_command("", input: input) == CommandResult { stdout: expected }
+  })
+}
+
+test "the trace shows a decline, the cancel that it causes and the dropped share" with scenarios {
+  input = `
+    {
+      "services": [
+        {"name": "shop", "region": "eu", "sends": [{"to": "payment"}, {"to": "warehouse"}]},
+        {"name": "payment", "region": "eu", "work_ticks": 3, "declines": ["boots"]},
+        {"name": "warehouse", "region": "asia", "batch_size": 2, "batch_wait": 50}
+      ],
+      "orders": [{"name": "boots", "origin": "shop"}],
+      "network": {"local_delay": {"min": 2, "max": 2}, "remote_delay": {"min": 10, "max": 10}}
+    }
+    `
+  expected = """
+    [0] shop starts boots
+    [1] shop finishes 1 job
+    [1] shop#0 goes to payment: work with 1/2 of boots
+    [1] shop#1 goes to warehouse: work with 1/2 of boots
+    [3] payment accepts shop#0
+    [6] payment finishes 1 job
+    [6] payment#0 goes to shop: return of 1/2 of boots, declined
+    [8] shop accepts payment#0
+    [8] shop cancels boots
+    [8] shop#2 goes to payment: notice that boots is cancelled
+    [8] shop#3 goes to warehouse: notice that boots is cancelled
+    [10] payment accepts shop#2
+    [11] warehouse accepts shop#1
+    [18] warehouse accepts shop#3
+    [18] warehouse#0 goes to shop: return of 1/2 of boots, dropped
+    [28] shop accepts warehouse#0
+    [28] shop has all of boots back
+    boots: cancelled at tick 28
+      1/2 declined by payment
+      1/2 dropped by warehouse
+
+    """
+  with_tool(() => {
+    expect run_command("--trace", input: input) == CommandResult { stdout: expected }
+  })
+}
+
+test "work that arrives after the notice is dropped, whatever repeats or crashes" with scenarios {
+  input = `
+    {
+      "services": [
+        {"name": "shop", "region": "eu", "sends": [{"to": "warehouse"}]},
+        {
+          "name": "warehouse", "region": "asia",
+          "sends": [{"to": "courier", "count": {"min": 3, "max": 3}}, {"to": "mail"}]
+        },
+        {"name": "mail", "region": "eu"},
+        {"name": "courier", "region": "eu"}
+      ],
+      "orders": [{"name": "boots", "origin": "shop", "cancel_at": 5}],
+      "crashes": [{"service": "courier", "at": 12, "down_for": 5}],
+      "network": {
+        "local_delay": {"min": 2, "max": 2},
+        "remote_delay": {"min": 10, "max": 10},
+        "repeat_percent": 100
+      }
+    }
+    `
+  expected = """
+    boots: cancelled at tick 24
+      1/4 dropped by mail
+      3/4 dropped by courier
+
+    """
+  with_tool(() => {
+    expect run_command("", input: input) == CommandResult { stdout: expected }
+  })
+}
+
+test "a share is dropped when its batch is cut short, and an origin cancels once it's back"
+    with scenarios {
+  input = `
+    {
+      "services": [
+        {"name": "shop", "sends": [{"to": "courier"}]},
+        {"name": "courier", "work_ticks": 20}
+      ],
+      "orders": [
+        {"name": "a", "origin": "shop", "cancel_at": 5},
+        {"name": "b", "origin": "shop", "at": 30},
+        {"name": "c", "origin": "shop", "at": 32, "cancel_at": 39}
+      ],
+      "crashes": [
+        {"service": "courier", "at": 10, "down_for": 5},
+        {"service": "shop", "at": 38, "down_for": 6}
+      ],
+      "network": {"local_delay": {"min": 2, "max": 2}}
+    }
+    `
+  expected = """
+    a: cancelled at tick 17
+      1 dropped by courier
+    b: complete at tick 55
+    c: cancelled at tick 48
+      1 dropped by courier
+
+    """
+  with_tool(() => {
+    expect run_command("", input: input) == CommandResult { stdout: expected }
+  })
+}
+
+test "an order is cancelling while its credit is stuck, and a wait starts over when no job is left"
+    with scenarios {
+  input = `
+    {
+      "services": [
+        {"name": "shop", "sends": [{"to": "packer"}, {"to": "courier"}]},
+        {"name": "packer", "batch_size": 2, "batch_wait": 20},
+        {"name": "courier"}
+      ],
+      "orders": [
+        {"name": "lamp", "origin": "shop", "cancel_at": 10},
+        {"name": "kettle", "origin": "packer", "at": 16},
+        {"name": "atlas", "origin": "packer", "at": 50, "cancel_at": 55}
+      ],
+      "crashes": [{"service": "courier", "at": 0}],
+      "network": {"local_delay": {"min": 2, "max": 2}}
+    }
+    `
+  expected = """
+    lamp: cancelling, 1/2 outstanding
+      1/2 going from shop to courier (down)
+    kettle: complete at tick 39
+    atlas: cancelled at tick 57
+      1 dropped by packer
+
+    """
+  with_tool(() => {
+    expect run_command("", input: input) == CommandResult { stdout: expected }
+  })
+}
+
+test "a cancel_at before the order's at is a bad scenario" with scenarios {
+  input = `
+    {
+      "services": [{"name": "shop"}],
+      "orders": [
+        {"name": "boots", "origin": "shop", "at": 5, "cancel_at": 5},
+        {"name": "lamp", "origin": "shop", "at": 10, "cancel_at": 9}
+      ]
+    }
+    `
+  with_tool(() => {
+    expect run_command("", input: input) == CommandResult {
+      exit_code: 2,
+      stderr: "accounted: the order lamp has a cancel_at before its at\n",
+    }
+  })
+}

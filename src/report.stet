@@ -14,6 +14,7 @@ pub fn report(run: Simulation) -> Text {
       :not_placed => "{order.name}: not placed\n"
       :complete(at) => "{order.name}: complete at tick {at}\n"
       :cancelled(at) => "{order.name}: cancelled at tick {at}\n"
+      :cancelling(rest) => "{order.name}: cancelling, {rest} outstanding\n"
       :outstanding(rest) => "{order.name}: {rest} outstanding\n"
     })
 

@@ -31,7 +31,7 @@ pub data Service {
   declines: List<Name> = [],  // the orders that go no further than this service
 }
 
-pub data Order { name: Name, origin: Name, at: Size = 0 }
+pub data Order { name: Name, origin: Name, at: Size = 0, cancel_at: Size? = none }
 
 // Without `down_for`, the service never restarts.
 pub data Crash { service: Name, at: Size, down_for: Size? }
@@ -72,6 +72,7 @@ pub type Mistake =
   | repeated_order(Text)
   | unknown_service(Text)
   | unknown_order(Text)
+  | early_cancel(Text)
   | endless_loop(List<Text>)
 
 pub Mistake is Shown {
@@ -81,6 +82,7 @@ pub Mistake is Shown {
       :repeated_order(name) => "two orders are named {name}"
       :unknown_service(name) => "no service is named {name}"
       :unknown_order(name) => "no order is named {name}"
+      :early_cancel(name) => "the order {name} has a cancel_at before its at"
       :endless_loop(names) => "the loop through {names.join(", ")} needs a route with max_hops"
     }
   }
@@ -100,6 +102,7 @@ pub fn Scenario.new(take plan: Plan) -> Scenario {
     if order_indexes.has(order.name) { fail Mistake.repeated_order(order.name) }
     order_indexes[order.name] = index
     _ = look_up(ids, order.origin)
+    if order.cancel_at is some(tick) and tick < order.at { fail Mistake.early_cancel(order.name) }
   }
 
   for crash in plan.crashes { _ = look_up(ids, crash.service) }

@@ -10,6 +10,7 @@ import ./shares { NodeId, OrderId }
 
 type Action =
   | line_up(order_index: Size)
+  | cancel(order_index: Size)
   | wake(NodeId)
   | end_wait(NodeId)
   | arrive(Ticket)
@@ -30,6 +31,7 @@ type Process {
   outages: Size = 0,  // Outages may overlap, and the node is down until the last has ended.
   postponed: Deque<Postponed> = Deque(),  // what waits for this node to be back, oldest first
   due_orders: Deque<Size> = Deque(),  // the orders that it has yet to place, earliest first
+  due_cancels: List<OrderId> = [],  // the placed orders that it has yet to cancel
   declined: Set<OrderId> = Set(),  // the placed orders that its service declines
 
   // The numbers of the messages that it has yet to retry. Each one in its outbox is either here or
@@ -39,6 +41,7 @@ type Process {
 
 pub type Event =
   | placed(OrderId)
+  | cancelled(OrderId)
   | finished(NodeId, job_count: Size)
   | sent(Message)  // It's now in its sender's outbox.
   | sent_again(MessageId)
@@ -67,14 +70,16 @@ pub type Simulation {
   processes: List<Process>,
   agenda: Agenda<Action>,
   dice: random.Rng,
-  events: List<Event>,  // what has happened in the current step
+  events: List<Event>,              // what has happened in the current step
+  unchecked_count: ProofOnly<Int>,  // the notices, and the returns that no finish sent
 }
   // Nothing, not even a crash, takes the network back to an earlier state, or gives one of the
   // scenario's orders a second unit.
   claim every method { carries_on(old self, self) }
 
-  // Only the orders themselves, with one job each, can take a run past its limit.
-  claim @network.load <= @limit + @order_ids.count(id => id is not none)
+  // Only the orders themselves, with one job each, and cancelling them can take a run past its
+  // limit.
+  claim @network.load <= @limit + @order_ids.count(id => id is not none) + @unchecked_count
   claim every method { @limit == old @limit }
 
 // Each order that was placed keeps its id, and has no more outstanding than it had.
@@ -106,6 +111,9 @@ pub fn Simulation.new(
   }
 
   for index, order in scenario.plan.orders { agenda.after(order.at, :line_up(index)) }
+  for index, order in scenario.plan.orders {
+    if order.cancel_at is some(tick) { agenda.after(tick, :cancel(index)) }
+  }
 
   node_count = scenario.plan.services.size
   order_ids = List.filled<OrderId?>(scenario.plan.orders.size, none)
@@ -121,6 +129,7 @@ pub fn Simulation.new(
     agenda,
     dice: random.new(seed),
     events: [],
+    unchecked_count: proof_only(0),
   }
 }
 
@@ -142,6 +151,7 @@ pub fn Simulation.step(edit self, until: Size?) -> List<Event>? {
 fn Simulation.perform(edit self, action: Action) {
   match action {
     :line_up(index) => @line_up(index)
+    :cancel(index) => if @order_ids[index] is some(order) { @cancel_when_up(order) }
     :wake(node) => @advance(node)
     :end_wait(node) => @end_wait(node)
     :arrive(ticket) => @arrive(ticket)
@@ -173,7 +183,36 @@ fn Simulation.place(edit self, index: Size, origin: NodeId) {
   @order_names[order] = @scenario.plan.orders[index].name
   for node in @scenario.decliners[index] { @processes[node].declined.add(order) }
   @events.push(:placed(order))
+  if @scenario.plan.orders[index].cancel_at is some(tick) and tick <= @agenda.now {
+    return @cancel_when_up(order)
+  }
+
   @advance(origin)
+}
+
+fn Simulation.cancel_when_up(edit self, order: OrderId) {
+  @processes[order.origin].due_cancels.push(order)
+  if @is_down(order.origin) { return }
+  @send_saved(order.origin, @cancel_and_drop(order.origin))
+  @advance(order.origin)
+}
+
+// Has a node cancel the orders that are due, and drop the waiting work of all that it has heard of.
+// Returns the messages that this saves.
+fn Simulation.cancel_and_drop(edit self, node: NodeId) -> List<Message> {
+  var messages = List<Message>()
+  for order in replace(edit @processes[node].due_cancels, []) {
+    notices = @network.cancel(order) else continue
+    @unchecked_count = proof_only(@unchecked_count + notices.size)
+    @events.push(:cancelled(order))
+    @note_saved(node, notices)
+    messages.append(notices)
+  }
+
+  dropped = @network.drop_cancelled(node)
+  @unchecked_count = proof_only(@unchecked_count + dropped.size)
+  @note_saved(node, dropped)
+  messages + dropped
 }
 
 // Finishes the node's work if that's due, and starts on whatever is next.
@@ -185,7 +224,11 @@ fn Simulation.advance(edit self, node: NodeId) {
   }
 
   waiting = @network.nodes[node].jobs.size
-  if waiting == 0 or @is_down(node) { return }
+  if waiting == 0 or @is_down(node) {
+    // If the jobs that it was gathering are all gone, the wait starts over with the next.
+    @processes[node].activity = :idle
+    return
+  }
 
   // A full batch starts at once. Any other waits until the very end of its last tick, so that it
   // takes every job which arrives in that tick.
@@ -234,12 +277,20 @@ fn Simulation.finish(edit self, node: NodeId) {
   // allow(slow-guard): checking a target costs far less than sending to it.
   messages = @network.finish(node, targets_of(bursts), declined)
   @events.push(:finished(node, count))
+  @note_saved(node, messages)
+  @send_saved(node, messages)
+}
+
+fn Simulation.note_saved(edit self, node: NodeId, messages: [Message]) {
   for message in messages {
     @events.push(:sent(message))
     @processes[node].to_retry.add(message.id.number)
   }
+}
 
-  if @crashes_after_saving(node) { return }
+// Transmits the messages that a step has saved, unless the node crashes first.
+fn Simulation.send_saved(edit self, node: NodeId, messages: [Message]) {
+  if messages.is_empty() or @crashes_after_saving(node) { return }
   for message in messages { @send(message.id) }
 }
 
@@ -332,8 +383,14 @@ fn Simulation.receive(edit self, ticket: Ticket, message: Message) {
     :accepted(reply) => {
       @events.push(:accepted(node, message.id))
       @note_completion(message)
+      if message.body is :credit_return(order, _, :declined) {
+        @processes[node].due_cancels.push(order)
+      }
+
+      messages = @cancel_and_drop(node)
       if @crashes_after_saving(node) { return @lose(reply) }
       @launch(reply, delay)
+      for each in messages { @send(each.id) }
       @advance(node)
     }
     :ignored_repeat(reply) => {
@@ -371,7 +428,8 @@ fn Simulation.crash(edit self, node: NodeId) {
 }
 
 // The node carries on from what it saved. It can't know which of its messages got through, so it
-// sends all that aren't acknowledged, and it begins its unfinished jobs again.
+// sends all that aren't acknowledged, and it begins its unfinished jobs again, but for what's
+// cancelled.
 fn Simulation.restart(edit self, node: NodeId) {
   @processes[node].outages -= 1
   if @is_down(node) { return }
@@ -382,6 +440,7 @@ fn Simulation.restart(edit self, node: NodeId) {
     @retry(MessageId { sender: node, number })
   }
 
+  @send_saved(node, @cancel_and_drop(node))
   @agenda.after(0, :catch_up(node))
   @advance(node)
 }
@@ -396,7 +455,12 @@ fn Simulation.catch_up(edit self, node: NodeId) {
   }
 }
 
-pub type Status = not_placed | complete(at: Tick) | cancelled(at: Tick) | outstanding(Credit)
+pub type Status =
+  | not_placed
+  | outstanding(Credit)
+  | cancelling(outstanding: Credit)
+  | complete(at: Tick)
+  | cancelled(at: Tick)
 
 // What the origin knows about one of the scenario's orders.
 pub fn Simulation.status(self, index: Size) -> Status {
@@ -404,7 +468,9 @@ pub fn Simulation.status(self, index: Size) -> Status {
   claim match @order_ids[index] {
     none => result is :not_placed
     some(order) => if @network.has_work_left(order) {
-      result is :outstanding(rest) and rest.grains() == @network.unfinished_grains(order)
+      result is :outstanding(rest) | :cancelling(rest)
+        and rest.grains() == @network.unfinished_grains(order)
+        and (result is :cancelling(_)) == @network.nodes[order.origin].cancelled.has(order)
     } else if @network.nodes[order.origin].stops.has(order) {
       result is :cancelled(_)
     } else {
@@ -414,7 +480,11 @@ pub fn Simulation.status(self, index: Size) -> Status {
 
   order = @order_ids[index] else return :not_placed
   rest = @network.outstanding(order)
-  if not @network.is_complete(order) { return :outstanding(rest) }
+  origin = @network.nodes[order.origin]
+  if not @network.is_complete(order) {
+    return if origin.cancelled.has(order) { :cancelling(rest) } else { :outstanding(rest) }
+  }
+
   at = @completed_at[order]
-  if @network.nodes[order.origin].stops.has(order) { :cancelled(at) } else { :complete(at) }
+  if origin.stops.has(order) { :cancelled(at) } else { :complete(at) }
 }

@@ -11,6 +11,7 @@ fn Simulation.orders_at(edit self, until: Size?) -> Text {
       :not_placed => "not placed"
       :complete(at) => "done at {at}"
       :cancelled(at) => "cancelled at {at}"
+      :cancelling(rest) => "cancelling {rest}"
       :outstanding(rest) => "{rest}"
     })
     .join(", ")
@@ -593,7 +594,7 @@ test "at every step, the credit that can be found adds up to what's outstanding"
 // The node that has to be running for this to happen.
 fn actor(event: Event) -> NodeId? {
   match event {
-    :placed(order) | :completed(order) => order.origin
+    :placed(order) | :cancelled(order) | :completed(order) => order.origin
     :finished(node, _) | :accepted(node, _) | :ignored_repeat(node, _) | :restarted(node) => node
     :sent(message) => message.id.sender
     :sent_again(id) => id.sender

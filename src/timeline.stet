@@ -9,6 +9,7 @@ fn describe(run: Simulation, event: Event) -> Text {
   names = run.scenario
   match event {
     :placed(order) => "{names.name_of(order.origin)} starts {run.order_names[order]}"
+    :cancelled(order) => "{names.name_of(order.origin)} cancels {run.order_names[order]}"
     :finished(node, count) => "{names.name_of(node)} finishes {count.with_noun("job", "jobs")}"
     :sent(message) => {
       "{label(run, message.id)} goes to {names.name_of(message.recipient())}: {contents(run, message)}"
