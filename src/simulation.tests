@@ -1,4 +1,5 @@
 import big
+import ./message { Fate }
 import ./whereabouts { whereabouts }
 
 fn start(json: Str, seed: Int = 1) -> Simulation { Simulation(Scenario.read(json), seed) }
@@ -447,6 +448,44 @@ test "orders that wait for their origin aren't all tried again at each of its re
   expect step_count <= 5 * 200
 }
 
+// Gives the order with this name a cancel_at.
+fn with_cancel(json: Str, name: Str, tick: Int) -> Text {
+  json.replace("\"name\": \"{name}\"", "\"name\": \"{name}\", \"cancel_at\": {tick}")
+}
+
+test "an order that's cancelled before its origin is back is placed, and no work is done for it" {
+  json = with_cancel(with_orders(lone_packer, "packer", [5, 6]), "o0", each(5, 9, 20))
+  var simulation = start(with_crashes(json, `{"service": "packer", "at": 0, "down_for": 20}`))
+  expect simulation.orders_at(19) == "not placed, not placed"
+  expect simulation.orders_at(20) == "cancelling 1, 1"
+  expect simulation.orders_at(none) == "cancelled at 21, done at 31"
+}
+
+test "an origin that restarts cancels before it begins its batch again" {
+  json = with_cancel(with_orders(lone_packer, "packer", [0, 0, 0, 0, 0]), "o0", 7)
+  var simulation = start(with_crashes(json, `{"service": "packer", "at": 5, "down_for": 15}`))
+  expect simulation.orders_at(19) == "1, 1, 1, 1, 1"
+  expect simulation.orders_at(none) == "cancelled at 21{", done at 31".repeat(4)}"
+}
+
+test "a job that's gone doesn't fill a batch, and the wait goes on while another is left" {
+  json = lone_packer.replace(`"batch_size": 5`, `"batch_size": 3, "batch_wait": 50`)
+  var simulation = start(with_cancel(with_orders(json, "packer", [0, 10, 30]), "o0", 20))
+  expect simulation.orders_at(none) == "cancelled at 21, done at 61, done at 61"
+}
+
+test "notices count towards the limit, but only a finish stops the run" {
+  // The bank's job ends at tick 18, while three notices and the stock's work are on their way.
+  json = with_cancel(two_regions, "A", 17)
+  var simulation = Simulation(Scenario.read(json), 1, limit: 4)
+  expect simulation.orders_at(17) == "cancelling 3/4" and simulation.network.load == 5
+  expect simulation.orders_at(none) == "cancelling 3/4"
+  expect simulation.stopped_by == 1 and simulation.now() == 18
+
+  simulation = Simulation(Scenario.read(json), 1, limit: 5)
+  expect simulation.orders_at(none) == "done at 72"
+}
+
 // An observer that follows each order by counting its jobs and messages, without any credit. Work
 // is for every order in the batch that sent it, whatever shares it carries.
 type Census {
@@ -844,4 +883,243 @@ test "each origin places its orders by their time, and ties as listed, as soon a
   }
 
   expect unplaced.is_empty()
+}
+
+// What goes wrong with a plan's orders, in turn: how soon each is cancelled, and who declines it.
+data Regrets { cancels: [Soon?; 7], decliners: [Place?; 5] }
+
+fn Regrets.added_to(self, take plan: scenario.Plan, spread: Size) -> scenario.Plan {
+  for i in 0..plan.orders.size {
+    plan.orders[i].cancel_at =
+      @cancels[i % 7].map(delay => Size(plan.orders[i].at + delay % spread))
+    if @decliners[i % 5] is some(id) and i % 2 == 1 {
+      plan.services[id].declines.push(plan.orders[i].name)
+    }
+  }
+
+  plan
+}
+
+// A model of one service, written from the rules for cancelling. It has orders but no credit.
+type Clerk {
+  service: scenario.Service,
+  waiting: List<Set<OrderId>> = [],
+  batch: List<Set<OrderId>> = [],
+  since: Tick? = none,  // when the batch started, or else the wait for it
+  heard: Set<OrderId> = Set(),
+  to_return: Map<OrderId, Fate> = Map(),  // what it has to send back before this step is over
+  going_on: Set<OrderId> = Set(),         // the orders that its last batch sends work for
+  work_due: Int = 0,                      // how much of that work it has yet to send
+}
+
+fn Clerk.drop_heard(edit self) {
+  for edit job in @waiting {
+    for order in job.intersection(@heard) { @to_return[order] = :dropped }
+    job.remove_all(@heard)
+  }
+
+  @waiting.retain(job => not job.is_empty())
+}
+
+fn Clerk.finish(edit self, count: Size, run: Simulation) {
+  expect count == @batch.size and @since == run.now() - @service.work_ticks
+  expect @work_due == 0
+  @going_on = Set()
+  calls_for_work = not @service.sends.is_empty()
+  for job in replace(edit @batch, []) {
+    for order in job {
+      if @service.declines.any(name => name == run.order_names[order]) {
+        @to_return[order] = :declined
+      } else if not calls_for_work {
+        @to_return[order] = :done
+      } else if @heard.has(order) {
+        @to_return[order] = :dropped
+      } else {
+        @going_on.add(order)
+        @work_due = @service.sends.size
+      }
+    }
+  }
+
+  @since = none
+}
+
+fn Clerk.start(edit self, count: Size, now: Tick) {
+  for _ in 0..count { @batch.push(@waiting.remove(0)) }
+  @since = now
+}
+
+fn Clerk.start_if_full(edit self, now: Tick) {
+  if @batch.is_empty() and @waiting.size >= @service.batch_size { @start(@service.batch_size, now) }
+}
+
+// Checks the size of the real service's batch, once a step is over.
+fn Clerk.end_step(edit self, batch_size: Size, now: Tick) {
+  @start_if_full(now)
+  if @batch.is_empty() {
+    @since = if @waiting.is_empty() { none } else { @since else now }
+    if batch_size > 0 {
+      expect @since == now - @service.batch_wait
+      @start(@waiting.size, now)
+    }
+  }
+
+  expect batch_size == @batch.size
+}
+
+// The models of all the services, and the messages between them.
+type Office {
+  clerks: List<Clerk>,
+  unaccepted: Map<MessageId, Message> = Map(),
+  to_notify: List<(OrderId, NodeId)> = [],
+  declined: Set<OrderId> = Set(),   // the orders whose origin has accepted a declined return
+  cut_short: Set<OrderId> = Set(),  // the same, for declined or dropped
+}
+
+fn Office.observe(edit self, event: Event, run: Simulation) {
+  match event {
+    :placed(order) => {
+      // One step may place several orders that waited for their origin.
+      @clerks[order.origin].start_if_full(run.now())
+      @clerks[order.origin].waiting.push(Set.of([order]))
+    }
+    :cancelled(order) => {
+      expect @is_busy_with(order) and @is_due(order, run)
+      expect @clerks[order.origin].heard.add(order)
+      @clerks[order.origin].drop_heard()
+      for to in 0..@clerks.size {
+        if to != order.origin { @to_notify.push((order, to)) }
+      }
+    }
+    :finished(node, count) => @clerks[node].finish(count, run)
+    :sent(message) => @send(message)
+    :accepted(node, id) => @accept(node, id)
+    :restarted(node) => {
+      edit clerk = @clerks[node]
+      clerk.waiting = replace(edit clerk.batch, []) + clerk.waiting
+      clerk.since = none
+      clerk.drop_heard()
+    }
+    else => {}
+  }
+}
+
+fn Office.send(edit self, message: Message) {
+  @unaccepted[message.id] = message
+  edit clerk = @clerks[message.id.sender]
+  match message.body {
+    :work(_, _) => {
+      expect orders_in(message) == clerk.going_on
+      clerk.work_due -= 1
+    }
+    :credit_return(order, _, fate) => expect clerk.to_return.swap_remove(order) == fate
+    :notice(to, order) => expect @to_notify.remove(0) == (order, to)
+  }
+}
+
+fn Office.accept(edit self, node: NodeId, id: MessageId) {
+  message = @unaccepted.swap_remove(id) else panic("a message was accepted twice")
+  match message.body {
+    :work(_, _) => @clerks[node].waiting.push(orders_in(message))
+    :credit_return(order, _, fate) => {
+      if fate is :declined { @declined.add(order) }
+      if fate is not :done { @cut_short.add(order) }
+    }
+    :notice(_, order) => @clerks[node].heard.add(order)
+  }
+
+  @clerks[node].drop_heard()
+}
+
+fn Office.is_due(self, order: OrderId, run: Simulation) -> Bool {
+  index = run.order_ids.find_where(id => id == order) else panic("the order was placed")
+  @declined.has(order)
+    or run.scenario.plan.orders[index].cancel_at is some(tick) and tick <= run.now()
+}
+
+fn Office.is_busy_with(self, order: OrderId) -> Bool {
+  @clerks.any(clerk => (clerk.waiting + clerk.batch).any(job => job.has(order)))
+    or @unaccepted.any((_, message) => orders_in(message).has(order))
+}
+
+// Returns true if an origin that's up still has an order to cancel in this tick.
+fn Office.end_step(edit self, run: Simulation) -> Bool {
+  for node, edit clerk in @clerks {
+    expect clerk.to_return.is_empty() and clerk.work_due == 0
+    if not run.is_down(node) {
+      clerk.end_step(run.network.nodes[node].jobs.batch_size, run.now())
+    }
+  }
+
+  expect @to_notify.is_empty()
+  expect run.network.load
+    == @unaccepted.size + @clerks.sum(clerk => clerk.waiting.size + clerk.batch.size)
+
+  var has_cancel_due = false
+  for index, placed in run.order_ids {
+    order = placed else continue
+    is_busy = @is_busy_with(order)
+    has_heard = @clerks[order.origin].heard.has(order)
+    expect match run.status(index) {
+      :not_placed => false
+      :outstanding(_) => is_busy and not has_heard and not @declined.has(order)
+      :cancelling(_) => is_busy and has_heard
+      :complete(_) => not is_busy and not @cut_short.has(order)
+      :cancelled(_) => not is_busy and @cut_short.has(order)
+    }
+
+    if is_busy and not has_heard and @is_due(order, run) and not run.is_down(order.origin) {
+      has_cancel_due = true
+    }
+  }
+
+  has_cancel_due
+}
+
+// Runs a plan to its end beside the models. So that they know what a batch calls for, each route
+// sends one message, and leads to a later service.
+fn run_beside_office(take plan: scenario.Plan, seed: Int) {
+  for id, edit service in plan.services {
+    service.sends.retain(route => route.to > "s{id}")
+    for edit route in service.sends {
+      route.count = Range { min: 1, max: 1 }
+      route.max_hops = none
+    }
+  }
+
+  var office = Office { clerks: plan.services.map(service => Clerk { service }) }
+  var run = Simulation(Scenario(plan), seed), cancel_due: Tick? = none
+  while run.step(none) is some(events) {
+    expect cancel_due is none or cancel_due == run.now()
+    for event in events { office.observe(event, run) }
+    cancel_due = if office.end_step(run) { run.now() } else { none }
+  }
+
+  for index in 0..run.order_ids.size { expect run.status(index) is :complete(_) | :cancelled(_) }
+  expect run.network.load == 0 and run.network.nodes.all(node => node.outbox.is_empty())
+}
+
+test "services cancel, drop and decline just as their models do" (
+  world: World,
+  regrets: Regrets,
+  seed: Int,
+) {
+  run_beside_office(regrets.added_to(world.plan(), spread: 31), seed)
+}
+
+test "they also do when much happens within each tick" (rush: Rush, regrets: Regrets, seed: Int) {
+  run_beside_office(regrets.added_to(rush.plan(), spread: 7), seed)
+}
+
+test "a cancel and a crash at any ticks end the cancelled order, and only delay the others" {
+  service = each("europe", "packer", "van")
+  for cancel_at in 0..32 by 3 {
+    for at in 0..32 by 2 {
+      crash = "\{\"service\": \"{service}\", \"at\": {at}, \"down_for\": 4}"
+      var simulation = start(with_crashes(with_cancel(packing, "A", cancel_at), crash))
+      while simulation.step(none) is not none {}
+      expect simulation.status(0) is :complete(_) | :cancelled(_)
+      expect simulation.status(1) is :complete(_) and simulation.status(2) is :complete(_)
+    }
+  }
 }
