@@ -5,10 +5,12 @@ import os
 import re
 import subprocess
 import sys
+import time
 from collections import Counter, defaultdict, deque, namedtuple
 from fractions import Fraction
 from itertools import accumulate
 from pathlib import Path
+from random import Random
 
 if hasattr(sys, "set_int_max_str_digits"):
     sys.set_int_max_str_digits(0)
@@ -23,7 +25,7 @@ def run(scenario, *options, stop=None):
     return done.stdout.splitlines()
 
 
-Message = namedtuple("Message", "sender recipient is_work shares")
+Message = namedtuple("Message", "sender recipient is_work shares fate notice", defaults=[None] * 2)
 
 
 class Ledger:
@@ -36,8 +38,11 @@ class Ledger:
         self.accepted = set()
         self.returned, self.completed_at, self.announced = {}, {}, set()
         self.down = set()
-        self.batch = set()  # the orders in the batch that finished last
+        self.batch = set()  # the orders that go on from the batch that finished last
         self.unsent = Counter()  # what that batch has yet to pass on
+        self.services = {service["name"]: service for service in scenario["services"]}
+        self.heard_at = defaultdict(dict)  # when each service heard of each cancelled order
+        self.stops = defaultdict(Counter)  # for each order, what each service declined or dropped
 
     def read(self, line):
         tick, text = re.fullmatch(r"\[(\d+)\] (.*)", line).groups()
@@ -58,29 +63,63 @@ class Ledger:
         self.unsent = Counter()
         for _ in range(int(count)):
             self.unsent.update(self.queues[service].popleft())
-        self.batch = set(self.unsent)
+        started_at = self.now - self.services[service].get("work_ticks", 1)
+        heard_at = self.heard_at[service]
+        assert all(heard_at.get(order, started_at) >= started_at for order in self.unsent)
+        self.batch = set(self.unsent) - heard_at.keys() - self.declined_by(service)
 
-    def send(self, label, sender, recipient, kind, contents):
+    def declined_by(self, service):
+        return set(self.services[service].get("declines", []))
+
+    def cancel(self, service, order):
+        assert service == self.origins[order] and self.returned[order] < 1
+        assert order not in self.heard_at[service]
+        self.heard_at[service][order] = self.now
+
+    def notify(self, label, sender, recipient, order):
+        assert sender == self.origins[order] != recipient and label not in self.messages
+        assert self.heard_at[sender][order] == self.now
+        self.messages[label] = Message(sender, recipient, False, {}, notice=order)
+
+    def drop_waiting(self, service, order, amount):
+        """The jobs that wait are the newest, so their shares have to add up to the amount."""
+        for job in reversed(self.queues[service]):
+            if amount > 0:
+                amount -= job.pop(order, 0)
+        assert amount == 0
+        self.queues[service] = deque(job for job in self.queues[service] if job)
+
+    def send(self, label, sender, recipient, kind, contents, fate):
         pairs = (share.split(" of ") for share in contents.split(", "))
         shares = {order: Fraction(amount) for amount, order in pairs}
         assert all(amount > 0 for amount in shares.values()) and label not in self.messages
         is_work = kind == "work with"
+        self.messages[label] = Message(sender, recipient, is_work, shares, fate)
         if is_work:
-            assert shares.keys() == self.batch
+            assert shares.keys() == self.batch and not fate
         else:
-            assert [self.origins[order] for order in shares] == [recipient]
+            [(order, amount)] = shares.items()
+            assert self.origins[order] == recipient
+            assert fate != "dropped" or order in self.heard_at[sender]
+            if fate == "dropped" and not self.unsent[order]:
+                return self.drop_waiting(sender, order, amount)
+            assert (fate == "declined") == (order in self.declined_by(sender))
         self.unsent.subtract(shares)
-        self.messages[label] = Message(sender, recipient, is_work, shares)
 
     def accept(self, service, label):
         message = self.messages[label]
         assert service == message.recipient and label not in self.accepted
         self.accepted.add(label)
         if message.is_work:
-            self.queues[service].append(message.shares)
+            self.queues[service].append(dict(message.shares))
             return
+        if message.notice:
+            assert message.notice not in self.heard_at[service]
+            self.heard_at[service][message.notice] = self.now
         for order, amount in message.shares.items():
             self.returned[order] += amount
+            if message.fate:
+                self.stops[order][message.sender, message.fate] += amount
             if self.returned[order] == 1:
                 self.completed_at[order] = self.now
 
@@ -116,8 +155,19 @@ class Ledger:
         if order not in self.returned:
             return "not placed"
         if self.returned[order] == 1:
-            return f"complete at tick {self.completed_at[order]}"
-        return f"{1 - self.returned[order]} outstanding"
+            ending = "cancelled" if self.stops[order] else "complete"
+            return f"{ending} at tick {self.completed_at[order]}"
+        mark = "cancelling, " if order in self.heard_at[self.origins[order]] else ""
+        return f"{mark}{1 - self.returned[order]} outstanding"
+
+    def stop_lines(self, order):
+        """The lines that should say where a cancelled order's work stopped, in sequence."""
+        return [
+            f"  {self.stops[order][service, fate]} {fate} by {service}"
+            for service in self.services
+            for fate in ("declined", "dropped")
+            if self.returned.get(order) == 1 and (service, fate) in self.stops[order]
+        ]
 
     def places(self, order):
         """The lines that should say where the order's credit is, sorted."""
@@ -140,7 +190,9 @@ class Ledger:
 EVENTS = [
     (r"(\S+) starts (\S+)", Ledger.start),
     (r"(\S+) finishes (\d+) jobs?", Ledger.finish),
-    (r"((\S+)#\d+) goes to (\S+): (work with|return of) (.*)", Ledger.send),
+    (r"((\S+)#\d+) goes to (\S+): (work with|return of) (.*?)(?:, (declined|dropped))?", Ledger.send),
+    (r"(\S+) cancels (\S+)", Ledger.cancel),
+    (r"((\S+)#\d+) goes to (\S+): notice that (\S+) is cancelled", Ledger.notify),
     (r"(\S+) accepts (\S+)", Ledger.accept),
     (r"(\S+) ignores a repeat of (\S+)", Ledger.ignore),
     (r"(\S+) has all of (\S+) back", Ledger.announce),
@@ -152,6 +204,7 @@ EVENTS = [
 ]
 
 forms_seen = set()  # the kinds of line on where credit is that the audits have met
+endings_seen = set()  # the same for what's said of an order, without its numbers
 
 
 def audit(scenario, *options, stop=None):
@@ -164,15 +217,22 @@ def audit(scenario, *options, stop=None):
                 ledger.read(line)
             except Exception as error:
                 raise AssertionError(f"{line}, with {options} and {scenario}") from error
+        elif re.match(r"  \S+ (declined|dropped) by ", line):
+            report[-1][2].append(line)
         elif line.startswith("  "):
             report[-1][1].append(line)
             forms_seen.add(tuple(re.findall(r"held|going|returning| to |\(down\)", line)))
         else:
-            report.append((line, []))
+            report.append((line, [], []))
 
     assert not any(ledger.unsent.values()) and ledger.announced == ledger.completed_at.keys()
-    reported = [(status, sorted(places)) for status, places in report]
-    expected = [(f"{name}: {ledger.status(name)}", ledger.places(name)) for name in ledger.origins]
+    reported = [(status, sorted(places), stops) for status, places, stops in report]
+    expected = [
+        (f"{name}: {ledger.status(name)}", ledger.places(name), ledger.stop_lines(name))
+        for name in ledger.origins
+    ]
+    endings_seen.update(re.sub(r"[^a-z]", "", status.split(":")[1]) for status, _, _ in report)
+    endings_seen.update(line.split()[1] for _, _, stops in report for line in stops)
     assert reported == expected, (reported, expected, options, scenario)
     return trace
 
@@ -181,11 +241,14 @@ def audit_limits(scenario, *options):
     """Tries the limits on both sides of each new peak in a run. Each should only cut it short."""
     trace, ledger = audit(scenario, *options), Ledger(scenario)
     loads = {}  # what each job or batch leaves, by the position of the line where it finishes
+    finished_at = None
     for at, line in enumerate(trace):
         ledger.read(line)
         if " finishes " in line:
             finished_at = at
-        elif " goes to " in line:
+        elif " goes to " not in line:
+            finished_at = None
+        elif finished_at is not None:
             loads[finished_at] = ledger.load()
 
     peaks = set(accumulate(loads.values(), max))
@@ -236,6 +299,28 @@ hasty = {
 for seed in range(12):
     for scenario in (shop, stormy, frail, hasty):
         audit_limits(scenario, "--seed", seed)
+
+
+def regretted(scenario, seed, within):
+    """The same scenario, with some orders cancelled `within` so many ticks, and some declined."""
+    dice, scenario = Random(seed), json.loads(json.dumps(scenario))
+    for order in scenario["orders"]:
+        if dice.random() < 0.5:
+            order["cancel_at"] = order.get("at", 0) + dice.randrange(within)
+        if dice.random() < 0.4:
+            dice.choice(scenario["services"]).setdefault("declines", []).append(order["name"])
+    return scenario
+
+
+for seed in range(40):
+    for scenario, within in ((shop, 200), (stormy, 500), (frail, 30), (hasty, 4)):
+        scenario = regretted(scenario, seed, within)
+        audit(scenario, "--seed", seed)
+        audit(scenario, "--seed", seed, "--until", within * seed // 20)
+        if seed < 6:
+            audit_limits(scenario, "--seed", seed)
+
+assert endings_seen >= {"cancellingoutstanding", "cancelledattick", "declined", "dropped"}
 
 # Each kind of place was met, with every choice of its services being down.
 assert len(forms_seen) == 2 + 4 + 4, forms_seen
@@ -304,6 +389,25 @@ stranded = {
     "network": {"crash_percent": 100},
 }
 assert run(stranded)[1::2] == ["  1 going from first to van (down)"] * len(orders)
+
+# 10,000 of 100,000 orders are cancelled as they wait, in no particular sequence. They're in a job
+# each, or else all in one job, which keeps the rest as they were listed.
+orders = [{"name": f"o{n}", "origin": "first"} for n in range(100_000)]
+for n in range(5, len(orders), 10):
+    orders[n]["cancel_at"] = 200_000 + n * 7919 % 100_000
+kept = [order["name"] for order in orders if "cancel_at" not in order]
+for batch_size in (1, len(orders)):
+    services = [
+        {"name": "first", "batch_size": batch_size, "sends": [{"to": "leaf"}]},
+        {"name": "leaf", "batch_size": 10**6, "batch_wait": 10**6},
+    ]
+    began = time.monotonic()
+    lines = run({"services": services, "orders": orders}, "--trace")
+    assert time.monotonic() - began < 60
+    assert lines.count("  1 dropped by leaf") == 10_000
+    assert sum(": complete at" in line for line in lines) == len(kept)
+
+assert re.findall(r"return of 1 of (\w+)$", "\n".join(lines), re.MULTILINE) == kept
 
 # The longest times that a scenario can give add up to more than 64 bits.
 longest = 2**56
