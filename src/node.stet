@@ -161,8 +161,7 @@ pub fn Node.interrupt(edit self) {
   claim identical(@jobs.slots, old @jobs.slots) and @jobs.batch_size == 0
   claim identical(self, Node { ..old self, jobs: @jobs, to_drop: @to_drop })
 
-  @to_drop.add_all(@stopped_orders(Set()))
-  @jobs.interrupt()
+  @to_drop.extend(@jobs.interrupt())
 }
 
 // Finishes the batch, and returns the messages that this sends. Each order's share is divided among

@@ -21,6 +21,7 @@ pub type Queue {
   // The index is only brought up to date when an order is removed, so it costs other runs nothing.
   index: Index,
   indexed_end: Size,
+  spared: Index,  // the entries that a removal passed over, since they're in the batch
 
   // Removing a share shuffles a job's other shares. This is how each such job first listed them.
   listings: Map<Size, List<OrderId>>,
@@ -28,7 +29,14 @@ pub type Queue {
   claim @batch_end <= @slots.size and @indexed_end <= @slots.size
   claim @size == job_count(@slots.items()) and @batch_size == job_count(@batch())
   claim @batch_size > 0 or @batch_end == 0
-  claim is_indexed(@index, @slots.items(), @first_number, @batch_end, @indexed_end)
+  claim every at in 0..@indexed_end {
+    every order: OrderId {
+      if grains_in(@slots[at], order) > 0 {
+        has_entry(@index, order, @first_number + at)
+          or at < @batch_end and has_entry(@spared, order, @first_number + at)
+      }
+    }
+  }
 
 pub spec fn Queue.batch(self) -> [Slot] { @slots.items()[..@batch_end] }
 
@@ -60,14 +68,6 @@ spec fn has_entry(index: Index, order: OrderId, number: Int) -> Bool {
   index.get(order) is some(numbers) and 0 <= number <= Size.largest() and numbers.has(number)
 }
 
-spec fn is_indexed(index: Index, slots: [Slot], first_number: Int, from: Size, to: Size) -> Bool {
-  to <= slots.size and every at in from..to {
-    every order: OrderId {
-      if grains_in(slots[at], order) > 0 { has_entry(index, order, first_number + at) }
-    }
-  }
-}
-
 pub fn Queue.new() -> Queue {
   Queue {
     slots: Deque(),
@@ -77,6 +77,7 @@ pub fn Queue.new() -> Queue {
     first_number: 0,
     index: Map(),
     indexed_end: 0,
+    spared: Map(),
     listings: Map(),
   }
 }
@@ -106,32 +107,38 @@ fn end_of_oldest(slots: Deque<Slot>, count: Size) -> Size {
   end
 }
 
-// The batch's jobs go back to waiting, in the places that they had.
-pub fn Queue.interrupt(edit self) {
-  add_to_index(edit @index, @slots, @first_number, 0, min(@batch_end, @indexed_end))
+// The batch's jobs go back to waiting, in the places that they had. Returns the orders that were
+// removed while the batch kept its share of them.
+pub fn Queue.interrupt(edit self) -> List<OrderId> {
+  spared = replace(edit @spared, Map())
+  for order, numbers in spared { @index.get_or_insert(order, Set()).add_all(numbers) }
   @batch_size = 0
   @batch_end = 0
+  spared.keys()
 }
 
-fn add_to_index(edit index: Index, slots: Deque<Slot>, first_number: Size, from: Size, to: Size) {
-  require to <= slots.size
+fn add_entry(edit index: Index, order: OrderId, number: Size) {
+  index.get_or_insert(order, Set()).add(number)
+}
 
-  for at in from..to {
+fn add_to_index(edit index: Index, slots: Deque<Slot>, first_number: Size, from: Size) {
+  for at in from..slots.size {
     job = slots[at] else continue
-    for order, _ in job.shares.by_order { index.get_or_insert(order, Set()).add(first_number + at) }
+    for order, _ in job.shares.by_order { add_entry(edit index, order, first_number + at) }
   }
 }
 
 // Takes an order's share out of the waiting jobs, and returns it. A job with no shares left is
 // gone.
 pub fn Queue.remove(edit self, order: OrderId) -> Credit {
-  add_to_index(edit @index, @slots, @first_number, max(@batch_end, @indexed_end), @slots.size)
+  add_to_index(edit @index, @slots, @first_number, from: @indexed_end)
   @indexed_end = @slots.size
 
   var total = Credit.zero()
   numbers = @index.swap_remove(order) else return total
   for number in numbers {
     at = number - @first_number
+    if 0 <= at < @batch_end { add_entry(edit @spared, order, number) }
     if at < @batch_end { continue }
     job = @slots[at].take() else continue
     total = total.plus(job.shares.share_of(order))
@@ -211,6 +218,7 @@ pub fn Queue.take_batch(edit self) -> Shares {
     }
   }
 
+  @spared = Map()
   @first_number += @batch_end
   @indexed_end = max(@indexed_end - @batch_end, 0)
   @size -= @batch_size

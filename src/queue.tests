@@ -32,7 +32,7 @@ test "a batch that's under way keeps its shares, until it's interrupted" {
   expect "{queue.remove(order(0))}" == "1" and queue.size == 2
   expect queue.remove(order(0)).is_zero()
 
-  queue.interrupt()
+  expect queue.interrupt() == [order(0)]
   expect "{queue.remove(order(0))}" == "2" and queue.is_empty()
 }
 
@@ -54,7 +54,7 @@ test "a queue agrees with plain lists" (steps: [Step; 40]) {
         for _ in 0..count { batch.push(waiting.remove(0)) }
       }
       :interrupt => {
-        queue.interrupt()
+        _ = queue.interrupt()
         waiting = replace(edit batch, []) + waiting
       }
       :finish => if not batch.is_empty() {

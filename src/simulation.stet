@@ -200,6 +200,10 @@ fn Simulation.cancel_when_up(edit self, order: OrderId) {
 // Has a node cancel the orders that are due, and drop the waiting work of all that it has heard of.
 // Returns the messages that this saves.
 fn Simulation.cancel_and_drop(edit self, node: NodeId) -> List<Message> {
+  if @processes[node].due_cancels.is_empty() and @network.nodes[node].to_drop.is_empty() {
+    return []
+  }
+
   var messages = List<Message>()
   for order in replace(edit @processes[node].due_cancels, []) {
     notices = @network.cancel(order) else continue

@@ -409,6 +409,17 @@ for batch_size in (1, len(orders)):
 
 assert re.findall(r"return of 1 of (\w+)$", "\n".join(lines), re.MULTILINE) == kept
 
+# The same cancels, at an origin that's working on half of the orders and keeps crashing. They're far
+# enough apart that its retries don't pile up. A last crash frees the shares that the batch still has.
+for order in orders[5::10]:
+    order["cancel_at"] *= 100
+services = [{"name": "first", "batch_size": 50_000, "work_ticks": 10**9}]
+crashes = [{"service": "first", "at": 5 * 10**7, "down_for": 1}]
+shaky = {"services": services, "orders": orders, "crashes": crashes, "network": {"crash_percent": 30}}
+began = time.monotonic()
+assert run(shaky, "--until", 10**8).count("  1 dropped by first") == 10_000
+assert time.monotonic() - began < 60
+
 # The longest times that a scenario can give add up to more than 64 bits.
 longest = 2**56
 routes = [{"to": "first", "max_hops": 199}]
