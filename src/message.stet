@@ -21,6 +21,12 @@ pub fn Job.new(take shares: Shares, hops: Size) -> Job {
 
 // What's left of this job without one order's share, if anything is.
 pub fn Job.without(take self, order: OrderId) -> Job? {
+  claim if result is some(rest) { rest.hops == old @hops }
+  claim every other: OrderId {
+    (if result is some(rest) { rest.shares.grains(other) } else { 0 })
+      == if other == order { 0 } else { (old @shares).grains(other) }
+  }
+
   var shares = take @shares
   shares.remove(order)
   if shares.by_order.is_empty() { none } else { Job { shares, hops: @hops } }

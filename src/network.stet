@@ -2,7 +2,7 @@
 // repeated or delivered, and when each node works, so the claims here hold under any schedule.
 import ./credit { Credit, unit }
 import ./message { Message, MessageId }
-import ./node { Node }
+import ./node { Node, has_noted, is_dropped, notifies_others, only_loses }
 import ./queue { grains_in, total_grains }
 import ./shares { NodeId, OrderId }
 
@@ -56,12 +56,27 @@ pub type Network {
     }
   }
 
+  // A node only hears of an order that its origin has cancelled.
+  claim every node in @nodes {
+    every order in node.cancelled { @is_cancelled(order) }
+  }
+  claim every _, message in @in_transit {
+    if message.body is :notice(_, order) { @is_cancelled(order) }
+  }
+
   claim every ticket, _ in @wire { ticket < @next_ticket }
 
   // No step forgets a message, so a copy is known for a repeat however late it comes.
   claim every method {
     every message: Message {
       if (old self).has_accepted(message) { @has_accepted(message) }
+    }
+  }
+
+  // No step forgets a cancel, so no order is cancelled twice.
+  claim every method {
+    @nodes.size == old @nodes.size and every at, node in old @nodes {
+      every order in node.cancelled { @nodes[at].cancelled.has(order) }
     }
   }
 
@@ -78,6 +93,10 @@ pub type Network {
       if (old self).returned_grains(order) == unit() { @returned_grains(order) == unit() }
     }
   }
+
+pub spec fn Network.is_cancelled(self, order: OrderId) -> Bool {
+  order.origin < @nodes.size and @nodes[order.origin].cancelled.has(order)
+}
 
 pub spec fn Network.is_placed(self, order: OrderId) -> Bool {
   order.origin < @nodes.size and order.number < @nodes[order.origin].order_count
@@ -100,6 +119,13 @@ spec fn Network.returned_grains(self, order: OrderId) -> Int {
 
 pub spec fn Network.has_accepted(self, message: Message) -> Bool {
   message.recipient() < @nodes.size and @nodes[message.recipient()].accepted.has(message.id)
+}
+
+// The message can be transmitted from this node, and won't be taken for a repeat.
+spec fn Network.is_ready(self, at: NodeId, sent: Message) -> Bool {
+  sent.id.sender == at < @nodes.size
+    and identical(@nodes[at].outbox.get(sent.id.number), some(sent))
+    and not @has_accepted(sent)
 }
 
 spec fn Network.was_sent(self, id: MessageId) -> Bool {
@@ -129,6 +155,8 @@ pub fn Network.new(node_count: Size) -> Network {
         and node.order_count == 0
         and node.accepted.is_empty()
         and node.outbox.is_empty()
+        and node.jobs.size == 0
+        and node.cancelled.is_empty()
         and every order: OrderId {
           node.held_grains(order) == 0 and node.returned.grains(order) == 0
         }
@@ -173,6 +201,7 @@ pub fn Network.start(edit self, at: NodeId, count: Size) {
   require at < @nodes.size, @nodes[at].jobs.batch_size == 0, 1 <= count <= @nodes[at].jobs.size
   require @nodes[at].to_drop.is_empty()
   claim moves_nothing(old self, self, at) and @nodes[at].jobs.batch_size == count
+  claim every order in @nodes[at].cancelled { @nodes[at].jobs.batch_grains(order) == 0 }
 
   @nodes[at].start(count)
 }
@@ -196,9 +225,10 @@ spec fn moves_nothing(before: Network, after: Network, at: NodeId) -> Bool {
 
 // The load that finishing a node's batch would leave.
 pub fn Network.load_after(self, at: NodeId, target_count: i128, declined: Set<OrderId>) -> i128 {
-  require at < @nodes.size
+  require at < @nodes.size, @nodes[at].jobs.batch_size >= 1
 
-  @load - @nodes[at].jobs.batch_size + @nodes[at].message_count(target_count, declined)
+  sent_count = @nodes[at].message_count(target_count, declined)
+  @load - @nodes[at].jobs.batch_size + sent_count
 }
 
 // Has a node finish its batch. The new messages wait in its outbox until they're transmitted.
@@ -226,12 +256,7 @@ pub fn Network.finish(
       == total_grains((old @nodes)[at].jobs.batch(), order)
   }
 
-  // Each message can be transmitted, and won't be taken for a repeat.
-  claim every sent in result {
-    sent.id.sender == at
-      and identical(@nodes[at].outbox.get(sent.id.number), some(sent))
-      and not @has_accepted(sent)
-  }
+  claim every sent in result { @is_ready(at, sent) }
 
   // Credit that's sent back doesn't count until it arrives.
   claim every order: OrderId {
@@ -245,15 +270,44 @@ pub fn Network.finish(
   proof adds_new_messages(@in_transit, messages, at, (old @nodes)[at].sent_count)
   @in_transit = proof_only(with_messages(@in_transit, messages))
   @load = plus_messages(@load, messages)
+  prove every sent in messages { @is_genuine(sent) }
+  prove every _, sent in @nodes[at].outbox { @is_genuine(sent) }
   messages
 }
 
 // Has an order's origin cancel it, and returns the notices. Returns none if it's too late for that.
 pub fn Network.cancel(edit self, order: OrderId) -> List<Message>? {
   require order.origin < @nodes.size
+  claim (result is none)
+    == ((old self).is_cancelled(order) or (old self).returned_grains(order) == unit())
+  claim differs_only_at(old self, self, order.origin) and identical(@wire, old @wire)
+  claim identical(@nodes[order.origin].jobs, (old @nodes)[order.origin].jobs)
+  claim if result is some(notices) {
+    every sent in notices { @is_ready(order.origin, sent) }
+  }
+
+  claim match result {
+    none => identical(@nodes, old @nodes) and @load == old @load
+    some(notices) =>
+      notifies_others(notices, order, @nodes.size) and @load == old @load + notices.size
+  }
+
+  claim every other: OrderId {
+    @is_cancelled(other)
+      == ((old self).is_cancelled(other) or other == order and result is not none)
+  }
+
+  claim every other: OrderId {
+    @unfinished_grains(other) == (old self).unfinished_grains(other)
+  }
 
   notices = try @nodes[order.origin].cancel(order, @nodes.size)
+  prove every sent in notices { sent.recipient() < @nodes.size }
+  prove every other: OrderId { notices.sum(sent => sent.body.grains(other)) == 0 }
+  proof adds_new_messages(@in_transit, notices, order.origin, (old @nodes)[order.origin].sent_count)
   @in_transit = proof_only(with_messages(@in_transit, notices))
+  prove every sent in notices { @is_genuine(sent) }
+  prove every _, sent in @nodes[order.origin].outbox { @is_genuine(sent) }
   @load = plus_messages(@load, notices)
   notices
 }
@@ -261,9 +315,24 @@ pub fn Network.cancel(edit self, order: OrderId) -> List<Message>? {
 // Has a node take the orders that it knows to be cancelled out of its waiting jobs.
 pub fn Network.drop_cancelled(edit self, at: NodeId) -> List<Message> {
   require at < @nodes.size
+  claim differs_only_at(old self, self, at) and identical(@wire, old @wire)
+  claim @nodes[at].to_drop.is_empty() and @load <= old @load + result.size
+  claim every order in @nodes[at].cancelled { @nodes[at].jobs.waiting_grains(order) == 0 }
+  claim every sent in result { @is_ready(at, sent) }
+  claim only_loses((old @nodes)[at].jobs, @nodes[at].jobs, @nodes[at].cancelled)
+  claim every sent in result {
+    is_dropped(sent.body, (old @nodes)[at].jobs, @nodes[at].cancelled)
+  }
 
+  claim every order: OrderId {
+    @unfinished_grains(order) == (old self).unfinished_grains(order)
+  }
+
+  proof only_placed_orders_are_held(self, at)
   @load -= @nodes[at].jobs.size
   messages = @nodes[at].drop_cancelled()
+  prove every sent in messages { sent.recipient() < @nodes.size }
+  proof adds_new_messages(@in_transit, messages, at, (old @nodes)[at].sent_count)
   @in_transit = proof_only(with_messages(@in_transit, messages))
   @load = plus_messages(@load + @nodes[at].jobs.size, messages)
   messages
@@ -378,6 +447,7 @@ spec fn takes_in(before: Network, after: Network, message: Message) -> Bool {
   after.has_accepted(message)
     and differs_only_at(before, after, at)
     and identical(after.nodes[at].outbox, before.nodes[at].outbox)
+    and has_noted(before.nodes[at], after.nodes[at], message)
     and match message.body {
       :work(_, job) => identical(
         after.nodes[at].jobs.slots.items(),
@@ -421,6 +491,7 @@ pub fn Network.is_complete(self, order: OrderId) -> Bool {
   claim result == (@is_placed(order) and not @has_work_left(order))
 
   proof credit_means_work(self, order)
+  proof work_holds_credit(self, order)
   @nodes[order.origin].is_complete(order)
 }
 

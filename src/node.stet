@@ -2,7 +2,7 @@
 // which is saved whole before anything is sent. So a crash may lose packets, but not half a step.
 import ./credit { Credit, unit }
 import ./message { Body, Fate, Job, Message, MessageId }
-import ./queue { Queue, is_longest_chain, total_grains }
+import ./queue { Queue, grains_in, is_longest_chain, jobs_hold_credit, total_grains }
 import ./shares { NodeId, OrderId, Shares }
 
 part proofs/node
@@ -12,17 +12,19 @@ must only panic explicitly
 // Where and why some of an order's work stopped short.
 pub data Stop { node: NodeId, fate: Fate }
 
+pub type Stops = Map<OrderId, Map<Stop, Credit>>
+
 pub type Node {
   pub readonly id: NodeId,
   pub readonly jobs: Queue,
   pub readonly accepted: Set<MessageId>,    // every message that has been counted here
   pub readonly outbox: Map<Size, Message>,  // sent and not yet acknowledged, by number
   pub readonly sent_count: Size,
-  pub readonly order_count: Size,  // how many orders started here
-  pub readonly returned: Shares,  // the credit that has come back for those orders
-  pub readonly stops: Map<OrderId, Map<Stop, Credit>>,  // the part of it whose work stopped short
+  pub readonly order_count: Size,        // how many orders started here
+  pub readonly returned: Shares,         // the credit that has come back for those orders
+  pub readonly stops: Stops,             // the part of it whose work stopped short
   pub readonly cancelled: Set<OrderId>,  // the orders that it has heard are cancelled
-  pub readonly to_drop: Set<OrderId>,  // those of them that a waiting job may still be for
+  pub readonly to_drop: Set<OrderId>,    // those of them that a waiting job may still be for
 }
   claim every number, sent in @outbox {
     number < @sent_count and sent.id == MessageId { sender: @id, number }
@@ -30,6 +32,19 @@ pub type Node {
 
   claim every _, sent in @outbox {
     if sent.body is :credit_return(_, amount, _) { amount.grains() > 0 }
+  }
+
+  // Whatever it holds of a cancelled order is about to be dropped, or was under way when it heard.
+  claim every order: OrderId {
+    if @cancelled.has(order) and not @to_drop.has(order) {
+      @jobs.waiting_grains(order) == 0
+        and (@jobs.batch_grains(order) == 0 or @jobs.has_spared(order))
+    }
+  }
+
+  // No other order is ever dropped.
+  claim every order: OrderId {
+    if @to_drop.has(order) or @jobs.has_spared(order) { @cancelled.has(order) }
   }
 
 // The credit that this node's unfinished jobs hold.
@@ -42,6 +57,7 @@ pub spec fn Node.held_grains(self, order: OrderId) -> Int {
 pub fn Node.new(id: NodeId) -> Node {
   claim result.id == id and result.order_count == 0
   claim result.accepted.is_empty() and result.outbox.is_empty()
+  claim result.jobs.size == 0 and result.stops.is_empty() and result.cancelled.is_empty()
   claim every order: OrderId {
     result.held_grains(order) == 0 and result.returned.grains(order) == 0
   }
@@ -70,13 +86,37 @@ pub fn Node.place_order(edit self) -> OrderId {
 
   // The unit is in a job of its own, at the back of the queue.
   claim @jobs.size == old @jobs.size + 1
-  claim identical(@jobs.slots.items()[..old @jobs.size], (old @jobs).slots.items())
-  claim identical(self, Node { ..old self, jobs: @jobs, order_count: @order_count })
+  claim identical(@jobs.slots.items()[..old @jobs.slots.size], (old @jobs).slots.items())
+  claim @jobs.slots.size == old @jobs.slots.size + 1
+  claim identical(self, Node {
+    ..old self,
+    jobs: @jobs,
+    order_count: @order_count,
+    to_drop: @to_drop,
+  })
 
   order = OrderId { origin: @id, number: @order_count }
   @order_count += 1
-  @jobs.push(Job(Shares.whole(order), 0))
+  @enqueue(Job(Shares.whole(order), 0))
   order
+}
+
+fn Node.enqueue(edit self, take job: Job) {
+  claim identical(@jobs.slots.items(), (old @jobs).slots.items() + [some(job)])
+  claim @jobs.size == old @jobs.size + 1
+  claim identical(self, Node { ..old self, jobs: @jobs, to_drop: @to_drop })
+
+  for order, _ in job.shares.by_order {
+    invariant every other: OrderId {
+      @to_drop.has(other)
+        == ((old @to_drop).has(other)
+          or @cancelled.has(other) and job.shares.grains(other) > 0 and not _rest.has(other))
+    }
+
+    if @cancelled.has(order) { @to_drop.add(order) }
+  }
+
+  @jobs.push(job)
 }
 
 // Takes in a message, and returns false if it's a repeat. Either way, it should be acknowledged.
@@ -105,6 +145,9 @@ pub fn Node.receive(edit self, message: Message) -> Bool {
     identical(@jobs.slots.items(), (old @jobs).slots.items())
   }
 
+  claim @jobs.size == old @jobs.size + if result and message.body is :work(_, _) { 1 } else { 0 }
+  claim if result { has_noted(old self, self, message) }
+
   claim identical(self, Node {
     ..old self,
     jobs: @jobs,
@@ -118,13 +161,7 @@ pub fn Node.receive(edit self, message: Message) -> Bool {
   if @accepted.has(message.id) { return false }
   @accepted.add(message.id)
   match message.body {
-    :work(_, job) => {
-      for order, _ in job.shares.by_order {
-        if @cancelled.has(order) { @to_drop.add(order) }
-      }
-
-      @jobs.push(job)
-    }
+    :work(_, job) => @enqueue(job)
     :notice(_, order) => @hear(order)
     :credit_return(order, amount, fate) => {
       @returned.add(order, amount)
@@ -137,12 +174,41 @@ pub fn Node.receive(edit self, message: Message) -> Bool {
   true
 }
 
-fn add_stop(
-  edit stops: Map<OrderId, Map<Stop, Credit>>,
-  order: OrderId,
-  stop: Stop,
-  amount: Credit,
-) {
+// The node has heard a notice, or added a share that was declined or dropped to its sender's total.
+// Nothing else has changed what it has heard, or any total.
+pub spec fn has_noted(before: Node, after: Node, message: Message) -> Bool {
+  (every order: OrderId {
+    after.cancelled.has(order)
+      == (before.cancelled.has(order) or message.body is :notice(_, named) and named == order)
+  })
+    and if message.body is :credit_return(order, amount, fate) and fate != :done {
+      adds_stop(before.stops, after.stops, order, Stop { node: message.id.sender, fate }, amount)
+    } else {
+      identical(after.stops, before.stops)
+    }
+}
+
+spec fn stopped_grains(stops: Stops, order: OrderId, stop: Stop) -> Int {
+  if stops.get(order) is some(totals) and totals.get(stop) is some(total) {
+    total.grains()
+  } else {
+    0
+  }
+}
+
+spec fn adds_stop(before: Stops, after: Stops, order: OrderId, stop: Stop, amount: Credit) -> Bool {
+  every each: OrderId {
+    after.has(each) == (before.has(each) or each == order) and every other: Stop {
+      stopped_grains(after, each, other)
+        == stopped_grains(before, each, other)
+          + if each == order and other == stop { amount.grains() } else { 0 }
+    }
+  }
+}
+
+fn add_stop(edit stops: Stops, order: OrderId, stop: Stop, amount: Credit) {
+  claim adds_stop(old stops, stops, order, stop, amount)
+
   edit total = stops.get_or_insert(order, Map()).get_or_insert(stop, Credit.zero())
   total = total.plus(amount)
 }
@@ -151,7 +217,8 @@ fn add_stop(
 pub fn Node.start(edit self, count: Size) {
   require @jobs.batch_size == 0, 1 <= count <= @jobs.size, @to_drop.is_empty()
   claim identical(@jobs.slots, old @jobs.slots) and @jobs.batch_size == count
-  claim identical(self, Node { ..old self, jobs: @jobs })
+  claim @jobs.size == old @jobs.size and identical(self, Node { ..old self, jobs: @jobs })
+  claim every order in @cancelled { @jobs.batch_grains(order) == 0 }
 
   @jobs.start(count)
 }
@@ -159,6 +226,7 @@ pub fn Node.start(edit self, count: Size) {
 // A crash cut the batch short, so its jobs have to be begun again.
 pub fn Node.interrupt(edit self) {
   claim identical(@jobs.slots, old @jobs.slots) and @jobs.batch_size == 0
+  claim @jobs.size == old @jobs.size
   claim identical(self, Node { ..old self, jobs: @jobs, to_drop: @to_drop })
 
   @to_drop.extend(@jobs.interrupt())
@@ -170,6 +238,7 @@ pub fn Node.interrupt(edit self) {
 pub fn Node.finish(edit self, targets: [NodeId], declined: Set<OrderId> = Set()) -> List<Message> {
   require @jobs.batch_size >= 1
   claim identical(@jobs.slots.items(), (old @jobs).waiting()) and @jobs.batch_size == 0
+  claim @jobs.size == old @jobs.size - old @jobs.batch_size
 
   // The messages carry exactly what the node gave up, order by order.
   claim every order: OrderId {
@@ -184,32 +253,26 @@ pub fn Node.finish(edit self, targets: [NodeId], declined: Set<OrderId> = Set())
   }
 
   claim result.size == (old self).message_count(targets.size, declined)
-  claim @sent_count == old @sent_count + result.size
-  claim every at, sent in result {
-    sent.id.sender == @id and sent.id.number == old @sent_count + at
+  claim if (old self).can_go_on(declined) {
+    result.size >= targets.size and every at in 0..targets.size { result[at].body is :work(_, _) }
   }
 
-  claim every number: Size {
-    if old @sent_count <= number < @sent_count {
-      @outbox.has(number) and identical(@outbox[number], result[number - old @sent_count])
-    } else {
-      identical(@outbox.get(number), (old @outbox).get(number))
-    }
-  }
-
+  claim has_posted(old self, self, result)
   claim identical(self, Node { ..old self, jobs: @jobs, outbox: @outbox, sent_count: @sent_count })
 
   hops = Size.of(@jobs.batch_hops() + 1) else panic("no run has a chain of 2^56 messages")
   stopped = @stopped_orders(declined)
+  can_go_on = @can_go_on(declined)
   var batch = @jobs.take_batch()
   proof one_share_each(batch, (old @jobs).batch_orders())
   bodies = if targets.is_empty() {
     returns_of(batch, declined, otherwise: :done)
-  } else if stopped.size == batch.by_order.size {
+  } else if not can_go_on {
     returns_of(batch, declined, otherwise: :dropped)
   } else {
-    going_back = returns_of(batch.split_off(stopped), declined, otherwise: :dropped)
-    follow_ups(batch, hops, targets) + going_back
+    stopped_shares = batch.split_off(stopped)
+    proof one_share_each(stopped_shares, stopped)
+    follow_ups(batch, hops, targets) + returns_of(stopped_shares, declined, otherwise: :dropped)
   }
 
   @post(bodies)
@@ -219,16 +282,47 @@ pub fn Node.finish(edit self, targets: [NodeId], declined: Set<OrderId> = Set())
 // order is cancelled already, or all its credit is back.
 pub fn Node.cancel(edit self, order: OrderId, node_count: Size) -> List<Message>? {
   require order.origin == @id, @id < node_count
+  claim (result is none) == ((old @cancelled).has(order) or @returned.grains(order) == unit())
+  claim result is not none or identical(self, old self)
+  claim if result is some(notices) {
+    has_posted(old self, self, notices) and notifies_others(notices, order, node_count)
+  }
+
+  claim every other: OrderId {
+    @cancelled.has(other) == ((old @cancelled).has(other) or other == order and result is not none)
+  }
+
+  claim identical(self, Node {
+    ..old self,
+    outbox: @outbox,
+    sent_count: @sent_count,
+    cancelled: @cancelled,
+    to_drop: @to_drop,
+  })
 
   if @cancelled.has(order) or @is_complete(order) { return none }
   @hear(order)
 
   var notices = List<Body>()
   for to in 0..node_count {
+    invariant notices.size == if to > @id { to - 1 } else { to }
+    invariant every at, body in notices { is_notice(body, at, order) }
+
     if to != @id { notices.push(:notice(to, order)) }
   }
 
   @post(notices)
+}
+
+// There's one notice for each node but the origin, in the sequence of the nodes.
+pub spec fn notifies_others(notices: [Message], order: OrderId, node_count: Int) -> Bool {
+  notices.size == node_count - 1 and every at, sent in notices { is_notice(sent.body, at, order) }
+}
+
+spec fn is_notice(body: Body, at: Int, order: OrderId) -> Bool {
+  body is :notice(to, named)
+    and named == order
+    and to == if at < order.origin { at } else { at + 1 }
 }
 
 fn Node.hear(edit self, order: OrderId) {
@@ -239,17 +333,119 @@ fn Node.hear(edit self, order: OrderId) {
 // Takes the cancelled orders out of the waiting jobs, and returns each one's share in one message.
 // This belongs to the same saved step as the cancel, message or interruption that called for it.
 pub fn Node.drop_cancelled(edit self) -> List<Message> {
+  claim @to_drop.is_empty() and has_posted(old self, self, result)
+  claim only_loses(old @jobs, @jobs, @cancelled) and @jobs.size <= old @jobs.size
+  claim every order in @cancelled { @jobs.waiting_grains(order) == 0 }
+  claim every sent in result { is_dropped(sent.body, old @jobs, @cancelled) }
+  claim every order: OrderId {
+    @held_grains(order) + result.sum(sent => sent.body.grains(order))
+      == (old self).held_grains(order)
+  }
+
+  claim identical(self, Node {
+    ..old self,
+    jobs: @jobs,
+    outbox: @outbox,
+    sent_count: @sent_count,
+    to_drop: @to_drop,
+  })
+
+  bodies = drops_of(edit @jobs, replace(edit @to_drop, Set()))
+  @post(bodies)
+}
+
+fn drops_of(edit jobs: Queue, orders: Set<OrderId>) -> List<Body> {
+  claim only_loses(old jobs, jobs, orders) and jobs.size <= old jobs.size
+  claim every body in result { is_dropped(body, old jobs, orders) }
+  claim every order: OrderId {
+    has_dropped(old jobs, jobs, result, order, orders.has(order))
+  }
+
   var bodies = List<Body>()
-  for order in replace(edit @to_drop, Set()) {
-    share = @jobs.remove(order)
+  for order in orders {
+    invariant only_loses(old jobs, jobs, orders) and jobs.size <= old jobs.size
+    invariant every body in bodies { is_dropped(body, old jobs, orders) }
+    invariant every other: OrderId {
+      has_dropped(old jobs, jobs, bodies, other, orders.has(other) and not _rest.has(other))
+    }
+
+    share = jobs.remove(order)
     if not share.is_zero() { bodies.push(:credit_return(order, share, :dropped)) }
   }
 
-  @post(bodies)
+  bodies
+}
+
+spec fn has_dropped(
+  before: Queue,
+  after: Queue,
+  bodies: [Body],
+  order: OrderId,
+  is_done: Bool,
+) -> Bool {
+  after.waiting_grains(order) + bodies.sum(body => body.grains(order))
+      == before.waiting_grains(order)
+    and if is_done {
+      after.waiting_grains(order) == 0
+        and (after.batch_grains(order) == 0 or after.has_spared(order))
+    } else {
+      after.waiting_grains(order) == before.waiting_grains(order)
+        and after.has_spared(order) == before.has_spared(order)
+    }
+}
+
+// This returns all that the waiting jobs held of one of these orders.
+pub spec fn is_dropped(body: Body, jobs: Queue, orders: Set<OrderId>) -> Bool {
+  body is :credit_return(order, amount, :dropped)
+    and orders.has(order)
+    and amount.grains() == jobs.waiting_grains(order)
+    and amount.grains() > 0
+}
+
+// The batch is as it was, and each order but these has the same share in the same place in the
+// queue.
+pub spec fn only_loses(before: Queue, after: Queue, orders: Set<OrderId>) -> Bool {
+  after.slots.size == before.slots.size
+    and after.batch_size == before.batch_size
+    and after.batch_end == before.batch_end
+    and identical(after.batch(), before.batch())
+    and every at in after.batch_end..after.slots.size {
+      every order: OrderId {
+        orders.has(order) or grains_in(after.slots[at], order) == grains_in(before.slots[at], order)
+      }
+    }
+}
+
+// The outbox has gained these messages, under the next numbers, and is otherwise as it was.
+pub spec fn has_posted(before: Node, after: Node, messages: [Message]) -> Bool {
+  after.sent_count == before.sent_count + messages.size
+    and (every at, sent in messages {
+      sent.id.sender == before.id and sent.id.number == before.sent_count + at
+    })
+    and every number: Size {
+      if before.sent_count <= number < after.sent_count {
+        after.outbox.has(number)
+          and identical(after.outbox[number], messages[number - before.sent_count])
+      } else {
+        identical(after.outbox.get(number), before.outbox.get(number))
+      }
+    }
 }
 
 // Numbers these messages, and puts them in the outbox.
 fn Node.post(edit self, bodies: [Body]) -> List<Message> {
+  proved require every body in bodies {
+    if body is :credit_return(_, amount, _) { amount.grains() > 0 }
+  }
+
+  claim has_posted(old self, self, result) and result.size == bodies.size
+  claim every at, sent in result { identical(sent.body, bodies[at]) }
+  claim every order: OrderId {
+    result.sum(sent => sent.body.grains(order)) == bodies.sum(body => body.grains(order))
+  }
+
+  claim identical(self, Node { ..old self, outbox: @outbox, sent_count: @sent_count })
+
   var messages = List<Message>()
   for at, body in bodies {
     invariant messages.size == at and @sent_count == old @sent_count + at
@@ -285,18 +481,33 @@ fn Node.post(edit self, bodies: [Body]) -> List<Message> {
 
 // The orders in the batch that go no further, whatever its routes.
 fn Node.stopped_orders(self, declined: Set<OrderId>) -> Set<OrderId> {
+  claim every order: OrderId {
+    result.has(order)
+      == (@jobs.batch_grains(order) > 0 and (declined.has(order) or @cancelled.has(order)))
+  }
+
   if declined.is_empty() and @cancelled.is_empty() { return Set() }
   @jobs.batch_orders().filter(order => declined.has(order) or @cancelled.has(order))
 }
 
+pub spec fn Node.goes_on(self, order: OrderId, declined: Set<OrderId>) -> Bool {
+  @jobs.batch_grains(order) > 0 and not declined.has(order) and not @cancelled.has(order)
+}
+
 // True if the batch has an order that its routes would send work for.
 pub fn Node.can_go_on(self, declined: Set<OrderId>) -> Bool {
+  require @jobs.batch_size >= 1
+  claim result == any order: OrderId { @goes_on(order, declined) }
+
+  proof jobs_hold_credit(@jobs.batch())
   stopped = @stopped_orders(declined)
-  stopped.is_empty() or stopped.size < @jobs.batch_orders().size
+  stopped.is_empty() or not stopped.has_all(@jobs.batch_orders())
 }
 
 // How many messages finishing the batch would send: its work, and a return for each other order.
 pub fn Node.message_count(self, target_count: i128, declined: Set<OrderId>) -> i128 {
+  require @jobs.batch_size >= 1
+
   if target_count > 0 and @can_go_on(declined) {
     target_count + @stopped_orders(declined).size
   } else {
@@ -318,12 +529,7 @@ pub spec fn Node.may_send(
   match body {
     :work(to, job) => targets.get(at) == to
       and is_longest_chain(job.hops - 1, batch)
-      and every order: OrderId {
-        (job.shares.grains(order) > 0)
-          == (total_grains(batch, order) > 0
-            and not declined.has(order)
-            and not @cancelled.has(order))
-      }
+      and every order: OrderId { (job.shares.grains(order) > 0) == @goes_on(order, declined) }
     :credit_return(order, amount, fate) => amount.grains() == total_grains(batch, order)
       and amount.grains() > 0
       and match fate {

@@ -3,6 +3,8 @@ import ./credit { Credit }
 import ./message { Job }
 import ./shares { OrderId, Shares }
 
+part proofs/queue
+
 must only panic explicitly
 
 // A job that's gone leaves a gap, so that no other job has to move.
@@ -13,10 +15,10 @@ type Index = Map<OrderId, Set<Size>>
 
 pub type Queue {
   pub readonly slots: Deque<Slot>,  // oldest first
-  pub readonly size: Size,  // how many jobs there are, without the gaps
-  pub readonly batch_size: Size,  // how many of those are under way
-  pub readonly batch_end: Size,  // the slot where the waiting ones begin
-  first_number: Size,  // Slots are numbered as they're added, and this is the oldest one's number.
+  pub readonly size: Size,          // how many jobs there are, without the gaps
+  pub readonly batch_size: Size,    // how many of those are under way
+  pub readonly batch_end: Size,     // the slot where the waiting ones begin
+  next_number: Size,                // Slots are numbered as they're added.
 
   // The index is only brought up to date when an order is removed, so it costs other runs nothing.
   index: Index,
@@ -26,14 +28,16 @@ pub type Queue {
   // Removing a share shuffles a job's other shares. This is how each such job first listed them.
   listings: Map<Size, List<OrderId>>,
 }
-  claim @batch_end <= @slots.size and @indexed_end <= @slots.size
-  claim @size == job_count(@slots.items()) and @batch_size == job_count(@batch())
-  claim @batch_size > 0 or @batch_end == 0
+  claim @batch_end <= @slots.size and @indexed_end <= @slots.size <= @next_number
+  claim @size == job_count(@slots.items())
+    and @batch_size == job_count(@slots.items()[..@batch_end])
+  claim @batch_size <= @size and (@batch_size > 0 or @batch_end == 0)
+  claim @batch_size > 0 or @spared.is_empty()
   claim every at in 0..@indexed_end {
     every order: OrderId {
       if grains_in(@slots[at], order) > 0 {
-        has_entry(@index, order, @first_number + at)
-          or at < @batch_end and has_entry(@spared, order, @first_number + at)
+        has_entry(@index, order, @next_number - @slots.size + at)
+          or at < @batch_end and has_entry(@spared, order, @next_number - @slots.size + at)
       }
     }
   }
@@ -41,6 +45,12 @@ pub type Queue {
 pub spec fn Queue.batch(self) -> [Slot] { @slots.items()[..@batch_end] }
 
 pub spec fn Queue.waiting(self) -> [Slot] { @slots.items()[@batch_end..] }
+
+pub spec fn Queue.batch_grains(self, order: OrderId) -> Int { total_grains(@batch(), order) }
+
+pub spec fn Queue.waiting_grains(self, order: OrderId) -> Int { total_grains(@waiting(), order) }
+
+pub spec fn Queue.has_spared(self, order: OrderId) -> Bool { @spared.has(order) }
 
 pub spec fn job_count(slots: [Slot]) -> Int { slots.count(slot => slot is not none) }
 
@@ -68,13 +78,23 @@ spec fn has_entry(index: Index, order: OrderId, number: Int) -> Bool {
   index.get(order) is some(numbers) and 0 <= number <= Size.largest() and numbers.has(number)
 }
 
+spec fn includes(larger: Index, smaller: Index) -> Bool {
+  every order: OrderId {
+    every number: Int {
+      if has_entry(smaller, order, number) { has_entry(larger, order, number) }
+    }
+  }
+}
+
 pub fn Queue.new() -> Queue {
+  claim result.slots.size == 0 and result.size == 0 and result.batch_size == 0
+
   Queue {
     slots: Deque(),
     size: 0,
     batch_size: 0,
     batch_end: 0,
-    first_number: 0,
+    next_number: 0,
     index: Map(),
     indexed_end: 0,
     spared: Map(),
@@ -85,6 +105,14 @@ pub fn Queue.new() -> Queue {
 pub fn Queue.is_empty(self) -> Bool { @size == 0 }
 
 pub fn Queue.push(edit self, take job: Job) {
+  claim identical(@slots.items(), (old @slots).items() + [some(job)]) and @size == old @size + 1
+  claim @batch_size == old @batch_size and identical(@batch(), (old self).batch())
+  claim every order: OrderId {
+    @waiting_grains(order) == (old self).waiting_grains(order) + job.shares.grains(order)
+      and @has_spared(order) == (old self).has_spared(order)
+  }
+
+  @next_number += 1
   @slots.push_back(job)
   @size += 1
 }
@@ -92,14 +120,24 @@ pub fn Queue.push(edit self, take job: Job) {
 // Makes the oldest `count` jobs the batch that's under way.
 pub fn Queue.start(edit self, count: Size) {
   require @batch_size == 0, 1 <= count <= @size
+  claim identical(@slots, old @slots) and @size == old @size and @batch_size == count
+  claim every order: OrderId {
+    @batch_grains(order) + @waiting_grains(order) == (old self).waiting_grains(order)
+      and not @has_spared(order)
+  }
 
   @batch_end = if @size == @slots.size { count } else { end_of_oldest(@slots, count) }
   @batch_size = count
 }
 
 fn end_of_oldest(slots: Deque<Slot>, count: Size) -> Size {
+  proved require count <= job_count(slots.items())
+  claim result <= slots.size and job_count(slots.items()[..result]) == count
+
   var end: Size = 0, found: Size = 0
   while found < count {
+    invariant end <= slots.size and found <= count and found == job_count(slots.items()[..end])
+
     if slots[end] is not none { found += 1 }
     end += 1
   }
@@ -110,47 +148,205 @@ fn end_of_oldest(slots: Deque<Slot>, count: Size) -> Size {
 // The batch's jobs go back to waiting, in the places that they had. Returns the orders that were
 // removed while the batch kept its share of them.
 pub fn Queue.interrupt(edit self) -> List<OrderId> {
+  claim identical(@slots, old @slots) and @size == old @size and @batch_size == 0
+  claim every order: OrderId {
+    @waiting_grains(order) == (old self).batch_grains(order) + (old self).waiting_grains(order)
+      and result.has(order) == (old self).has_spared(order)
+  }
+
   spared = replace(edit @spared, Map())
-  for order, numbers in spared { @index.get_or_insert(order, Set()).add_all(numbers) }
+  add_entries(edit @index, spared)
   @batch_size = 0
   @batch_end = 0
   spared.keys()
 }
 
 fn add_entry(edit index: Index, order: OrderId, number: Size) {
+  claim includes(index, old index) and has_entry(index, order, number)
+  claim every other: OrderId {
+    index.has(other) == (other == order or (old index).has(other))
+  }
+
   index.get_or_insert(order, Set()).add(number)
 }
 
+fn add_entries(edit index: Index, more: Index) {
+  claim includes(index, old index) and includes(index, more)
+
+  for order, numbers in more {
+    invariant includes(index, old index)
+    invariant every other: OrderId {
+      every number: Int {
+        if has_entry(more, other, number) and not _rest.has(other) {
+          has_entry(index, other, number)
+        }
+      }
+    }
+
+    index.get_or_insert(order, Set()).add_all(numbers)
+  }
+}
+
 fn add_to_index(edit index: Index, slots: Deque<Slot>, first_number: Size, from: Size) {
+  proved require first_number + slots.size <= Size.largest()
+  claim includes(index, old index)
+  claim every at in from..slots.size { is_indexed(index, slots[at], first_number + at) }
+
   for at in from..slots.size {
-    job = slots[at] else continue
-    for order, _ in job.shares.by_order { add_entry(edit index, order, first_number + at) }
+    invariant includes(index, old index)
+    invariant every done in from..at { is_indexed(index, slots[done], first_number + done) }
+
+    if slots[at] is some(job) { add_job(edit index, job, first_number + at) }
+  }
+}
+
+fn add_job(edit index: Index, job: Job, number: Size) {
+  claim includes(index, old index) and is_indexed(index, job, number)
+
+  for order, _ in job.shares.by_order {
+    invariant includes(index, old index)
+    invariant every other: OrderId {
+      if job.shares.grains(other) > 0 and not _rest.has(other) { has_entry(index, other, number) }
+    }
+
+    add_entry(edit index, order, number)
+  }
+}
+
+spec fn is_indexed(index: Index, slot: Slot, number: Int) -> Bool {
+  every order: OrderId {
+    if grains_in(slot, order) > 0 { has_entry(index, order, number) }
+  }
+}
+
+// The slot has lost this order's share, and nothing else.
+pub spec fn is_without(before: Slot, after: Slot, order: OrderId) -> Bool {
+  (after is none or hops_in(after) == hops_in(before)) and every other: OrderId {
+    grains_in(after, other) == if other == order { 0 } else { grains_in(before, other) }
   }
 }
 
 // Takes an order's share out of the waiting jobs, and returns it. A job with no shares left is
 // gone.
 pub fn Queue.remove(edit self, order: OrderId) -> Credit {
-  add_to_index(edit @index, @slots, @first_number, from: @indexed_end)
+  claim result.grains() == (old self).waiting_grains(order)
+  claim every other: OrderId {
+    @waiting_grains(other) == if other == order { 0 } else { (old self).waiting_grains(other) }
+  }
+
+  // The batch is untouched, and every other order keeps its shares and its places.
+  claim @batch_size == old @batch_size and @batch_end == old @batch_end
+  claim @slots.size == old @slots.size and identical(@batch(), (old self).batch())
+  claim every at in @batch_end..@slots.size { is_without((old @slots)[at], @slots[at], order) }
+  claim @size <= old @size
+
+  claim if @batch_grains(order) > 0 { @has_spared(order) }
+  claim every other: OrderId {
+    other == order or @has_spared(other) == (old self).has_spared(other)
+  }
+
+  first_number = @next_number - @slots.size
+  add_to_index(edit @index, @slots, first_number, from: @indexed_end)
   @indexed_end = @slots.size
 
   var total = Credit.zero()
-  numbers = @index.swap_remove(order) else return total
+  numbers = @index.swap_remove(order) else Set()
+  prove every at in 0..@slots.size {
+    if grains_in(@slots[at], order) > 0 {
+      numbers.has(first_number + at)
+        or at < @batch_end and has_entry(@spared, order, first_number + at)
+    }
+  }
+
+  prove every at in 0..@slots.size {
+    every other: OrderId {
+      if other != order and grains_in(@slots[at], other) > 0 {
+        has_entry(@index, other, first_number + at)
+          or at < @batch_end and has_entry(@spared, other, first_number + at)
+      }
+    }
+  }
+
   for number in numbers {
-    at = number - @first_number
+    invariant @slots.size == old @slots.size
+      and identical(@slots.items()[..@batch_end], (old self).batch())
+    invariant @size == job_count(@slots.items()) and @size <= old @size
+    invariant includes(@spared, old @spared) and (@batch_size > 0 or @spared.is_empty())
+    invariant every other: OrderId {
+      other == order or @spared.has(other) == (old @spared).has(other)
+    }
+
+    invariant every at in 0..@batch_end {
+      if numbers.has(first_number + at) and not _rest.has(first_number + at) {
+        has_entry(@spared, order, first_number + at)
+      }
+    }
+
+    invariant every at in @batch_end..@slots.size {
+      if numbers.has(first_number + at) and not _rest.has(first_number + at) {
+        is_without((old @slots)[at], @slots[at], order)
+      } else {
+        identical(@slots[at], (old @slots)[at])
+      }
+    }
+
+    invariant total.grains() + total_grains(@slots.items(), order)
+      == total_grains((old @slots).items(), order)
+    invariant every other: OrderId {
+      other == order
+        or total_grains(@slots.items(), other) == total_grains((old @slots).items(), other)
+    }
+
+    at = number - first_number
     if 0 <= at < @batch_end { add_entry(edit @spared, order, number) }
-    if at < @batch_end { continue }
-    job = @slots[at].take() else continue
-    total = total.plus(job.shares.share_of(order))
+    if not (@batch_end <= at < @slots.size) { continue }
+    job = @slots[at] else continue
     _ = @listings.get_or_insert_by(number, () => job.shares.by_order.keys())
-    @slots[at] = job.without(order)
+    total = total.plus(take_share(edit @slots, at, order))
     if @slots[at] is none {
       @size -= 1
       _ = @listings.swap_remove(number)
     }
   }
 
+  prove every at in @batch_end..@slots.size { grains_in(@slots[at], order) == 0 }
+  prove every at in @batch_end..@slots.size { is_without((old @slots)[at], @slots[at], order) }
+  prove every at in 0..@batch_end { identical(@slots[at], (old @slots)[at]) }
+  prove every at in 0..@batch_end {
+    if grains_in(@slots[at], order) > 0 { has_entry(@spared, order, first_number + at) }
+  }
+
+  prove every at in 0..@slots.size {
+    every other: OrderId {
+      if other != order and grains_in(@slots[at], other) > 0 {
+        has_entry(@index, other, first_number + at)
+          or at < @batch_end and has_entry(@spared, other, first_number + at)
+      }
+    }
+  }
+
+  proof holds_none(@slots, @batch_end, @slots.size, order)
+  proof holds_none(@slots, 0, @batch_end, order)
   total
+}
+
+fn take_share(edit slots: Deque<Slot>, at: Size, order: OrderId) -> Credit {
+  require at < slots.size, slots[at] is not none
+  claim result.grains() == grains_in((old slots)[at], order)
+  claim slots.size == old slots.size and is_without((old slots)[at], slots[at], order)
+  claim identical(slots.items(), (old slots).items().with_item_at(at, slots[at]))
+  claim job_count(slots.items())
+    == job_count((old slots).items()) - if slots[at] is none { 1 } else { 0 }
+  claim every other: OrderId {
+    total_grains(slots.items(), other)
+      == total_grains((old slots).items(), other) - if other == order { result.grains() } else { 0 }
+  }
+
+  job = slots[at].take() else panic("the slot has a job")
+  share = job.shares.share_of(order)
+  slots[at] = job.without(order)
+  prove identical(slots.items(), (old slots).items().with_item_at(at, slots[at]))
+  share
 }
 
 // The length of the longest chain that led to one of the batch's jobs.
@@ -197,6 +393,11 @@ pub fn Queue.batch_orders(self) -> Set<OrderId> {
 pub fn Queue.take_batch(edit self) -> Shares {
   claim identical(@slots.items(), (old self).waiting()) and @batch_size == 0
   claim @size == old @size - old @batch_size
+  claim every order: OrderId { @waiting_grains(order) == (old self).waiting_grains(order) }
+  claim if old @batch_size > 0 {
+    any order: OrderId { result.grains(order) > 0 }
+  }
+
   claim every order: OrderId {
     result.grains(order) == total_grains((old self).batch(), order)
   }
@@ -206,20 +407,24 @@ pub fn Queue.take_batch(edit self) -> Shares {
       == total_grains((old @slots).items(), order)
   }
 
+  proof jobs_hold_credit(@batch())
+  first_number = @next_number - @slots.size
   var batch = Shares.new()
   for taken in 0..@batch_end {
     invariant identical(@slots.items(), (old @slots).items()[taken..])
+    invariant every order: OrderId {
+      batch.grains(order) == total_grains((old @slots).items()[..taken], order)
+    }
 
     oldest = @slots.pop_front() else panic("the batch is no larger than the queue")
     job = oldest else continue
-    match @listings.swap_remove(@first_number + taken) {
+    match @listings.swap_remove(first_number + taken) {
       some(orders) => batch.add_all(job.shares.listed_as(orders))
       none => batch.add_all(job.shares)
     }
   }
 
   @spared = Map()
-  @first_number += @batch_end
   @indexed_end = max(@indexed_end - @batch_end, 0)
   @size -= @batch_size
   @batch_size = 0

@@ -59,6 +59,8 @@ pub const default_limit: Limit = 1_000_000
 
 type OverLimit { node: NodeId }
 
+spec data Tally { count: Int }
+
 pub type Simulation {
   pub readonly scenario: Scenario,
   pub readonly limit: Limit,
@@ -70,8 +72,8 @@ pub type Simulation {
   processes: List<Process>,
   agenda: Agenda<Action>,
   dice: random.Rng,
-  events: List<Event>,              // what has happened in the current step
-  unchecked_count: ProofOnly<Int>,  // the notices, and the returns that no finish sent
+  events: List<Event>,          // what has happened in the current step
+  unchecked: ProofOnly<Tally>,  // the notices, and the returns that no finish sent
 }
   // Nothing, not even a crash, takes the network back to an earlier state, or gives one of the
   // scenario's orders a second unit.
@@ -79,7 +81,8 @@ pub type Simulation {
 
   // Only the orders themselves, with one job each, and cancelling them can take a run past its
   // limit.
-  claim @network.load <= @limit + @order_ids.count(id => id is not none) + @unchecked_count
+  claim @network.load <= @limit + @order_ids.count(id => id is not none) + @unchecked.count
+  claim @unchecked.count >= 0
   claim every method { @limit == old @limit }
 
 // Each order that was placed keeps its id, and has no more outstanding than it had.
@@ -129,7 +132,7 @@ pub fn Simulation.new(
     agenda,
     dice: random.new(seed),
     events: [],
-    unchecked_count: proof_only(0),
+    unchecked: proof_only(Tally { count: 0 }),
   }
 }
 
@@ -207,14 +210,14 @@ fn Simulation.cancel_and_drop(edit self, node: NodeId) -> List<Message> {
   var messages = List<Message>()
   for order in replace(edit @processes[node].due_cancels, []) {
     notices = @network.cancel(order) else continue
-    @unchecked_count = proof_only(@unchecked_count + notices.size)
+    @unchecked = proof_only(Tally { count: @unchecked.count + notices.size })
     @events.push(:cancelled(order))
     @note_saved(node, notices)
     messages.append(notices)
   }
 
   dropped = @network.drop_cancelled(node)
-  @unchecked_count = proof_only(@unchecked_count + dropped.size)
+  @unchecked = proof_only(Tally { count: @unchecked.count + dropped.size })
   @note_saved(node, dropped)
   messages + dropped
 }

@@ -42,6 +42,14 @@ proof fn credit_means_work(network: Network, order: OrderId) {
   claim if network.unfinished_grains(order) > 0 { network.has_work_left(order) }
 }
 
+proof fn work_holds_credit(network: Network, order: OrderId) {
+  claim if network.has_work_left(order) { network.unfinished_grains(order) > 0 }
+
+  prove every node in network.nodes {
+    every slot in node.jobs.slots.items() { grains_in(slot, order) <= node.held_grains(order) }
+  }
+}
+
 // So a return always has an origin to go to.
 proof fn only_placed_orders_are_held(network: Network, at: NodeId) {
   require at < network.nodes.size
