@@ -457,10 +457,6 @@ fn Node.post(edit self, bodies: [Body]) -> List<Message> {
         and identical(sent.body, bodies[i])
     }
 
-    invariant every order: OrderId {
-      messages.sum(sent => sent.body.grains(order)) == bodies[..at].sum(each => each.grains(order))
-    }
-
     // The outbox has gained those messages, and is otherwise as it was.
     invariant every number: Size {
       if old @sent_count <= number < @sent_count {

@@ -136,8 +136,6 @@ fn end_of_oldest(slots: Deque<Slot>, count: Size) -> Size {
 
   var end: Size = 0, found: Size = 0
   while found < count {
-    invariant end <= slots.size and found <= count and found == job_count(slots.items()[..end])
-
     if slots[end] is not none { found += 1 }
     end += 1
   }
@@ -193,9 +191,6 @@ fn add_to_index(edit index: Index, slots: Deque<Slot>, first_number: Size, from:
   claim every at in from..slots.size { is_indexed(index, slots[at], first_number + at) }
 
   for at in from..slots.size {
-    invariant includes(index, old index)
-    invariant every done in from..at { is_indexed(index, slots[done], first_number + done) }
-
     if slots[at] is some(job) { add_job(edit index, job, first_number + at) }
   }
 }
@@ -204,7 +199,6 @@ fn add_job(edit index: Index, job: Job, number: Size) {
   claim includes(index, old index) and is_indexed(index, job, number)
 
   for order, _ in job.shares.by_order {
-    invariant includes(index, old index)
     invariant every other: OrderId {
       if job.shares.grains(other) > 0 and not _rest.has(other) { has_entry(index, other, number) }
     }
@@ -345,7 +339,6 @@ fn take_share(edit slots: Deque<Slot>, at: Size, order: OrderId) -> Credit {
   job = slots[at].take() else panic("the slot has a job")
   share = job.shares.share_of(order)
   slots[at] = job.without(order)
-  prove identical(slots.items(), (old slots).items().with_item_at(at, slots[at]))
   share
 }
 
