@@ -20,10 +20,24 @@ With no file, it reads standard input. `--seed N` picks another run, `--until TI
 are outstanding, with 2 for a bad scenario or option, and with 3 if it can't write its report. If
 its reader closes the pipe, as `head` does, it ends quietly with 141.
 
+An order can be cancelled, at its `cancel_at` or when a service `declines` it. Its origin then sends
+a notice to every other service. One that has heard sends the order's waiting shares back as
+*dropped*, and so too any that arrive later. A batch that's under way runs to its end, but sends no
+work for the order. Once the whole unit is back nothing more will happen, and the report says where
+the work stopped:
+
+    boots: cancelled at tick 28
+      1/2 declined by payment
+      1/2 dropped by warehouse
+    lamp: cancelling, 1/2 outstanding
+      1/2 going from shop to courier (down)
+
+If nothing was dropped or declined, the cancel came too late, and the order is "complete".
+
 `--limit N` stops a scenario that runs away. It's a whole number from 1 up, and 1,000,000 by default.
 It counts the unfinished jobs and the messages that are still to be accepted, over the whole network.
-Returns count, and repeats and acknowledgments don't. If finishing a job or batch would leave more
-than N, the run stops just before that. Placing an order never stops it. A stopped run prints its
+Returns and notices count, and repeats and acknowledgments don't. If finishing a job or batch would
+leave more than N, the run stops just before that. Nothing else stops it. A stopped run prints its
 report as things stand, exits with 4, and names the service on standard error:
 
     accounted: stopped at tick 43: fan would pass --limit 4
@@ -42,9 +56,11 @@ range, such as `{"min": 1, "max": 3}`, is drawn from afresh each time. Defaults 
 | | `work_ticks` (1) | How long a job or a batch takes. A service does one at a time. |
 | | `batch_size` (1), `batch_wait` (0) | It takes up to this many jobs together, and waits this long for them. |
 | | `sends` (none) | The routes that it sends along after each job or batch. |
+| | `declines` (none) | Names of orders. It works on them as usual, but then sends their shares back as *declined*, which cancels them. |
 | `sends` | `to`, `count` (1 to 1) | The recipient, and a range for the number of messages. |
 | | `max_hops` (none) | The route isn't taken once the chain has this many messages. Every loop needs one. |
 | `orders` | `name`, `origin`, `at` (0) | The order starts as a job at its origin, which can be any service. |
+| | `cancel_at` (never) | When its origin cancels it, or as soon after as it can, unless all its credit is back. It can't be before `at`. |
 | `crashes` (none) | `service`, `at`, `down_for` (forever) | An outage. |
 | `network` | `local_delay` (1 to 5), `remote_delay` (20 to 60) | A packet's time within a region, and between regions. |
 | | `loss_percent` (0), `repeat_percent` (0) | The chance that a packet is lost (99 at most), or arrives twice. |
@@ -54,23 +70,35 @@ range, such as `{"min": 1, "max": 3}`, is drawn from afresh each time. Defaults 
 Credit is a fraction of any size, so it never gets too small to divide (src/credit.stet). A batch
 carries a separate share for each order in it (src/shares.stet). A node keeps each message in its
 outbox, and sends it again, until it's acknowledged. It remembers every message that it has accepted,
-so that it can ignore repeats (src/node.stet). src/network.stet joins the nodes and states the rules
-for the whole system, and src/simulation.stet decides when things happen.
+so that it can ignore repeats (src/node.stet). Its queue can find an order's waiting jobs without a
+search (src/queue.stet). src/network.stet joins the nodes and states the rules for the whole system,
+and src/simulation.stet decides when things happen.
 
 ## What's proved
-These hold for any number of nodes and orders, any depth, and any sequence of work, deliveries,
-losses and repeats. They assume that a node saves each step whole, and that a crash spares what it saved.
+These hold for any number of nodes and orders, any depth, and any sequence of work, cancels,
+deliveries, losses and repeats. They assume that a node saves each step whole, and that a crash spares
+what it saved.
 
-- An order is complete exactly when one whole unit has come back, and that's exactly when none of its
-  jobs is unfinished and none of its messages is still to be accepted. It then stays complete.
+- An order ends exactly when one whole unit has come back, and that's exactly when none of its jobs
+  is waiting or under way, and none of its work or returns is still to be accepted. It then stays
+  ended. Only then is it complete or cancelled, and it's cancelled if any share was dropped or declined.
 - No step of the simulation, not even a crash, changes which order a scenario's entry was placed as,
   or makes more of it outstanding. That an order is placed only once is checked on every call.
 - An order's work is all that it set off. Each piece of work that a batch sends holds some credit of
-  every order in that batch and of no other, and joins its recipient's queue as it was sent. Once
-  every order is complete, no node has any job, and no message is still to be accepted.
-- A batch sends one message to each target that it's given, one hop further than its longest chain.
-  With no targets, it returns all that it holds of each order to that order's origin. The messages
-  that it hands over for transmitting carry all of the batch's credit.
+  every order in that batch that goes on, and of no other, and joins its recipient's queue as it was
+  sent. Once every order has ended, no node has any job, and only notices may still be on their way.
+- An order in a batch goes on unless the node declines it or has heard that it's cancelled. If any
+  does, the batch sends work to each target that it's given, one hop further than its longest chain.
+  It returns all that it holds of each other order to its origin, and of every order if there are no
+  targets. That's as declined if it was, or else as dropped if there were targets. The messages that it
+  hands over for transmitting carry all of the batch's credit.
+- A node that has heard of a cancel never forgets it, and starts no batch with that order in it. For
+  that it has to drop what's due before it starts one, which is checked on every call.
+- Dropping sends back all that waits of each cancelled order, in one return. The batch that's under
+  way is untouched, and every other order keeps its shares and places.
+- An origin cancels an order at most once, and not after all its credit is back. It then saves one
+  notice for each other node, in sequence. No node hears of an order that its origin hasn't cancelled.
+- An origin adds each declined or dropped return to its sender's total for that order, once.
 - Each order's credit in jobs, in transit and returned always adds up to exactly one unit. So
   splitting and batching never create it, lose it or move it to another order.
 - A message is accepted the first time that it's delivered, and a return is then counted in full.
@@ -81,7 +109,8 @@ losses and repeats. They assume that a node saves each step whole, and that a cr
   grows. The amount that's found at each place is exactly what's there.
 - The count that's held to `--limit` is exactly the unfinished jobs and the messages that are still to
   be accepted. No job or batch finishes if it would leave more than the limit, and one that's refused
-  changes no node and sends nothing. The count is never above the limit plus the orders placed.
+  changes no node and sends nothing. The count is never above the limit plus the orders placed, the
+  notices and the dropped returns that no finish sent.
 
 The proofs stop at the values that the report is made from, and cover the calls that return. Given a
 possible step, the code for credit, nodes and the network can only panic where it calls `panic`, or
@@ -90,21 +119,26 @@ packet that's on the wire, is checked at run time. A panic in the rest of the pr
 library isn't ruled out, and nor is running out of memory or a run that never ends.
 
 ## What's only tested
-- That every order does complete if every node comes back: retries, restarts and batch timers.
+- That every order does end if every node comes back: retries, restarts and batch timers.
 - That a batch starts in the right tick, and if it has room, takes every job that arrives in that
   tick. Only a message that's sent in that very tick, with a delay of 0, may miss it.
 - That each origin places its orders by their `at`, and ties as they're listed, whatever crashes.
+- That an origin cancels in the right tick, or on a declined return, and that a service drops at once,
+  and again at a restart. That each service is told the right orders to decline.
+- That a job which loses a share lists the rest as before, and that `batch_wait` starts over when no
+  job is left.
 - That a run stops only when it would pass its limit, that it does nothing more, and that until then
   its trace is the same as with a higher limit.
 - That a service does nothing while it's down, and that what waits for it doesn't pile up.
 - Reading the scenario, and following its routes, times and chances. That includes choosing a batch's
   targets, and giving the larger shares to the first of them.
 - The printed text: which name goes with which order or service, the digits of a fraction, the tick
-  of completion and the "(down)" marks. test/audit.py replays traces with Python's fractions, and
-  compares every line of the report with what it finds.
+  of an ending, the sequence of the lines and the "(down)" marks. test/audit.py replays traces with
+  Python's fractions, and compares every line of the report with what it finds.
 
 A chain 100,000 splits deep takes about a second, and that grows with the square of the depth. A job
 that sends a million messages takes about 10 seconds and 900 MB. Senders don't hold back after
 losses. So with random crashes, the time for one job's messages grows with the square of their number,
 since each crash of their recipient loses all that arrive while it's down. At 2%, 32,000 take about
-9 seconds.
+9 seconds. A burst of notices or dropped returns costs the same way. Without random crashes, cancelling
+10,000 of 100,000 queued orders takes under a second.

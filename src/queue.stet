@@ -245,6 +245,8 @@ pub fn Queue.remove(edit self, order: OrderId) -> Credit {
 
   var total = Credit.zero()
   numbers = @index.swap_remove(order) else Set()
+
+  // Every share in the queue has an entry: this order's are in `numbers`, unless they're spared.
   prove every at in 0..@slots.size {
     if grains_in(@slots[at], order) > 0 {
       numbers.has(first_number + at)
@@ -303,6 +305,7 @@ pub fn Queue.remove(edit self, order: OrderId) -> Credit {
     }
   }
 
+  // So none of the order is left waiting, and the shares that remain still have their entries.
   prove every at in @batch_end..@slots.size { grains_in(@slots[at], order) == 0 }
   prove every at in @batch_end..@slots.size { is_without((old @slots)[at], @slots[at], order) }
   prove every at in 0..@batch_end { identical(@slots[at], (old @slots)[at]) }
