@@ -1,13 +1,18 @@
 # Notes
 
 ## Open questions about the spec
-None.
+- **Should work move to a standby if `to` accepted it, but the acknowledgment never arrived?** The
+  ticket only keeps back work that was acknowledged. But moving this would have it done twice, and
+  its credit returned twice, against rules 1 to 3. So it stays with `to`, even if that never comes back.
+- **May a sender rely on what a service that's down has saved?** It can't tell lost work from a lost
+  acknowledgment by itself. Here the simulated network looks that up, and then keeps late copies of
+  moved work from `to`. Real services would need something that does both, such as a shared store.
 
 ## Rules that must always hold
 1. An order is complete only when exactly one whole unit has come back, so it's never called
    complete while any of its work is waiting or on its way.
 2. Splitting and batching never create or lose credit, however deep the chain goes.
-3. A repeated return counts once, and a repeated message is worked on once.
+3. A repeated return counts once, and a repeated message is worked on once, by one service.
 4. Credit never moves between orders, even when they travel in one batch.
 5. The fraction reported as outstanding is exactly what the unfinished work still holds.
 6. Losses, repeats and crashes only delay an order: if every node comes back, every order ends.
@@ -23,6 +28,8 @@ None.
     work is waiting, under way or on its way. It's complete only if none was dropped or declined.
 12. Cancelling or declining one order never takes credit or work from another, even in the same batch.
 13. No order is cancelled twice, or once all its credit is back.
+14. Work moves to a standby only while its route's `to` is down.
+15. A scenario with no `standby` prints what it did before there were standbys, for every seed.
 
 ## Other rules
 - Shares are exact, and needn't be equal. Credit is divided by halving, so three messages get 1/2,
@@ -54,8 +61,13 @@ None.
 - A service is down from tick `at` until tick `at + down_for`, and until all outages that overlap
   or meet have ended.
 - A message is sent again just after the slowest possible round trip, and when its sender restarts.
-  Retries pause while the recipient is down, so a run ends even if a service never comes back.
-  Senders don't hold back after losses.
+  Retries pause while the recipient is down, unless the work can move to a standby, so a run ends even
+  if a service never comes back. Senders don't hold back after losses.
+- Work doesn't move in the tick in which its `to` restarts, unless that then crashes again. So `to`
+  has it if it's back in the same tick as the sender or the standby.
+- A copy that's still on its way to `to` when the work moves is lost as it arrives, even if `to` is back.
+- `crash_percent` doesn't apply to a move, just as it doesn't to sending again.
+- A service may be the standby of its own route. That's a loop, so it needs `max_hops`.
 - Returns and acknowledgments cross the network like any other packet, even from a node to itself.
 - The report lists orders as the scenario does, from what each origin has saved, even if it's down.
 - A name is one line of printable text. Unknown fields are refused, and so are numbers over 2^56.
