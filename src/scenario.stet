@@ -15,6 +15,7 @@ pub data Range { min: Size, max: Size } where min <= max, "min is above max"
 
 pub data Route {
   to: Name,
+  standby: Name? = none,  // It takes the work that's due to be sent again while `to` is down.
   count: Range = Range { min: 1, max: 1 },
   max_hops: Size?,  // The route isn't taken once the chain has this many messages.
 }
@@ -73,6 +74,7 @@ pub type Mistake =
   | unknown_service(Text)
   | unknown_order(Text)
   | early_cancel(Text)
+  | own_standby(Text)
   | endless_loop(List<Text>)
 
 pub Mistake is Shown {
@@ -83,6 +85,7 @@ pub Mistake is Shown {
       :unknown_service(name) => "no service is named {name}"
       :unknown_order(name) => "no order is named {name}"
       :early_cancel(name) => "the order {name} has a cancel_at before its at"
+      :own_standby(name) => "a route to {name} can't have {name} as its standby"
       :endless_loop(names) => "the loop through {names.join(", ")} needs a route with max_hops"
     }
   }
@@ -129,6 +132,11 @@ fn check_routes(services: [Service], ids: Map<Text, NodeId>) {
     for route in service.sends {
       target = look_up(ids, route.to)
       if route.max_hops is none { unlimited.add(target) }
+
+      name = route.standby else continue
+      standby = look_up(ids, name)
+      if standby == target { fail Mistake.own_standby(name) }
+      if route.max_hops is none { unlimited.add(standby) }
     }
 
     unlimited.end_node()

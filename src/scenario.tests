@@ -54,3 +54,22 @@ test "a service can only decline orders that exist" {
   expect complaint(`{"name": "shop", "declines": ["A", "A"]}`, order) == "none"
   expect complaint(`{"name": "shop", "declines": ["A", "B"]}`, order) == "no order is named B"
 }
+
+test "a standby has to be a service other than its route's own" {
+  services = `{"name": "shop", "sends": [{"to": "courier", "standby": "NAME", "max_hops": 1}]},`
+    + `{"name": "courier"}, {"name": "van"}`
+  expect complaint(services.replace("NAME", each("van", "shop"))) == "none"
+  expect complaint(services.replace("NAME", "bike")) == "no service is named bike"
+  expect complaint(services.replace("NAME", "courier"))
+    == "a route to courier can't have courier as its standby"
+}
+
+test "a loop through a standby needs a limit too" {
+  services = `{"name": "shop", "sends": [{"to": "courier", "standby": "van"}]},`
+    + `{"name": "courier"}, {"name": "van", "sends": [{"to": "shop"}]}`
+  expect complaint(services) == "the loop through shop, van needs a route with max_hops"
+  route = each(`"to": "courier"`, `"to": "shop"`)
+  expect complaint(services.replace(route, route + `, "max_hops": 9`)) == "none"
+  expect complaint(services.replace(`"standby": "van"`, `"standby": "shop"`))
+    == "the loop through shop needs a route with max_hops"
+}
