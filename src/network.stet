@@ -20,6 +20,7 @@ pub type Network {
   pub readonly wire: Map<Ticket, Packet>,
   pub readonly load: Size,  // the unfinished jobs, and the messages that are still to be accepted
   next_ticket: Ticket,
+  moved_from: Map<MessageId, NodeId>,  // the first recipient of each piece of work that has moved
 
   // The messages that have been sent and not yet accepted. A message's credit is counted here once,
   // however many copies of it there are.
@@ -170,6 +171,7 @@ pub fn Network.new(node_count: Size) -> Network {
     wire: Map(),
     load: 0,
     next_ticket: 0,
+    moved_from: Map(),
     in_transit: proof_only(SpecMap<MessageId, Message>()),
   }
 }
@@ -350,6 +352,34 @@ spec fn with_messages(
   with_messages(transit, messages[..messages.size - 1]).with_entry(last.id, last)
 }
 
+// True for work that has never moved, and that its recipient hasn't accepted. It's not enough that
+// no acknowledgment came, since that may have been lost, and the work would then be done twice.
+pub fn Network.can_move(self, id: MessageId) -> Bool {
+  require id.sender < @nodes.size
+
+  @nodes[id.sender].outbox.get(id.number) is some(message)
+    and message.body is :work(to, _)
+    and not @nodes[to].accepted.has(id)
+    and not @moved_from.has(id)
+}
+
+// Takes a piece of work away from its recipient, and addresses it to another node. It waits in its
+// sender's outbox until it's transmitted.
+pub fn Network.move(edit self, id: MessageId, to: NodeId) {
+  require id.sender < @nodes.size, to < @nodes.size, @can_move(id)
+  require to != @nodes[id.sender].outbox[id.number].recipient()
+
+  @moved_from[id] = @nodes[id.sender].outbox[id.number].recipient()
+  @nodes[id.sender].readdress(id.number, to)
+  @in_transit = proof_only(@in_transit.with_entry(id, @nodes[id.sender].outbox[id.number]))
+}
+
+// True for a copy that set out before its work moved. It can only be lost, or two nodes would have
+// the same credit.
+pub fn Network.is_withdrawn(self, message: Message) -> Bool {
+  @moved_from.get(message.id) == message.recipient()
+}
+
 // Puts a copy of a message from its sender's outbox on the wire.
 pub fn Network.transmit(edit self, id: MessageId) -> Ticket {
   require id.sender < @nodes.size, @nodes[id.sender].outbox.has(id.number)
@@ -399,6 +429,7 @@ pub type Delivery =
 // Hands a packet to the node that it's for. That node answers a message with an acknowledgment.
 pub fn Network.deliver(edit self, ticket: Ticket) -> Delivery {
   require @wire.has(ticket)
+  require not (@wire[ticket] is :message(message) and @is_withdrawn(message))
   claim not @wire.has(ticket) and @load <= old @load
 
   // A message is accepted the first time that it arrives, and after that it changes no node.

@@ -40,6 +40,38 @@ test "copies that arrive after an order is complete start nothing and count for 
   }
 }
 
+test "work that moves keeps its number and its job, and the copies that had set out are withdrawn" {
+  var network = Network(3)
+  order = network.place_order(0)
+  work = network.do_batch(0, 1, [1, 1])[1]
+  :work(_, job) = work.body else panic("the batch has targets")
+
+  network.move(work.id, 2)
+  moved = network.nodes[0].outbox[work.id.number]
+  expect moved == Message { id: work.id, body: :work(2, job) }
+  expect network.is_withdrawn(work) and not network.is_withdrawn(moved)
+  expect network.load == 2 and not network.can_move(work.id)
+
+  network.carry(work.id)
+  network.carry(network.do_batch(2, 1, [])[0].id)
+  expect "{network.outstanding(order)}" == "1/2" and network.is_withdrawn(work)
+}
+
+test "work can't move once it's accepted, even with no acknowledgment, and no other message can" {
+  var network = Network(3)
+  order = network.place_order(0)
+  work = network.do_batch(0, 1, [1])[0].id
+  expect network.can_move(work)
+
+  :accepted(reply) = network.deliver(network.transmit(work)) else panic("the work is new")
+  network.lose(reply)
+  expect not network.can_move(work)
+
+  notices = network.cancel(order) else panic("the order is under way")
+  expect not network.can_move(notices[0].id)
+  expect not network.can_move(network.do_batch(1, 1, [])[0].id)
+}
+
 type Three = Int where 0 <= it <= 2
 
 type Move =
@@ -47,12 +79,18 @@ type Move =
   | finish(at: Three, count: u8, targets: List<Three>)
   | cancel(choice: u8)
   | transmit(at: Three, choice: u8)
+  | move_work(at: Three, choice: u8, to: Three)
   | repeat(u8)
   | lose(u8)
   | deliver(u8)
 
 fn pick(keys: [Size], choice: u8) -> Size? {
   if keys.is_empty() { none } else { keys[Int(choice) % keys.size] }
+}
+
+fn Network.land(edit self, ticket: Ticket) {
+  if @wire[ticket] is :message(message) and @is_withdrawn(message) { return @lose(ticket) }
+  _ = @deliver(ticket)
 }
 
 // A move that isn't possible yet does nothing.
@@ -70,9 +108,14 @@ fn Network.play(edit self, move: Move, edit orders: List<OrderId>) {
     :transmit(sender, choice) => if pick(@nodes[sender].outbox.keys(), choice) is some(number) {
       _ = @transmit(MessageId { sender, number })
     }
+    :move_work(sender, choice, to) => if pick(@nodes[sender].outbox.keys(), choice)
+        is some(number) {
+      id = MessageId { sender, number }
+      if @can_move(id) and to != @nodes[sender].outbox[number].recipient() { @move(id, to) }
+    }
     :repeat(choice) => if pick(@wire.keys(), choice) is some(ticket) { _ = @repeat(ticket) }
     :lose(choice) => if pick(@wire.keys(), choice) is some(ticket) { @lose(ticket) }
-    :deliver(choice) => if pick(@wire.keys(), choice) is some(ticket) { _ = @deliver(ticket) }
+    :deliver(choice) => if pick(@wire.keys(), choice) is some(ticket) { @land(ticket) }
   }
 
   for at in 0..@nodes.size { _ = @drop_cancelled(at) }
@@ -107,6 +150,6 @@ test "whatever the nodes and the wire have done, every order can still complete"
   }
 
   network.carry_everything()
-  for stale in network.wire.keys() { _ = network.deliver(stale) }
+  for stale in network.wire.keys() { network.land(stale) }
   expect orders.all(order => network.is_complete(order))
 }

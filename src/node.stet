@@ -588,6 +588,14 @@ fn returns_of(batch: Shares, declined: Set<OrderId>, otherwise: Fate) -> List<Bo
   bodies
 }
 
+// Gives a piece of work in the outbox another recipient. It keeps its number and its job.
+pub fn Node.readdress(edit self, number: Size, to: NodeId) {
+  require @outbox.has(number)
+
+  :work(_, job) = @outbox[number].body else panic("only work moves")
+  @outbox[number].body = :work(to, job)
+}
+
 // The recipient has saved this message, so it needn't be sent again.
 pub fn Node.acknowledge(edit self, number: Size) {
   claim not @outbox.has(number)
