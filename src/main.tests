@@ -509,3 +509,212 @@ test "a cancel_at before the order's at is a bad scenario" with scenarios {
     }
   })
 }
+
+test "work goes to the standby when it's due again and its service is down" with scenarios {
+  input = `
+    {
+      "services": [
+        {"name": "shop", "sends": [{"to": "courier", "standby": "van"}]},
+        {"name": "courier"},
+        {"name": "van"}
+      ],
+      "orders": [{"name": "boots", "origin": "shop", "at": 2}],
+      "crashes": [{"service": "courier", "at": 0}],
+      "network": {"local_delay": {"min": 2, "max": 2}}
+    }
+    `
+  expected = """
+    [0] courier crashes
+    [2] shop starts boots
+    [3] shop finishes 1 job
+    [3] shop#0 goes to courier: work with 1 of boots
+    [5] shop#0 is lost
+    [8] shop#0 goes to van instead
+    [10] van accepts shop#0
+    [11] van finishes 1 job
+    [11] van#0 goes to shop: return of 1 of boots
+    [13] shop accepts van#0
+    [13] shop has all of boots back
+    boots: complete at tick 13
+
+    """
+  with_tool(() => {
+    expect run_command("--trace", input: input) == CommandResult { stdout: expected }
+  })
+}
+
+test "work stays with a service that's back by the time that it's due again" with scenarios {
+  input = `
+    {
+      "services": [
+        {"name": "shop", "sends": [{"to": "courier", "standby": "van"}]},
+        {"name": "courier", "work_ticks": 10},
+        {"name": "van"}
+      ],
+      "orders": [
+        {"name": "a", "origin": "shop"},
+        {"name": "b", "origin": "shop", "at": 30},
+        {"name": "c", "origin": "shop", "at": 60}
+      ],
+      "crashes": [{"service": "courier", "at": 0, "down_for": 5}, {"service": "courier", "at": 50}],
+      "network": {"local_delay": {"min": 2, "max": 2}}
+    }
+    `
+  expected = """
+    a: complete at tick 20
+    b: complete at tick 45
+    c: complete at tick 71
+
+    """
+  with_tool(() => {
+    expect run_command("", input: input) == CommandResult { stdout: expected }
+  })
+}
+
+test "work that was acknowledged doesn't move, and other work has the standby's delays"
+    with scenarios {
+  input = `
+    {
+      "services": [
+        {"name": "shop", "sends": [{"to": "courier", "standby": "van"}]},
+        {"name": "courier", "work_ticks": 20},
+        {"name": "van", "region": "asia"}
+      ],
+      "orders": [{"name": "a", "origin": "shop"}, {"name": "b", "origin": "shop", "at": 12}],
+      "crashes": [{"service": "courier", "at": 10}],
+      "network": {"local_delay": {"min": 2, "max": 2}, "remote_delay": {"min": 10, "max": 10}}
+    }
+    `
+  expected = """
+    a: 1 outstanding
+      1 held by courier (down)
+    b: complete at tick 39
+
+    """
+  with_tool(() => {
+    expect run_command("", input: input) == CommandResult { stdout: expected }
+  })
+}
+
+test "work moves with all its shares, even one whose order has been cancelled since"
+    with scenarios {
+  input = `
+    {
+      "services": [
+        {
+          "name": "shop", "batch_size": 2, "batch_wait": 10,
+          "sends": [{"to": "courier", "standby": "van"}, {"to": "mail"}]
+        },
+        {"name": "courier"},
+        {"name": "van", "work_ticks": 5},
+        {"name": "mail"}
+      ],
+      "orders": [
+        {"name": "a", "origin": "shop"},
+        {"name": "b", "origin": "shop", "at": 2, "cancel_at": 6}
+      ],
+      "crashes": [{"service": "courier", "at": 0}],
+      "network": {"local_delay": {"min": 2, "max": 2}}
+    }
+    `
+  expected = """
+    a: complete at tick 17
+    b: cancelled at tick 12
+      1/2 dropped by van
+
+    """
+  with_tool(() => {
+    expect run_command("", input: input) == CommandResult { stdout: expected }
+  })
+}
+
+test "work waits for whichever of its service and its standby is back first" with scenarios {
+  input = `
+    {
+      "services": [
+        {"name": "shop", "sends": [{"to": "courier", "standby": "van"}]},
+        {"name": "courier", "work_ticks": 10},
+        {"name": "van"}
+      ],
+      "orders": [{"name": "a", "origin": "shop"}, {"name": "b", "origin": "shop", "at": 35}],
+      "crashes": [
+        {"service": "courier", "at": 0, "down_for": 60},
+        {"service": "van", "at": 0, "down_for": 20},
+        {"service": "van", "at": 30, "down_for": 70}
+      ],
+      "network": {"local_delay": {"min": 2, "max": 2}}
+    }
+    `
+  expected = """
+    a: complete at tick 25
+    b: complete at tick 74
+
+    """
+  with_tool(() => {
+    expect run_command("", input: input) == CommandResult { stdout: expected }
+  })
+}
+
+test "a sender that's down moves nothing until it restarts, and work never moves back"
+    with scenarios {
+  input = `
+    {
+      "services": [
+        {"name": "shop", "sends": [{"to": "courier", "standby": "van"}]},
+        {"name": "courier"},
+        {"name": "van"}
+      ],
+      "orders": [{"name": "a", "origin": "shop"}, {"name": "b", "origin": "shop", "at": 30}],
+      "crashes": [
+        {"service": "courier", "at": 0, "down_for": 50},
+        {"service": "shop", "at": 4, "down_for": 10},
+        {"service": "van", "at": 37}
+      ],
+      "network": {"local_delay": {"min": 2, "max": 2}}
+    }
+    `
+  expected = """
+    a: complete at tick 19
+    b: 1 outstanding
+      1 going from shop to van (down)
+
+    """
+  with_tool(() => {
+    expect run_command("", input: input) == CommandResult { stdout: expected }
+  })
+}
+
+test "a standby that isn't a service is a bad scenario" with scenarios {
+  input = `
+    {
+      "services": [
+        {"name": "shop", "sends": [{"to": "courier", "standby": "van"}]},
+        {"name": "courier"}
+      ],
+      "orders": [{"name": "a", "origin": "shop"}]
+    }
+    `
+  with_tool(() => {
+    expect run_command("", input: input)
+      == CommandResult { exit_code: 2, stderr: "accounted: no service is named van\n" }
+  })
+}
+
+test "a loop through a standby is a bad scenario without max_hops" with scenarios {
+  input = `
+    {
+      "services": [
+        {"name": "shop", "sends": [{"to": "courier", "standby": "van"}]},
+        {"name": "courier"},
+        {"name": "van", "sends": [{"to": "shop"}]}
+      ],
+      "orders": [{"name": "a", "origin": "shop"}]
+    }
+    `
+  with_tool(() => {
+    expect run_command("", input: input) == CommandResult {
+      exit_code: 2,
+      stderr: "accounted: the loop through shop, van needs a route with max_hops\n",
+    }
+  })
+}

@@ -30,9 +30,11 @@ type Process {
   crash_count: Size = 0,  // A timer only goes off if this hasn't changed since it was set.
   outages: Size = 0,  // Outages may overlap, and the node is down until the last has ended.
   postponed: Deque<Postponed> = Deque(),  // what waits for this node to be back, oldest first
+  awaited_by: Set<MessageId> = Set(),  // the messages in `postponed`, so that none is there twice
   due_orders: Deque<Size> = Deque(),  // the orders that it has yet to place, earliest first
   due_cancels: List<OrderId> = [],  // the placed orders that it has yet to cancel
   declined: Set<OrderId> = Set(),  // the placed orders that its service declines
+  standbys: Map<Size, NodeId> = Map(),  // for the work in its outbox whose route has one, by number
 
   // The numbers of the messages that it has yet to retry. Each one in its outbox is either here or
   // postponed at its recipient, so a restart spends nothing on those that still can't be sent.
@@ -45,6 +47,7 @@ pub type Event =
   | finished(NodeId, job_count: Size)
   | sent(Message)  // It's now in its sender's outbox.
   | sent_again(MessageId)
+  | moved(MessageId, standby: NodeId)
   | lost(Packet)
   | accepted(NodeId, MessageId)
   | ignored_repeat(NodeId, MessageId)
@@ -272,7 +275,8 @@ fn Simulation.finish(edit self, node: NodeId) {
   declined = @processes[node].declined
 
   // If no order goes on, no work is sent, and it only matters whether any was called for.
-  if not @network.nodes[node].can_go_on(declined) {
+  can_go_on = @network.nodes[node].can_go_on(declined)
+  if not can_go_on {
     for edit burst in bursts { burst.count = min(burst.count, 1) }
   }
 
@@ -283,6 +287,10 @@ fn Simulation.finish(edit self, node: NodeId) {
 
   // allow(slow-guard): checking a target costs far less than sending to it.
   messages = @network.finish(node, targets_of(bursts), declined)
+  if can_go_on {
+    note_standbys(edit @processes[node].standbys, bursts, messages)
+  }
+
   @events.push(:finished(node, count))
   @note_saved(node, messages)
   @send_saved(node, messages)
@@ -302,14 +310,18 @@ fn Simulation.send_saved(edit self, node: NodeId, messages: [Message]) {
 }
 
 // The messages that a batch sends along one route.
-type Burst { to: NodeId, count: Size }
+type Burst { to: NodeId, standby: NodeId?, count: Size }
 
 // Stands in for a service's own logic. Nobody learns how many messages it sends until it does.
 fn Simulation.choose_bursts(edit self, node: NodeId, hops: Size) -> List<Burst> {
   var bursts = List<Burst>()
   for route in @scenario.plan.services[node].sends {
     if route.max_hops is some(limit) and hops >= limit { continue }
-    bursts.push(Burst { to: @scenario.node_of(route.to), count: draw(edit @dice, route.count) })
+    bursts.push(Burst {
+      to: @scenario.node_of(route.to),
+      standby: route.standby.map(name => @scenario.node_of(name)),
+      count: draw(edit @dice, route.count),
+    })
   }
 
   bursts
@@ -324,6 +336,18 @@ fn targets_of(bursts: [Burst]) -> List<NodeId> {
   targets
 }
 
+// A batch's messages begin with its work, one burst after another.
+fn note_standbys(edit standbys: Map<Size, NodeId>, bursts: [Burst], messages: [Message]) {
+  var first = 0
+  for burst in bursts {
+    if burst.standby is some(standby) {
+      for message in messages[first..first + burst.count] { standbys[message.id.number] = standby }
+    }
+
+    first += burst.count
+  }
+}
+
 fn draw(edit dice: random.Rng, range: Range) -> Size { dice.between(range.min, range.max) }
 
 fn happens(edit dice: random.Rng, chance: Percent) -> Bool { dice.below(100) < chance }
@@ -335,20 +359,49 @@ fn Simulation.send(edit self, id: MessageId) {
   @agenda.after(2 * delay.max + 1, :retry(id, @processes[id.sender].crash_count))
 }
 
-// Sends a message again if it's still unacknowledged, or leaves it to wait for an end that's down.
+// Sends a message again if it's still unacknowledged, to its standby if its recipient is down. Or
+// else leaves it to wait for an end that's down.
 fn Simulation.retry(edit self, id: MessageId) {
   _ = @processes[id.sender].to_retry.swap_remove(id.number)
-  recipient = (@network.nodes[id.sender].outbox.get(id.number) else return).recipient()
+  message = @network.nodes[id.sender].outbox.get(id.number) else {
+    _ = @processes[id.sender].standbys.swap_remove(id.number)
+    return
+  }
+
+  recipient = message.recipient()
+  standby = if @is_down(recipient) { @standby_of(id) } else { none }
 
   // Retries can't reach a node that's down. Pausing them lets a run end if it never comes back.
-  if @is_down(recipient) {
-    return @processes[recipient].postponed.push_back(:message(id))
+  if @is_down(standby else recipient) {
+    @postpone(id, recipient)
+    if standby is some(node) { @postpone(id, node) }
+    return
   }
 
   @processes[id.sender].to_retry.add(id.number)
   if @is_down(id.sender) { return }
-  @events.push(:sent_again(id))
+  match standby {
+    some(node) => @move(id, node)
+    none => @events.push(:sent_again(id))
+  }
+
   @send(id)
+}
+
+// The node that this message may still move to, if there is one.
+fn Simulation.standby_of(self, id: MessageId) -> NodeId? {
+  standby = try @processes[id.sender].standbys.get(id.number)
+  if @network.can_move(id) { standby } else { none }
+}
+
+fn Simulation.move(edit self, id: MessageId, standby: NodeId) {
+  @network.move(id, standby)
+  @events.push(:moved(id, standby))
+}
+
+fn Simulation.postpone(edit self, id: MessageId, node: NodeId) {
+  edit process = @processes[node]
+  if process.awaited_by.add(id) { process.postponed.push_back(:message(id)) }
 }
 
 fn Simulation.delay_between(self, from: NodeId, to: NodeId) -> Range {
@@ -377,6 +430,7 @@ fn Simulation.lose(edit self, ticket: Ticket) {
 fn Simulation.arrive(edit self, ticket: Ticket) {
   match copy @network.wire[ticket] {
     :message(message) if @is_down(message.recipient()) => @lose(ticket)
+    :message(message) if @network.is_withdrawn(message) => @lose(ticket)
     :message(message) => @receive(ticket, message)
     :acknowledgment(id) if @is_down(id.sender) => @lose(ticket)
     :acknowledgment(_) => _ = @network.deliver(ticket)
@@ -457,7 +511,12 @@ fn Simulation.catch_up(edit self, node: NodeId) {
   while not @is_down(node) {
     match @processes[node].postponed.pop_front() else return {
       :next_order => @place_next(node)
-      :message(id) => @retry(id)
+      :message(id) => {
+        _ = @processes[node].awaited_by.swap_remove(id)
+
+        // Work that waited for two nodes may have been taken up when the other came back.
+        if not @processes[id.sender].to_retry.has(id.number) { @retry(id) }
+      }
     }
   }
 }

@@ -636,7 +636,7 @@ fn actor(event: Event) -> NodeId? {
     :placed(order) | :cancelled(order) | :completed(order) => order.origin
     :finished(node, _) | :accepted(node, _) | :ignored_repeat(node, _) | :restarted(node) => node
     :sent(message) => message.id.sender
-    :sent_again(id) => id.sender
+    :sent_again(id) | :moved(id, _) => id.sender
     :lost(_) | :crashed(_) => none
   }
 }
@@ -1122,4 +1122,69 @@ test "a cancel and a crash at any ticks end the cancelled order, and only delay 
       expect simulation.status(1) is :complete(_) and simulation.status(2) is :complete(_)
     }
   }
+}
+
+// The work is sent at tick 1, arrives at 11, and is due to be sent again at 22.
+const two_couriers = `
+  {
+    "services": [
+      {"name": "shop", "sends": [{"to": "courier", "standby": "van"}]},
+      {"name": "courier", "work_ticks": 100},
+      {"name": "van"}
+    ],
+    "orders": [{"name": "A", "origin": "shop"}],
+    "network": {"local_delay": {"min": 10, "max": 10}}
+  }
+  `
+
+fn outage(service: Str, at: Int, down_for: Int? = none) -> Text {
+  ending = if down_for is some(ticks) { ", \"down_for\": {ticks}" } else { "" }
+  "\{\"service\": \"{service}\", \"at\": {at}{ending}}"
+}
+
+fn with_outages(json: Str, outages: [Text]) -> Text { with_crashes(json, outages.join(", ")) }
+
+test "work that was accepted doesn't move, even if the acknowledgment was lost" {
+  (down_for, expected) = each<(Int?, Str)>((none, "1"), (85, "done at 210"))
+  json = with_outages(two_couriers, [outage("shop", 20, 5), outage("courier", 15, down_for)])
+  var simulation = start(json)
+  expect simulation.count_events(event => event is :moved(_, _)) == 0
+  expect simulation.orders_at(none) == expected
+}
+
+test "a copy that reaches its service after the work has moved is lost" {
+  // The shop restarts at tick 4 and moves the work, and the courier is back before the copy comes.
+  var simulation =
+    start(with_outages(two_couriers, [outage("shop", 2, 2), outage("courier", 3, 5)]))
+  expect simulation.ticks_of(event => event is :lost(_)) == [11]
+  expect simulation.orders_at(none) == "done at 25"
+  expect simulation.network.nodes[1].accepted.is_empty()
+}
+
+test "each piece of work goes to its own route's standby" {
+  routes = `"standby": "van", "count": {"min": 2, "max": 2}}, {"to": "courier"},`
+    + `{"to": "courier", "standby": "bike"`
+  json = two_couriers
+    .replace(`"standby": "van"`, routes)
+    .replace(`{"name": "van"}`, `{"name": "van"}, {"name": "bike"}`)
+  var simulation = start(with_crashes(json, outage("courier", 0)))
+  expect simulation.orders_at(22) == "1"
+  outbox = simulation.network.nodes[0].outbox
+  expect List.filled_by(4, number => outbox[number].recipient()) == [2, 2, 1, 3]
+}
+
+test "work that moves keeps its place in the chain, and the count for the limit" {
+  (max_hops, expected) = each((1, ""), (2, "shop"))
+  route = "\"name\": \"van\", \"sends\": [\{\"to\": \"shop\", \"max_hops\": {max_hops}}]"
+  json = with_crashes(two_couriers.replace(`"name": "van"`, route), outage("courier", 0))
+  var simulation = Simulation(Scenario.read(json), 1, limit: 1)
+  expect simulation.work_sent_by(2) == expected
+  expect simulation.status(0) is :complete(_)
+}
+
+test "work that waited for two services is sent once when both are back" {
+  (courier_back, van_back) = each((50, 51), (51, 50), (50, 50))
+  outages = [outage("van", 0, van_back), outage("courier", 0, courier_back)]
+  var simulation = start(with_outages(two_couriers, outages))
+  expect simulation.ticks_of(event => event is :sent_again(_) | :moved(_, _)) == [50]
 }
