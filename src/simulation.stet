@@ -15,7 +15,7 @@ type Action =
   | end_wait(NodeId)
   | arrive(Ticket)
   | retry(MessageId, crash_count: Size)
-  | crash(NodeId)
+  | crash(NodeId, down_for: Size?)
   | restart(NodeId)
   | catch_up(NodeId)
 
@@ -29,6 +29,7 @@ type Process {
   activity: Activity = :idle,
   crash_count: Size = 0,  // A timer only goes off if this hasn't changed since it was set.
   outages: Size = 0,  // Outages may overlap, and the node is down until the last has ended.
+  back_at: Tick? = 0,  // when the last of those that have begun ends, if it ever does
   postponed: Deque<Postponed> = Deque(),  // what waits for this node to be back, oldest first
   awaited_by: Set<MessageId> = Set(),  // the messages in `postponed`, so that none is there twice
   due_orders: Deque<Size> = Deque(),  // the orders that it has yet to place, earliest first
@@ -107,7 +108,7 @@ pub fn Simulation.new(
 ) -> Simulation {
   var agenda = Agenda<Action>()
   for crash in scenario.plan.crashes {
-    agenda.after(crash.at, :crash(scenario.node_of(crash.service)))
+    agenda.after(crash.at, :crash(scenario.node_of(crash.service), crash.down_for))
   }
 
   // Within a tick, restarts come after crashes, so a node can't act between two outages that meet.
@@ -162,7 +163,7 @@ fn Simulation.perform(edit self, action: Action) {
     :end_wait(node) => @end_wait(node)
     :arrive(ticket) => @arrive(ticket)
     :retry(id, crash_count) => if crash_count == @processes[id.sender].crash_count { @retry(id) }
-    :crash(node) => @crash(node)
+    :crash(node, down_for) => @crash(node, down_for)
     :restart(node) => @restart(node)
     :catch_up(node) => @catch_up(node)
   }
@@ -380,9 +381,16 @@ fn Simulation.retry(edit self, id: MessageId) {
 
   @processes[id.sender].to_retry.add(id.number)
   if @is_down(id.sender) { return }
-  match standby {
-    some(node) => @move(id, node)
-    none => @events.push(:sent_again(id))
+  if standby is some(node) {
+    // The recipient's restart may only be waiting for its turn in this tick, so let it go first.
+    if @processes[recipient].back_at == @agenda.now {
+      @agenda.after(0, :retry(id, @processes[id.sender].crash_count))
+      return
+    }
+
+    @move(id, node)
+  } else {
+    @events.push(:sent_again(id))
   }
 
   @send(id)
@@ -474,18 +482,23 @@ fn Simulation.note_completion(edit self, accepted: Message) {
 fn Simulation.crashes_after_saving(edit self, node: NodeId) -> Bool {
   conditions = @scenario.plan.network
   if not happens(edit @dice, conditions.crash_percent) { return false }
-  @crash(node)
-  @agenda.after(draw(edit @dice, conditions.downtime), :restart(node))
+  down_for = draw(edit @dice, conditions.downtime)
+  @crash(node, down_for)
+  @agenda.after(down_for, :restart(node))
   true
 }
 
 // The node's timers and its work in progress are lost.
-fn Simulation.crash(edit self, node: NodeId) {
+fn Simulation.crash(edit self, node: NodeId, down_for: Size?) {
   if not @is_down(node) { @events.push(:crashed(node)) }
   edit process = @processes[node]
   process.activity = :idle
   process.crash_count += 1
   process.outages += 1
+  process.back_at = match (process.back_at, down_for) {
+    (some(tick), some(ticks)) => max(tick, @agenda.now + ticks)
+    else => none
+  }
 }
 
 // The node carries on from what it saved. It can't know which of its messages got through, so it

@@ -1188,3 +1188,17 @@ test "work that waited for two services is sent once when both are back" {
   var simulation = start(with_outages(two_couriers, outages))
   expect simulation.ticks_of(event => event is :sent_again(_) | :moved(_, _)) == [50]
 }
+
+test "work doesn't move in the tick in which its service restarts, whichever is listed first" {
+  shop = outage("shop", 5, 45)
+  courier = each(outage("courier", 0, 50), outage("courier", 50, 0))
+  var simulation = start(with_outages(two_couriers, each([shop, courier], [courier, shop])))
+  expect simulation.count_events(event => event is :moved(_, _)) == 0
+}
+
+test "work does move if only one of its service's outages ends in that tick" {
+  longer = outage("courier", each(0, 5, 50), each<Int?>(none, 60))
+  outages = [outage("shop", 5, 45), outage("courier", 3, 47), longer]
+  var simulation = start(with_outages(two_couriers, outages))
+  expect simulation.ticks_of(event => event is :moved(_, _)) == [50]
+}
