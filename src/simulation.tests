@@ -556,7 +556,23 @@ type Few = Int where 0 <= it <= 2
 type Soon = Int where 0 <= it <= 30
 type Often = Int where 0 <= it <= 60
 
-data Habits { is_abroad: Bool, work_ticks: Few, spare_room: Few, wait: Soon, sends: [Place?; 2] }
+data Habits {
+  is_abroad: Bool,
+  work_ticks: Few,
+  spare_room: Few,
+  wait: Soon,
+  sends: [Place?; 2],
+  has_standby: [Bool; 3],  // for its routes to each service
+  standby_is_next: Bool,
+}
+
+fn Habits.standby_for(self, to: NodeId) -> NodeId? {
+  if @has_standby[to] {
+    (to + if @standby_is_next { 1 } else { 2 }) % 3
+  } else {
+    none
+  }
+}
 
 data World {
   services: [Habits; 3],
@@ -578,6 +594,7 @@ fn World.plan(self) -> scenario.Plan {
       batch_wait: habits.wait,
       sends: habits.sends.filter_map(to => scenario.Route {
         to: "s{try to}",
+        standby: habits.standby_for(try to).map(standby => scenario.Name("s{standby}")),
         count: Range { min: 0, max: 2 },
         max_hops: 3,
       }),
@@ -710,52 +727,6 @@ test "the work of a run is in proportion to its scenario and its trace" (
   }
 }
 
-test "a message is sent again just when it's due, and both of its ends are up" (
-  world: World,
-  last_crash: (Place, u8)?,
-  seed: Int,
-) {
-  var simulation = world.start_with(last_crash, seed)
-  var due = Map<MessageId, Tick>(), recipients = Map<MessageId, NodeId>()
-  var next_due: Tick? = none
-  while simulation.step(none) is some(events) {
-    now = simulation.now()
-    for event in events {
-      match event {
-        :sent(message) => {
-          recipients[message.id] = message.recipient()
-          due[message.id] = now + world.patience(message.id.sender, message.recipient())
-        }
-        :sent_again(id) => {
-          expect due[id] <= now
-          due[id] = now + world.patience(id.sender, recipients[id])
-        }
-        :crashed(node) => for id in due.keys() {
-          if id.sender == node { due[id] = now }
-        }
-        else => {}
-      }
-    }
-
-    // Time hasn't passed a message by.
-    expect next_due is none or next_due is some(tick) and now <= tick
-    due.retain((id, _) => simulation.network.nodes[id.sender].outbox.has(id.number))
-    next_due = due
-      .filter_map((id, tick) => {
-        if simulation.is_down(id.sender) or simulation.is_down(recipients[id]) { return none }
-        max(tick, now)
-      })
-      .min()
-  }
-
-  expect next_due is none
-}
-
-// One tick more than the slowest round trip, with the default delays.
-fn World.patience(self, from: NodeId, to: NodeId) -> Tick {
-  if @services[from].is_abroad == @services[to].is_abroad { 11 } else { 121 }
-}
-
 type Early = Int where 0 <= it <= 6
 
 // A world in which much happens within each tick: its times are all short, and many are 0.
@@ -789,6 +760,89 @@ fn Rush.plan(self) -> scenario.Plan {
   plan.network.downtime = Range { min: 0, max: 3 }
   if not @has_random_crashes { plan.network.crash_percent = 0 }
   plan
+}
+
+// What the rules say of a message that hasn't been acknowledged.
+type Parcel { to: NodeId, standby: NodeId?, due: Tick }
+
+// Runs a world to its end, and checks each time that a message is sent again or moves. The last two
+// arguments are one tick more than the slowest round trips.
+fn Simulation.check_retries(edit self, world: World, local_patience: Tick, remote_patience: Tick) {
+  var parcels = Map<MessageId, Parcel>(), is_down = [false; 3]
+  var last_moved_from = Map<NodeId, Tick>(), next_due: Tick? = none
+  while @step(none) is some(events) {
+    now = @now()
+    for event in events {
+      match event {
+        :sent(message) => {
+          habits = world.services[message.id.sender]
+          standby = if message.body is :work(to, _) { habits.standby_for(to) } else { none }
+          parcels[message.id] = Parcel { to: message.recipient(), standby, due: now }
+        }
+        :sent_again(id) => expect parcels[id].due <= now and not is_down[parcels[id].to]
+        :moved(id, standby) => {
+          edit parcel = parcels[id]
+          expect parcel.due <= now and parcel.standby == standby
+          expect is_down[parcel.to] and not is_down[standby]
+          last_moved_from[parcel.to] = now
+          parcel = Parcel { to: standby, standby: none, due: now }
+        }
+        :accepted(node, id) => {
+          expect parcels[id].to == node
+          parcels[id].standby = none
+        }
+        :crashed(node) => {
+          is_down[node] = true
+          for id, edit parcel in parcels {
+            if id.sender == node { parcel.due = now }
+          }
+        }
+        :restarted(node) => {
+          is_down[node] = false
+          expect last_moved_from.get(node) != now
+        }
+        else => {}
+      }
+
+      id = match event {
+        :sent(message) => message.id
+        :sent_again(sent) | :moved(sent, _) => sent
+        else => continue
+      }
+
+      is_local = world.services[id.sender].is_abroad == world.services[parcels[id].to].is_abroad
+      parcels[id].due = now + if is_local { local_patience } else { remote_patience }
+    }
+
+    // Time hasn't passed a message by.
+    expect next_due is none or next_due is some(tick) and now <= tick
+    parcels.retain((id, _) => @network.nodes[id.sender].outbox.has(id.number))
+    next_due = parcels
+      .filter_map((id, parcel) => {
+        has_taker = not @is_down(parcel.to) or parcel.standby is some(node) and not @is_down(node)
+        if has_taker and not @is_down(id.sender) { max(parcel.due, now) } else { none }
+      })
+      .min()
+  }
+
+  expect next_due is none
+}
+
+test "a message is sent again or moves just when it's due, and both of its ends are up" (
+  world: World,
+  last_crash: (Place, u8)?,
+  seed: Int,
+) {
+  var simulation = world.start_with(last_crash, seed)
+  simulation.check_retries(world, local_patience: 11, remote_patience: 121)
+}
+
+test "it's also sent again or moves on time when much happens within each tick" (
+  rush: Rush,
+  seed: Int,
+) {
+  var simulation = Simulation(Scenario(rush.plan()), seed)
+  simulation.check_retries(rush.world, local_patience: 5, remote_patience: 7)
 }
 
 // A job may miss a batch of its own tick only if its message took no time.
@@ -841,7 +895,7 @@ test "a batch starts when it's full or its wait ends, and leaves no job behind i
       match event {
         :placed(order) => loaders[order.origin].arrive(Arrival { at: now, may_miss: false })
         :sent(message) if message.body is :work(_, _) => work_sent_at[message.id] = now
-        :sent_again(id) if work_sent_at.has(id) => work_sent_at[id] = now
+        :sent_again(id) | :moved(id, _) if work_sent_at.has(id) => work_sent_at[id] = now
         :accepted(node, id) => if work_sent_at.get(id) is some(sent_at) {
           may_miss = sent_at == now and rush.least_delay == 0
           loaders[node].arrive(Arrival { at: now, may_miss })
@@ -1084,6 +1138,7 @@ fn run_beside_office(take plan: scenario.Plan, seed: Int) {
     for edit route in service.sends {
       route.count = Range { min: 1, max: 1 }
       route.max_hops = none
+      if route.standby is some(name) and name <= "s{id}" { route.standby = none }
     }
   }
 
