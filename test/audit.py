@@ -35,7 +35,7 @@ class Ledger:
         self.origins = {order["name"]: order["origin"] for order in scenario["orders"]}
         self.queues = defaultdict(deque)  # the shares in each job at each service
         self.messages = {}  # all that were ever sent, by label
-        self.accepted = set()
+        self.accepted, self.moved = set(), set()
         self.returned, self.completed_at, self.announced = {}, {}, set()
         self.down = set()
         self.batch = set()  # the orders that go on from the batch that finished last
@@ -134,6 +134,15 @@ class Ledger:
     def send_again(self, label):
         assert label in self.messages
 
+    def move(self, label, standby):
+        message = self.messages[label]
+        assert message.is_work and label not in self.accepted and label not in self.moved
+        assert message.recipient in self.down and not {message.sender, standby} & self.down
+        routes = self.services[message.sender]["sends"]
+        assert (message.recipient, standby) in [(way["to"], way.get("standby")) for way in routes]
+        self.messages[label] = message._replace(recipient=standby)
+        self.moved.add(label)
+
     def lose(self, label):
         assert label in self.messages
 
@@ -197,6 +206,7 @@ EVENTS = [
     (r"(\S+) ignores a repeat of (\S+)", Ledger.ignore),
     (r"(\S+) has all of (\S+) back", Ledger.announce),
     (r"(\S+) is sent again", Ledger.send_again),
+    (r"(\S+) goes to (\S+) instead", Ledger.move),
     (r"(\S+) is lost", Ledger.lose),
     (r"the acknowledgment of (\S+) is lost", Ledger.lose_acknowledgment),
     (r"(\S+) crashes", Ledger.crash),
@@ -320,6 +330,29 @@ for seed in range(40):
         if seed < 6:
             audit_limits(scenario, "--seed", seed)
 
+
+def covered(scenario, seed):
+    """The same scenario, with standbys on most routes. Each has max_hops, in case it makes a loop."""
+    dice, scenario = Random(seed), json.loads(json.dumps(scenario))
+    names = [service["name"] for service in scenario["services"]]
+    for service in scenario["services"]:
+        for route in service.get("sends", []):
+            if dice.random() < 0.8:
+                route["standby"] = dice.choice([name for name in names if name != route["to"]])
+                route.setdefault("max_hops", 4)
+    return scenario
+
+
+move_count = 0
+for seed in range(40):
+    for scenario, within in ((shop, 200), (stormy, 500), (frail, 30), (hasty, 4)):
+        scenario = covered(regretted(scenario, seed, within) if seed % 2 else scenario, seed)
+        move_count += sum(line.endswith(" instead") for line in audit(scenario, "--seed", seed))
+        audit(scenario, "--seed", seed, "--until", within * seed // 20)
+        if seed < 4:
+            audit_limits(scenario, "--seed", seed)
+
+assert move_count > 200, move_count
 assert endings_seen >= {"cancellingoutstanding", "cancelledattick", "declined", "dropped"}
 
 # Each kind of place was met, with every choice of its services being down.
@@ -389,6 +422,20 @@ stranded = {
     "network": {"crash_percent": 100},
 }
 assert run(stranded)[1::2] == ["  1 going from first to van (down)"] * len(orders)
+
+# The same orders wait for a standby too, and all move when that's back.
+services = [
+    {"name": "first", "work_ticks": 0, "sends": [{"to": "van", "standby": "bike"}]},
+    {"name": "van"},
+    {"name": "bike"},
+]
+crashes = [{"service": "van", "at": 0}, {"service": "bike", "at": 0}]
+stranded = {**stranded, "services": services, "crashes": crashes}
+assert run(stranded)[1::2] == ["  1 going from first to van (down)"] * len(orders)
+crashes[1]["down_for"] = 1000
+lines = run({**stranded, "network": faults}, "--trace")
+assert sum(line.endswith(" goes to bike instead") for line in lines) == len(orders)
+assert sum(": complete at" in line for line in lines) == len(orders)
 
 # 10,000 of 100,000 orders are cancelled as they wait, in no particular sequence. They're in a job
 # each, or else all in one job, which keeps the rest as they were listed.
