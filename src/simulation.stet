@@ -31,7 +31,7 @@ type Process {
   outages: Size = 0,  // Outages may overlap, and the node is down until the last has ended.
   back_at: Tick? = 0,  // when the last of those that have begun ends, if it ever does
   postponed: Deque<Postponed> = Deque(),  // what waits for this node to be back, oldest first
-  awaited_by: Set<MessageId> = Set(),  // the messages in `postponed`, so that none is there twice
+  awaited_by: Set<MessageId> = Set(),  // the work in `postponed` whose route has a standby
   due_orders: Deque<Size> = Deque(),  // the orders that it has yet to place, earliest first
   due_cancels: List<OrderId> = [],  // the placed orders that it has yet to cancel
   declined: Set<OrderId> = Set(),  // the placed orders that its service declines
@@ -407,9 +407,11 @@ fn Simulation.move(edit self, id: MessageId, standby: NodeId) {
   @events.push(:moved(id, standby))
 }
 
+// Work with a standby may still be listed from an earlier wait, which the other node ended.
 fn Simulation.postpone(edit self, id: MessageId, node: NodeId) {
-  edit process = @processes[node]
-  if process.awaited_by.add(id) { process.postponed.push_back(:message(id)) }
+  has_standby = @processes[id.sender].standbys.has(id.number)
+  if has_standby and not @processes[node].awaited_by.add(id) { return }
+  @processes[node].postponed.push_back(:message(id))
 }
 
 fn Simulation.delay_between(self, from: NodeId, to: NodeId) -> Range {
