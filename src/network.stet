@@ -2,7 +2,7 @@
 // repeated or delivered, and when each node works, so the claims here hold under any schedule.
 import ./credit { Credit, unit }
 import ./message { Message, MessageId }
-import ./node { Node, has_noted, is_dropped, notifies_others, only_loses }
+import ./node { Node, has_noted, has_readdressed, is_dropped, notifies_others, only_loses }
 import ./queue { grains_in, total_grains }
 import ./shares { NodeId, OrderId }
 
@@ -40,6 +40,21 @@ pub type Network {
       and identical(@nodes[id.sender].outbox.get(id.number), some(message))
   }
 
+  // Wherever work moves, no message is accepted by two nodes, or by one while it's still in
+  // transit.
+  claim every at, node in @nodes {
+    every id in node.accepted {
+      not @in_transit.has(id)
+        and every other in 0..@nodes.size { other == at or not @nodes[other].accepted.has(id) }
+    }
+  }
+
+  // Only old copies are withdrawn, so what's in an outbox can always be delivered.
+  claim every node in @nodes {
+    every _, message in node.outbox { not @is_withdrawn(message) }
+  }
+  claim every id, _ in @moved_from { @was_sent(id) }
+
   // The load counts each job and each message in transit once, and no copy or acknowledgment.
   claim @load == @nodes.sum(node => node.jobs.size) + @in_transit.size()
 
@@ -52,7 +67,7 @@ pub type Network {
   }
   claim every _, packet in @wire {
     match packet {
-      :message(message) => @is_genuine(message)
+      :message(message) => @is_genuine(message) or @is_withdrawn(message)
       :acknowledgment(id) => @was_sent(id) and not @in_transit.has(id)
     }
   }
@@ -72,6 +87,11 @@ pub type Network {
     every message: Message {
       if (old self).has_accepted(message) { @has_accepted(message) }
     }
+  }
+
+  // No step forgets a move, so no work moves twice.
+  claim every method {
+    every id, from in old @moved_from { @moved_from.get(id) == from }
   }
 
   // No step forgets a cancel, so no order is cancelled twice.
@@ -337,6 +357,8 @@ pub fn Network.drop_cancelled(edit self, at: NodeId) -> List<Message> {
   proof adds_new_messages(@in_transit, messages, at, (old @nodes)[at].sent_count)
   @in_transit = proof_only(with_messages(@in_transit, messages))
   @load = plus_messages(@load + @nodes[at].jobs.size, messages)
+  prove every sent in messages { @is_genuine(sent) }
+  prove every _, sent in @nodes[at].outbox { @is_genuine(sent) }
   messages
 }
 
@@ -356,6 +378,8 @@ spec fn with_messages(
 // no acknowledgment came, since that may have been lost, and the work would then be done twice.
 pub fn Network.can_move(self, id: MessageId) -> Bool {
   require id.sender < @nodes.size
+  claim result
+    == (@in_transit.get(id) is some(sent) and sent.body is :work(_, _) and not @moved_from.has(id))
 
   @nodes[id.sender].outbox.get(id.number) is some(message)
     and message.body is :work(to, _)
@@ -368,6 +392,13 @@ pub fn Network.can_move(self, id: MessageId) -> Bool {
 pub fn Network.move(edit self, id: MessageId, to: NodeId) {
   require id.sender < @nodes.size, to < @nodes.size, @can_move(id)
   require to != @nodes[id.sender].outbox[id.number].recipient()
+  claim has_readdressed((old @nodes)[id.sender], @nodes[id.sender], id.number, to)
+  claim @is_ready(id.sender, @nodes[id.sender].outbox[id.number]) and @moved_from.has(id)
+  claim differs_only_at(old self, self, id.sender) and identical(@wire, old @wire)
+  claim @load == old @load
+  claim every order: OrderId {
+    @unfinished_grains(order) == (old self).unfinished_grains(order)
+  }
 
   @moved_from[id] = @nodes[id.sender].outbox[id.number].recipient()
   @nodes[id.sender].readdress(id.number, to)
@@ -457,12 +488,20 @@ pub fn Network.deliver(edit self, ticket: Ticket) -> Delivery {
   }
 
   packet = @wire.swap_remove(ticket) else panic("the packet is on the wire")
+  prove every _, other in @wire {
+    if other is :acknowledgment(id) { not @in_transit.has(id) }
+  }
+
   match packet {
     :message(message) => {
       is_new = @nodes[message.recipient()].receive(message)
       @in_transit = proof_only(@in_transit.without(message.id))
       if is_new and message.body is not :work(_, _) { @load -= 1 }
       reply = put(edit @wire, edit @next_ticket, :acknowledgment(message.id))
+      prove every _, other in @wire {
+        if other is :acknowledgment(id) { not @in_transit.has(id) }
+      }
+
       if is_new { :accepted(reply) } else { :ignored_repeat(reply) }
     }
     :acknowledgment(id) => {

@@ -591,9 +591,24 @@ fn returns_of(batch: Shares, declined: Set<OrderId>, otherwise: Fate) -> List<Bo
 // Gives a piece of work in the outbox another recipient. It keeps its number and its job.
 pub fn Node.readdress(edit self, number: Size, to: NodeId) {
   require @outbox.has(number)
+  claim has_readdressed(old self, self, number, to)
 
   :work(_, job) = @outbox[number].body else panic("only work moves")
   @outbox[number].body = :work(to, job)
+}
+
+// This work has the same shares and the same place in its chain, but another recipient. The node is
+// otherwise as it was.
+pub spec fn has_readdressed(before: Node, after: Node, number: Size, to: NodeId) -> Bool {
+  before.outbox.get(number) is some(was)
+    and after.outbox.get(number) is some(now)
+    and now.id == was.id
+    and was.body is :work(_, job)
+    and identical(now.body, :work(to, job))
+    and identical(after, Node { ..before, outbox: after.outbox })
+    and every other: Size {
+      other == number or identical(after.outbox.get(other), before.outbox.get(other))
+    }
 }
 
 // The recipient has saved this message, so it needn't be sent again.

@@ -403,6 +403,10 @@ fn Simulation.standby_of(self, id: MessageId) -> NodeId? {
 }
 
 fn Simulation.move(edit self, id: MessageId, standby: NodeId) {
+  // Work only moves while its recipient is down, and its sender and its standby are up.
+  proved require @is_down(@network.nodes[id.sender].outbox[id.number].recipient())
+  proved require not @is_down(id.sender) and not @is_down(standby)
+
   @network.move(id, standby)
   @events.push(:moved(id, standby))
 }
