@@ -34,6 +34,12 @@ the work stopped:
 
 If nothing was dropped or declined, the cancel came too late, and the order is "complete".
 
+A route may have a `standby`. Its work is first sent to `to`. If that's down when the work is due to
+be sent again, the work moves to the standby, and `--trace` prints `shop#0 goes to van instead`. If
+both are down, it waits for whichever is back first. It keeps its number, its shares and its place in
+the chain, and never moves again. Returns and notices don't move. Nor does work that `to` has accepted,
+even if the acknowledgment was lost, since it would then be done twice.
+
 `--limit N` stops a scenario that runs away. It's a whole number from 1 up, and 1,000,000 by default.
 It counts the unfinished jobs and the messages that are still to be accepted, over the whole network.
 Returns and notices count, and repeats and acknowledgments don't. If finishing a job or batch would
@@ -58,7 +64,8 @@ range, such as `{"min": 1, "max": 3}`, is drawn from afresh each time. Defaults 
 | | `sends` (none) | The routes that it sends along after each job or batch. |
 | | `declines` (none) | Names of orders. It works on them as usual, but then sends their shares back as *declined*, which cancels them. |
 | `sends` | `to`, `count` (1 to 1) | The recipient, and a range for the number of messages. |
-| | `max_hops` (none) | The route isn't taken once the chain has this many messages. Every loop needs one. |
+| | `standby` (none) | Another service, which takes the work that's due to be sent again while `to` is down. |
+| | `max_hops` (none) | The route isn't taken once the chain has this many messages. Every loop needs one, even a loop through a standby. |
 | `orders` | `name`, `origin`, `at` (0) | The order starts as a job at its origin, which can be any service. |
 | | `cancel_at` (never) | When its origin cancels it, or as soon after as it can, unless all its credit is back. It can't be before `at`. |
 | `crashes` (none) | `service`, `at`, `down_for` (forever) | An outage. |
@@ -74,10 +81,14 @@ so that it can ignore repeats (src/node.stet). Its queue can find an order's wai
 search (src/queue.stet). src/network.stet joins the nodes and states the rules for the whole system,
 and src/simulation.stet decides when things happen.
 
+A sender can't tell lost work from a lost acknowledgment. So before work moves, the network looks at
+what `to` has saved, and afterwards it loses any copy that's still on its way there. Real services
+would need some way to do both, such as a shared store.
+
 ## What's proved
-These hold for any number of nodes and orders, any depth, and any sequence of work, cancels,
-deliveries, losses and repeats. They assume that a node saves each step whole, and that a crash spares
-what it saved.
+These hold for any number of nodes and orders, any depth, and any sequence of work, cancels, moves,
+deliveries, losses and repeats. They assume that a node saves each step whole, that a crash spares
+what it saved, and that a move can see what the old recipient has accepted.
 
 - An order ends exactly when one whole unit has come back, and that's exactly when none of its jobs
   is waiting or under way, and none of its work or returns is still to be accepted. It then stays
@@ -103,6 +114,11 @@ what it saved.
   splitting and batching never create it, lose it or move it to another order.
 - A message is accepted the first time that it's delivered, and a return is then counted in full.
   A repeat, however late, changes nothing that any node has saved. Both are acknowledged.
+- No message is accepted by two nodes. For that, only work that hasn't been accepted and hasn't moved
+  before may move, and its old copies mustn't be delivered, which are both checked on every call.
+- A move changes who one piece of work is for, and not its number, its shares, its place in the chain,
+  the count for `--limit` or what's outstanding. The simulation's step for a move is only taken while
+  it has the old recipient down, and the sender and the standby up.
 - A message stays in its sender's outbox until its recipient has accepted it, and leaves when the
   acknowledgment is delivered. Transmitting, repeating or losing a packet changes no node.
 - The amount outstanding is exactly what the order's unfinished jobs and messages hold, and it never
@@ -127,6 +143,8 @@ library isn't ruled out, and nor is running out of memory or a run that never en
   and again at a restart. That each service is told the right orders to decline.
 - That a job which loses a share lists the rest as before, and that `batch_wait` starts over when no
   job is left.
+- That work moves just when it's due, to its own route's standby and with that service's delays, and
+  that it waits for whichever of the two is back first.
 - That a run stops only when it would pass its limit, that it does nothing more, and that until then
   its trace is the same as with a higher limit.
 - That a service does nothing while it's down, and that what waits for it doesn't pile up.
@@ -137,8 +155,8 @@ library isn't ruled out, and nor is running out of memory or a run that never en
   Python's fractions, and compares every line of the report with what it finds.
 
 A chain 100,000 splits deep takes about a second, and that grows with the square of the depth. A job
-that sends a million messages takes about 10 seconds and 900 MB. Senders don't hold back after
-losses. So with random crashes, the time for one job's messages grows with the square of their number,
-since each crash of their recipient loses all that arrive while it's down. At 2%, 32,000 take about
-9 seconds. A burst of notices or dropped returns costs the same way. Without random crashes, cancelling
-10,000 of 100,000 queued orders takes under a second.
+that sends a million messages takes about 10 seconds and 900 MB, or a little longer if they all move
+to a standby. Senders don't hold back after losses. So with random crashes, the time for one job's
+messages grows with the square of their number, since each crash of their recipient loses all that
+arrive while it's down. At 2%, 32,000 take about 9 seconds. A burst of notices or dropped returns costs
+the same way. Without random crashes, cancelling 10,000 of 100,000 queued orders takes under a second.
