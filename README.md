@@ -88,51 +88,64 @@ would need some way to do both, such as a shared store.
 ## What's proved
 These hold for any number of nodes and orders, any depth, and any sequence of work, cancels, moves,
 deliveries, losses and repeats. They assume that a node saves each step whole, that a crash spares
-what it saved, and that a move can see what the old recipient has accepted.
+what it saved, and that before work moves, the network can see whether `to` has accepted it.
 
-- An order ends exactly when one whole unit has come back, and that's exactly when none of its jobs
-  is waiting or under way, and none of its work or returns is still to be accepted. It then stays
-  ended. Only then is it complete or cancelled, and it's cancelled if any share was dropped or declined.
-- No step of the simulation, not even a crash, changes which order a scenario's entry was placed as,
-  or makes more of it outstanding. That an order is placed only once is checked on every call.
-- An order's work is all that it set off. Each piece of work that a batch sends holds some credit of
-  every order in that batch that goes on, and of no other, and joins its recipient's queue as it was
-  sent. Once every order has ended, no node has any job, and only notices may still be on their way.
-- An order in a batch goes on unless the node declines it or has heard that it's cancelled. If any
-  does, the batch sends work to each target that it's given, one hop further than its longest chain.
-  It returns all that it holds of each other order to its origin, and of every order if there are no
-  targets. That's as declined if it was, or else as dropped if there were targets. The messages that it
-  hands over for transmitting carry all of the batch's credit.
-- A node that has heard of a cancel never forgets it, and starts no batch with that order in it. For
-  that it has to drop what's due before it starts one, which is checked on every call.
-- Dropping sends back all that waits of each cancelled order, in one return. The batch that's under
-  way is untouched, and every other order keeps its shares and places.
-- An origin cancels an order at most once, and not after all its credit is back. It then saves one
-  notice for each other node, in sequence. No node hears of an order that its origin hasn't cancelled.
-- An origin adds each declined or dropped return to its sender's total for that order, once.
-- Each order's credit in jobs, in transit and returned always adds up to exactly one unit. So
-  splitting and batching never create it, lose it or move it to another order.
-- A message is accepted the first time that it's delivered, and a return is then counted in full.
-  A repeat, however late, changes nothing that any node has saved. Both are acknowledged.
-- No message is accepted by two nodes. For that, only work that hasn't been accepted and hasn't moved
-  before may move, and its old copies mustn't be delivered, which are both checked on every call.
-- A move changes who one piece of work is for, and not its number, its shares, its place in the chain,
-  the count for `--limit` or what's outstanding. The simulation's step for a move is only taken while
-  it has the old recipient down, and the sender and the standby up.
+**Credit and endings**
+- Each order's credit always adds up to exactly one unit, in jobs, in messages and back at its origin.
+  So splitting and batching never create it, lose it or move it to another order.
+- An order ends exactly when its whole unit is back. That's exactly when it has no job left, and all
+  its work and returns have been accepted. It then stays ended.
+- An order that has ended is "cancelled" if any share came back dropped or declined, and otherwise
+  "complete". Each such share is added once to the total of the service that sent it.
+- The amount outstanding is exactly what the order's unfinished jobs and messages hold, and so is the
+  amount at each place. What's outstanding never grows, even in a crash.
+- Once every order has ended, no node has a job, and only notices may still be waiting to be accepted.
+
+**Batches**
+- An order in a batch *goes on* unless the node declines it or has heard that it's cancelled.
+- If any order goes on, the batch sends all the work that its routes call for, one hop further than its
+  longest chain. Each piece holds some credit of every order that goes on, and of no other.
+- Every other share goes back whole to its origin, and so do all of them if no work is called for. It's
+  marked as declined if the node declines it, or else as dropped if work was called for.
+- Working out what the routes call for is only tested. Since `max_hops` goes by the batch's longest
+  chain, an order can skip a route because of another order, and still be "complete".
+
+**Messages**
 - A message stays in its sender's outbox until its recipient has accepted it, and leaves when the
-  acknowledgment is delivered. Transmitting, repeating or losing a packet changes no node.
-- The amount outstanding is exactly what the order's unfinished jobs and messages hold, and it never
-  grows. The amount that's found at each place is exactly what's there.
-- The count that's held to `--limit` is exactly the unfinished jobs and the messages that are still to
-  be accepted. No job or batch finishes if it would leave more than the limit, and one that's refused
-  changes no node and sends nothing. The count is never above the limit plus the orders placed, the
-  notices and the dropped returns that no finish sent.
+  acknowledgment is delivered. Sending, repeating or losing a packet changes nothing that's saved.
+- A message is accepted the first time that it's delivered. Work then joins the queue as it was sent,
+  and a return is counted in full. A repeat, however late, changes nothing that's saved. Both are
+  acknowledged.
 
-The proofs stop at the values that the report is made from, and cover the calls that return. Given a
-possible step, the code for credit, nodes and the network can only panic where it calls `panic`, or
-when a count passes 2^56. That the simulation only asks for possible steps, such as delivering a
-packet that's on the wire, is checked at run time. A panic in the rest of the program or in a
-library isn't ruled out, and nor is running out of memory or a run that never ends.
+**Cancelling**
+- An origin cancels an order at most once, and not after all its credit is back. It then saves one
+  notice for each other node. No node hears of a cancel that the origin didn't make.
+- A node that has heard of a cancel never forgets it, and starts no batch with that order in it.
+- Dropping sends back all of a cancelled order's waiting shares, in one return. The batch that's under
+  way is untouched, and every other order keeps its shares and its places in the queue.
+
+**Standbys**
+- No message is accepted by two nodes.
+- Work moves only while its recipient is down, and its sender and the standby are up.
+- A move changes only who the work is for. Its number, its shares, its place in the chain, the count for
+  `--limit` and what's outstanding all stay the same.
+
+**The limit**
+- `--limit` counts exactly the unfinished jobs and the messages that are still to be accepted.
+- No job or batch finishes if it would leave more than the limit. One that's refused changes no node
+  and sends nothing. Only new orders, notices and dropped shares can take the count past the limit.
+
+**Checked, not proved.** The rules above rely on the simulation asking only for steps that are allowed.
+That's checked on every call, and the program panics if a check fails. In particular:
+- An order is placed only once.
+- A node drops its cancelled orders before it starts a batch.
+- Work moves at most once, and only if it hasn't been accepted. Its old copies aren't delivered.
+- Only a packet that's on the wire is delivered.
+
+The proofs stop at the values that the report is made from, and don't cover the printed text. Beyond
+those checks, the code for credit, nodes and the network can only panic where it calls `panic`, or when
+a count passes 2^56. A panic in the rest of the program or in a library isn't ruled out, and nor is
+running out of memory or a run that never ends.
 
 ## What's only tested
 - That every order does end if every node comes back: retries, restarts and batch timers.
@@ -148,8 +161,8 @@ library isn't ruled out, and nor is running out of memory or a run that never en
 - That a run stops only when it would pass its limit, that it does nothing more, and that until then
   its trace is the same as with a higher limit.
 - That a service does nothing while it's down, and that what waits for it doesn't pile up.
-- Reading the scenario, and following its routes, times and chances. That includes choosing a batch's
-  targets, and giving the larger shares to the first of them.
+- Reading the scenario, and following its routes, times and chances. That includes when each service
+  is down, and giving the larger shares to a batch's first routes.
 - The printed text: which name goes with which order or service, the digits of a fraction, the tick
   of an ending, the sequence of the lines and the "(down)" marks. test/audit.py replays traces with
   Python's fractions, and compares every line of the report with what it finds.
