@@ -58,3 +58,51 @@ These follow the written rules, but could hurt a user.
 ### Slow, but only on unlikely input
 An origin with `work_ticks` 10^9 and `crash_percent` 30 has all its orders cancelled, 200 ticks apart.
 Oldest first, 100,000 take 5 s and 200,000 take 21 s. Newest first, 200,000 take 0.4 s.
+
+## 2027-01-07, at b92e824 (a second look at the same code)
+No new bug was found. The small one above is still there. That review checked the credit, so this one
+looked at when things happen, at older versions, and at other kinds of input.
+
+### What was tried
+- **Timing.** 30,000 random scenarios went through a separate model of the written rules. It checks the
+  tick of each placing, batch, cancel, retry, move and outage, the jobs in each batch, and the routes
+  taken. 28,741 agreed. In 13, a message with a delay of 0 came just after a batch had started, as the
+  rules allow. The model couldn't judge the other 1,246, nearly all for a restart in a `cancel_at`'s tick.
+- **Rule 15.** 10,000 scenarios gave the same trace, report and exit code as the build from before
+  standbys (423a3ea), and 10,000 as the one from before cancelling (6a25f2b). Most had `--until` or `--limit`.
+- **Loops.** Of 4,000 random sets of routes and standbys, just those with an endless loop were refused,
+  and each message named a real loop.
+- **Files and options.** Links, a folder, a slow pipe, closed input and output, the program's own report,
+  a byte order mark, UTF-16, odd file names, and numbers such as `1.0`, `1e2` and `-0`.
+- **Size.** A chain a million deep, traces of deep chains, 1,000 origins with 300,000 orders, 490,000
+  routes, 99% loss, and two services that take turns being down. Each took under 10 s.
+
+### For the owner to decide
+These follow the written rules, but could hurt a user. The numbers go on from those above.
+
+7. **A service that's back from an outage does work that was cancelled long before.** Here the work is
+   sent again ahead of its notice, and starts as it arrives. So an order that was cancelled at tick 10 is
+   shipped at 1001, and the report just says `a: complete at tick 1003`. Should waiting notices go first?
+
+       {"services": [{"name": "shop", "sends": [{"to": "courier"}]}, {"name": "courier"}],
+        "orders": [{"name": "a", "origin": "shop", "cancel_at": 10}],
+        "crashes": [{"service": "courier", "at": 0, "down_for": 1000}],
+        "network": {"local_delay": {"min": 1, "max": 1}}}
+
+8. **A standby gets round a decline.** `pay` declines `a`, but a short outage sends the work to `pay2`,
+   and the report is `a: complete at tick 17`. Should README.md say that a standby needs its own `declines`?
+
+       {"services": [{"name": "shop", "sends": [{"to": "pay", "standby": "pay2"}]},
+                     {"name": "pay", "declines": ["a"]}, {"name": "pay2"}],
+        "orders": [{"name": "a", "origin": "shop"}],
+        "crashes": [{"service": "pay", "at": 0, "down_for": 20}]}
+
+9. **An order that never ends doesn't show its decline.** A shop sends to `pay`, which declines the order,
+   and to a courier that's gone for good. The report has `a: cancelling, 1/2 outstanding` and the
+   courier's half, just as if the customer had cancelled after paying. Only `--trace` tells them apart.
+10. **Copies on the wire can use up memory, and `--limit` doesn't count them.** Each restart sends all
+    that's unacknowledged again, even while earlier copies are on their way. README.md doesn't give this cause.
+    - One service with `work_ticks` 0 has 20,000 orders at tick 0, with `crash_percent` 2 and a `downtime`
+      of 0. That took 22 s and 1 GB, and 10,000 took 290 MB. Without crashes, it takes 0.1 s and 23 MB.
+    - One message for a batch of 100,000 orders has a delay of 10^6, and its sender has 2,000 short outages
+      meanwhile. That took 16 GB, though such input is unlikely.
