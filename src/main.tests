@@ -718,3 +718,50 @@ test "a loop through a standby is a bad scenario without max_hops" with scenario
     }
   })
 }
+
+test "work that's sent again after an outage brings word of its cancel" with scenarios {
+  input = `
+    {
+      "services": [{"name": "shop", "sends": [{"to": "courier"}]}, {"name": "courier"}],
+      "orders": [{"name": "a", "origin": "shop", "cancel_at": 10}],
+      "crashes": [{"service": "courier", "at": 0, "down_for": 1000}],
+      "network": {"local_delay": {"min": 1, "max": 1}}
+    }
+    `
+  with_tool(() => {
+    expect run_command("", input: input)
+      == CommandResult { stdout: "a: cancelled at tick 1002\n  1 dropped by courier\n" }
+  })
+}
+
+test "work that moves brings word of one order's cancel, and its other order goes on"
+    with scenarios {
+  input = `
+    {
+      "services": [
+        {"name": "shop", "region": "eu", "sends": [{"to": "packer"}]},
+        {
+          "name": "packer", "region": "asia", "batch_size": 2, "batch_wait": 10,
+          "sends": [{"to": "courier", "standby": "van"}]
+        },
+        {"name": "courier", "region": "asia"},
+        {"name": "van", "region": "asia"}
+      ],
+      "orders": [
+        {"name": "a", "origin": "shop", "cancel_at": 30},
+        {"name": "b", "origin": "shop", "at": 2}
+      ],
+      "crashes": [{"service": "courier", "at": 0}, {"service": "van", "at": 0, "down_for": 100}],
+      "network": {"local_delay": {"min": 2, "max": 2}, "remote_delay": {"min": 10, "max": 10}}
+    }
+    `
+  expected = """
+    a: cancelled at tick 112
+      1 dropped by van
+    b: complete at tick 113
+
+    """
+  with_tool(() => {
+    expect run_command("", input: input) == CommandResult { stdout: expected }
+  })
+}
