@@ -1028,6 +1028,11 @@ type Office {
   to_notify: List<(OrderId, NodeId)> = [],
   declined: Set<OrderId> = Set(),   // the orders whose origin has accepted a declined return
   cut_short: Set<OrderId> = Set(),  // the same, for declined or dropped
+
+  // Those of a message's orders that its sender had heard were cancelled: when it last sent it, and
+  // when it sent each copy that was on the wire as this step began.
+  last_word: Map<MessageId, Set<OrderId>> = Map(),
+  word_in: Map<Ticket, Set<OrderId>> = Map(),
 }
 
 fn Office.observe(edit self, event: Event, run: Simulation) {
@@ -1047,7 +1052,10 @@ fn Office.observe(edit self, event: Event, run: Simulation) {
     }
     :finished(node, count) => @clerks[node].finish(count, run)
     :sent(message) => @send(message)
-    :accepted(node, id) => @accept(node, id)
+    :sent_again(id) | :moved(id, _) => if @unaccepted.get(id) is some(message) {
+      @last_word[id] = orders_in(message).intersection(@clerks[id.sender].heard)
+    }
+    :accepted(node, id) => @accept(node, id, run)
     :restarted(node) => {
       edit clerk = @clerks[node]
       clerk.waiting = replace(edit clerk.batch, []) + clerk.waiting
@@ -1071,10 +1079,17 @@ fn Office.send(edit self, message: Message) {
   }
 }
 
-fn Office.accept(edit self, node: NodeId, id: MessageId) {
+fn Office.accept(edit self, node: NodeId, id: MessageId, run: Simulation) {
   message = @unaccepted.swap_remove(id) else panic("a message was accepted twice")
   match message.body {
-    :work(_, _) => @clerks[node].waiting.push(orders_in(message))
+    :work(_, _) => {
+      [word] = @word_in.filter((ticket, _) => not run.network.wire.has(ticket)).values() else {
+        panic("a step takes one packet off the wire")
+      }
+
+      @clerks[node].heard.add_all(word)
+      @clerks[node].waiting.push(orders_in(message))
+    }
     :credit_return(order, _, fate) => {
       if fate is :declined { @declined.add(order) }
       if fate is not :done { @cut_short.add(order) }
@@ -1083,6 +1098,15 @@ fn Office.accept(edit self, node: NodeId, id: MessageId) {
   }
 
   @clerks[node].drop_heard()
+}
+
+fn Office.watch_wire(edit self, wire: Map<Ticket, Packet>) {
+  @word_in.retain((ticket, _) => wire.has(ticket))
+  for ticket, packet in wire {
+    if packet is :message(message) and not @word_in.has(ticket) {
+      @word_in[ticket] = @last_word.get(message.id) else Set()
+    }
+  }
 }
 
 fn Office.is_due(self, order: OrderId, run: Simulation) -> Bool {
@@ -1147,6 +1171,7 @@ fn run_beside_office(take plan: scenario.Plan, seed: Int) {
   while run.step(none) is some(events) {
     expect cancel_due is none or cancel_due == run.now()
     for event in events { office.observe(event, run) }
+    office.watch_wire(run.network.wire)
     cancel_due = if office.end_step(run) { run.now() } else { none }
   }
 
