@@ -1,12 +1,7 @@
 # Notes
 
 ## Open questions about the spec
-- **Should work move to a standby if `to` accepted it, but the acknowledgment never arrived?** The
-  ticket only keeps back work that was acknowledged. But moving this would have it done twice, and
-  its credit returned twice, against rules 1 to 3. So it stays with `to`, even if that never comes back.
-- **May a sender rely on what a service that's down has saved?** It can't tell lost work from a lost
-  acknowledgment by itself. Here the simulated network looks that up, and then keeps late copies of
-  moved work from `to`. Real services would need something that does both, such as a shared store.
+None.
 
 ## Rules that must always hold
 1. An order is complete only when exactly one whole unit has come back, so it's never called
@@ -29,7 +24,10 @@
 12. Cancelling or declining one order never takes credit or work from another, even in the same batch.
 13. No order is cancelled twice, or once all its credit is back.
 14. Work moves to a standby only while its route's `to` is down.
-15. A scenario with no `standby` prints what it did before there were standbys, for every seed.
+15. A valid scenario with no cancels or declines goes on printing what it does, for every seed, if it
+    has no `max_hops` or no `batch_size` above 1.
+16. No service starts an order's work from a copy that was sent after its sender had heard of that
+    order's cancel.
 
 ## Other rules
 - Shares are exact, and needn't be equal. Credit is divided by halving, so three messages get 1/2,
@@ -47,6 +45,7 @@
 - Accepting a message, and the cancelling and dropping that follow from it, are saved as one step. So
   are the cancelling and dropping at a restart. `crash_percent` applies to each such step that sends
   a packet.
+- A packet that the network repeats has the same word of cancels as the copy that it repeats.
 - If a crash cuts a batch short, a cancelled order's share is dropped even where it would have been
   declined. Until the restart, it's reported as held there.
 - In a cancelled order's report, a service's declined and dropped totals are next to each other.

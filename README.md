@@ -34,6 +34,11 @@ the work stopped:
 
 If nothing was dropped or declined, the cancel came too late, and the order is "complete".
 
+A copy of work that's sent again, or moved to a standby, brings word of those of its orders that its
+sender has by then heard are cancelled. A service that accepts it hears as from a notice, and drops
+those shares before it can start on them. An ignored repeat tells it nothing. A copy that was sent
+before its sender heard may still be worked on.
+
 A route may have a `standby`. Its work is first sent to `to`. If that's down when the work is due to
 be sent again, the work moves to the standby, and `--trace` prints `shop#0 goes to van instead`. If
 both are down, it waits for whichever is back first. It keeps its number, its shares and its place in
@@ -120,6 +125,8 @@ what it saved, and that before work moves, the network can see whether `to` has 
 **Cancelling**
 - An origin cancels an order at most once, and not after all its credit is back. It then saves one
   notice for each other node. No node hears of a cancel that the origin didn't make.
+- Each copy of work has word of just those of its orders that its sender had heard were cancelled when
+  it sent that copy. A node that accepts the copy has then heard of them too.
 - A node that has heard of a cancel never forgets it, and starts no batch with that order in it.
 - Dropping sends back all of a cancelled order's waiting shares, in one return. The batch that's under
   way is untouched, and every other order keeps its shares and its places in the queue.

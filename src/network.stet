@@ -10,7 +10,8 @@ part proofs/network
 
 must only panic explicitly
 
-pub type Packet = message(Message) | acknowledgment(MessageId)
+// Each copy of a message has its own word of cancelled orders, as of when it set out.
+pub type Packet = message(Message, word: List<OrderId>) | acknowledgment(MessageId)
 
 // Names one copy of a packet on the wire.
 pub type Ticket = Size
@@ -67,7 +68,7 @@ pub type Network {
   }
   claim every _, packet in @wire {
     match packet {
-      :message(message) => @is_genuine(message) or @is_withdrawn(message)
+      :message(message, _) => @is_genuine(message) or @is_withdrawn(message)
       :acknowledgment(id) => @was_sent(id) and not @in_transit.has(id)
     }
   }
@@ -78,6 +79,11 @@ pub type Network {
   }
   claim every _, message in @in_transit {
     if message.body is :notice(_, order) { @is_cancelled(order) }
+  }
+  claim every _, packet in @wire {
+    if packet is :message(_, word) {
+      every order in word { @is_cancelled(order) }
+    }
   }
 
   claim every ticket, _ in @wire { ticket < @next_ticket }
@@ -415,9 +421,15 @@ pub fn Network.is_withdrawn(self, message: Message) -> Bool {
 pub fn Network.transmit(edit self, id: MessageId) -> Ticket {
   require id.sender < @nodes.size, @nodes[id.sender].outbox.has(id.number)
   claim identical(@nodes, old @nodes) and adds_only(old @wire, @wire, result)
-  claim @wire[result] is :message(sent) and identical(sent, @nodes[id.sender].outbox[id.number])
+  claim @wire[result] is :message(sent, _) and identical(sent, @nodes[id.sender].outbox[id.number])
 
-  put(edit @wire, edit @next_ticket, :message(@nodes[id.sender].outbox[id.number]))
+  // Work never sets out for an order that its sender knows is cancelled, without word of that.
+  claim @wire[result] is :message(sent, word) and every order: OrderId {
+    word.has(order) == (sent.body.work_grains(order) > 0 and @nodes[id.sender].cancelled.has(order))
+  }
+
+  message = @nodes[id.sender].outbox[id.number]
+  put(edit @wire, edit @next_ticket, :message(message, @nodes[id.sender].word_for(message)))
 }
 
 // The wire has one new packet, and keeps all that it had.
@@ -460,20 +472,20 @@ pub type Delivery =
 // Hands a packet to the node that it's for. That node answers a message with an acknowledgment.
 pub fn Network.deliver(edit self, ticket: Ticket) -> Delivery {
   require @wire.has(ticket)
-  require not (@wire[ticket] is :message(message) and @is_withdrawn(message))
+  require not (@wire[ticket] is :message(message, _) and @is_withdrawn(message))
   claim not @wire.has(ticket) and @load <= old @load
 
   // A message is accepted the first time that it arrives, and after that it changes no node.
-  claim if (old @wire)[ticket] is :message(message) {
+  claim if (old @wire)[ticket] is :message(message, word) {
     if (old self).has_accepted(message) {
       result is :ignored_repeat(_) and identical(@nodes, old @nodes)
     } else {
-      result is :accepted(_) and takes_in(old self, self, message)
+      result is :accepted(_) and takes_in(old self, self, message, word)
     }
   }
 
   // Even a repeat is acknowledged, or its sender might never stop.
-  claim if (old @wire)[ticket] is :message(message) {
+  claim if (old @wire)[ticket] is :message(message, _) {
     result is :accepted(reply) | :ignored_repeat(reply)
       and @wire.get(reply) is some(:acknowledgment(id))
       and id == message.id
@@ -493,8 +505,8 @@ pub fn Network.deliver(edit self, ticket: Ticket) -> Delivery {
   }
 
   match packet {
-    :message(message) => {
-      is_new = @nodes[message.recipient()].receive(message)
+    :message(message, word) => {
+      is_new = @nodes[message.recipient()].receive(message, word)
       @in_transit = proof_only(@in_transit.without(message.id))
       if is_new and message.body is not :work(_, _) { @load -= 1 }
       reply = put(edit @wire, edit @next_ticket, :acknowledgment(message.id))
@@ -512,12 +524,12 @@ pub fn Network.deliver(edit self, ticket: Ticket) -> Delivery {
 }
 
 // Work joins its recipient's queue, and a return is counted in full, for its own order alone.
-spec fn takes_in(before: Network, after: Network, message: Message) -> Bool {
+spec fn takes_in(before: Network, after: Network, message: Message, word: [OrderId]) -> Bool {
   at = message.recipient()
   after.has_accepted(message)
     and differs_only_at(before, after, at)
     and identical(after.nodes[at].outbox, before.nodes[at].outbox)
-    and has_noted(before.nodes[at], after.nodes[at], message)
+    and has_noted(before.nodes[at], after.nodes[at], message, word)
     and match message.body {
       :work(_, job) => identical(
         after.nodes[at].jobs.slots.items(),

@@ -72,6 +72,20 @@ test "work can't move once it's accepted, even with no acknowledgment, and no ot
   expect not network.can_move(network.do_batch(1, 1, [])[0].id)
 }
 
+test "a service only hears the word in the copy that it accepts" {
+  var network = Network(2)
+  orders = List.filled_by(3, _ => network.place_order(0))
+  work = network.do_batch(0, 2, [1])[0].id
+  before = network.transmit(work)
+  for order in orders[1..] { expect network.cancel(order) is not none }
+  after = network.repeat(network.transmit(work))
+
+  is_overtaken = each(false, true)
+  expect network.deliver(if is_overtaken { after } else { before }) is :accepted(_)
+  expect network.deliver(if is_overtaken { before } else { after }) is :ignored_repeat(_)
+  expect orders.map(order => network.nodes[1].cancelled.has(order)) == [false, is_overtaken, false]
+}
+
 type Three = Int where 0 <= it <= 2
 
 type Move =
@@ -89,7 +103,7 @@ fn pick(keys: [Size], choice: u8) -> Size? {
 }
 
 fn Network.land(edit self, ticket: Ticket) {
-  if @wire[ticket] is :message(message) and @is_withdrawn(message) { return @lose(ticket) }
+  if @wire[ticket] is :message(message, _) and @is_withdrawn(message) { return @lose(ticket) }
   _ = @deliver(ticket)
 }
 

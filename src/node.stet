@@ -119,8 +119,21 @@ fn Node.enqueue(edit self, take job: Job) {
   @jobs.push(job)
 }
 
-// Takes in a message, and returns false if it's a repeat. Either way, it should be acknowledged.
-pub fn Node.receive(edit self, message: Message) -> Bool {
+// The word that goes with a copy of this message: those of its work's orders that this node has
+// heard are cancelled.
+pub fn Node.word_for(self, message: Message) -> List<OrderId> {
+  claim every order: OrderId {
+    result.has(order) == (message.body.work_grains(order) > 0 and @cancelled.has(order))
+  }
+
+  :work(_, job) = message.body else return []
+  if @cancelled.is_empty() { return [] }
+  job.shares.by_order.keys().filter(order => @cancelled.has(order))
+}
+
+// Takes in a message, and the word of cancelled orders that came with it. Returns false if it's a
+// repeat. Either way, it should be acknowledged.
+pub fn Node.receive(edit self, message: Message, word: [OrderId] = []) -> Bool {
   require message.recipient() == @id
   claim result == not (old @accepted).has(message.id)
   claim every id: MessageId {
@@ -146,7 +159,7 @@ pub fn Node.receive(edit self, message: Message) -> Bool {
   }
 
   claim @jobs.size == old @jobs.size + if result and message.body is :work(_, _) { 1 } else { 0 }
-  claim if result { has_noted(old self, self, message) }
+  claim if result { has_noted(old self, self, message, word) }
 
   claim identical(self, Node {
     ..old self,
@@ -160,9 +173,10 @@ pub fn Node.receive(edit self, message: Message) -> Bool {
 
   if @accepted.has(message.id) { return false }
   @accepted.add(message.id)
+  @hear(word)
   match message.body {
     :work(_, job) => @enqueue(job)
-    :notice(_, order) => @hear(order)
+    :notice(_, order) => @hear([order])
     :credit_return(order, amount, fate) => {
       @returned.add(order, amount)
       if fate != :done {
@@ -174,12 +188,14 @@ pub fn Node.receive(edit self, message: Message) -> Bool {
   true
 }
 
-// The node has heard a notice, or added a share that was declined or dropped to its sender's total.
-// Nothing else has changed what it has heard, or any total.
-pub spec fn has_noted(before: Node, after: Node, message: Message) -> Bool {
+// The node has heard the word and any notice, and added a share that was declined or dropped to its
+// sender's total. Nothing else has changed what it has heard, or any total.
+pub spec fn has_noted(before: Node, after: Node, message: Message, word: [OrderId]) -> Bool {
   (every order: OrderId {
     after.cancelled.has(order)
-      == (before.cancelled.has(order) or message.body is :notice(_, named) and named == order)
+      == (before.cancelled.has(order)
+        or word.has(order)
+        or message.body is :notice(_, named) and named == order)
   })
     and if message.body is :credit_return(order, amount, fate) and fate != :done {
       adds_stop(before.stops, after.stops, order, Stop { node: message.id.sender, fate }, amount)
@@ -301,7 +317,7 @@ pub fn Node.cancel(edit self, order: OrderId, node_count: Size) -> List<Message>
   })
 
   if @cancelled.has(order) or @is_complete(order) { return none }
-  @hear(order)
+  @hear([order])
 
   var notices = List<Body>()
   for to in 0..node_count {
@@ -325,9 +341,9 @@ spec fn is_notice(body: Body, at: Int, order: OrderId) -> Bool {
     and to == if at < order.origin { at } else { at + 1 }
 }
 
-fn Node.hear(edit self, order: OrderId) {
-  @cancelled.add(order)
-  @to_drop.add(order)
+fn Node.hear(edit self, orders: [OrderId]) {
+  @cancelled.extend(orders)
+  @to_drop.extend(orders)
 }
 
 // Takes the cancelled orders out of the waiting jobs, and returns each one's share in one message.

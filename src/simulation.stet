@@ -443,9 +443,9 @@ fn Simulation.lose(edit self, ticket: Ticket) {
 
 fn Simulation.arrive(edit self, ticket: Ticket) {
   match copy @network.wire[ticket] {
-    :message(message) if @is_down(message.recipient()) => @lose(ticket)
-    :message(message) if @network.is_withdrawn(message) => @lose(ticket)
-    :message(message) => @receive(ticket, message)
+    :message(message, _) if @is_down(message.recipient()) => @lose(ticket)
+    :message(message, _) if @network.is_withdrawn(message) => @lose(ticket)
+    :message(message, _) => @receive(ticket, message)
     :acknowledgment(id) if @is_down(id.sender) => @lose(ticket)
     :acknowledgment(_) => _ = @network.deliver(ticket)
   }

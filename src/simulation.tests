@@ -366,7 +366,7 @@ test "packets are lost and repeated about as often as the scenario says" {
 
   // Each of 2,000 messages is sent until one copy has got through and been acknowledged.
   var simulation = start(with_faults(json, `"loss_percent": 50`))
-  expect 3700 < simulation.count_events(event => event is :lost(:message(_))) < 4300
+  expect 3700 < simulation.count_events(event => event is :lost(:message(_, _))) < 4300
 
   simulation = start(with_faults(json, `"repeat_percent": 25`))
   expect 430 < simulation.count_events(event => event is :ignored_repeat(_, _)) < 570
@@ -1103,7 +1103,7 @@ fn Office.accept(edit self, node: NodeId, id: MessageId, run: Simulation) {
 fn Office.watch_wire(edit self, wire: Map<Ticket, Packet>) {
   @word_in.retain((ticket, _) => wire.has(ticket))
   for ticket, packet in wire {
-    if packet is :message(message) and not @word_in.has(ticket) {
+    if packet is :message(message, _) and not @word_in.has(ticket) {
       @word_in[ticket] = @last_word.get(message.id) else Set()
     }
   }

@@ -16,7 +16,7 @@ fn describe(run: Simulation, event: Event) -> Text {
     }
     :sent_again(id) => "{label(run, id)} is sent again"
     :moved(id, standby) => "{label(run, id)} goes to {names.name_of(standby)} instead"
-    :lost(:message(message)) => "{label(run, message.id)} is lost"
+    :lost(:message(message, _)) => "{label(run, message.id)} is lost"
     :lost(:acknowledgment(id)) => "the acknowledgment of {label(run, id)} is lost"
     :accepted(node, id) => "{names.name_of(node)} accepts {label(run, id)}"
     :ignored_repeat(node, id) => "{names.name_of(node)} ignores a repeat of {label(run, id)}"

@@ -42,6 +42,9 @@ class Ledger:
         self.unsent = Counter()  # what that batch has yet to pass on
         self.services = {service["name"]: service for service in scenario["services"]}
         self.heard_at = defaultdict(dict)  # when each service heard of each cancelled order
+        self.notified = set()  # each service and order for which a notice was accepted
+        self.word = {}  # the cancelled orders that each message's latest copy has word of
+        self.may_hear = set()  # each service and order that the last copy accepted may have told of
         self.stops = defaultdict(Counter)  # for each order, what each service declined or dropped
 
     def read(self, line):
@@ -52,6 +55,7 @@ class Ledger:
         ]
         if handle is not Ledger.send:
             assert not any(self.unsent.values()), f"credit was created or lost before: {line}"
+            self.may_hear = set()
         handle(self, *found.groups())
 
     def start(self, service, order):
@@ -100,6 +104,8 @@ class Ledger:
         else:
             [(order, amount)] = shares.items()
             assert self.origins[order] == recipient
+            if (sender, order) in self.may_hear:
+                self.heard_at[sender].setdefault(order, self.now)
             assert fate != "dropped" or order in self.heard_at[sender]
             if fate == "dropped" and not self.unsent[order]:
                 return self.drop_waiting(sender, order, amount)
@@ -112,10 +118,13 @@ class Ledger:
         self.accepted.add(label)
         if message.is_work:
             self.queues[service].append(dict(message.shares))
+            # The trace doesn't say which copy this was. If it had word, a drop comes next.
+            self.may_hear = {(service, order) for order in self.word.get(label, [])}
             return
         if message.notice:
-            assert message.notice not in self.heard_at[service]
-            self.heard_at[service][message.notice] = self.now
+            assert (service, message.notice) not in self.notified
+            self.notified.add((service, message.notice))
+            self.heard_at[service].setdefault(message.notice, self.now)
         for order, amount in message.shares.items():
             self.returned[order] += amount
             if message.fate:
@@ -132,7 +141,8 @@ class Ledger:
         self.announced.add(order)
 
     def send_again(self, label):
-        assert label in self.messages
+        message = self.messages[label]
+        self.word[label] = message.shares.keys() & self.heard_at[message.sender].keys()
 
     def move(self, label, standby):
         message = self.messages[label]
@@ -142,6 +152,7 @@ class Ledger:
         assert (message.recipient, standby) in [(way["to"], way.get("standby")) for way in routes]
         self.messages[label] = message._replace(recipient=standby)
         self.moved.add(label)
+        self.send_again(label)
 
     def lose(self, label):
         assert label in self.messages
