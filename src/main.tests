@@ -765,3 +765,83 @@ test "work that moves brings word of one order's cancel, and its other order goe
     expect run_command("", input: input) == CommandResult { stdout: expected }
   })
 }
+
+test "an order doesn't skip a route because of another order in its batch" with scenarios {
+  input = `
+    {
+      "services": [
+        {"name": "shop", "sends": [{"to": "packer"}]},
+        {"name": "packer", "batch_size": 2, "sends": [{"to": "courier", "max_hops": 1}]},
+        {"name": "courier"}
+      ],
+      "orders": [{"name": "old", "origin": "shop"}, {"name": "new", "origin": "packer", "at": 2}],
+      "network": {"local_delay": {"min": 1, "max": 1}}
+    }
+    `
+  with_tool(() => {
+    expect run_command("", input: input)
+      == CommandResult { stdout: "old: complete at tick 4\nnew: complete at tick 6\n" }
+  })
+}
+
+test "each order's share is halved among its own messages, and its hops stay its own"
+    with scenarios {
+  input = `
+    {
+      "services": [
+        {"name": "shop", "sends": [{"to": "packer"}]},
+        {
+          "name": "packer", "batch_size": 2,
+          "sends": [{"to": "courier", "count": {"min": 2, "max": 2}, "max_hops": 1}, {"to": "mail"}]
+        },
+        {"name": "courier"},
+        {"name": "mail", "sends": [{"to": "archive", "max_hops": 2}]},
+        {"name": "archive"}
+      ],
+      "orders": [{"name": "old", "origin": "shop"}, {"name": "new", "origin": "packer", "at": 2}],
+      "crashes": [{"service": "courier", "at": 0}, {"service": "archive", "at": 0}],
+      "network": {"local_delay": {"min": 1, "max": 1}}
+    }
+    `
+  expected = """
+    old: complete at tick 6
+    new: 1 outstanding
+      3/4 going from packer to courier (down)
+      1/4 going from mail to archive (down)
+
+    """
+  with_tool(() => {
+    expect run_command("", input: input) == CommandResult { stdout: expected }
+  })
+}
+
+test "a cancelled order is only dropped if its own routes call for work" with scenarios {
+  input = `
+    {
+      "services": [
+        {"name": "shop", "sends": [{"to": "packer"}]},
+        {
+          "name": "packer", "batch_size": 3, "batch_wait": 5, "work_ticks": 10,
+          "sends": [{"to": "courier", "max_hops": 1}]
+        },
+        {"name": "courier"}
+      ],
+      "orders": [
+        {"name": "kept", "origin": "shop"},
+        {"name": "old", "origin": "shop", "at": 1, "cancel_at": 5},
+        {"name": "new", "origin": "packer", "at": 3, "cancel_at": 8}
+      ],
+      "network": {"local_delay": {"min": 1, "max": 1}}
+    }
+    `
+  expected = """
+    kept: complete at tick 14
+    old: complete at tick 14
+    new: cancelled at tick 14
+      1 dropped by packer
+
+    """
+  with_tool(() => {
+    expect run_command("", input: input) == CommandResult { stdout: expected }
+  })
+}
