@@ -954,22 +954,26 @@ fn Regrets.added_to(self, take plan: scenario.Plan, spread: Size) -> scenario.Pl
   plan
 }
 
-// A model of one service, written from the rules for cancelling. It has orders but no credit.
+// The orders in a job, each with the number of messages in its own chain.
+type Chains = Map<OrderId, Int>
+
+// A model of one service, written from the rules for cancelling and for routes. It has orders but
+// no credit.
 type Clerk {
   service: scenario.Service,
-  waiting: List<Set<OrderId>> = [],
-  batch: List<Set<OrderId>> = [],
+  waiting: List<Chains> = [],
+  batch: List<Chains> = [],
   since: Tick? = none,  // when the batch started, or else the wait for it
   heard: Set<OrderId> = Set(),
   to_return: Map<OrderId, Fate> = Map(),  // what it has to send back before this step is over
-  going_on: Set<OrderId> = Set(),         // the orders that its last batch sends work for
-  work_due: Int = 0,                      // how much of that work it has yet to send
+  work_due: List<(NodeId, Chains)> = [],  // the work that its last batch has yet to send
 }
 
 fn Clerk.drop_heard(edit self) {
   for edit job in @waiting {
-    for order in job.intersection(@heard) { @to_return[order] = :dropped }
-    job.remove_all(@heard)
+    for order in @heard {
+      if job.swap_remove(order) is not none { @to_return[order] = :dropped }
+    }
   }
 
   @waiting.retain(job => not job.is_empty())
@@ -977,24 +981,29 @@ fn Clerk.drop_heard(edit self) {
 
 fn Clerk.finish(edit self, count: Size, run: Simulation) {
   expect count == @batch.size and @since == run.now() - @service.work_ticks
-  expect @work_due == 0
-  @going_on = Set()
-  calls_for_work = not @service.sends.is_empty()
+  expect @work_due.is_empty()
+  var longest = Chains()
   for job in replace(edit @batch, []) {
-    for order in job {
-      if @service.declines.any(name => name == run.order_names[order]) {
-        @to_return[order] = :declined
-      } else if not calls_for_work {
-        @to_return[order] = :done
-      } else if @heard.has(order) {
-        @to_return[order] = :dropped
-      } else {
-        @going_on.add(order)
-        @work_due = @service.sends.size
+    for order, hops in job { longest[order] = max(hops, longest.get(order) else 0) }
+  }
+
+  @work_due = @service.sends.map(route => (run.scenario.node_of(route.to), Chains()))
+  for order, hops in longest {
+    is_open = @service.sends.map(route => not (route.max_hops is some(limit) and hops >= limit))
+    if @service.declines.any(name => name == run.order_names[order]) {
+      @to_return[order] = :declined
+    } else if not is_open.has(true) {
+      @to_return[order] = :done
+    } else if @heard.has(order) {
+      @to_return[order] = :dropped
+    } else {
+      for at, edit work in @work_due {
+        if is_open[at] { work.1[order] = hops + 1 }
       }
     }
   }
 
+  @work_due.retain(((_, job)) => not job.is_empty())
   @since = none
 }
 
@@ -1025,6 +1034,7 @@ fn Clerk.end_step(edit self, batch_size: Size, now: Tick) {
 type Office {
   clerks: List<Clerk>,
   unaccepted: Map<MessageId, Message> = Map(),
+  jobs: Map<MessageId, Chains> = Map(),  // what each piece of work should hold
   to_notify: List<(OrderId, NodeId)> = [],
   declined: Set<OrderId> = Set(),   // the orders whose origin has accepted a declined return
   cut_short: Set<OrderId> = Set(),  // the same, for declined or dropped
@@ -1040,7 +1050,7 @@ fn Office.observe(edit self, event: Event, run: Simulation) {
     :placed(order) => {
       // One step may place several orders that waited for their origin.
       @clerks[order.origin].start_if_full(run.now())
-      @clerks[order.origin].waiting.push(Set.of([order]))
+      @clerks[order.origin].waiting.push(Map.of_pairs([(order, 0)]))
     }
     :cancelled(order) => {
       expect @is_busy_with(order) and @is_due(order, run)
@@ -1070,9 +1080,10 @@ fn Office.send(edit self, message: Message) {
   @unaccepted[message.id] = message
   edit clerk = @clerks[message.id.sender]
   match message.body {
-    :work(_, _) => {
-      expect orders_in(message) == clerk.going_on
-      clerk.work_due -= 1
+    :work(to, _) => {
+      (due_to, job) = clerk.work_due.remove(0)
+      expect to == due_to and orders_in(message) == Set.of(job.keys())
+      @jobs[message.id] = job
     }
     :credit_return(order, _, fate) => expect clerk.to_return.swap_remove(order) == fate
     :notice(to, order) => expect @to_notify.remove(0) == (order, to)
@@ -1088,7 +1099,7 @@ fn Office.accept(edit self, node: NodeId, id: MessageId, run: Simulation) {
       }
 
       @clerks[node].heard.add_all(word)
-      @clerks[node].waiting.push(orders_in(message))
+      @clerks[node].waiting.push(@jobs[id])
     }
     :credit_return(order, _, fate) => {
       if fate is :declined { @declined.add(order) }
@@ -1123,7 +1134,7 @@ fn Office.is_busy_with(self, order: OrderId) -> Bool {
 // Returns true if an origin that's up still has an order to cancel in this tick.
 fn Office.end_step(edit self, run: Simulation) -> Bool {
   for node, edit clerk in @clerks {
-    expect clerk.to_return.is_empty() and clerk.work_due == 0
+    expect clerk.to_return.is_empty() and clerk.work_due.is_empty()
     if not run.is_down(node) {
       clerk.end_step(run.network.nodes[node].jobs.batch_size, run.now())
     }
@@ -1154,16 +1165,24 @@ fn Office.end_step(edit self, run: Simulation) -> Bool {
   has_cancel_due
 }
 
+type HopLimit = Int where 0 <= it <= 3
+
+// The max_hops of each service's routes.
+type HopLimits = [[HopLimit?; 2]; 3]
+
 // Runs a plan to its end beside the models. So that they know what a batch calls for, each route
-// sends one message, and leads to a later service.
-fn run_beside_office(take plan: scenario.Plan, seed: Int) {
+// sends one message. A route with no max_hops has to lead to a later service.
+fn run_beside_office(take plan: scenario.Plan, seed: Int, max_hops: HopLimits = [[none; 2]; 3]) {
   for id, edit service in plan.services {
-    service.sends.retain(route => route.to > "s{id}")
-    for edit route in service.sends {
+    for at, edit route in service.sends {
       route.count = Range { min: 1, max: 1 }
-      route.max_hops = none
-      if route.standby is some(name) and name <= "s{id}" { route.standby = none }
+      route.max_hops = max_hops[id][at].map(limit => Size(limit))
+      if route.max_hops is none and route.standby is some(name) and name <= "s{id}" {
+        route.standby = none
+      }
     }
+
+    service.sends.retain(route => route.max_hops is not none or route.to > "s{id}")
   }
 
   var office = Office { clerks: plan.services.map(service => Clerk { service }) }
@@ -1189,6 +1208,15 @@ test "services cancel, drop and decline just as their models do" (
 
 test "they also do when much happens within each tick" (rush: Rush, regrets: Regrets, seed: Int) {
   run_beside_office(regrets.added_to(rush.plan(), spread: 7), seed)
+}
+
+test "each order takes the routes that its own chains allow, whatever it's batched with" (
+  rush: Rush,
+  regrets: Regrets,
+  max_hops: HopLimits,
+  seed: Int,
+) {
+  run_beside_office(regrets.added_to(rush.plan(), spread: 15), seed, max_hops)
 }
 
 test "a cancel and a crash at any ticks end the cancelled order, and only delay the others" {
