@@ -7,21 +7,26 @@ must only panic explicitly
 // Each node numbers the messages that it sends. A repeat has the same id as the original.
 pub data MessageId { sender: NodeId, number: Size }
 
-// Work to do for one or more orders. `hops` counts the messages in the chain that led to it.
-pub type Job { pub readonly shares: Shares, pub readonly hops: Size }
+// Work to do for one or more orders.
+pub type Job { pub readonly shares: Shares }
   // No origin would wait for a job that held no credit.
   claim not @shares.by_order.is_empty()
 
-pub fn Job.new(take shares: Shares, hops: Size) -> Job {
+pub fn Job.new(take shares: Shares) -> Job {
   proved require any order: OrderId { shares.grains(order) > 0 }
-  claim identical(result.shares, shares) and result.hops == hops
+  claim identical(result.shares, shares)
 
-  Job { shares, hops }
+  Job { shares }
 }
 
 // What's left of this job without one order's share, if anything is.
 pub fn Job.without(take self, order: OrderId) -> Job? {
-  claim if result is some(rest) { rest.hops == old @hops }
+  claim if result is some(rest) {
+    every other: OrderId {
+      other == order or rest.shares.hops(other) == (old @shares).hops(other)
+    }
+  }
+
   claim every other: OrderId {
     (if result is some(rest) { rest.shares.grains(other) } else { 0 })
       == if other == order { 0 } else { (old @shares).grains(other) }
@@ -29,7 +34,7 @@ pub fn Job.without(take self, order: OrderId) -> Job? {
 
   var shares = take @shares
   shares.remove(order)
-  if shares.by_order.is_empty() { none } else { Job { shares, hops: @hops } }
+  if shares.by_order.is_empty() { none } else { Job { shares } }
 }
 
 // One of the orders that this job is for.

@@ -2,7 +2,7 @@
 // which is saved whole before anything is sent. So a crash may lose packets, but not half a step.
 import ./credit { Credit, unit }
 import ./message { Body, Fate, Job, Message, MessageId }
-import ./queue { Queue, grains_in, is_longest_chain, jobs_hold_credit, total_grains }
+import ./queue { Queue, grains_in, hops_in, jobs_hold_credit, longest_chain, total_grains }
 import ./shares { NodeId, OrderId, Shares }
 
 part proofs/node
@@ -97,7 +97,7 @@ pub fn Node.place_order(edit self) -> OrderId {
 
   order = OrderId { origin: @id, number: @order_count }
   @order_count += 1
-  @enqueue(Job(Shares.whole(order), 0))
+  @enqueue(Job(Shares.whole(order)))
   order
 }
 
@@ -276,11 +276,10 @@ pub fn Node.finish(edit self, targets: [NodeId], declined: Set<OrderId> = Set())
   claim has_posted(old self, self, result)
   claim identical(self, Node { ..old self, jobs: @jobs, outbox: @outbox, sent_count: @sent_count })
 
-  hops = Size.of(@jobs.batch_hops() + 1) else panic("no run has a chain of 2^56 messages")
   stopped = @stopped_orders(declined)
   can_go_on = @can_go_on(declined)
   var batch = @jobs.take_batch()
-  proof one_share_each(batch, (old @jobs).batch_orders())
+  proof one_share_each(batch, Set.of((old @jobs).batch_orders().keys()))
   bodies = if targets.is_empty() {
     returns_of(batch, declined, otherwise: :done)
   } else if not can_go_on {
@@ -288,7 +287,7 @@ pub fn Node.finish(edit self, targets: [NodeId], declined: Set<OrderId> = Set())
   } else {
     stopped_shares = batch.split_off(stopped)
     proof one_share_each(stopped_shares, stopped)
-    follow_ups(batch, hops, targets) + returns_of(stopped_shares, declined, otherwise: :dropped)
+    follow_ups(batch, targets) + returns_of(stopped_shares, declined, otherwise: :dropped)
   }
 
   @post(bodies)
@@ -427,7 +426,9 @@ pub spec fn only_loses(before: Queue, after: Queue, orders: Set<OrderId>) -> Boo
     and identical(after.batch(), before.batch())
     and every at in after.batch_end..after.slots.size {
       every order: OrderId {
-        orders.has(order) or grains_in(after.slots[at], order) == grains_in(before.slots[at], order)
+        orders.has(order)
+          or grains_in(after.slots[at], order) == grains_in(before.slots[at], order)
+            and hops_in(after.slots[at], order) == hops_in(before.slots[at], order)
       }
     }
 }
@@ -499,7 +500,7 @@ fn Node.stopped_orders(self, declined: Set<OrderId>) -> Set<OrderId> {
   }
 
   if declined.is_empty() and @cancelled.is_empty() { return Set() }
-  @jobs.batch_orders().filter(order => declined.has(order) or @cancelled.has(order))
+  Set.of(@jobs.batch_orders().keys()).filter(order => declined.has(order) or @cancelled.has(order))
 }
 
 pub spec fn Node.goes_on(self, order: OrderId, declined: Set<OrderId>) -> Bool {
@@ -513,7 +514,7 @@ pub fn Node.can_go_on(self, declined: Set<OrderId>) -> Bool {
 
   proof jobs_hold_credit(@jobs.batch())
   stopped = @stopped_orders(declined)
-  stopped.is_empty() or not stopped.has_all(@jobs.batch_orders())
+  stopped.is_empty() or @jobs.batch_orders().any((order, _) => not stopped.has(order))
 }
 
 // How many messages finishing the batch would send: its work, and a return for each other order.
@@ -539,9 +540,11 @@ pub spec fn Node.may_send(
 ) -> Bool {
   batch = @jobs.batch()
   match body {
-    :work(to, job) => targets.get(at) == to
-      and is_longest_chain(job.hops - 1, batch)
-      and every order: OrderId { (job.shares.grains(order) > 0) == @goes_on(order, declined) }
+    :work(to, job) => targets.get(at) == to and every order: OrderId {
+      (job.shares.grains(order) > 0) == @goes_on(order, declined)
+        and (job.shares.grains(order) == 0
+          or job.shares.hops(order) == longest_chain(batch, order) + 1)
+    }
     :credit_return(order, amount, fate) => amount.grains() == total_grains(batch, order)
       and amount.grains() > 0
       and match fate {
@@ -553,15 +556,15 @@ pub spec fn Node.may_send(
   }
 }
 
-fn follow_ups(batch: Shares, hops: Size, targets: [NodeId]) -> List<Body> {
+fn follow_ups(batch: Shares, targets: [NodeId]) -> List<Body> {
   require targets.size >= 1
   proved require any order: OrderId { batch.grains(order) > 0 }
   claim result.size == targets.size
   claim every at, body in result {
-    body is :work(to, job)
-      and to == targets[at]
-      and job.hops == hops
-      and every order: OrderId { (job.shares.grains(order) > 0) == (batch.grains(order) > 0) }
+    body is :work(to, job) and to == targets[at] and every order: OrderId {
+      (job.shares.grains(order) > 0) == (batch.grains(order) > 0)
+        and (job.shares.grains(order) == 0 or job.shares.hops(order) == batch.hops(order) + 1)
+    }
   }
 
   claim every order: OrderId {
@@ -575,7 +578,7 @@ fn follow_ups(batch: Shares, hops: Size, targets: [NodeId]) -> List<Body> {
       bodies.sum(body => body.grains(order)) == parts[..at].sum(part => part.grains(order))
     }
 
-    bodies.push(:work(targets[at], Job(shares, hops)))
+    bodies.push(:work(targets[at], Job(shares)))
   }
 
   bodies
@@ -597,7 +600,7 @@ fn returns_of(batch: Shares, declined: Set<OrderId>, otherwise: Fate) -> List<Bo
   var bodies = List<Body>()
   for order, share in batch.by_order {
     bodies.push(
-      :credit_return(order, share, if declined.has(order) { :declined } else { otherwise })
+      :credit_return(order, share.amount, if declined.has(order) { :declined } else { otherwise })
     )
   }
 

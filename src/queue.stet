@@ -66,12 +66,18 @@ pub spec fn total_grains(slots: [Slot], order: OrderId) -> Int {
   slots.sum(slot => grains_in(slot, order))
 }
 
-pub spec fn hops_in(slot: Slot) -> Int {
-  if slot is some(job) { job.hops } else { 0 }
+pub spec fn hops_in(slot: Slot, order: OrderId) -> Int {
+  if slot is some(job) { job.shares.hops(order) } else { 0 }
 }
 
-pub spec fn is_longest_chain(hops: Int, batch: [Slot]) -> Bool {
-  (every slot in batch { hops_in(slot) <= hops }) and any slot in batch { hops_in(slot) == hops }
+// The longest chain among an order's own shares in these jobs.
+pub spec fn longest_chain(slots: [Slot], order: OrderId) -> Int {
+  claim result >= 0 and every slot in slots { hops_in(slot, order) <= result }
+  claim result == 0 or any slot in slots { hops_in(slot, order) == result }
+  claim result == 0 or total_grains(slots, order) > 0
+
+  if slots.size == 0 { return 0 }
+  max(longest_chain(slots[..slots.size - 1], order), hops_in(slots[slots.size - 1], order))
 }
 
 spec fn has_entry(index: Index, order: OrderId, number: Int) -> Bool {
@@ -215,8 +221,9 @@ spec fn is_indexed(index: Index, slot: Slot, number: Int) -> Bool {
 
 // The slot has lost this order's share, and nothing else.
 pub spec fn is_without(before: Slot, after: Slot, order: OrderId) -> Bool {
-  (after is none or hops_in(after) == hops_in(before)) and every other: OrderId {
-    grains_in(after, other) == if other == order { 0 } else { grains_in(before, other) }
+  every other: OrderId {
+    grains_in(after, other) == (if other == order { 0 } else { grains_in(before, other) })
+      and (other == order or hops_in(after, other) == hops_in(before, other))
   }
 }
 
@@ -345,44 +352,49 @@ fn take_share(edit slots: Deque<Slot>, at: Size, order: OrderId) -> Credit {
   share
 }
 
-// The length of the longest chain that led to one of the batch's jobs.
-pub fn Queue.batch_hops(self) -> Size {
-  claim if @batch_size > 0 { is_longest_chain(result, @batch()) }
-
-  var longest: Size = 0
-  for at in 0..@batch_end {
-    invariant if at == 0 { longest == 0 } else { is_longest_chain(longest, @slots.items()[..at]) }
-
-    if @slots[at] is some(job) { longest = max(longest, job.hops) }
-  }
-
-  longest
-}
+// The orders in some jobs, each with its own longest chain.
+pub type Chains = Map<OrderId, Size>
 
 // The orders that the batch's jobs are for.
-pub fn Queue.batch_orders(self) -> Set<OrderId> {
-  claim every order: OrderId { result.has(order) == (total_grains(@batch(), order) > 0) }
-
-  var orders = Set<OrderId>()
-  for at in 0..@batch_end {
-    invariant every order: OrderId {
-      orders.has(order) == (total_grains(@slots.items()[..at], order) > 0)
-    }
-
-    job = @slots[at] else continue
-    shares = job.shares.by_order
-    for order, _ in shares {
-      invariant every other: OrderId {
-        orders.has(other)
-          == (total_grains(@slots.items()[..at], other) > 0
-            or shares.has(other) and not _rest.has(other))
-      }
-
-      orders.add(order)
-    }
+pub fn Queue.batch_orders(self) -> Chains {
+  claim every order: OrderId {
+    result.has(order) == (total_grains(@batch(), order) > 0)
+      and (result.get(order) else 0) == longest_chain(@batch(), order)
   }
 
-  orders
+  var chains = Chains()
+  for at in 0..@batch_end {
+    invariant every order: OrderId {
+      chains.has(order) == (total_grains(@slots.items()[..at], order) > 0)
+        and (chains.get(order) else 0) == longest_chain(@slots.items()[..at], order)
+    }
+
+    if @slots[at] is some(job) { add_chains(edit chains, job.shares) }
+  }
+
+  chains
+}
+
+fn add_chains(edit chains: Chains, shares: Shares) {
+  claim every order: OrderId { has_added(old chains, chains, shares, order) }
+
+  for order, share in shares.by_order {
+    invariant every other: OrderId {
+      if _rest.has(other) {
+        chains.get(other) == (old chains).get(other)
+      } else {
+        has_added(old chains, chains, shares, other)
+      }
+    }
+
+    edit longest = chains.get_or_insert(order, 0)
+    longest = max(longest, share.hops)
+  }
+}
+
+spec fn has_added(before: Chains, after: Chains, shares: Shares, order: OrderId) -> Bool {
+  after.has(order) == (before.has(order) or shares.grains(order) > 0)
+    and (after.get(order) else 0) == max(before.get(order) else 0, shares.hops(order))
 }
 
 // Removes the batch's jobs, and returns all that they held.
@@ -396,6 +408,7 @@ pub fn Queue.take_batch(edit self) -> Shares {
 
   claim every order: OrderId {
     result.grains(order) == total_grains((old self).batch(), order)
+      and result.hops(order) == longest_chain((old self).batch(), order)
   }
 
   claim every order: OrderId {
@@ -410,6 +423,7 @@ pub fn Queue.take_batch(edit self) -> Shares {
     invariant identical(@slots.items(), (old @slots).items()[taken..])
     invariant every order: OrderId {
       batch.grains(order) == total_grains((old @slots).items()[..taken], order)
+        and batch.hops(order) == longest_chain((old @slots).items()[..taken], order)
     }
 
     oldest = @slots.pop_front() else panic("the batch is no larger than the queue")

@@ -6,11 +6,11 @@ fn order(number: Size) -> OrderId { OrderId { origin: 0, number } }
 fn job_of(numbers: [Number]) -> Job {
   var shares = Shares.new()
   for number in numbers { shares.add(order(number), Credit.whole()) }
-  Job(shares, 0)
+  Job(shares)
 }
 
 fn shown(shares: Shares) -> List<Text> {
-  shares.by_order.map((id, share) => "{share} of {id.number}")
+  shares.by_order.map((id, share) => "{share.amount} of {id.number}")
 }
 
 test "removing an order leaves the other shares as they were listed, and a job with none is gone" {

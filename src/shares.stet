@@ -9,15 +9,24 @@ pub type NodeId = Size
 // Each origin numbers its own orders, so an id also says where to return the order's credit.
 pub data OrderId { origin: NodeId, number: Size }
 
-pub type Shares { pub readonly by_order: Map<OrderId, Credit> }
+// `hops` counts the messages in the longest chain that any of this credit came by.
+pub data Share { amount: Credit, hops: Size }
+
+pub type Shares { pub readonly by_order: Map<OrderId, Share> }
   // Work can't go on for an order without holding some of its credit.
-  claim every _, share in @by_order { share.grains() > 0 }
+  claim every _, share in @by_order { share.amount.grains() > 0 }
 
 pub spec fn Shares.grains(self, order: OrderId) -> Int {
   claim result >= 0
   claim (result > 0) == @by_order.has(order)
 
-  if @by_order.get(order) is some(share) { share.grains() } else { 0 }
+  if @by_order.get(order) is some(share) { share.amount.grains() } else { 0 }
+}
+
+pub spec fn Shares.hops(self, order: OrderId) -> Int {
+  claim result >= 0 and (result == 0 or @grains(order) > 0)
+
+  if @by_order.get(order) is some(share) { share.hops } else { 0 }
 }
 
 pub fn Shares.new() -> Shares {
@@ -32,6 +41,8 @@ pub fn Shares.whole(order: OrderId) -> Shares {
     result.grains(other) == if other == order { unit() } else { 0 }
   }
 
+  claim result.hops(order) == 0
+
   var shares = Shares.new()
   shares.add(order, Credit.whole())
   shares
@@ -40,21 +51,31 @@ pub fn Shares.whole(order: OrderId) -> Shares {
 pub fn Shares.share_of(self, order: OrderId) -> Credit {
   claim result.grains() == @grains(order)
 
-  @by_order.get(order) else Credit.zero()
+  @by_order.get(order)?.amount else Credit.zero()
 }
 
-pub fn Shares.add(edit self, order: OrderId, amount: Credit) {
+pub fn Shares.add(edit self, order: OrderId, amount: Credit, hops: Size = 0) {
   claim every other: OrderId {
     @grains(other) == (old self).grains(other) + if other == order { amount.grains() } else { 0 }
   }
 
-  if not amount.is_zero() { @by_order[order] = @share_of(order).plus(amount) }
+  claim every other: OrderId {
+    @hops(other)
+      == max((old self).hops(other), if other == order and amount.grains() > 0 { hops } else { 0 })
+  }
+
+  if amount.is_zero() { return }
+  @by_order[order] = match @by_order.get(order) {
+    some(held) => Share { amount: held.amount.plus(amount), hops: max(held.hops, hops) }
+    none => Share { amount, hops }
+  }
 }
 
 // Combines two batches. Only shares of the same order are added together.
 pub fn Shares.add_all(edit self, more: Shares) {
   claim every order: OrderId {
     @grains(order) == (old self).grains(order) + more.grains(order)
+      and @hops(order) == max((old self).hops(order), more.hops(order))
   }
 
   for order, share in more.by_order {
@@ -63,26 +84,44 @@ pub fn Shares.add_all(edit self, more: Shares) {
         == (old self).grains(other) + if _rest.has(other) { 0 } else { more.grains(other) }
     }
 
-    @add(order, share)
+    invariant every other: OrderId {
+      @hops(other)
+        == max((old self).hops(other), if _rest.has(other) { 0 } else { more.hops(other) })
+    }
+
+    @add(order, share.amount, share.hops)
   }
 }
 
 // Takes out one order's share. The last share that's listed moves into its place.
-pub fn Shares.remove(edit self, order: OrderId) -> ignorable Credit {
-  claim result.grains() == (old self).grains(order)
+pub fn Shares.remove(edit self, order: OrderId) -> ignorable Share {
+  claim result.amount.grains() == (old self).grains(order) and result.hops == (old self).hops(order)
   claim every other: OrderId {
-    @grains(other) == if other == order { 0 } else { (old self).grains(other) }
+    @grains(other) == (if other == order { 0 } else { (old self).grains(other) })
+      and @hops(other) == if other == order { 0 } else { (old self).hops(other) }
   }
 
-  @by_order.swap_remove(order) else Credit.zero()
+  @by_order.swap_remove(order) else Share { amount: Credit.zero(), hops: 0 }
 }
 
 // The same shares, with these orders listed first and in this sequence.
 pub fn Shares.listed_as(take self, orders: [OrderId]) -> Shares {
-  claim every order: OrderId { result.grains(order) == (old self).grains(order) }
+  claim every order: OrderId {
+    result.grains(order) == (old self).grains(order)
+      and result.hops(order) == (old self).hops(order)
+  }
 
   var listed = Shares.new()
-  for order in orders { listed.add(order, @remove(order)) }
+  for order in orders {
+    invariant every other: OrderId {
+      listed.grains(other) + @grains(other) == (old self).grains(other)
+        and max(listed.hops(other), @hops(other)) == (old self).hops(other)
+    }
+
+    share = @remove(order)
+    listed.add(order, share.amount, share.hops)
+  }
+
   listed.add_all(self)
   listed
 }
@@ -94,13 +133,17 @@ pub fn Shares.split_off(edit self, orders: Set<OrderId>) -> Shares {
       and @grains(order) + result.grains(order) == (old self).grains(order)
   }
 
+  claim every order: OrderId {
+    (old self).hops(order) == if orders.has(order) { result.hops(order) } else { @hops(order) }
+  }
+
   if orders.is_empty() { return Shares.new() }
   taken = @by_order.filter((order, _) => orders.has(order))
   @by_order.retain((order, _) => not orders.has(order))
   Shares { by_order: taken }
 }
 
-// Divides each order's share among `count` messages.
+// Divides each order's share among `count` messages, which take it one hop further.
 pub fn Shares.split(self, count: Size) -> List<Shares> {
   require count >= 1
   claim result.size == count
@@ -108,7 +151,10 @@ pub fn Shares.split(self, count: Size) -> List<Shares> {
 
   // Every message carries credit for every order that it's sent for, and for no other.
   claim every part in result {
-    every order: OrderId { (part.grains(order) > 0) == (@grains(order) > 0) }
+    every order: OrderId {
+      (part.grains(order) > 0) == (@grains(order) > 0)
+        and (part.grains(order) == 0 or part.hops(order) == @hops(order) + 1)
+    }
   }
 
   var parts = List.filled(count, Shares.new())
@@ -121,23 +167,29 @@ pub fn Shares.split(self, count: Size) -> List<Shares> {
     invariant every part in parts {
       every other: OrderId {
         (part.grains(other) > 0) == (@grains(other) > 0 and not _rest.has(other))
+          and (part.grains(other) == 0 or part.hops(other) == @hops(other) + 1)
       }
     }
 
-    deal(edit parts, order, share.split(count))
+    hops = Size.of(share.hops + 1) else panic("no run has a chain of 2^56 messages")
+    deal(edit parts, order, share.amount.split(count), hops)
   }
 
   parts
 }
 
 // Gives each part its piece of one order's share.
-fn deal(edit parts: List<Shares>, order: OrderId, pieces: [Credit]) {
+fn deal(edit parts: List<Shares>, order: OrderId, pieces: [Credit], hops: Size) {
   require pieces.size == parts.size
   claim parts.size == pieces.size
   claim every at in 0..parts.size {
     every other: OrderId {
       parts[at].grains(other)
-        == (old parts)[at].grains(other) + if other == order { pieces[at].grains() } else { 0 }
+          == (old parts)[at].grains(other) + if other == order { pieces[at].grains() } else { 0 }
+        and parts[at].hops(other) == max(
+          (old parts)[at].hops(other),
+          if other == order and pieces[at].grains() > 0 { hops } else { 0 },
+        )
     }
   }
 
@@ -147,5 +199,5 @@ fn deal(edit parts: List<Shares>, order: OrderId, pieces: [Credit]) {
         + if other == order { pieces.sum(piece => piece.grains()) } else { 0 }
   }
 
-  for at, piece in pieces { parts[at].add(order, piece) }
+  for at, piece in pieces { parts[at].add(order, piece, hops) }
 }

@@ -22,6 +22,12 @@ test "splitting a batch splits each order's share" {
   expect batch.split(3).map(shown) == ["1/2 and 1/8", "1/4 and 1/16", "1/4 and 1/16"]
 }
 
+test "a batch keeps each order's longest chain, and splitting adds a hop to each" {
+  var batch = Shares.whole(first)
+  for hops in [2, 7, 3] { batch.add(second, Credit.whole(), hops) }
+  expect batch.split(2)[1].by_order.map((_, share) => share.hops) == [1, 8]
+}
+
 test "no credit isn't a share" {
   var shares = Shares.new()
   shares.add(first, Credit.zero())

@@ -272,7 +272,8 @@ fn Simulation.finish(edit self, node: NodeId) {
   }
 
   count = @network.nodes[node].jobs.batch_size
-  var bursts = @choose_bursts(node, @network.nodes[node].jobs.batch_hops())
+  hops = @network.nodes[node].jobs.batch_orders().values().max() else panic("a batch has an order")
+  var bursts = @choose_bursts(node, hops)
   declined = @processes[node].declined
 
   // If no order goes on, no work is sent, and it only matters whether any was called for.

@@ -31,7 +31,8 @@ fn label(run: Simulation, id: MessageId) -> Text { "{run.scenario.name_of(id.sen
 fn contents(run: Simulation, message: Message) -> Text {
   match message.body {
     :work(_, job) => {
-      shares = job.shares.by_order.map((order, share) => "{share} of {run.order_names[order]}")
+      shares =
+        job.shares.by_order.map((order, share) => "{share.amount} of {run.order_names[order]}")
       "work with {shares.join(", ")}"
     }
     :credit_return(order, amount, fate) => {

@@ -149,7 +149,7 @@ fn add_all(edit found: Whereabouts, place: Place, shares: Shares) {
       }
     }
 
-    add(edit found, order, place, share)
+    add(edit found, order, place, share.amount)
   }
 }
 
