@@ -6,7 +6,8 @@ None.
 ## Rules that must always hold
 1. An order is complete only when exactly one whole unit has come back, so it's never called
    complete while any of its work is waiting or on its way.
-2. Splitting and batching never create or lose credit, however deep the chain goes.
+2. Splitting and batching never create or lose credit, however deep the chain goes, and even when a
+   batch's orders take different routes.
 3. A repeated return counts once, and a repeated message is worked on once, by one service.
 4. Credit never moves between orders, even when they travel in one batch.
 5. The fraction reported as outstanding is exactly what the unfinished work still holds.
@@ -28,16 +29,16 @@ None.
     has no `max_hops` or no `batch_size` above 1.
 16. No service starts an order's work from a copy that was sent after its sender had heard of that
     order's cancel.
+17. Whether `max_hops` lets an order take a route depends only on that order's own chains.
 
 ## Other rules
 - Shares are exact, and needn't be equal. Credit is divided by halving, so three messages get 1/2,
   1/4 and 1/4, and every fraction has a power of two below the line.
-- All the work that a batch sends carries a part of the share of each order that goes on. Every other
-  share goes back to its order's origin, in a message of its own, which is numbered after the work.
-- A service that sends work keeps no credit. The larger pieces go to its first routes.
-- For `max_hops`, a batch counts as the longest chain in it, even if that chain's order is cancelled
-  or declined. So the other orders take the routes that they would have taken anyway.
-- A batch's routes call for work if the counts that it draws add up to 1 or more.
+- A share that no work carries on goes back to its order's origin, in a message of its own. Those are
+  numbered after the batch's work, as the batch lists its orders.
+- A service that sends work keeps no credit. An order's larger pieces go to the first of its routes.
+- A route's count is drawn if any order in the batch is below its `max_hops`, even a cancelled or
+  declined one. An order's routes call for work if their counts add up to 1 or more.
 - A declined return that brings the last of an order's credit back cancels nothing, and no notices go
   out. The order is still reported as cancelled.
 - An order whose `cancel_at` has come is cancelled as it's placed, and an origin that restarts
@@ -72,6 +73,6 @@ None.
 - A name is one line of printable text. Unknown fields are refused, and so are numbers over 2^56.
 - If orders, notices or dropped shares take a run past its limit, it stops at the next job or batch
   that would leave it past the limit, even one that adds nothing. A notice to a service that never
-  comes back counts for good. Work that isn't sent, since no order goes on, doesn't count.
+  comes back counts for good. Work that isn't sent, since no order takes it, doesn't count.
 - If a stopped run's output is lost, it ends with 3 or 141, and says nothing of the stop.
 - `--limit` is read as a 128-bit number, so one of 2^127 or more is a bad option.

@@ -70,7 +70,7 @@ range, such as `{"min": 1, "max": 3}`, is drawn from afresh each time. Defaults 
 | | `declines` (none) | Names of orders. It works on them as usual, but then sends their shares back as *declined*, which cancels them. |
 | `sends` | `to`, `count` (1 to 1) | The recipient, and a range for the number of messages. |
 | | `standby` (none) | Another service, which takes the work that's due to be sent again while `to` is down. |
-| | `max_hops` (none) | The route isn't taken once the chain has this many messages. Every loop needs one, even a loop through a standby. |
+| | `max_hops` (none) | An order doesn't take the route once its own chain has this many messages. Every loop needs one, even a loop through a standby. |
 | `orders` | `name`, `origin`, `at` (0) | The order starts as a job at its origin, which can be any service. |
 | | `cancel_at` (never) | When its origin cancels it, or as soon after as it can, unless all its credit is back. It can't be before `at`. |
 | `crashes` (none) | `service`, `at`, `down_for` (forever) | An outage. |
@@ -78,9 +78,15 @@ range, such as `{"min": 1, "max": 3}`, is drawn from afresh each time. Defaults 
 | | `loss_percent` (0), `repeat_percent` (0) | The chance that a packet is lost (99 at most), or arrives twice. |
 | | `crash_percent` (0), `downtime` (10 to 100) | The chance that a node crashes between saving a step and sending its packets, and how long it's then down. |
 
+In a batch, each order's hops are those of the longest chain among its own shares. A route's count is
+drawn once for the batch. Its messages carry just the orders that go on and are below its `max_hops`,
+and aren't sent if there are none. An order whose own routes call for no work goes back as finished,
+even if it was cancelled meanwhile, unless it's declined.
+
 ## How it works
 Credit is a fraction of any size, so it never gets too small to divide (src/credit.stet). A batch
-carries a separate share for each order in it (src/shares.stet). A node keeps each message in its
+carries a separate share for each order in it, with its own count of hops (src/shares.stet), and its
+routes call for bursts of messages (src/burst.stet). A node keeps each message in its
 outbox, and sends it again, until it's acknowledged. It remembers every message that it has accepted,
 so that it can ignore repeats (src/node.stet). Its queue can find an order's waiting jobs without a
 search (src/queue.stet). src/network.stet joins the nodes and states the rules for the whole system,
@@ -108,12 +114,13 @@ what it saved, and that before work moves, the network can see whether `to` has 
 
 **Batches**
 - An order in a batch *goes on* unless the node declines it or has heard that it's cancelled.
-- If any order goes on, the batch sends all the work that its routes call for, one hop further than its
-  longest chain. Each piece holds some credit of every order that goes on, and of no other.
-- Every other share goes back whole to its origin, and so do all of them if no work is called for. It's
-  marked as declined if the node declines it, or else as dropped if work was called for.
-- Working out what the routes call for is only tested. Since `max_hops` goes by the batch's longest
-  chain, an order can skip a route because of another order, and still be "complete".
+- Each piece of work holds some credit of every order that goes on and is below its route's `max_hops`,
+  and of no other. That goes by the longest chain among the order's own shares in the batch, and the new
+  share is one hop further.
+- The batch sends all the work that its routes call for, except for pieces that would hold no order.
+- Every other share goes back whole to its origin. It's marked as declined if the node declines it, or
+  else as dropped if its own routes called for work.
+- Drawing the counts for a service's routes is only tested.
 
 **Messages**
 - A message stays in its sender's outbox until its recipient has accepted it, and leaves when the

@@ -1,8 +1,9 @@
 // The nodes, and the packets on the wire between them. The caller decides which packets are lost,
 // repeated or delivered, and when each node works, so the claims here hold under any schedule.
+import ./burst { Burst }
 import ./credit { Credit, unit }
 import ./message { Message, MessageId }
-import ./node { Node, has_noted, has_readdressed, is_dropped, notifies_others, only_loses }
+import ./node { Node, Outcome, has_noted, has_readdressed, is_dropped, notifies_others, only_loses }
 import ./queue { grains_in, total_grains }
 import ./shares { NodeId, OrderId }
 
@@ -252,31 +253,26 @@ spec fn moves_nothing(before: Network, after: Network, at: NodeId) -> Bool {
 }
 
 // The load that finishing a node's batch would leave.
-pub fn Network.load_after(self, at: NodeId, target_count: i128, declined: Set<OrderId>) -> i128 {
+pub fn Network.load_after(self, at: NodeId, outcome: Outcome) -> i128 {
   require at < @nodes.size, @nodes[at].jobs.batch_size >= 1
 
-  sent_count = @nodes[at].message_count(target_count, declined)
-  @load - @nodes[at].jobs.batch_size + sent_count
+  @load - @nodes[at].jobs.batch_size + outcome.message_count()
 }
 
 // Has a node finish its batch. The new messages wait in its outbox until they're transmitted.
 pub fn Network.finish(
   edit self,
   at: NodeId,
-  targets: [NodeId],
+  bursts: [Burst],
   declined: Set<OrderId> = Set(),
 ) -> List<Message> {
   require at < @nodes.size, @nodes[at].jobs.batch_size >= 1
-  require targets.all(target => target < @nodes.size)
+  require bursts.all(burst => burst.target.to < @nodes.size)
   claim differs_only_at(old self, self, at) and identical(@wire, old @wire)
   claim identical(@nodes[at].jobs.slots.items(), (old @nodes)[at].jobs.waiting())
-  claim @load == (old self).load_after(at, targets.size, declined)
-  claim if (old @nodes)[at].can_go_on(declined) {
-    result.size >= targets.size
-      and every i, target in targets { result[i].body is :work(to, _) and to == target }
-  }
-
-  claim every i, sent in result { (old @nodes)[at].may_send(targets, declined, i, sent.body) }
+  claim @load == (old self).load_after(at, (old @nodes)[at].outcome(bursts, declined))
+  claim (old @nodes)[at].sends_all_work(bursts, declined, result)
+  claim every i, sent in result { (old @nodes)[at].may_send(bursts, declined, i, sent.body) }
 
   // The caller is told of every message, since one that it didn't transmit would strand its credit.
   claim every order: OrderId {
@@ -293,7 +289,7 @@ pub fn Network.finish(
 
   proof only_placed_orders_are_held(self, at)
   @load -= @nodes[at].jobs.batch_size
-  messages = @nodes[at].finish(targets, declined)
+  messages = @nodes[at].finish(bursts, declined)
   prove every sent in messages { sent.recipient() < @nodes.size }
   proof adds_new_messages(@in_transit, messages, at, (old @nodes)[at].sent_count)
   @in_transit = proof_only(with_messages(@in_transit, messages))

@@ -1,6 +1,6 @@
 fn Network.do_batch(edit self, at: NodeId, count: Size, targets: [NodeId]) -> List<Message> {
   @start(at, count)
-  @finish(at, targets)
+  @finish(at, targets.map(to => Burst { target: burst.Target { to } }))
 }
 
 // Carries a message to its recipient, and the acknowledgment back.

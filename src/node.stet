@@ -1,8 +1,9 @@
 // The rules that every node follows. A Node is what a node has saved, and each method is one step,
 // which is saved whole before anything is sent. So a crash may lose packets, but not half a step.
+import ./burst { Burst, Target, calls_for_work, reach_of, spelled_out, targets_of }
 import ./credit { Credit, unit }
 import ./message { Body, Fate, Job, Message, MessageId }
-import ./queue { Queue, grains_in, hops_in, jobs_hold_credit, longest_chain, total_grains }
+import ./queue { Queue, grains_in, hops_in, longest_chain, total_grains }
 import ./shares { NodeId, OrderId, Shares }
 
 part proofs/node
@@ -249,9 +250,9 @@ pub fn Node.interrupt(edit self) {
 }
 
 // Finishes the batch, and returns the messages that this sends. Each order's share is divided among
-// the targets, or goes back to its origin if there are none or the order is declined or
-// cancelled.
-pub fn Node.finish(edit self, targets: [NodeId], declined: Set<OrderId> = Set()) -> List<Message> {
+// the messages that its own chain allows, or goes back to its origin if there are none or the order
+// is declined or cancelled.
+pub fn Node.finish(edit self, bursts: [Burst], declined: Set<OrderId> = Set()) -> List<Message> {
   require @jobs.batch_size >= 1
   claim identical(@jobs.slots.items(), (old @jobs).waiting()) and @jobs.batch_size == 0
   claim @jobs.size == old @jobs.size - old @jobs.batch_size
@@ -262,35 +263,23 @@ pub fn Node.finish(edit self, targets: [NodeId], declined: Set<OrderId> = Set())
       == (old self).held_grains(order)
   }
 
-  claim every at, sent in result { (old self).may_send(targets, declined, at, sent.body) }
+  claim every at, sent in result { (old self).may_send(bursts, declined, at, sent.body) }
 
   claim every sent in result {
     if sent.body is :credit_return(order, _, _) { (old self).held_grains(order) > 0 }
   }
 
-  claim result.size == (old self).message_count(targets.size, declined)
-  claim if (old self).can_go_on(declined) {
-    result.size >= targets.size and every at in 0..targets.size { result[at].body is :work(_, _) }
-  }
+  claim result.size == (old self).outcome(bursts, declined).message_count()
+  claim (old self).sends_all_work(bursts, declined, result)
 
   claim has_posted(old self, self, result)
   claim identical(self, Node { ..old self, jobs: @jobs, outbox: @outbox, sent_count: @sent_count })
 
-  stopped = @stopped_orders(declined)
-  can_go_on = @can_go_on(declined)
+  outcome = @outcome(bursts, declined)
   var batch = @jobs.take_batch()
-  proof one_share_each(batch, Set.of((old @jobs).batch_orders().keys()))
-  bodies = if targets.is_empty() {
-    returns_of(batch, declined, otherwise: :done)
-  } else if not can_go_on {
-    returns_of(batch, declined, otherwise: :dropped)
-  } else {
-    stopped_shares = batch.split_off(stopped)
-    proof one_share_each(stopped_shares, stopped)
-    follow_ups(batch, targets) + returns_of(stopped_shares, declined, otherwise: :dropped)
-  }
-
-  @post(bodies)
+  stopped = batch.split_off(outcome.stopped)
+  proof one_share_each(stopped, outcome.stopped)
+  @post(follow_ups(batch, targets_of(outcome.sent)) + returns_of(stopped, bursts, declined))
 }
 
 // Cancels an order that started here, and returns a notice for each other node. Returns none if the
@@ -492,103 +481,160 @@ fn Node.post(edit self, bodies: [Body]) -> List<Message> {
   messages
 }
 
-// The orders in the batch that go no further, whatever its routes.
-fn Node.stopped_orders(self, declined: Set<OrderId>) -> Set<OrderId> {
+// What finishing a batch would do: the bursts that are sent, and the orders whose shares go back.
+pub data Outcome { sent: List<Burst>, stopped: Set<OrderId> }
+
+pub fn Outcome.message_count(self) -> i128 { @sent.sum(burst => i128(burst.count)) + @stopped.size }
+
+pub fn Node.outcome(self, bursts: [Burst], declined: Set<OrderId>) -> Outcome {
+  claim identical(result.sent, @bursts_taken(bursts, declined))
   claim every order: OrderId {
-    result.has(order)
-      == (@jobs.batch_grains(order) > 0 and (declined.has(order) or @cancelled.has(order)))
+    result.stopped.has(order)
+      == (@jobs.batch_grains(order) > 0
+        and not (@goes_on(order, declined) and calls_for_work(bursts, @jobs.batch_hops(order))))
   }
 
-  if declined.is_empty() and @cancelled.is_empty() { return Set() }
-  Set.of(@jobs.batch_orders().keys()).filter(order => declined.has(order) or @cancelled.has(order))
+  reach = reach_of(bursts)
+  var stopped = Set<OrderId>(), fewest_hops = reach
+  chains = @jobs.batch_orders()
+  for order, hops in chains {
+    invariant every other: OrderId {
+      stopped.has(other)
+        == (@jobs.batch_grains(other) > 0
+          and not _rest.has(other)
+          and not (@goes_on(other, declined) and @jobs.batch_hops(other) < reach))
+    }
+
+    invariant fewest_hops <= reach and every other: OrderId {
+      if @goes_on(other, declined) and not _rest.has(other) {
+        fewest_hops <= @jobs.batch_hops(other)
+      }
+    }
+
+    invariant fewest_hops == reach or any other: OrderId {
+      @goes_on(other, declined) and @jobs.batch_hops(other) == fewest_hops
+    }
+
+    if hops >= reach or declined.has(order) or @cancelled.has(order) {
+      stopped.add(order)
+    } else {
+      fewest_hops = min(fewest_hops, hops)
+    }
+  }
+
+  Outcome {
+    sent: bursts.filter(burst => burst.count > 0 and fewest_hops < burst.target.max_hops),
+    stopped,
+  }
 }
 
 pub spec fn Node.goes_on(self, order: OrderId, declined: Set<OrderId>) -> Bool {
   @jobs.batch_grains(order) > 0 and not declined.has(order) and not @cancelled.has(order)
 }
 
-// True if the batch has an order that its routes would send work for.
-pub fn Node.can_go_on(self, declined: Set<OrderId>) -> Bool {
-  require @jobs.batch_size >= 1
-  claim result == any order: OrderId { @goes_on(order, declined) }
-
-  proof jobs_hold_credit(@jobs.batch())
-  stopped = @stopped_orders(declined)
-  stopped.is_empty() or @jobs.batch_orders().any((order, _) => not stopped.has(order))
+// No other order in the batch has a say in this.
+spec fn Node.goes_to(self, target: Target, order: OrderId, declined: Set<OrderId>) -> Bool {
+  @goes_on(order, declined) and @jobs.batch_hops(order) < target.max_hops
 }
 
-// How many messages finishing the batch would send: its work, and a return for each other order.
-pub fn Node.message_count(self, target_count: i128, declined: Set<OrderId>) -> i128 {
-  require @jobs.batch_size >= 1
+spec fn Node.bursts_taken(self, bursts: [Burst], declined: Set<OrderId>) -> [Burst] {
+  bursts.filter(
+    burst => burst.count > 0 and any order: OrderId { @goes_to(burst.target, order, declined) }
+  )
+}
 
-  if target_count > 0 and @can_go_on(declined) {
-    target_count + @stopped_orders(declined).size
-  } else {
-    @jobs.batch_orders().size
-  }
+// The messages begin with a piece of work for each that's called for and has an order to carry.
+pub spec fn Node.sends_all_work(
+  self,
+  bursts: [Burst],
+  declined: Set<OrderId>,
+  messages: [Message],
+) -> Bool {
+  targets = spelled_out(@bursts_taken(bursts, declined))
+  messages.size >= targets.size
+    and every at, target in targets { messages[at].body is :work(to, _) and to == target.to }
 }
 
 // What a batch may send as its message number `at`. Work goes to its target, and holds some credit
-// of every order in the batch that goes on and of no other, so none of them can end before it does.
-// All that the batch holds of any other order goes back.
+// of every order in the batch that goes there and of no other, so none of them can end before it
+// does. All that the batch holds of an order that goes nowhere goes back.
 pub spec fn Node.may_send(
   self,
-  targets: [NodeId],
+  bursts: [Burst],
   declined: Set<OrderId>,
   at: Int,
   body: Body,
 ) -> Bool {
-  batch = @jobs.batch()
   match body {
-    :work(to, job) => targets.get(at) == to and every order: OrderId {
-      (job.shares.grains(order) > 0) == @goes_on(order, declined)
-        and (job.shares.grains(order) == 0
-          or job.shares.hops(order) == longest_chain(batch, order) + 1)
-    }
-    :credit_return(order, amount, fate) => amount.grains() == total_grains(batch, order)
+    :work(to, job) => spelled_out(@bursts_taken(bursts, declined)).get(at) is some(target)
+      and to == target.to
+      and every order: OrderId {
+        if @goes_to(target, order, declined) {
+          job.shares.grains(order) > 0 and job.shares.hops(order) == @jobs.batch_hops(order) + 1
+        } else {
+          job.shares.grains(order) == 0
+        }
+      }
+    :credit_return(order, amount, fate) => amount.grains() == @jobs.batch_grains(order)
       and amount.grains() > 0
       and match fate {
-        :done => targets.size == 0 and not declined.has(order)
+        :done => not calls_for_work(bursts, @jobs.batch_hops(order)) and not declined.has(order)
         :declined => declined.has(order)
-        :dropped => targets.size > 0 and not declined.has(order) and @cancelled.has(order)
+        :dropped => calls_for_work(bursts, @jobs.batch_hops(order))
+          and not declined.has(order)
+          and @cancelled.has(order)
       }
     :notice(_, _) => false
   }
 }
 
-fn follow_ups(batch: Shares, targets: [NodeId]) -> List<Body> {
-  require targets.size >= 1
-  proved require any order: OrderId { batch.grains(order) > 0 }
+fn follow_ups(batch: Shares, targets: [Target]) -> List<Body> {
+  // Each order has somewhere to go, and each target has an order.
+  proved require every order: OrderId {
+    batch.grains(order) == 0 or any target in targets { batch.hops(order) < target.max_hops }
+  }
+
+  proved require every target in targets {
+    any order: OrderId {
+      batch.grains(order) > 0 and batch.hops(order) < target.max_hops
+    }
+  }
+
   claim result.size == targets.size
   claim every at, body in result {
-    body is :work(to, job) and to == targets[at] and every order: OrderId {
-      (job.shares.grains(order) > 0) == (batch.grains(order) > 0)
-        and (job.shares.grains(order) == 0 or job.shares.hops(order) == batch.hops(order) + 1)
-    }
+    body is :work(to, job)
+      and to == targets[at].to
+      and every order: OrderId { batch.passes_to(job.shares, order, targets[at].max_hops) }
   }
 
   claim every order: OrderId {
     result.sum(body => body.grains(order)) == batch.grains(order)
   }
 
-  parts = batch.split(targets.size)
+  parts = batch.split(targets.map(target => target.max_hops))
   var bodies = List<Body>()
   for at, shares in parts {
     invariant every order: OrderId {
       bodies.sum(body => body.grains(order)) == parts[..at].sum(part => part.grains(order))
     }
 
-    bodies.push(:work(targets[at], Job(shares)))
+    bodies.push(:work(targets[at].to, Job(shares)))
   }
 
   bodies
 }
 
-fn returns_of(batch: Shares, declined: Set<OrderId>, otherwise: Fate) -> List<Body> {
+table fate_of(is_declined: Bool, had_work_to_send: Bool) -> Fate {
+  true  | _     => :declined
+  false | true  => :dropped
+  false | false => :done
+}
+
+fn returns_of(batch: Shares, bursts: [Burst], declined: Set<OrderId>) -> List<Body> {
   claim result.size == batch.by_order.size
   claim every body in result {
     body is :credit_return(order, amount, fate)
-      and fate == (if declined.has(order) { :declined } else { otherwise })
+      and fate == fate_of(declined.has(order), calls_for_work(bursts, batch.hops(order)))
       and amount.grains() == batch.grains(order)
       and amount.grains() > 0
   }
@@ -597,11 +643,11 @@ fn returns_of(batch: Shares, declined: Set<OrderId>, otherwise: Fate) -> List<Bo
     result.sum(body => body.grains(order)) == batch.grains(order)
   }
 
+  reach = reach_of(bursts)
   var bodies = List<Body>()
   for order, share in batch.by_order {
-    bodies.push(
-      :credit_return(order, share.amount, if declined.has(order) { :declined } else { otherwise })
-    )
+    fate = fate_of(declined.has(order), share.hops < reach)
+    bodies.push(:credit_return(order, share.amount, fate))
   }
 
   bodies

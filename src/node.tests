@@ -1,6 +1,6 @@
 fn Node.do_batch(edit self, count: Size, targets: [NodeId]) -> List<Message> {
   @start(count)
-  @finish(targets)
+  @finish(targets.map(to => Burst { target: Target { to } }))
 }
 
 // Places an order at the origin, and sends `count` messages for it to node 1.
@@ -139,7 +139,7 @@ test "a cancelled share in a batch is only dropped if there was more to do, and 
   expect returns_in(at_the_end.finish([], Set.of([orders[1]])))
     == ["1 of 0 done", "1 of 1 declined", "1 of 2 done"]
 
-  sent = origin.finish([0], Set.of([orders[1]]))
+  sent = origin.finish([Burst { target: Target { to: 0 } }], Set.of([orders[1]]))
   expect returns_in(sent) == ["1 of 0 dropped", "1 of 1 declined"]
   expect sent[0].body is :work(_, job) and job.shares.by_order.keys() == [orders[2]]
 }

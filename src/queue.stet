@@ -48,6 +48,8 @@ pub spec fn Queue.waiting(self) -> [Slot] { @slots.items()[@batch_end..] }
 
 pub spec fn Queue.batch_grains(self, order: OrderId) -> Int { total_grains(@batch(), order) }
 
+pub spec fn Queue.batch_hops(self, order: OrderId) -> Int { longest_chain(@batch(), order) }
+
 pub spec fn Queue.waiting_grains(self, order: OrderId) -> Int { total_grains(@waiting(), order) }
 
 pub spec fn Queue.has_spared(self, order: OrderId) -> Bool { @spared.has(order) }

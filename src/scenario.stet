@@ -17,7 +17,7 @@ pub data Route {
   to: Name,
   standby: Name? = none,  // It takes the work that's due to be sent again while `to` is down.
   count: Range = Range { min: 1, max: 1 },
-  max_hops: Size?,  // The route isn't taken once the chain has this many messages.
+  max_hops: Size?,  // An order doesn't take the route once its own chain has this many messages.
 }
 
 pub type BatchSize = Size where it >= 1

@@ -143,61 +143,113 @@ pub fn Shares.split_off(edit self, orders: Set<OrderId>) -> Shares {
   Shares { by_order: taken }
 }
 
-// Divides each order's share among `count` messages, which take it one hop further.
-pub fn Shares.split(self, count: Size) -> List<Shares> {
-  require count >= 1
-  claim result.size == count
-  claim every order: OrderId { result.sum(part => part.grains(order)) == @grains(order) }
-
-  // Every message carries credit for every order that it's sent for, and for no other.
-  claim every part in result {
-    every order: OrderId {
-      (part.grains(order) > 0) == (@grains(order) > 0)
-        and (part.grains(order) == 0 or part.hops(order) == @hops(order) + 1)
-    }
+// Makes a part for each of these limits. Each order's share is divided among the parts whose limit
+// its own chain is below, and is then one hop further.
+pub fn Shares.split(self, max_hops: [Int]) -> List<Shares> {
+  proved require every order: OrderId {
+    @grains(order) == 0 or any limit in max_hops { @hops(order) < limit }
   }
 
-  var parts = List.filled(count, Shares.new())
+  claim result.size == max_hops.size
+  claim every order: OrderId { result.sum(part => part.grains(order)) == @grains(order) }
+  claim every at, part in result {
+    every order: OrderId { @passes_to(part, order, max_hops[at]) }
+  }
+
+  var parts = List.filled(max_hops.size, Shares.new())
+
+  // Many orders may skip many parts, so those with the same hops share one search.
+  var open_by_hops = Map<Size, List<Size>>()
   for order, share in @by_order {
-    invariant parts.size == count
+    invariant parts.size == max_hops.size
+    invariant every hops, open in open_by_hops { lists_open(open, max_hops, hops) }
     invariant every other: OrderId {
       parts.sum(part => part.grains(other)) == if _rest.has(other) { 0 } else { @grains(other) }
     }
 
-    invariant every part in parts {
+    invariant every at, part in parts {
       every other: OrderId {
-        (part.grains(other) > 0) == (@grains(other) > 0 and not _rest.has(other))
-          and (part.grains(other) == 0 or part.hops(other) == @hops(other) + 1)
+        if _rest.has(other) {
+          part.grains(other) == 0
+        } else {
+          @passes_to(part, other, max_hops[at])
+        }
       }
     }
 
+    open = open_by_hops.get_or_insert_by(share.hops, () => open_parts(max_hops, share.hops))
     hops = Size.of(share.hops + 1) else panic("no run has a chain of 2^56 messages")
-    deal(edit parts, order, share.amount.split(count), hops)
+    deal(edit parts, open, order, share.amount, hops)
   }
 
   parts
 }
 
-// Gives each part its piece of one order's share.
-fn deal(edit parts: List<Shares>, order: OrderId, pieces: [Credit], hops: Size) {
-  require pieces.size == parts.size
-  claim parts.size == pieces.size
+// The part holds some of the order's credit, one hop further, just if its chain is below the limit.
+pub spec fn Shares.passes_to(self, part: Shares, order: OrderId, max_hops: Int) -> Bool {
+  if @grains(order) > 0 and @hops(order) < max_hops {
+    part.grains(order) > 0 and part.hops(order) == @hops(order) + 1
+  } else {
+    part.grains(order) == 0
+  }
+}
+
+spec fn lists_open(open: [Size], max_hops: [Int], hops: Int) -> Bool {
+  (every at in open { at < max_hops.size })
+    and every at in 0..max_hops.size { open.has(at) == (hops < max_hops[at]) }
+}
+
+// The positions of the limits that a chain is below.
+fn open_parts(max_hops: [Int], hops: Size) -> List<Size> {
+  claim lists_open(result, max_hops, hops)
+
+  var open = List<Size>()
+  for at, limit in max_hops {
+    invariant lists_open(open, max_hops[..at], hops)
+
+    if hops < limit { open.push(at) }
+  }
+
+  open
+}
+
+// Gives each of the open parts its piece of one order's share.
+fn deal(edit parts: List<Shares>, open: [Size], order: OrderId, amount: Credit, hops: Size) {
+  proved require open.size >= 1, amount.grains() > 0, every at in open { at < parts.size }
+  claim parts.size == old parts.size
   claim every at in 0..parts.size {
-    every other: OrderId {
-      parts[at].grains(other)
-          == (old parts)[at].grains(other) + if other == order { pieces[at].grains() } else { 0 }
-        and parts[at].hops(other) == max(
-          (old parts)[at].hops(other),
-          if other == order and pieces[at].grains() > 0 { hops } else { 0 },
-        )
-    }
+    is_dealt((old parts)[at], parts[at], open.has(at), order, hops)
   }
 
   claim every other: OrderId {
     parts.sum(part => part.grains(other))
       == (old parts).sum(part => part.grains(other))
-        + if other == order { pieces.sum(piece => piece.grains()) } else { 0 }
+        + if other == order { amount.grains() } else { 0 }
   }
 
-  for at, piece in pieces { parts[at].add(order, piece, hops) }
+  pieces = amount.split(open.size)
+  for i, piece in pieces {
+    invariant parts.size == old parts.size
+    invariant every at in 0..parts.size {
+      is_dealt((old parts)[at], parts[at], open[..i].has(at), order, hops)
+    }
+
+    invariant every other: OrderId {
+      parts.sum(part => part.grains(other))
+        == (old parts).sum(part => part.grains(other))
+          + if other == order { pieces[..i].sum(each => each.grains()) } else { 0 }
+    }
+
+    parts[open[i]].add(order, piece, hops)
+  }
+}
+
+spec fn is_dealt(before: Shares, after: Shares, is_open: Bool, order: OrderId, hops: Int) -> Bool {
+  every other: OrderId {
+    if is_open and other == order {
+      after.grains(other) > 0 and after.hops(other) == max(before.hops(other), hops)
+    } else {
+      after.grains(other) == before.grains(other) and after.hops(other) == before.hops(other)
+    }
+  }
 }

@@ -2,6 +2,7 @@
 // by the Network's methods, so none of its choices can break the Network's claims.
 import random
 import ./agenda { Agenda, Tick }
+import ./burst { Burst, Target, no_max_hops }
 import ./credit { Credit }
 import ./message { Message, MessageId }
 import ./network { Network, Packet, Ticket }
@@ -272,27 +273,16 @@ fn Simulation.finish(edit self, node: NodeId) {
   }
 
   count = @network.nodes[node].jobs.batch_size
-  hops = @network.nodes[node].jobs.batch_orders().values().max() else panic("a batch has an order")
-  var bursts = @choose_bursts(node, hops)
+  bursts = @choose_bursts(node)
   declined = @processes[node].declined
 
-  // If no order goes on, no work is sent, and it only matters whether any was called for.
-  can_go_on = @network.nodes[node].can_go_on(declined)
-  if not can_go_on {
-    for edit burst in bursts { burst.count = min(burst.count, 1) }
-  }
+  // The messages are counted before they're made, since they might not fit in memory.
+  outcome = @network.nodes[node].outcome(bursts, declined)
+  if @network.load_after(node, outcome) > @limit { fail OverLimit { node } }
 
-  // The targets are counted before they're listed, since the list alone might not fit in memory.
-  if @network.load_after(node, bursts.sum(burst => i128(burst.count)), declined) > @limit {
-    fail OverLimit { node }
-  }
-
-  // allow(slow-guard): checking a target costs far less than sending to it.
-  messages = @network.finish(node, targets_of(bursts), declined)
-  if can_go_on {
-    note_standbys(edit @processes[node].standbys, bursts, messages)
-  }
-
+  // allow(slow-guard): checking a route costs no more than drawing its count.
+  messages = @network.finish(node, bursts, declined)
+  note_standbys(edit @processes[node].standbys, outcome.sent, messages)
   @events.push(:finished(node, count))
   @note_saved(node, messages)
   @send_saved(node, messages)
@@ -311,31 +301,23 @@ fn Simulation.send_saved(edit self, node: NodeId, messages: [Message]) {
   for message in messages { @send(message.id) }
 }
 
-// The messages that a batch sends along one route.
-type Burst { to: NodeId, standby: NodeId?, count: Size }
-
 // Stands in for a service's own logic. Nobody learns how many messages it sends until it does.
-fn Simulation.choose_bursts(edit self, node: NodeId, hops: Size) -> List<Burst> {
+fn Simulation.choose_bursts(edit self, node: NodeId) -> List<Burst> {
+  fewest_hops =
+    @network.nodes[node].jobs.batch_orders().values().min() else panic("a batch has an order")
   var bursts = List<Burst>()
   for route in @scenario.plan.services[node].sends {
-    if route.max_hops is some(limit) and hops >= limit { continue }
+    // No count is drawn for a route that's closed to all of the batch's orders.
+    max_hops: Int = route.max_hops else no_max_hops
+    if fewest_hops >= max_hops { continue }
     bursts.push(Burst {
-      to: @scenario.node_of(route.to),
+      target: Target { to: @scenario.node_of(route.to), max_hops },
       standby: route.standby.map(name => @scenario.node_of(name)),
       count: draw(edit @dice, route.count),
     })
   }
 
   bursts
-}
-
-fn targets_of(bursts: [Burst]) -> List<NodeId> {
-  claim result.size == bursts.sum(burst => burst.count)
-
-  var targets = List<NodeId>()
-  for burst in bursts { targets.grow_by(burst.count, burst.to) }
-
-  targets
 }
 
 // A batch's messages begin with its work, one burst after another.

@@ -139,7 +139,7 @@ fn Simulation.work_sent_by(edit self, sender: NodeId) -> Text {
   names.join(" ")
 }
 
-test "a batch counts as its longest chain, and skips only the routes whose limit that reaches" {
+test "a batch skips only the routes whose limit all its orders have reached" {
   // A reaches the packer at tick 2, after one hop. B starts there, with none.
   json = `
     {
@@ -156,7 +156,7 @@ test "a batch counts as its longest chain, and skips only the routes whose limit
       "network": {"local_delay": {"min": 1, "max": 1}}
     }
     `
-  (tick, expected) = each(("0", "mail"), ("5", "mail"), ("50", "mail van mail"))
+  (tick, expected) = each(("0", "van mail"), ("5", "van mail"), ("50", "mail van mail"))
   var simulation = start(json.replace("TICK", tick))
   expect simulation.work_sent_by(0) == expected
 }
@@ -1309,4 +1309,30 @@ test "work does move if only one of its service's outages ends in that tick" {
   outages = [outage("shop", 5, 45), outage("courier", 3, 47), longer]
   var simulation = start(with_outages(two_couriers, outages))
   expect simulation.ticks_of(event => event is :moved(_, _)) == [50]
+}
+
+test "a route that only a declined order could take adds nothing to the limit, nor its standby" {
+  json = `
+    {
+      "services": [
+        {"name": "shop", "sends": [{"to": "packer"}]},
+        {
+          "name": "packer", "batch_size": 2, "declines": ["new"],
+          "sends": [
+            {"to": "courier", "standby": "bike", "max_hops": 1, "count": {"min": MANY, "max": MANY}},
+            {"to": "courier", "standby": "van"}
+          ]
+        },
+        {"name": "courier"},
+        {"name": "bike", "work_ticks": 100},
+        {"name": "van"}
+      ],
+      "orders": [{"name": "old", "origin": "shop"}, {"name": "new", "origin": "packer", "at": 2}],
+      "crashes": [{"service": "courier", "at": 0}],
+      "network": {"local_delay": {"min": 1, "max": 1}}
+    }
+    `
+  (limit, expected) = each((1, "1, 1"), (2, "done at 9, cancelled at 4"))
+  var simulation = Simulation(Scenario.read(json.replace("MANY", "1000000000000")), 1, limit)
+  expect simulation.orders_at(none) == expected
 }

@@ -9,6 +9,7 @@ import time
 from collections import Counter, defaultdict, deque, namedtuple
 from fractions import Fraction
 from itertools import accumulate
+from math import inf
 from pathlib import Path
 from random import Random
 
@@ -28,6 +29,14 @@ def run(scenario, *options, stop=None):
 Message = namedtuple("Message", "sender recipient is_work shares fate notice", defaults=[None] * 2)
 
 
+class Job(dict):
+    """Each order's share in a job. `hops` has the length of each one's own chain."""
+
+    def __init__(self, shares, hops):
+        super().__init__(shares)
+        self.hops = hops
+
+
 class Ledger:
     """Follows every share through a trace. Each method takes one kind of line, as in EVENTS."""
 
@@ -39,6 +48,7 @@ class Ledger:
         self.returned, self.completed_at, self.announced = {}, {}, set()
         self.down = set()
         self.batch = set()  # the orders that go on from the batch that finished last
+        self.hops = Counter()  # the longest chain of each order in that batch
         self.unsent = Counter()  # what that batch has yet to pass on
         self.services = {service["name"]: service for service in scenario["services"]}
         self.heard_at = defaultdict(dict)  # when each service heard of each cancelled order
@@ -60,17 +70,22 @@ class Ledger:
 
     def start(self, service, order):
         assert service == self.origins[order] and order not in self.returned
-        self.queues[service].append({order: 1})
+        self.queues[service].append(Job({order: 1}, {order: 0}))
         self.returned[order] = 0
 
     def finish(self, service, count):
-        self.unsent = Counter()
+        self.unsent, self.hops = Counter(), Counter()
         for _ in range(int(count)):
-            self.unsent.update(self.queues[service].popleft())
+            job = self.queues[service].popleft()
+            self.unsent.update(job)
+            self.hops |= Counter({order: job.hops[order] for order in job})
         started_at = self.now - self.services[service].get("work_ticks", 1)
         heard_at = self.heard_at[service]
         assert all(heard_at.get(order, started_at) >= started_at for order in self.unsent)
         self.batch = set(self.unsent) - heard_at.keys() - self.declined_by(service)
+
+    def takers(self, route):
+        return {order for order in self.batch if self.hops[order] < route.get("max_hops", inf)}
 
     def declined_by(self, service):
         return set(self.services[service].get("declines", []))
@@ -98,9 +113,11 @@ class Ledger:
         shares = {order: Fraction(amount) for amount, order in pairs}
         assert all(amount > 0 for amount in shares.values()) and label not in self.messages
         is_work = kind == "work with"
-        self.messages[label] = Message(sender, recipient, is_work, shares, fate)
+        job = Job(shares, {order: self.hops[order] + 1 for order in shares})
+        self.messages[label] = Message(sender, recipient, is_work, job, fate)
         if is_work:
-            assert shares.keys() == self.batch and not fate
+            routes = [way for way in self.services[sender]["sends"] if way["to"] == recipient]
+            assert shares.keys() in map(self.takers, routes) and not fate
         else:
             [(order, amount)] = shares.items()
             assert self.origins[order] == recipient
@@ -117,7 +134,7 @@ class Ledger:
         assert service == message.recipient and label not in self.accepted
         self.accepted.add(label)
         if message.is_work:
-            self.queues[service].append(dict(message.shares))
+            self.queues[service].append(Job(message.shares, message.shares.hops))
             # The trace doesn't say which copy this was. If it had word, a drop comes next.
             self.may_hear = {(service, order) for order in self.word.get(label, [])}
             return

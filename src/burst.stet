@@ -1,0 +1,60 @@
+// The work that a batch's routes call for.
+import ./shares { NodeId }
+
+must only panic explicitly
+
+// No chain is this long.
+pub const no_max_hops = Int.max_value()
+
+// Where a message goes. It's only for orders whose own chain has fewer than `max_hops` messages.
+pub data Target { to: NodeId, max_hops: Int = no_max_hops }
+
+// The messages that one route calls for.
+pub data Burst { target: Target, count: Size = 1, standby: NodeId? = none }
+
+// True if there's a message for an order whose chain has this many hops.
+pub spec fn calls_for_work(bursts: [Burst], hops: Int) -> Bool {
+  any burst in bursts { burst.count > 0 and hops < burst.target.max_hops }
+}
+
+// The shortest chain that there's no message for.
+pub fn reach_of(bursts: [Burst]) -> Int {
+  claim every hops: Int { hops < 0 or (hops < result) == calls_for_work(bursts, hops) }
+
+  var reach = 0
+  for at, burst in bursts {
+    invariant every hops: Int {
+      hops < 0 or (hops < reach) == calls_for_work(bursts[..at], hops)
+    }
+
+    if burst.count > 0 { reach = max(reach, burst.target.max_hops) }
+  }
+
+  reach
+}
+
+// Each burst's target, once for each of its messages.
+pub spec fn spelled_out(bursts: [Burst]) -> [Target] {
+  claim result.size == bursts.sum(burst => burst.count)
+  claim every target in result {
+    any burst in bursts { burst.count > 0 and burst.target == target }
+  }
+
+  claim every burst in bursts { burst.count == 0 or result.has(burst.target) }
+
+  last = bursts.last() else return []
+  spelled_out(bursts[..bursts.size - 1]) + List.filled(last.count, last.target)
+}
+
+pub fn targets_of(bursts: [Burst]) -> List<Target> {
+  claim identical(result, spelled_out(bursts))
+
+  var targets = List<Target>()
+  for at, burst in bursts {
+    invariant identical(targets, spelled_out(bursts[..at]))
+
+    targets.grow_by(burst.count, burst.target)
+  }
+
+  targets
+}
