@@ -12,6 +12,8 @@ pub data Target { to: NodeId, max_hops: Int = no_max_hops }
 // The messages that one route calls for.
 pub data Burst { target: Target, count: Size = 1, standby: NodeId? = none }
 
+pub fn Burst.is_open_to(self, hops: Int) -> Bool { @count > 0 and hops < @target.max_hops }
+
 // True if there's a message for an order whose chain has this many hops.
 pub spec fn calls_for_work(bursts: [Burst], hops: Int) -> Bool {
   any burst in bursts { burst.count > 0 and hops < burst.target.max_hops }
@@ -19,6 +21,7 @@ pub spec fn calls_for_work(bursts: [Burst], hops: Int) -> Bool {
 
 // The shortest chain that there's no message for.
 pub fn reach_of(bursts: [Burst]) -> Int {
+  claim result >= 0 and not calls_for_work(bursts, result)
   claim every hops: Int { hops < 0 or (hops < result) == calls_for_work(bursts, hops) }
 
   var reach = 0
@@ -43,7 +46,7 @@ pub spec fn spelled_out(bursts: [Burst]) -> [Target] {
   claim every burst in bursts { burst.count == 0 or result.has(burst.target) }
 
   last = bursts.last() else return []
-  spelled_out(bursts[..bursts.size - 1]) + List.filled(last.count, last.target)
+  spelled_out(bursts[..bursts.size - 1]) + range_list(0, last.count).map(_ => last.target)
 }
 
 pub fn targets_of(bursts: [Burst]) -> List<Target> {

@@ -279,7 +279,21 @@ pub fn Node.finish(edit self, bursts: [Burst], declined: Set<OrderId> = Set()) -
   var batch = @jobs.take_batch()
   stopped = batch.split_off(outcome.stopped)
   proof one_share_each(stopped, outcome.stopped)
-  @post(follow_ups(batch, targets_of(outcome.sent)) + returns_of(stopped, bursts, declined))
+  targets = targets_of(outcome.sent)
+
+  // What's left of the batch is just the orders that go to some target.
+  prove every target in targets {
+    every order: OrderId {
+      (old self).goes_to(target, order, declined)
+        == (batch.grains(order) > 0 and batch.hops(order) < target.max_hops)
+    }
+  }
+
+  prove every target in targets {
+    any order: OrderId { (old self).goes_to(target, order, declined) }
+  }
+
+  @post(follow_ups(batch, targets) + returns_of(stopped, bursts, declined))
 }
 
 // Cancels an order that started here, and returns a notice for each other node. Returns none if the
@@ -522,10 +536,12 @@ pub fn Node.outcome(self, bursts: [Burst], declined: Set<OrderId>) -> Outcome {
     }
   }
 
-  Outcome {
-    sent: bursts.filter(burst => burst.count > 0 and fewest_hops < burst.target.max_hops),
-    stopped,
-  }
+  proof filter_same(
+    bursts,
+    burst => burst.is_open_to(fewest_hops),
+    burst => @is_taken(burst, declined),
+  )
+  Outcome { sent: bursts.filter(burst => burst.is_open_to(fewest_hops)), stopped }
 }
 
 pub spec fn Node.goes_on(self, order: OrderId, declined: Set<OrderId>) -> Bool {
@@ -537,10 +553,12 @@ spec fn Node.goes_to(self, target: Target, order: OrderId, declined: Set<OrderId
   @goes_on(order, declined) and @jobs.batch_hops(order) < target.max_hops
 }
 
+spec fn Node.is_taken(self, burst: Burst, declined: Set<OrderId>) -> Bool {
+  burst.count > 0 and any order: OrderId { @goes_to(burst.target, order, declined) }
+}
+
 spec fn Node.bursts_taken(self, bursts: [Burst], declined: Set<OrderId>) -> [Burst] {
-  bursts.filter(
-    burst => burst.count > 0 and any order: OrderId { @goes_to(burst.target, order, declined) }
-  )
+  bursts.filter(burst => @is_taken(burst, declined))
 }
 
 // The messages begin with a piece of work for each that's called for and has an order to carry.
