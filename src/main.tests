@@ -482,6 +482,7 @@ test "an order is cancelling while its credit is stuck, and a wait starts over w
   expected = """
     lamp: cancelling, 1/2 outstanding
       1/2 going from shop to courier (down)
+      1/2 dropped by packer
     kettle: complete at tick 39
     atlas: cancelled at tick 57
       1 dropped by packer
@@ -839,6 +840,35 @@ test "a cancelled order is only dropped if its own routes call for work" with sc
     old: complete at tick 14
     new: cancelled at tick 14
       1 dropped by packer
+
+    """
+  with_tool(() => {
+    expect run_command("", input: input) == CommandResult { stdout: expected }
+  })
+}
+
+test "an order that's still cancelling shows that it was declined" with scenarios {
+  input = `
+    {
+      "services": [
+        {"name": "shop", "sends": [{"to": "pay"}, {"to": "courier"}]},
+        {"name": "pay", "declines": ["a"]},
+        {"name": "courier"}
+      ],
+      "orders": [
+        {"name": "a", "origin": "shop"},
+        {"name": "b", "origin": "shop", "at": 10, "cancel_at": 30}
+      ],
+      "crashes": [{"service": "courier", "at": 0}],
+      "network": {"local_delay": {"min": 1, "max": 1}}
+    }
+    `
+  expected = """
+    a: cancelling, 1/2 outstanding
+      1/2 going from shop to courier (down)
+      1/2 declined by pay
+    b: cancelling, 1/2 outstanding
+      1/2 going from shop to courier (down)
 
     """
   with_tool(() => {
