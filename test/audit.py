@@ -198,12 +198,12 @@ class Ledger:
         return f"{mark}{1 - self.returned[order]} outstanding"
 
     def stop_lines(self, order):
-        """The lines that should say where a cancelled order's work stopped, in sequence."""
+        """The lines that should say where an order's work has stopped so far, in sequence."""
         return [
             f"  {self.stops[order][service, fate]} {fate} by {service}"
             for service in self.services
             for fate in ("declined", "dropped")
-            if self.returned.get(order) == 1 and (service, fate) in self.stops[order]
+            if (service, fate) in self.stops[order]
         ]
 
     def places(self, order):
@@ -258,6 +258,7 @@ def audit(scenario, *options, stop=None):
         elif re.match(r"  \S+ (declined|dropped) by ", line):
             report[-1][2].append(line)
         elif line.startswith("  "):
+            assert not report[-1][2], f"the declined and dropped totals should come after: {line}"
             report[-1][1].append(line)
             forms_seen.add(tuple(re.findall(r"held|going|returning| to |\(down\)", line)))
         else:
