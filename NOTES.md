@@ -49,7 +49,7 @@ None.
 - A packet that the network repeats has the same word of cancels as the copy that it repeats.
 - If a crash cuts a batch short, a cancelled order's share is dropped even where it would have been
   declined. Until the restart, it's reported as held there.
-- In a cancelled order's report, a service's declined and dropped totals are next to each other.
+- In an order's report, a service's declined and dropped totals are next to each other.
 - `batch_wait` starts when the service is free and has a job waiting, and starts over after a crash.
 - A batch takes the oldest jobs. A full one starts at once, and any other at the end of the tick in
   which its wait is over.

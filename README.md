@@ -31,8 +31,10 @@ the work stopped:
       1/2 dropped by warehouse
     lamp: cancelling, 1/2 outstanding
       1/2 going from shop to courier (down)
+      1/2 declined by payment
 
-If nothing was dropped or declined, the cancel came too late, and the order is "complete".
+An order that's still "cancelling" lists the totals that its origin has accepted so far. If an order
+ends with nothing dropped or declined, the cancel came too late, and it's "complete".
 
 A copy of work that's sent again, or moved to a standby, brings word of those of its orders that its
 sender has by then heard are cancelled. A service that accepts it hears as from a notice, and drops

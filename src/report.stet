@@ -3,14 +3,13 @@ import ./shares { NodeId, OrderId }
 import ./simulation { Simulation }
 import ./whereabouts { Place, whereabouts }
 
-// Lists the orders as the scenario does. Below an unfinished one is where its credit is, and below
-// a cancelled one, where its work stopped.
+// Lists the orders as the scenario does. Below each is where its outstanding credit is, and then
+// where any of its work was declined or dropped.
 pub fn report(run: Simulation) -> Text {
   found = whereabouts(run.network)
   var text = ""
   for index, order in run.scenario.plan.orders {
-    status = run.status(index)
-    text.add(match status {
+    text.add(match run.status(index) {
       :not_placed => "{order.name}: not placed\n"
       :complete(at) => "{order.name}: complete at tick {at}\n"
       :cancelled(at) => "{order.name}: cancelled at tick {at}\n"
@@ -19,17 +18,18 @@ pub fn report(run: Simulation) -> Text {
     })
 
     id = run.order_ids[index] else continue
-    if status is :cancelled(_) { text.add(stop_lines(run, id)) }
     if found.get(id) is some(places) {
       for place, amount in places { text.add("  {amount} {describe(run, place, id.origin)}\n") }
     }
+
+    text.add(stop_lines(run, id))
   }
 
   text
 }
 
 fn stop_lines(run: Simulation, order: OrderId) -> Text {
-  totals = run.network.nodes[order.origin].stops[order]
+  totals = run.network.nodes[order.origin].stops.get(order) else return ""
   totals.keys()
     .sorted_by(stop => (stop.node, stop.fate != :declined))
     .map(stop => "  {totals[stop]} {stop.fate.name} by {run.scenario.name_of(stop.node)}\n")
