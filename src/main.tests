@@ -875,3 +875,18 @@ test "an order that's still cancelling shows that it was declined" with scenario
     expect run_command("", input: input) == CommandResult { stdout: expected }
   })
 }
+
+test "an origin that restarts in the tick of a cancel_at doesn't do the order" with scenarios {
+  input = `
+    {
+      "services": [{"name": "shop", "work_ticks": 10}],
+      "orders": [{"name": "a", "origin": "shop", "cancel_at": 20}],
+      "crashes": [{"service": "shop", "at": 5, "down_for": 15}],
+      "network": {"local_delay": {"min": 1, "max": 1}}
+    }
+    `
+  with_tool(() => {
+    expect run_command("", input: input)
+      == CommandResult { stdout: "a: cancelled at tick 21\n  1 dropped by shop\n" }
+  })
+}

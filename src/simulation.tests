@@ -1297,6 +1297,12 @@ test "work that waited for two services is sent once when both are back" {
   expect simulation.ticks_of(event => event is :sent_again(_) | :moved(_, _)) == [50]
 }
 
+test "an origin that restarts cancels before it sends work again or moves it" {
+  outages = [outage("shop", 5, 15), outage("courier", 0, each<Int?>(15, none))]
+  var simulation = start(with_outages(with_cancel(two_couriers, "A", each(10, 20)), outages))
+  expect simulation.orders_at(none) == "cancelled at 40"
+}
+
 test "work doesn't move in the tick in which its service restarts, whichever is listed first" {
   shop = outage("shop", 5, 45)
   courier = each(outage("courier", 0, 50), outage("courier", 50, 0))
