@@ -1038,6 +1038,7 @@ type Office {
   to_notify: List<(OrderId, NodeId)> = [],
   declined: Set<OrderId> = Set(),   // the orders whose origin has accepted a declined return
   cut_short: Set<OrderId> = Set(),  // the same, for declined or dropped
+  overdue: Set<OrderId> = Set(),    // what an origin that has just restarted has yet to cancel
 
   // Those of a message's orders that its sender had heard were cancelled: when it last sent it, and
   // when it sent each copy that was on the wire as this step began.
@@ -1055,6 +1056,7 @@ fn Office.observe(edit self, event: Event, run: Simulation) {
     :cancelled(order) => {
       expect @is_busy_with(order) and @is_due(order, run)
       expect @clerks[order.origin].heard.add(order)
+      @overdue.swap_remove(order)
       @clerks[order.origin].drop_heard()
       for to in 0..@clerks.size {
         if to != order.origin { @to_notify.push((order, to)) }
@@ -1062,11 +1064,17 @@ fn Office.observe(edit self, event: Event, run: Simulation) {
     }
     :finished(node, count) => @clerks[node].finish(count, run)
     :sent(message) => @send(message)
-    :sent_again(id) | :moved(id, _) => if @unaccepted.get(id) is some(message) {
+    :sent_again(id) | :moved(id, _) => {
+      expect @overdue.is_empty()
+      message = @unaccepted.get(id) else return
       @last_word[id] = orders_in(message).intersection(@clerks[id.sender].heard)
     }
     :accepted(node, id) => @accept(node, id, run)
     :restarted(node) => {
+      @overdue = Set.of(run.order_names.keys())
+        .difference(@clerks[node].heard)
+        .filter(order => order.origin == node and @is_due(order, run) and @is_busy_with(order))
+
       edit clerk = @clerks[node]
       clerk.waiting = replace(edit clerk.batch, []) + clerk.waiting
       clerk.since = none
@@ -1140,7 +1148,7 @@ fn Office.end_step(edit self, run: Simulation) -> Bool {
     }
   }
 
-  expect @to_notify.is_empty()
+  expect @to_notify.is_empty() and @overdue.is_empty()
   expect run.network.load
     == @unaccepted.size + @clerks.sum(clerk => clerk.waiting.size + clerk.batch.size)
 
