@@ -41,8 +41,9 @@ None.
   declined one. An order's routes call for work if their counts add up to 1 or more.
 - A declined return that brings the last of an order's credit back cancels nothing, and no notices go
   out. The order is still reported as cancelled.
-- An order whose `cancel_at` has come is cancelled as it's placed, and an origin that restarts
-  cancels what's due before it starts a batch. Its notices are numbered before its own return.
+- An order whose `cancel_at` has come is cancelled as it's placed. An origin that restarts cancels every
+  placed order that's due, that tick's included, before it starts a batch or sends anything again. Its
+  notices are numbered before its own return, and both set out after what it sends again.
 - Accepting a message, and the cancelling and dropping that follow from it, are saved as one step. So
   are the cancelling and dropping at a restart. `crash_percent` applies to each such step that sends
   a packet.

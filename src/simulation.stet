@@ -12,6 +12,7 @@ import ./shares { NodeId, OrderId }
 type Action =
   | line_up(order_index: Size)
   | cancel(order_index: Size)
+  | cancel_at_restart(order_index: Size)
   | wake(NodeId)
   | end_wait(NodeId)
   | arrive(Ticket)
@@ -112,6 +113,11 @@ pub fn Simulation.new(
     agenda.after(crash.at, :crash(scenario.node_of(crash.service), crash.down_for))
   }
 
+  // An origin that's down learns of a tick's cancels before it can restart in that tick.
+  for index, order in scenario.plan.orders {
+    if order.cancel_at is some(tick) { agenda.after(tick, :cancel_at_restart(index)) }
+  }
+
   // Within a tick, restarts come after crashes, so a node can't act between two outages that meet.
   for crash in scenario.plan.crashes {
     ticks = crash.down_for else continue
@@ -160,6 +166,9 @@ fn Simulation.perform(edit self, action: Action) {
   match action {
     :line_up(index) => @line_up(index)
     :cancel(index) => if @order_ids[index] is some(order) { @cancel_when_up(order) }
+    :cancel_at_restart(index) => if @order_ids[index] is some(order) and @is_down(order.origin) {
+      @processes[order.origin].due_cancels.push(order)
+    }
     :wake(node) => @advance(node)
     :end_wait(node) => @end_wait(node)
     :arrive(ticket) => @arrive(ticket)
@@ -499,11 +508,12 @@ fn Simulation.restart(edit self, node: NodeId) {
 
   @events.push(:restarted(node))
   @network.interrupt(node)
-  for number in @processes[node].to_retry.keys().sorted() {
-    @retry(MessageId { sender: node, number })
-  }
+  unacknowledged = @processes[node].to_retry.keys().sorted()
 
-  @send_saved(node, @cancel_and_drop(node))
+  // It cancels first, so that the work that it sends again brings word of that.
+  messages = @cancel_and_drop(node)
+  for number in unacknowledged { @retry(MessageId { sender: node, number }) }
+  @send_saved(node, messages)
   @agenda.after(0, :catch_up(node))
   @advance(node)
 }
