@@ -890,3 +890,21 @@ test "an origin that restarts in the tick of a cancel_at doesn't do the order" w
       == CommandResult { stdout: "a: cancelled at tick 21\n  1 dropped by shop\n" }
   })
 }
+
+test "a name that could pass for part of the report is a bad scenario" with scenarios {
+  marked = `
+    {
+      "services": [{"name": "shop", "sends": [{"to": "van (down)"}]}, {"name": "van (down)"}],
+      "orders": [{"name": "a", "origin": "shop"}]
+    }
+    `
+  indented = `{"services": [{"name": "a"}], "orders": [{"name": "  1/2 held by a", "origin": "a"}]}`
+  (input, message) = each(
+    (marked, `the service name "van (down)" can't contain "(down)"`),
+    (indented, `the name "  1/2 held by a" can't begin with a space`),
+  )
+  with_tool(() => {
+    expect run_command("", input: input)
+      == CommandResult { exit_code: 2, stderr: "accounted: {message}\n" }
+  })
+}
