@@ -73,3 +73,22 @@ test "a loop through a standby needs a limit too" {
   expect complaint(services.replace(`"standby": "van"`, `"standby": "shop"`))
     == "the loop through shop needs a route with max_hops"
 }
+
+const spaces =
+  "\t\n\r \u{85}\u{a0}\u{1680}\u{2000}\u{2003}\u{200a}\u{200b}\u{202f}\u{205f}\u{3000}\u{feff}"
+
+test "a name that begins with any kind of space is refused and quoted, wherever it is" {
+  name = "{each(spaces.char_list())}{each("", "shop")}"
+  (services, orders) = each(
+    (`{"name": NAME}`, ""),
+    (`{"name": "shop", "sends": [{"to": NAME}]}`, ""),
+    (`{"name": "shop", "sends": [{"to": "shop", "standby": NAME, "max_hops": 1}]}`, ""),
+    (`{"name": "shop", "declines": [NAME]}`, ""),
+    (shop, `{"name": NAME, "origin": "shop"}`),
+    (shop, `{"name": "A", "origin": NAME}`),
+  )
+  expect complaint(
+    services.replace("NAME", json.quote(name)),
+    orders.replace("NAME", json.quote(name)),
+  ) == "the name \"{name}\" can't begin with a space"
+}
