@@ -1,7 +1,9 @@
 # Notes
 
 ## Open questions about the spec
-None.
+- **Should names that only look like the refused ones be refused too?** A name may still begin with a
+  character that shows nothing but isn't a space, such as a soft hyphen or a blank Braille cell, and a
+  service's may spell "(down)" with another script's letters. The ticket's rule doesn't cover those.
 
 ## Rules that must always hold
 1. An order is complete only when exactly one whole unit has come back, so it's never called
@@ -71,7 +73,9 @@ None.
 - A service may be the standby of its own route. That's a loop, so it needs `max_hops`.
 - Returns and acknowledgments cross the network like any other packet, even from a node to itself.
 - The report lists orders as the scenario does, from what each origin has saved, even if it's down.
-- A name is one line of printable text. Unknown fields are refused, and so are numbers over 2^56.
+- A name is one line of printable text. The spaces that it can't begin with are Unicode's, and the
+  zero-width U+200B to U+200D, U+2060 and U+FEFF.
+- Unknown fields are refused, and so are numbers over 2^56.
 - If orders, notices or dropped shares take a run past its limit, it stops at the next job or batch
   that would leave it past the limit, even one that adds nothing. A notice to a service that never
   comes back counts for good. Work that isn't sent, since no order takes it, doesn't count.

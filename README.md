@@ -80,6 +80,9 @@ range, such as `{"min": 1, "max": 3}`, is drawn from afresh each time. Defaults 
 | | `loss_percent` (0), `repeat_percent` (0) | The chance that a packet is lost (99 at most), or arrives twice. |
 | | `crash_percent` (0), `downtime` (10 to 100) | The chance that a node crashes between saving a step and sending its packets, and how long it's then down. |
 
+So that a name can't pass for part of the report, none may begin with any kind of space, and a
+service's may not contain "(down)". Either is a bad scenario, and the message quotes the name.
+
 In a batch, each order's hops are those of the longest chain among its own shares. A route's count is
 drawn once for the batch. Its messages carry just the orders that go on and are below its `max_hops`,
 and aren't sent if there are none. An order whose own routes call for no work goes back as finished,

@@ -4,11 +4,16 @@ import json { Json }
 import ./shares { NodeId }
 
 // Names are printed in the report, where a line break in one could pass for another order's line.
-pub type Name = Text where is_printable(it), "must be one line of printable text"
+// One that begins with a space is left for Scenario.new to refuse, since that can quote it.
+pub type Name = Text
+  where is_printable(it) or begins_with_space(it), "must be one line of printable text"
 
 fn is_printable(text: Str) -> Bool {
   not text.is_blank() and not text.chars.any(char => char.is_unsafe_to_print())
 }
+
+// Unlike is_space, is_blank also knows the spaces that have no width.
+fn begins_with_space(text: Str) -> Bool { not text.is_empty() and text.first_chars(1).is_blank() }
 
 // A number that's drawn at random each time it's needed. Both ends are included.
 pub data Range { min: Size, max: Size } where min <= max, "min is above max"
@@ -61,7 +66,7 @@ pub data Plan {
 
 pub Plan is Json
 
-// A plan whose names all refer to something, and whose chains all end.
+// A plan whose names are all fit to print and refer to something, and whose chains all end.
 pub type Scenario {
   pub readonly plan: Plan,
   ids: Map<Text, NodeId>,
@@ -69,6 +74,8 @@ pub type Scenario {
 }
 
 pub type Mistake =
+  | indented_name(Text)
+  | marked_down(Text)
   | repeated_service(Text)
   | repeated_order(Text)
   | unknown_service(Text)
@@ -80,6 +87,8 @@ pub type Mistake =
 pub Mistake is Shown {
   fn text(self) -> Text {
     match self {
+      :indented_name(name) => "the name \"{name}\" can't begin with a space"
+      :marked_down(name) => "the service name \"{name}\" can't contain \"(down)\""
       :repeated_service(name) => "two services are named {name}"
       :repeated_order(name) => "two orders are named {name}"
       :unknown_service(name) => "no service is named {name}"
@@ -96,12 +105,15 @@ pub fn Scenario.read(input: [u8]) -> Scenario { Scenario(json.decode_strict<Plan
 pub fn Scenario.new(take plan: Plan) -> Scenario {
   var ids = Map<Text, NodeId>()
   for id, service in plan.services {
+    check_start(service.name)
+    if service.name.contains("(down)") { fail Mistake.marked_down(service.name) }
     if ids.has(service.name) { fail Mistake.repeated_service(service.name) }
     ids[service.name] = id
   }
 
   var order_indexes = Map<Text, Size>()
   for index, order in plan.orders {
+    check_start(order.name)
     if order_indexes.has(order.name) { fail Mistake.repeated_order(order.name) }
     order_indexes[order.name] = index
     _ = look_up(ids, order.origin)
@@ -114,6 +126,7 @@ pub fn Scenario.new(take plan: Plan) -> Scenario {
   var decliners = List.filled(plan.orders.size, List<NodeId>())
   for id, service in plan.services {
     for name in service.declines {
+      check_start(name)
       index = order_indexes.get(name) else fail Mistake.unknown_order(name)
       decliners[index].push(id)
     }
@@ -122,7 +135,13 @@ pub fn Scenario.new(take plan: Plan) -> Scenario {
   Scenario { plan, ids, decliners }
 }
 
+// The report indents its lines on an order's credit, so an indented name could pass for one.
+fn check_start(name: Str) {
+  if begins_with_space(name) { fail Mistake.indented_name(name) }
+}
+
 fn look_up(ids: Map<Text, NodeId>, name: Str) -> NodeId {
+  check_start(name)
   ids.get(name) else fail Mistake.unknown_service(name)
 }
 

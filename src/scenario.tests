@@ -35,8 +35,8 @@ test "a bad value is refused with its place" {
 }
 
 test "a blank name is refused, and so is a number over 2^56" {
-  expect complaint(each(`{"name": ""}`, `{"name": " "}`))
-    == `"services[0].name": must be one line of printable text`
+  expect complaint(`{"name": " "}`) == `the name " " can't begin with a space`
+  expect complaint(`{"name": ""}`) == `"services[0].name": must be one line of printable text`
   expect complaint(`{"name": "a", "work_ticks": 72057594037927936}`) == "none"
   expect complaint(`{"name": "a", "work_ticks": 72057594037927937}`)
     .starts_with(`"services[0].work_ticks"`)
