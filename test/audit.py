@@ -496,6 +496,29 @@ began = time.monotonic()
 assert run(shaky, "--until", 10**8).count("  1 dropped by first") == 10_000
 assert time.monotonic() - began < 60
 
+# 100,000 orders skip the 100,000 messages that one newer order in their batch is sent in.
+orders = [{"name": f"o{n}", "origin": "first"} for n in range(100_000)]
+routes = [{"to": "van", "max_hops": 1, "count": {"min": 100_000, "max": 100_000}}, {"to": "leaf"}]
+uneven = {
+    "services": [
+        {"name": "first", "batch_size": len(orders), "sends": [{"to": "hub"}]},
+        {"name": "hub", "batch_size": 2, "sends": routes},
+        {"name": "van"},
+        {"name": "leaf"},
+    ],
+    "orders": orders + [{"name": "new", "origin": "hub", "at": 2}],
+    "network": {"local_delay": {"min": 1, "max": 1}},
+}
+expected = [f"{order['name']}: complete at tick 6" for order in orders]
+assert run(uneven) == expected + ["new: complete at tick 100005"]
+
+# One copy brings word of 100,000 cancels, which are all due in the tick when its sender restarts.
+orders = [{**order, "cancel_at": 20} for order in orders]
+services = [uneven["services"][0], {"name": "hub"}]
+crashes = [{"service": "hub", "at": 0, "down_for": 15}, {"service": "first", "at": 3, "down_for": 17}]
+lines = run({**uneven, "services": services, "orders": orders, "crashes": crashes})
+assert lines[1::2] == ["  1 dropped by hub"] * len(orders)
+
 # The longest times that a scenario can give add up to more than 64 bits.
 longest = 2**56
 routes = [{"to": "first", "max_hops": 199}]
