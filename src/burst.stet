@@ -25,11 +25,7 @@ pub fn reach_of(bursts: [Burst]) -> Int {
   claim every hops: Int { hops < 0 or (hops < result) == calls_for_work(bursts, hops) }
 
   var reach = 0
-  for at, burst in bursts {
-    invariant every hops: Int {
-      hops < 0 or (hops < reach) == calls_for_work(bursts[..at], hops)
-    }
-
+  for burst in bursts {
     if burst.count > 0 { reach = max(reach, burst.target.max_hops) }
   }
 
@@ -53,11 +49,7 @@ pub fn targets_of(bursts: [Burst]) -> List<Target> {
   claim identical(result, spelled_out(bursts))
 
   var targets = List<Target>()
-  for at, burst in bursts {
-    invariant identical(targets, spelled_out(bursts[..at]))
-
-    targets.grow_by(burst.count, burst.target)
-  }
+  for burst in bursts { targets.grow_by(burst.count, burst.target) }
 
   targets
 }

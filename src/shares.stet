@@ -78,19 +78,7 @@ pub fn Shares.add_all(edit self, more: Shares) {
       and @hops(order) == max((old self).hops(order), more.hops(order))
   }
 
-  for order, share in more.by_order {
-    invariant every other: OrderId {
-      @grains(other)
-        == (old self).grains(other) + if _rest.has(other) { 0 } else { more.grains(other) }
-    }
-
-    invariant every other: OrderId {
-      @hops(other)
-        == max((old self).hops(other), if _rest.has(other) { 0 } else { more.hops(other) })
-    }
-
-    @add(order, share.amount, share.hops)
-  }
+  for order, share in more.by_order { @add(order, share.amount, share.hops) }
 }
 
 // Takes out one order's share. The last share that's listed moves into its place.
@@ -205,8 +193,6 @@ fn open_parts(max_hops: [Int], hops: Size) -> List<Size> {
 
   var open = List<Size>()
   for at, limit in max_hops {
-    invariant lists_open(open, max_hops[..at], hops)
-
     if hops < limit { open.push(at) }
   }
 
@@ -229,11 +215,6 @@ fn deal(edit parts: List<Shares>, open: [Size], order: OrderId, amount: Credit, 
 
   pieces = amount.split(open.size)
   for i, piece in pieces {
-    invariant parts.size == old parts.size
-    invariant every at in 0..parts.size {
-      is_dealt((old parts)[at], parts[at], open[..i].has(at), order, hops)
-    }
-
     invariant every other: OrderId {
       parts.sum(part => part.grains(other))
         == (old parts).sum(part => part.grains(other))
