@@ -486,16 +486,29 @@ test "notices count towards the limit, but only a finish stops the run" {
   expect simulation.orders_at(none) == "done at 72"
 }
 
+// The orders in a job, each with the number of messages in its own chain.
+type Chains = Map<OrderId, Int>
+
+fn longest_chains(jobs: [Chains]) -> Chains {
+  var longest = Chains()
+  for job in jobs {
+    for order, hops in job { longest[order] = max(hops, longest.get(order) else 0) }
+  }
+
+  longest
+}
+
 // An observer that follows each order by counting its jobs and messages, without any credit. Work
-// is for every order in the batch that sent it, whatever shares it carries.
+// is for every order below `max_hops` in the batch that sent it, whatever shares it carries.
 type Census {
-  queues: List<List<Set<OrderId>>>,  // the orders in each job at each node
+  max_hops: Int,               // It's the same for every route.
+  queues: List<List<Chains>>,  // the orders in each job at each node
   unaccepted: Map<MessageId, Errand> = Map(),
-  batch: Set<OrderId> = Set(),  // the orders in the batch that finished last
+  batch: Chains = Map(),  // the orders in the batch that finished last
   completed: Set<OrderId> = Set(),
 }
 
-type Errand { is_work: Bool, orders: Set<OrderId> }
+type Errand { is_work: Bool, orders: Chains }
 
 fn orders_in(message: Message) -> Set<OrderId> {
   match message.body {
@@ -507,18 +520,19 @@ fn orders_in(message: Message) -> Set<OrderId> {
 
 fn Census.observe(edit self, event: Event) {
   match event {
-    :placed(order) => @queues[order.origin].push(Set.of([order]))
+    :placed(order) => @queues[order.origin].push(Map.of_pairs([(order, 0)]))
     :finished(node, count) => {
-      @batch = Set()
-      for _ in 0..count { @batch.add_all(@queues[node].remove(0)) }
+      @batch = longest_chains(@queues[node][..count])
+      @queues[node].remove_range(0, count)
     }
     :sent(message) => {
-      expect @batch.has_all(orders_in(message))
+      carried = orders_in(message)
+      expect carried.all(order => @batch.has(order))
       is_work = message.body is :work(_, _)
-      @unaccepted[message.id] = Errand {
-        is_work,
-        orders: if is_work { @batch } else { orders_in(message) },
-      }
+      var orders =
+        @batch.filter((order, hops) => if is_work { hops < @max_hops } else { carried.has(order) })
+      for _, edit hops in orders { hops += 1 }
+      @unaccepted[message.id] = Errand { is_work, orders }
     }
     :accepted(node, id) => {
       errand = @unaccepted.swap_remove(id) else panic("a message was accepted twice")
@@ -539,8 +553,8 @@ fn Census.is_busy_with(self, order: OrderId) -> Bool {
 }
 
 // Runs to the end, and compares what each origin says with the census after every step.
-fn Simulation.run_beside_census(edit self) {
-  var census = Census { queues: List.filled(@network.nodes.size, List<Set<OrderId>>()) }
+fn Simulation.run_beside_census(edit self, max_hops: Int = no_max_hops) {
+  var census = Census { max_hops, queues: List.filled(@network.nodes.size, List<Chains>()) }
   while @step(none) is some(events) {
     for event in events { census.observe(event) }
     for index, placed in @order_ids {
@@ -549,6 +563,14 @@ fn Simulation.run_beside_census(edit self) {
       expect (@status(index) is :complete(_)) == census.completed.has(order)
     }
   }
+}
+
+test "an order that has reached max_hops ends, while the rest of its batch goes on" {
+  json =
+    lone_packer.replace(`"batch_size"`, `"sends": [{"to": "packer", "max_hops": 1}], "batch_size"`)
+  var simulation = start(with_orders(json, "packer", [0, 11]))
+  simulation.run_beside_census(max_hops: 1)
+  expect simulation.orders_at(none) == "done at 22, done at 33"
 }
 
 type Place = Int where 0 <= it <= 2
@@ -583,6 +605,8 @@ data World {
   crash_percent: Percent,
 }
 
+const world_max_hops = 3
+
 fn World.plan(self) -> scenario.Plan {
   services = List.filled_by(3, id => {
     habits = @services[id]
@@ -596,7 +620,7 @@ fn World.plan(self) -> scenario.Plan {
         to: "s{try to}",
         standby: habits.standby_for(try to).map(standby => scenario.Name("s{standby}")),
         count: Range { min: 0, max: 2 },
-        max_hops: 3,
+        max_hops: world_max_hops,
       }),
     }
   })
@@ -623,7 +647,7 @@ fn World.plan(self) -> scenario.Plan {
 
 test "every order completes, and just when its last piece of work ends" (world: World, seed: Int) {
   var simulation = Simulation(Scenario(world.plan()), seed)
-  simulation.run_beside_census()
+  simulation.run_beside_census(world_max_hops)
   for index in 0..4 { expect simulation.status(index) is :complete(_) }
   expect simulation.network.wire.is_empty()
   expect simulation.network.nodes.all(node => node.outbox.is_empty() and node.jobs.is_empty())
@@ -954,9 +978,6 @@ fn Regrets.added_to(self, take plan: scenario.Plan, spread: Size) -> scenario.Pl
   plan
 }
 
-// The orders in a job, each with the number of messages in its own chain.
-type Chains = Map<OrderId, Int>
-
 // A model of one service, written from the rules for cancelling and for routes. It has orders but
 // no credit.
 type Clerk {
@@ -982,13 +1003,8 @@ fn Clerk.drop_heard(edit self) {
 fn Clerk.finish(edit self, count: Size, run: Simulation) {
   expect count == @batch.size and @since == run.now() - @service.work_ticks
   expect @work_due.is_empty()
-  var longest = Chains()
-  for job in replace(edit @batch, []) {
-    for order, hops in job { longest[order] = max(hops, longest.get(order) else 0) }
-  }
-
   @work_due = @service.sends.map(route => (run.scenario.node_of(route.to), Chains()))
-  for order, hops in longest {
+  for order, hops in longest_chains(replace(edit @batch, [])) {
     is_open = @service.sends.map(route => not (route.max_hops is some(limit) and hops >= limit))
     if @service.declines.any(name => name == run.order_names[order]) {
       @to_return[order] = :declined
