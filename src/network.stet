@@ -290,6 +290,9 @@ pub fn Network.finish(
   proof only_placed_orders_are_held(self, at)
   @load -= @nodes[at].jobs.batch_size
   messages = @nodes[at].finish(bursts, declined)
+
+  // So nothing new in transit tells of a cancel.
+  prove every sent in messages { sent.body is not :notice(_, _) }
   prove every sent in messages { sent.recipient() < @nodes.size }
   proof adds_new_messages(@in_transit, messages, at, (old @nodes)[at].sent_count)
   @in_transit = proof_only(with_messages(@in_transit, messages))

@@ -1,6 +1,6 @@
 part of queue
 
-pub proof fn jobs_hold_credit(slots: [Slot]) {
+proof fn jobs_hold_credit(slots: [Slot]) {
   claim if job_count(slots) > 0 {
     any order: OrderId { total_grains(slots, order) > 0 }
   }
