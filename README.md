@@ -91,9 +91,9 @@ even if it was cancelled meanwhile, unless it's declined.
 ## How it works
 Credit is a fraction of any size, so it never gets too small to divide (src/credit.stet). A batch
 carries a separate share for each order in it, with its own count of hops (src/shares.stet), and its
-routes call for bursts of messages (src/burst.stet). A node keeps each message in its
-outbox, and sends it again, until it's acknowledged. It remembers every message that it has accepted,
-so that it can ignore repeats (src/node.stet). Its queue can find an order's waiting jobs without a
+routes call for bursts of messages (src/burst.stet). A node keeps each message in its outbox, and
+sends it again, until it's acknowledged. It remembers every message that it has accepted, so that it
+can ignore repeats (src/node.stet). Its queue can find an order's waiting jobs without a
 search (src/queue.stet). src/network.stet joins the nodes and states the rules for the whole system,
 and src/simulation.stet decides when things happen.
 
@@ -125,7 +125,7 @@ what it saved, and that before work moves, the network can see whether `to` has 
 - The batch sends all the work that its routes call for, except for pieces that would hold no order.
 - Every other share goes back whole to its origin. It's marked as declined if the node declines it, or
   else as dropped if its own routes called for work.
-- Drawing the counts for a service's routes is only tested.
+- Reading a service's routes and drawing their counts are only tested, as is an order's start at 0 hops.
 
 **Messages**
 - A message stays in its sender's outbox until its recipient has accepted it, and leaves when the
@@ -154,6 +154,11 @@ what it saved, and that before work moves, the network can see whether `to` has 
 - No job or batch finishes if it would leave more than the limit. One that's refused changes no node
   and sends nothing. Only new orders, notices and dropped shares can take the count past the limit.
 
+**Names**
+- In a scenario that's accepted, each service's and order's name is one line of printable text that
+  doesn't begin with a space, and no service's contains "(down)". That other names are accepted is
+  only tested.
+
 **Checked, not proved.** The rules above rely on the simulation asking only for steps that are allowed.
 That's checked on every call, and the program panics if a check fails. In particular:
 - An order is placed only once.
@@ -173,6 +178,7 @@ running out of memory or a run that never ends.
 - That each origin places its orders by their `at`, and ties as they're listed, whatever crashes.
 - That an origin cancels in the right tick, or on a declined return, and that a service drops at once,
   and again at a restart. That each service is told the right orders to decline.
+- That an origin that restarts cancels what's due before it starts a batch or sends anything again.
 - That a job which loses a share lists the rest as before, and that `batch_wait` starts over when no
   job is left.
 - That work moves just when it's due, to its own route's standby and with that service's delays, and
@@ -181,7 +187,7 @@ running out of memory or a run that never ends.
   its trace is the same as with a higher limit.
 - That a service does nothing while it's down, and that what waits for it doesn't pile up.
 - Reading the scenario, and following its routes, times and chances. That includes when each service
-  is down, and giving the larger shares to a batch's first routes.
+  is down, and giving the larger shares to an order's first routes.
 - The printed text: which name goes with which order or service, the digits of a fraction, the tick
   of an ending, the sequence of the lines and the "(down)" marks. test/audit.py replays traces with
   Python's fractions, and compares every line of the report with what it finds.

@@ -72,6 +72,15 @@ pub type Scenario {
   ids: Map<Text, NodeId>,
   pub readonly decliners: List<List<NodeId>>,  // for each order, the services that decline it
 }
+  claim has_fit_names(@plan)
+
+// None of the names that the report prints can pass for another part of it.
+spec fn has_fit_names(plan: Plan) -> Bool {
+  (every service in plan.services { is_fit(service.name) and not service.name.contains("(down)") })
+    and every order in plan.orders { is_fit(order.name) }
+}
+
+spec fn is_fit(name: Name) -> Bool { is_printable(name) and not begins_with_space(name) }
 
 pub type Mistake =
   | indented_name(Text)
@@ -103,17 +112,16 @@ pub Mistake is Shown {
 pub fn Scenario.read(input: [u8]) -> Scenario { Scenario(json.decode_strict<Plan>(input)) }
 
 pub fn Scenario.new(take plan: Plan) -> Scenario {
+  check_names(plan)
+
   var ids = Map<Text, NodeId>()
   for id, service in plan.services {
-    check_start(service.name)
-    if service.name.contains("(down)") { fail Mistake.marked_down(service.name) }
     if ids.has(service.name) { fail Mistake.repeated_service(service.name) }
     ids[service.name] = id
   }
 
   var order_indexes = Map<Text, Size>()
   for index, order in plan.orders {
-    check_start(order.name)
     if order_indexes.has(order.name) { fail Mistake.repeated_order(order.name) }
     order_indexes[order.name] = index
     _ = look_up(ids, order.origin)
@@ -133,6 +141,17 @@ pub fn Scenario.new(take plan: Plan) -> Scenario {
   }
 
   Scenario { plan, ids, decliners }
+}
+
+fn check_names(plan: Plan) {
+  claim if succeeds { has_fit_names(plan) }
+
+  for service in plan.services {
+    check_start(service.name)
+    if service.name.contains("(down)") { fail Mistake.marked_down(service.name) }
+  }
+
+  for order in plan.orders { check_start(order.name) }
 }
 
 // The report indents its lines on an order's credit, so an indented name could pass for one.
