@@ -1,37 +1,30 @@
 # Notes
 
 ## Open questions about the spec
-- **Should names that only look like the refused ones be refused too?** A name may still begin with a
-  character that shows nothing but isn't a space, such as a soft hyphen or a blank Braille cell, and a
-  service's may spell "(down)" with another script's letters. The ticket's rule doesn't cover those.
+None.
 
 ## Rules that must always hold
-1. An order is complete only when exactly one whole unit has come back, so it's never called
-   complete while any of its work is waiting or on its way.
+1. An order ends, as complete or as cancelled, only when exactly one whole unit has come back, so none
+   of its work is waiting, under way or on its way. It's complete only if none was dropped or declined.
 2. Splitting and batching never create or lose credit, however deep the chain goes, and even when a
    batch's orders take different routes.
 3. A repeated return counts once, and a repeated message is worked on once, by one service.
-4. Credit never moves between orders, even when they travel in one batch.
-5. The fraction reported as outstanding is exactly what the unfinished work still holds.
+4. Orders stay apart, even in one batch. Credit never moves between them, and cancelling or declining
+   one takes no credit or work from another. Whether `max_hops` lets an order take a route depends only
+   on that order's own chains.
+5. The fraction reported as outstanding is exactly what the unfinished work still holds, even in a run
+   that the limit has stopped.
 6. Losses, repeats and crashes only delay an order: if every node comes back, every order ends.
 7. A batch with room to spare never leaves behind a job that had arrived by the end of its starting
    tick. Only a message that's sent in that very tick, with a delay of 0, may miss it.
 8. No order is placed while an earlier one still waits for the same origin. Earlier means by `at`,
    and for ties, as the scenario lists them.
-9. A limit only cuts a run short. Up to the stop, the trace is that of the same seed with a higher
-   limit, and the report still accounts for every order's credit exactly.
+9. A limit only cuts a run short. Up to the stop, the trace is that of the same seed with a higher limit.
 10. Once a service has heard that an order is cancelled, it starts no batch with that order in it and
-    sends no new work for it, whatever is late, repeats or crashes.
-11. An order is reported as cancelled only when exactly one whole unit has come back, so none of its
-    work is waiting, under way or on its way. It's complete only if none was dropped or declined.
-12. Cancelling or declining one order never takes credit or work from another, even in the same batch.
-13. No order is cancelled twice, or once all its credit is back.
-14. Work moves to a standby only while its route's `to` is down.
-15. A valid scenario with no cancels or declines goes on printing what it does, for every seed, if it
-    has no `max_hops` or no `batch_size` above 1.
-16. No service starts an order's work from a copy that was sent after its sender had heard of that
-    order's cancel.
-17. Whether `max_hops` lets an order take a route depends only on that order's own chains.
+    sends no new work for it, whatever is late, repeats or crashes. Nor does any service start that
+    order's work from a copy that this one sends after hearing.
+11. No order is cancelled twice, or once all its credit is back.
+12. Work moves to a standby only while its route's `to` is down.
 
 ## Other rules
 - Shares are exact, and needn't be equal. Credit is divided by halving, so three messages get 1/2,
@@ -74,7 +67,7 @@
 - Returns and acknowledgments cross the network like any other packet, even from a node to itself.
 - The report lists orders as the scenario does, from what each origin has saved, even if it's down.
 - A name is one line of printable text. The spaces that it can't begin with are Unicode's, and the
-  zero-width U+200B to U+200D, U+2060 and U+FEFF.
+  zero-width U+200B to U+200D, U+2060 and U+FEFF. A name that only looks like a refused one is accepted.
 - Unknown fields are refused, and so are numbers over 2^56.
 - If orders, notices or dropped shares take a run past its limit, it stops at the next job or batch
   that would leave it past the limit, even one that adds nothing. A notice to a service that never
