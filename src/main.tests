@@ -908,3 +908,259 @@ test "a name that could pass for part of the report is a bad scenario" with scen
       == CommandResult { exit_code: 2, stderr: "accounted: {message}\n" }
   })
 }
+
+test "the report lists each place that an order's credit is in" with scenarios {
+  input = `
+    {
+      "services": [
+        {"name": "shop", "sends": [{"to": "pay"}, {"to": "packer"}, {"to": "stock"}, {"to": "mail"}]},
+        {"name": "pay", "work_ticks": 8},
+        {"name": "packer", "work_ticks": 100},
+        {"name": "stock", "region": "asia"},
+        {"name": "mail"}
+      ],
+      "orders": [{"name": "a", "origin": "shop"}, {"name": "b", "origin": "shop", "at": 13}],
+      "network": {"local_delay": {"min": 2, "max": 2}, "remote_delay": {"min": 20, "max": 20}}
+    }
+    `
+  expected = """
+    a: 3/4 outstanding
+      1/4 going from shop to stock
+      1/4 returning from pay to shop
+      1/4 held by packer
+    b: not placed
+
+    """
+  with_tool(() => {
+    expect run_command("--until 12", input: input) == CommandResult { stdout: expected }
+  })
+}
+
+// The shop's work reaches the courier at tick 11, and has a standby.
+const slow_courier = `
+  {
+    "services": [
+      {"name": "shop", "sends": [{"to": "courier", "standby": "van"}]},
+      {"name": "courier", "work_ticks": 100},
+      {"name": "van"}
+    ],
+    "orders": [{"name": "a", "origin": "shop"}],
+    "crashes": [CRASHES],
+    "network": {"local_delay": {"min": 10, "max": 10}}
+  }
+  `
+
+test "accepted work stays with a service that's down, though its acknowledgment was lost"
+    with scenarios {
+  input = slow_courier.replace(
+    "CRASHES",
+    `{"service": "courier", "at": 15}, {"service": "shop", "at": 20, "down_for": 5}`,
+  )
+  expected = """
+    [0] shop starts a
+    [1] shop finishes 1 job
+    [1] shop#0 goes to courier: work with 1 of a
+    [11] courier accepts shop#0
+    [15] courier crashes
+    [20] shop crashes
+    [21] the acknowledgment of shop#0 is lost
+    [25] shop restarts
+    a: 1 outstanding
+      1 held by courier (down)
+
+    """
+  with_tool(() => {
+    expect run_command("--trace", input: input) == CommandResult { stdout: expected }
+  })
+}
+
+test "the trace shows that an old copy is lost once its work has moved" with scenarios {
+  input = slow_courier.replace(
+    "CRASHES",
+    `{"service": "shop", "at": 2, "down_for": 2}, {"service": "courier", "at": 3, "down_for": 5}`,
+  )
+  expected = """
+    [0] shop starts a
+    [1] shop finishes 1 job
+    [1] shop#0 goes to courier: work with 1 of a
+    [2] shop crashes
+    [3] courier crashes
+    [4] shop restarts
+    [4] shop#0 goes to van instead
+    [8] courier restarts
+    [11] shop#0 is lost
+    [14] van accepts shop#0
+    [15] van finishes 1 job
+    [15] van#0 goes to shop: return of 1 of a
+    [25] shop accepts van#0
+    [25] shop has all of a back
+    a: complete at tick 25
+
+    """
+  with_tool(() => {
+    expect run_command("--trace", input: input) == CommandResult { stdout: expected }
+  })
+}
+
+test "an origin that restarts cancels first, but its notice sets out after the work that it resends"
+    with scenarios {
+  input = `
+    {
+      "services": [{"name": "shop", "sends": [{"to": "courier"}]}, {"name": "courier"}],
+      "orders": [{"name": "a", "origin": "shop", "cancel_at": 20}],
+      "crashes": [
+        {"service": "courier", "at": 0, "down_for": 10},
+        {"service": "shop", "at": 4, "down_for": 16}
+      ],
+      "network": {"local_delay": {"min": 2, "max": 2}}
+    }
+    `
+  expected = """
+    [0] courier crashes
+    [0] shop starts a
+    [1] shop finishes 1 job
+    [1] shop#0 goes to courier: work with 1 of a
+    [3] shop#0 is lost
+    [4] shop crashes
+    [10] courier restarts
+    [20] shop restarts
+    [20] shop cancels a
+    [20] shop#1 goes to courier: notice that a is cancelled
+    [20] shop#0 is sent again
+    [22] courier accepts shop#0
+    [22] courier#0 goes to shop: return of 1 of a, dropped
+    [22] courier accepts shop#1
+    [24] shop accepts courier#0
+    [24] shop has all of a back
+    a: cancelled at tick 24
+      1 dropped by courier
+
+    """
+  with_tool(() => {
+    expect run_command("--trace", input: input) == CommandResult { stdout: expected }
+  })
+}
+
+test "a standby needs its own declines, and a crash can turn a decline into a drop" with scenarios {
+  input = `
+    {
+      "services": [
+        {"name": "shop", "sends": [{"to": "pay", "standby": "pay2"}]},
+        {"name": "pay", "work_ticks": 20, "declines": ["a", "b", "c"]},
+        {"name": "pay2"}
+      ],
+      "orders": [
+        {"name": "a", "origin": "shop"},
+        {"name": "b", "origin": "shop", "at": 20, "cancel_at": 25},
+        {"name": "c", "origin": "shop", "at": 50}
+      ],
+      "crashes": [
+        {"service": "pay", "at": 0, "down_for": 10},
+        {"service": "pay", "at": 30, "down_for": 5}
+      ],
+      "network": {"local_delay": {"min": 1, "max": 1}}
+    }
+    `
+  expected = """
+    a: complete at tick 7
+    b: cancelled at tick 36
+      1 dropped by pay
+    c: cancelled at tick 73
+      1 declined by pay
+
+    """
+  with_tool(() => {
+    expect run_command("", input: input) == CommandResult { stdout: expected }
+  })
+}
+
+test "a service that crashes after every step still gets its own return, once" with scenarios {
+  input = `
+    {
+      "services": [{"name": "shop"}],
+      "orders": [{"name": "a", "origin": "shop"}],
+      "network": {
+        "local_delay": {"min": 1, "max": 1},
+        "crash_percent": 100,
+        "downtime": {"min": 7, "max": 7}
+      }
+    }
+    `
+  expected = """
+    [0] shop starts a
+    [1] shop finishes 1 job
+    [1] shop#0 goes to shop: return of 1 of a
+    [1] shop crashes
+    [8] shop restarts
+    [8] shop#0 is sent again
+    [9] shop accepts shop#0
+    [9] shop has all of a back
+    [9] shop crashes
+    [9] the acknowledgment of shop#0 is lost
+    [16] shop restarts
+    [16] shop#0 is sent again
+    [17] shop ignores a repeat of shop#0
+    a: complete at tick 9
+
+    """
+  with_tool(() => {
+    expect run_command("--trace", input: input) == CommandResult { stdout: expected }
+  })
+}
+
+test "a job that loses a cancelled share returns the rest as it listed them" with scenarios {
+  input = `
+    {
+      "services": [
+        {"name": "shop", "batch_size": 3, "sends": [{"to": "packer"}]},
+        {"name": "packer", "batch_size": 2, "batch_wait": 20}
+      ],
+      "orders": [
+        {"name": "a", "origin": "shop", "cancel_at": 5},
+        {"name": "b", "origin": "shop"},
+        {"name": "c", "origin": "shop"}
+      ],
+      "network": {"local_delay": {"min": 1, "max": 1}}
+    }
+    `
+  expected = """
+    [0] shop starts a
+    [0] shop starts b
+    [0] shop starts c
+    [1] shop finishes 3 jobs
+    [1] shop#0 goes to packer: work with 1 of a, 1 of b, 1 of c
+    [2] packer accepts shop#0
+    [5] shop cancels a
+    [5] shop#1 goes to packer: notice that a is cancelled
+    [6] packer accepts shop#1
+    [6] packer#0 goes to shop: return of 1 of a, dropped
+    [7] shop accepts packer#0
+    [7] shop has all of a back
+    [23] packer finishes 1 job
+    [23] packer#1 goes to shop: return of 1 of b
+    [23] packer#2 goes to shop: return of 1 of c
+    [24] shop accepts packer#1
+    [24] shop has all of b back
+    [24] shop accepts packer#2
+    [24] shop has all of c back
+    a: cancelled at tick 7
+      1 dropped by packer
+    b: complete at tick 24
+    c: complete at tick 24
+
+    """
+  with_tool(() => {
+    expect run_command("--trace", input: input) == CommandResult { stdout: expected }
+  })
+}
+
+test "a declined name that begins with a tab is refused for that, and not as unknown"
+    with scenarios {
+  input = `{"services": [{"name": "shop", "declines": ["\ta"]}], "orders": [{"name": "a", "origin": "shop"}]}`
+  with_tool(() => {
+    expect run_command("", input: input) == CommandResult {
+      exit_code: 2,
+      stderr: "accounted: the name \"\ta\" can't begin with a space\n",
+    }
+  })
+}
