@@ -1,0 +1,94 @@
+// When a node starts a batch, and when it finishes one.
+part of simulation
+
+// Finishes the node's work if that's due, and starts on whatever is next.
+fn Simulation.advance(edit self, node: NodeId) {
+  if @processes[node].activity is :working(until) {
+    if until > @agenda.now { return }
+    @processes[node].activity = :idle
+    @finish(node)
+  }
+
+  waiting = @network.nodes[node].jobs.size
+  if waiting == 0 or @is_down(node) {
+    // If the jobs that it was gathering are all gone, the wait starts over with the next.
+    @processes[node].activity = :idle
+    return
+  }
+
+  // A full batch starts at once. Any other waits until the very end of its last tick, so that it
+  // takes every job which arrives in that tick.
+  service = @scenario.plan.services[node]
+  if waiting >= service.batch_size {
+    @start_batch(node, service.batch_size)
+  } else if @processes[node].activity is :idle {
+    until = @agenda.after(service.batch_wait, :end_wait(node), is_at_end: true)
+    @processes[node].activity = :gathering(until)
+  }
+}
+
+// Starts a batch that didn't fill, so that a quiet day can't strand an order.
+fn Simulation.end_wait(edit self, node: NodeId) {
+  if @processes[node].activity is :gathering(until) and until <= @agenda.now {
+    @start_batch(node, @network.nodes[node].jobs.size)
+  }
+}
+
+fn Simulation.start_batch(edit self, node: NodeId, job_count: Size) {
+  @network.start(node, job_count)
+  done_at = @agenda.after(@scenario.plan.services[node].work_ticks, :wake(node))
+  @processes[node].activity = :working(done_at)
+}
+
+fn Simulation.finish(edit self, node: NodeId) {
+  claim if succeeds { @network.load <= @limit }
+  claim if fails {
+    identical(@network, old @network) and identical(@events, old @events)
+  }
+
+  count = @network.nodes[node].jobs.batch_size
+  bursts = @choose_bursts(node)
+  declined = @processes[node].declined
+
+  // The messages are counted before they're made, since they might not fit in memory.
+  outcome = @network.nodes[node].outcome(bursts, declined)
+  if @network.load_after(node, outcome) > @limit { fail OverLimit { node } }
+
+  // allow(slow-guard): checking a route costs no more than drawing its count.
+  messages = @network.finish(node, bursts, declined)
+  note_standbys(edit @processes[node].standbys, outcome.sent, messages)
+  @events.push(:finished(node, count))
+  @note_saved(node, messages)
+  @send_saved(node, messages)
+}
+
+// Stands in for a service's own logic. Nobody learns how many messages it sends until it does.
+fn Simulation.choose_bursts(edit self, node: NodeId) -> List<Burst> {
+  fewest_hops =
+    @network.nodes[node].jobs.batch_orders().values().min() else panic("a batch has an order")
+  var bursts = List<Burst>()
+  for route in @scenario.plan.services[node].sends {
+    // No count is drawn for a route that's closed to all of the batch's orders.
+    max_hops: Int = route.max_hops else no_max_hops
+    if fewest_hops >= max_hops { continue }
+    bursts.push(Burst {
+      target: Target { to: @scenario.node_of(route.to), max_hops },
+      standby: route.standby.map(name => @scenario.node_of(name)),
+      count: draw(edit @dice, route.count),
+    })
+  }
+
+  bursts
+}
+
+// A batch's messages begin with its work, one burst after another.
+fn note_standbys(edit standbys: Map<Size, NodeId>, bursts: [Burst], messages: [Message]) {
+  var first = 0
+  for burst in bursts {
+    if burst.standby is some(standby) {
+      for message in messages[first..first + burst.count] { standbys[message.id.number] = standby }
+    }
+
+    first += burst.count
+  }
+}

@@ -1,0 +1,60 @@
+// What a crash destroys, and how a node carries on when it restarts.
+part of simulation
+
+// Takes the chance of a crash at the worst moment, when the node has saved a step and nobody else
+// has heard of it.
+fn Simulation.crashes_after_saving(edit self, node: NodeId) -> Bool {
+  conditions = @scenario.plan.network
+  if not happens(edit @dice, conditions.crash_percent) { return false }
+  down_for = draw(edit @dice, conditions.downtime)
+  @crash(node, down_for)
+  @agenda.after(down_for, :restart(node))
+  true
+}
+
+// The node's timers and its work in progress are lost.
+fn Simulation.crash(edit self, node: NodeId, down_for: Size?) {
+  if not @is_down(node) { @events.push(:crashed(node)) }
+  edit process = @processes[node]
+  process.activity = :idle
+  process.crash_count += 1
+  process.outages += 1
+  process.back_at = match (process.back_at, down_for) {
+    (some(tick), some(ticks)) => max(tick, @agenda.now + ticks)
+    else => none
+  }
+}
+
+// The node carries on from what it saved. It can't know which of its messages got through, so it
+// sends all that aren't acknowledged, and it begins its unfinished jobs again, but for what's
+// cancelled.
+fn Simulation.restart(edit self, node: NodeId) {
+  @processes[node].outages -= 1
+  if @is_down(node) { return }
+
+  @events.push(:restarted(node))
+  @network.interrupt(node)
+  unacknowledged = @processes[node].to_retry.keys().sorted()
+
+  // It cancels first, so that the work that it sends again brings word of that.
+  messages = @cancel_and_drop(node)
+  for number in unacknowledged { @retry(MessageId { sender: node, number }) }
+  @send_saved(node, messages)
+  @agenda.after(0, :catch_up(node))
+  @advance(node)
+}
+
+// Does what was waiting for the node. If it crashes again, the rest stays where it is.
+fn Simulation.catch_up(edit self, node: NodeId) {
+  while not @is_down(node) {
+    match @processes[node].postponed.pop_front() else return {
+      :next_order => @place_next(node)
+      :message(id) => {
+        _ = @processes[node].awaited_by.swap_remove(id)
+
+        // Work that waited for two nodes may have been taken up when the other came back.
+        if not @processes[id.sender].to_retry.has(id.number) { @retry(id) }
+      }
+    }
+  }
+}

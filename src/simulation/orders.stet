@@ -1,0 +1,100 @@
+// When orders are placed and cancelled, and what their origins know of them.
+part of simulation
+
+// Every order goes through its origin's line, even if that's empty, so none can pass another.
+fn Simulation.line_up(edit self, index: Size) {
+  origin = @scenario.node_of(@scenario.plan.orders[index].origin)
+  @processes[origin].due_orders.push_back(index)
+  @place_next(origin)
+}
+
+fn Simulation.place_next(edit self, origin: NodeId) {
+  if @is_down(origin) { return @processes[origin].postponed.push_back(:next_order) }
+  index = @processes[origin].due_orders.pop_front() else panic("each order has one turn")
+  @place(index, origin)
+}
+
+fn Simulation.place(edit self, index: Size, origin: NodeId) {
+  require index < @order_ids.size, @order_ids[index] is none
+
+  order = @network.place_order(origin)
+  @order_ids[index] = order
+  @order_names[order] = @scenario.plan.orders[index].name
+  for node in @scenario.decliners[index] { @processes[node].declined.add(order) }
+  @events.push(:placed(order))
+  if @scenario.plan.orders[index].cancel_at is some(tick) and tick <= @agenda.now {
+    return @cancel_when_up(order)
+  }
+
+  @advance(origin)
+}
+
+fn Simulation.cancel_when_up(edit self, order: OrderId) {
+  @processes[order.origin].due_cancels.push(order)
+  if @is_down(order.origin) { return }
+  @send_saved(order.origin, @cancel_and_drop(order.origin))
+  @advance(order.origin)
+}
+
+// Has a node cancel the orders that are due, and drop the waiting work of all that it has heard of.
+// Returns the messages that this saves.
+fn Simulation.cancel_and_drop(edit self, node: NodeId) -> List<Message> {
+  if @processes[node].due_cancels.is_empty() and @network.nodes[node].to_drop.is_empty() {
+    return []
+  }
+
+  var messages = List<Message>()
+  for order in replace(edit @processes[node].due_cancels, []) {
+    notices = @network.cancel(order) else continue
+    @unchecked = proof_only(Tally { count: @unchecked.count + notices.size })
+    @events.push(:cancelled(order))
+    @note_saved(node, notices)
+    messages.append(notices)
+  }
+
+  dropped = @network.drop_cancelled(node)
+  @unchecked = proof_only(Tally { count: @unchecked.count + dropped.size })
+  @note_saved(node, dropped)
+  messages + dropped
+}
+
+fn Simulation.note_completion(edit self, accepted: Message) {
+  if accepted.body is :credit_return(order, _, _) and @network.is_complete(order) {
+    @completed_at[order] = @agenda.now
+    @events.push(:completed(order))
+  }
+}
+
+pub type Status =
+  | not_placed
+  | outstanding(Credit)
+  | cancelling(outstanding: Credit)
+  | complete(at: Tick)
+  | cancelled(at: Tick)
+
+// What the origin knows about one of the scenario's orders.
+pub fn Simulation.status(self, index: Size) -> Status {
+  require index < @order_ids.size
+  claim match @order_ids[index] {
+    none => result is :not_placed
+    some(order) => if @network.has_work_left(order) {
+      result is :outstanding(rest) | :cancelling(rest)
+        and rest.grains() == @network.unfinished_grains(order)
+        and (result is :cancelling(_)) == @network.nodes[order.origin].cancelled.has(order)
+    } else if @network.nodes[order.origin].stops.has(order) {
+      result is :cancelled(_)
+    } else {
+      result is :complete(_)
+    }
+  }
+
+  order = @order_ids[index] else return :not_placed
+  rest = @network.outstanding(order)
+  origin = @network.nodes[order.origin]
+  if not @network.is_complete(order) {
+    return if origin.cancelled.has(order) { :cancelling(rest) } else { :outstanding(rest) }
+  }
+
+  at = @completed_at[order]
+  if origin.stops.has(order) { :cancelled(at) } else { :complete(at) }
+}

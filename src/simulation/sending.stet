@@ -1,0 +1,80 @@
+// When a message is sent, sent again or moved to a standby.
+part of simulation
+
+fn Simulation.note_saved(edit self, node: NodeId, messages: [Message]) {
+  for message in messages {
+    @events.push(:sent(message))
+    @processes[node].to_retry.add(message.id.number)
+  }
+}
+
+// Transmits the messages that a step has saved, unless the node crashes first.
+fn Simulation.send_saved(edit self, node: NodeId, messages: [Message]) {
+  if messages.is_empty() or @crashes_after_saving(node) { return }
+  for message in messages { @send(message.id) }
+}
+
+// Transmits a message from an outbox, and sets a timer for just after the slowest round trip.
+fn Simulation.send(edit self, id: MessageId) {
+  delay = @delay_between(id.sender, @network.nodes[id.sender].outbox[id.number].recipient())
+  @launch(@network.transmit(id), delay)
+  @agenda.after(2 * delay.max + 1, :retry(id, @processes[id.sender].crash_count))
+}
+
+// Sends a message again if it's still unacknowledged, to its standby if its recipient is down. Or
+// else leaves it to wait for an end that's down.
+fn Simulation.retry(edit self, id: MessageId) {
+  _ = @processes[id.sender].to_retry.swap_remove(id.number)
+  message = @network.nodes[id.sender].outbox.get(id.number) else {
+    _ = @processes[id.sender].standbys.swap_remove(id.number)
+    return
+  }
+
+  recipient = message.recipient()
+  standby = if @is_down(recipient) { @standby_of(id) } else { none }
+
+  // Retries can't reach a node that's down. Pausing them lets a run end if it never comes back.
+  if @is_down(standby else recipient) {
+    @postpone(id, recipient)
+    if standby is some(node) { @postpone(id, node) }
+    return
+  }
+
+  @processes[id.sender].to_retry.add(id.number)
+  if @is_down(id.sender) { return }
+  if standby is some(node) {
+    // The recipient's restart may only be waiting for its turn in this tick, so let it go first.
+    if @processes[recipient].back_at == @agenda.now {
+      @agenda.after(0, :retry(id, @processes[id.sender].crash_count))
+      return
+    }
+
+    @move(id, node)
+  } else {
+    @events.push(:sent_again(id))
+  }
+
+  @send(id)
+}
+
+// The node that this message may still move to, if there is one.
+fn Simulation.standby_of(self, id: MessageId) -> NodeId? {
+  standby = try @processes[id.sender].standbys.get(id.number)
+  if @network.can_move(id) { standby } else { none }
+}
+
+fn Simulation.move(edit self, id: MessageId, standby: NodeId) {
+  // Work only moves while its recipient is down, and its sender and its standby are up.
+  proved require @is_down(@network.nodes[id.sender].outbox[id.number].recipient())
+  proved require not @is_down(id.sender) and not @is_down(standby)
+
+  @network.move(id, standby)
+  @events.push(:moved(id, standby))
+}
+
+// Work with a standby may still be listed from an earlier wait, which the other node ended.
+fn Simulation.postpone(edit self, id: MessageId, node: NodeId) {
+  has_standby = @processes[id.sender].standbys.has(id.number)
+  if has_standby and not @processes[node].awaited_by.add(id) { return }
+  @processes[node].postponed.push_back(:message(id))
+}
