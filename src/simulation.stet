@@ -10,6 +10,7 @@ import ./scenario { Percent, Range, Scenario }
 import ./shares { NodeId, OrderId }
 
 part simulation/orders
+part simulation/cancels
 part simulation/batches
 part simulation/sending
 part simulation/packets
@@ -18,7 +19,6 @@ part simulation/crashes
 type Action =
   | line_up(order_index: Size)
   | cancel(order_index: Size)
-  | cancel_at_restart(order_index: Size)
   | wake(NodeId)
   | end_wait(NodeId)
   | arrive(Ticket)
@@ -41,7 +41,7 @@ type Process {
   postponed: Deque<Postponed> = Deque(),  // what waits for this node to be back, oldest first
   awaited_by: Set<MessageId> = Set(),  // the work in `postponed` whose route has a standby
   due_orders: Deque<Size> = Deque(),  // the orders that it has yet to place, earliest first
-  due_cancels: List<OrderId> = [],  // the placed orders that it has yet to cancel
+  cancel_times: Heap<CancelTime> = Heap(),  // those of its orders that no restart has passed yet
   declined: Set<OrderId> = Set(),  // the placed orders that its service declines
   standbys: Map<Size, NodeId> = Map(),  // for the work in its outbox whose route has one, by number
 
@@ -114,27 +114,8 @@ pub fn Simulation.new(
   seed: Int,
   limit: Limit = default_limit,
 ) -> Simulation {
-  var agenda = Agenda<Action>()
-  for crash in scenario.plan.crashes {
-    agenda.after(crash.at, :crash(scenario.node_of(crash.service), crash.down_for))
-  }
-
-  // An origin that's down learns of a tick's cancels before it can restart in that tick.
-  for index, order in scenario.plan.orders {
-    if order.cancel_at is some(tick) { agenda.after(tick, :cancel_at_restart(index)) }
-  }
-
-  // Within a tick, restarts come after crashes, so a node can't act between two outages that meet.
-  for crash in scenario.plan.crashes {
-    ticks = crash.down_for else continue
-    agenda.after(crash.at + ticks, :restart(scenario.node_of(crash.service)))
-  }
-
-  for index, order in scenario.plan.orders { agenda.after(order.at, :line_up(index)) }
-  for index, order in scenario.plan.orders {
-    if order.cancel_at is some(tick) { agenda.after(tick, :cancel(index)) }
-  }
-
+  agenda = agenda_for(scenario)
+  processes = processes_for(scenario)
   node_count = scenario.plan.services.size
   order_ids = List.filled<OrderId?>(scenario.plan.orders.size, none)
   Simulation {
@@ -145,12 +126,44 @@ pub fn Simulation.new(
     order_ids,
     order_names: Map(),
     completed_at: Map(),
-    processes: List.filled(node_count, Process {}),
+    processes,
     agenda,
     dice: random.new(seed),
     events: [],
     unchecked: proof_only(Tally { count: 0 }),
   }
+}
+
+// A tick begins with what the scenario lists for it: its crashes, restarts, orders and cancels, in
+// that sequence. So a node can't act between two outages that meet.
+fn agenda_for(scenario: Scenario) -> Agenda<Action> {
+  var agenda = Agenda<Action>()
+  for crash in scenario.plan.crashes {
+    agenda.after(crash.at, :crash(scenario.node_of(crash.service), crash.down_for))
+  }
+
+  for crash in scenario.plan.crashes {
+    ticks = crash.down_for else continue
+    agenda.after(crash.at + ticks, :restart(scenario.node_of(crash.service)))
+  }
+
+  for index, order in scenario.plan.orders { agenda.after(order.at, :line_up(index)) }
+  for index, order in scenario.plan.orders {
+    if order.cancel_at is some(tick) { agenda.after(tick, :cancel(index)) }
+  }
+
+  agenda
+}
+
+fn processes_for(scenario: Scenario) -> List<Process> {
+  var processes = List.filled(scenario.plan.services.size, Process {})
+  for order_index, order in scenario.plan.orders {
+    at = order.cancel_at else continue
+    edit origin = processes[scenario.node_of(order.origin)]
+    origin.cancel_times.push(CancelTime { at, order_index }, comes_first)
+  }
+
+  processes
 }
 
 pub fn Simulation.now(self) -> Tick { @agenda.now }
@@ -171,9 +184,8 @@ pub fn Simulation.step(edit self, until: Size?) -> List<Event>? {
 fn Simulation.perform(edit self, action: Action) {
   match action {
     :line_up(index) => @line_up(index)
-    :cancel(index) => if @order_ids[index] is some(order) { @cancel_when_up(order) }
-    :cancel_at_restart(index) => if @order_ids[index] is some(order) and @is_down(order.origin) {
-      @processes[order.origin].due_cancels.push(order)
+    :cancel(index) => if @order_ids[index] is some(order) and not @is_down(order.origin) {
+      @cancel(order)
     }
     :wake(node) => @advance(node)
     :end_wait(node) => @end_wait(node)

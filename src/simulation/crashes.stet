@@ -37,7 +37,7 @@ fn Simulation.restart(edit self, node: NodeId) {
   unacknowledged = @processes[node].to_retry.keys().sorted()
 
   // It cancels first, so that the work that it sends again brings word of that.
-  messages = @cancel_and_drop(node)
+  messages = @cancel_and_drop(node, @take_due_cancels(node))
   for number in unacknowledged { @retry(MessageId { sender: node, number }) }
   @send_saved(node, messages)
   @agenda.after(0, :catch_up(node))

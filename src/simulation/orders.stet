@@ -1,4 +1,4 @@
-// When orders are placed and cancelled, and what their origins know of them.
+// When orders are placed, and what their origins know of them.
 part of simulation
 
 // Every order goes through its origin's line, even if that's empty, so none can pass another.
@@ -23,39 +23,10 @@ fn Simulation.place(edit self, index: Size, origin: NodeId) {
   for node in @scenario.decliners[index] { @processes[node].declined.add(order) }
   @events.push(:placed(order))
   if @scenario.plan.orders[index].cancel_at is some(tick) and tick <= @agenda.now {
-    return @cancel_when_up(order)
+    return @cancel(order)
   }
 
   @advance(origin)
-}
-
-fn Simulation.cancel_when_up(edit self, order: OrderId) {
-  @processes[order.origin].due_cancels.push(order)
-  if @is_down(order.origin) { return }
-  @send_saved(order.origin, @cancel_and_drop(order.origin))
-  @advance(order.origin)
-}
-
-// Has a node cancel the orders that are due, and drop the waiting work of all that it has heard of.
-// Returns the messages that this saves.
-fn Simulation.cancel_and_drop(edit self, node: NodeId) -> List<Message> {
-  if @processes[node].due_cancels.is_empty() and @network.nodes[node].to_drop.is_empty() {
-    return []
-  }
-
-  var messages = List<Message>()
-  for order in replace(edit @processes[node].due_cancels, []) {
-    notices = @network.cancel(order) else continue
-    @unchecked = proof_only(Tally { count: @unchecked.count + notices.size })
-    @events.push(:cancelled(order))
-    @note_saved(node, notices)
-    messages.append(notices)
-  }
-
-  dropped = @network.drop_cancelled(node)
-  @unchecked = proof_only(Tally { count: @unchecked.count + dropped.size })
-  @note_saved(node, dropped)
-  messages + dropped
 }
 
 fn Simulation.note_completion(edit self, accepted: Message) {

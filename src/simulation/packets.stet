@@ -41,11 +41,11 @@ fn Simulation.receive(edit self, ticket: Ticket, message: Message) {
     :accepted(reply) => {
       @events.push(:accepted(node, message.id))
       @note_completion(message)
-      if message.body is :credit_return(order, _, :declined) {
-        @processes[node].due_cancels.push(order)
+      messages = match message.body {
+        :credit_return(order, _, :declined) => @cancel_and_drop(node, [order])
+        else => @cancel_and_drop(node, [])
       }
 
-      messages = @cancel_and_drop(node)
       if @crashes_after_saving(node) { return @lose(reply) }
       @launch(reply, delay)
       for each in messages { @send(each.id) }
