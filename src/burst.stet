@@ -7,10 +7,10 @@ must only panic explicitly
 pub const no_max_hops = Int.max_value()
 
 // Where a message goes. It's only for orders whose own chain has fewer than `max_hops` messages.
-pub data Target { to: NodeId, max_hops: Int = no_max_hops }
+pub data Target { to: NodeId, standby: NodeId? = none, max_hops: Int = no_max_hops }
 
 // The messages that one route calls for.
-pub data Burst { target: Target, count: Size = 1, standby: NodeId? = none }
+pub data Burst { target: Target, count: Size = 1 }
 
 pub fn Burst.is_open_to(self, hops: Int) -> Bool { @count > 0 and hops < @target.max_hops }
 

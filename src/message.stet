@@ -48,7 +48,7 @@ pub spec fn Job.first_order(self) -> OrderId {
 pub type Fate = done | declined | dropped
 
 pub type Body =
-  | work(to: NodeId, job: Job)
+  | work(to: NodeId, job: Job, standby: NodeId?)  // The standby is that of its route.
   | credit_return(order: OrderId, amount: Credit, Fate)
   | notice(to: NodeId, cancelled: OrderId)  // It holds no credit.
 
@@ -57,16 +57,21 @@ pub data Message { id: MessageId, body: Body }
 // A return has no address of its own, so it can only go to its order's origin.
 pub fn Message.recipient(self) -> NodeId {
   match @body {
-    :work(to, _) | :notice(to, _) => to
+    :work(to, _, _) | :notice(to, _) => to
     :credit_return(order, _, _) => order.origin
   }
+}
+
+// Only work has one. It keeps it even once it has moved there.
+pub fn Message.standby(self) -> NodeId? {
+  if @body is :work(_, _, standby) { standby } else { none }
 }
 
 // The credit that this message passes on for more work.
 pub spec fn Body.work_grains(self, order: OrderId) -> Int {
   claim result >= 0
 
-  if self is :work(_, job) { job.shares.grains(order) } else { 0 }
+  if self is :work(_, job, _) { job.shares.grains(order) } else { 0 }
 }
 
 // The credit that this message takes back to the origin.

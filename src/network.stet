@@ -384,10 +384,12 @@ spec fn with_messages(
 pub fn Network.can_move(self, id: MessageId) -> Bool {
   require id.sender < @nodes.size
   claim result
-    == (@in_transit.get(id) is some(sent) and sent.body is :work(_, _) and not @moved_from.has(id))
+    == (@in_transit.get(id) is some(sent)
+      and sent.body is :work(_, _, _)
+      and not @moved_from.has(id))
 
   @nodes[id.sender].outbox.get(id.number) is some(message)
-    and message.body is :work(to, _)
+    and message.body is :work(to, _, _)
     and not @nodes[to].accepted.has(id)
     and not @moved_from.has(id)
 }
@@ -507,7 +509,7 @@ pub fn Network.deliver(edit self, ticket: Ticket) -> Delivery {
     :message(message, word) => {
       is_new = @nodes[message.recipient()].receive(message, word)
       @in_transit = proof_only(@in_transit.without(message.id))
-      if is_new and message.body is not :work(_, _) { @load -= 1 }
+      if is_new and message.body is not :work(_, _, _) { @load -= 1 }
       reply = put(edit @wire, edit @next_ticket, :acknowledgment(message.id))
       prove every _, other in @wire {
         if other is :acknowledgment(id) { not @in_transit.has(id) }
@@ -530,7 +532,7 @@ spec fn takes_in(before: Network, after: Network, message: Message, word: [Order
     and identical(after.nodes[at].outbox, before.nodes[at].outbox)
     and has_noted(before.nodes[at], after.nodes[at], message, word)
     and match message.body {
-      :work(_, job) => identical(
+      :work(_, job, _) => identical(
         after.nodes[at].jobs.slots.items(),
         before.nodes[at].jobs.slots.items() + [some(job)],
       )

@@ -44,11 +44,11 @@ test "work that moves keeps its number and its job, and the copies that had set 
   var network = Network(3)
   order = network.place_order(0)
   work = network.do_batch(0, 1, [1, 1])[1]
-  :work(_, job) = work.body else panic("the batch has targets")
+  :work(_, job, _) = work.body else panic("the batch has targets")
 
   network.move(work.id, 2)
   moved = network.nodes[0].outbox[work.id.number]
-  expect moved == Message { id: work.id, body: :work(2, job) }
+  expect moved == Message { id: work.id, body: :work(2, job, none) }
   expect network.is_withdrawn(work) and not network.is_withdrawn(moved)
   expect network.load == 2 and not network.can_move(work.id)
 

@@ -144,13 +144,13 @@ pub fn Node.receive(edit self, message: Message, word: [OrderId] = []) -> Bool {
   }
 
   // New work joins the queue as it was sent, so it's still for the same orders.
-  claim if result and message.body is :work(_, job) {
+  claim if result and message.body is :work(_, job, _) {
     identical(@jobs.slots.items(), (old @jobs).slots.items() + [some(job)])
   } else {
     identical(@jobs.slots.items(), (old @jobs).slots.items())
   }
 
-  claim @jobs.size == old @jobs.size + if result and message.body is :work(_, _) { 1 } else { 0 }
+  claim @jobs.size == old @jobs.size + if result and message.body is :work(_, _, _) { 1 } else { 0 }
   claim if result { has_noted(old self, self, message, word) }
 
   claim identical(self, Node {
@@ -167,7 +167,7 @@ pub fn Node.receive(edit self, message: Message, word: [OrderId] = []) -> Bool {
   @accepted.add(message.id)
   @hear(word)
   match message.body {
-    :work(_, job) => @enqueue(job)
+    :work(_, job, _) => @enqueue(job)
     :notice(_, order) => @hear([order])
     :credit_return(order, amount, fate) => {
       @returned.add(order, amount)

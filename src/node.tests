@@ -63,7 +63,7 @@ test "each target of a batch gets a part of each order's share, and the first ge
   left_out = origin.place_order()
 
   sent = origin.do_batch(2, [3, 1, 2]).map(message => {
-    :work(to, job) = message.body else panic("the batch has targets")
+    :work(to, job, _) = message.body else panic("the batch has targets")
     "{to}: {[first, second, left_out].map(order => "{job.shares.share_of(order)}").join(" ")}"
   })
 
@@ -141,5 +141,5 @@ test "a cancelled share in a batch is only dropped if there was more to do, and 
 
   sent = origin.finish([Burst { target: Target { to: 0 } }], Set.of([orders[1]]))
   expect returns_in(sent) == ["1 of 0 dropped", "1 of 1 declined"]
-  expect sent[0].body is :work(_, job) and job.shares.by_order.keys() == [orders[2]]
+  expect sent[0].body is :work(_, job, _) and job.shares.by_order.keys() == [orders[2]]
 }

@@ -43,7 +43,6 @@ type Process {
   due_orders: Deque<Size> = Deque(),  // the orders that it has yet to place, earliest first
   cancel_times: Heap<CancelTime> = Heap(),  // those of its orders that no restart has passed yet
   declined: Set<OrderId> = Set(),  // the placed orders that its service declines
-  standbys: Map<Size, NodeId> = Map(),  // for the work in its outbox whose route has one, by number
 
   // The numbers of the messages that it has yet to retry. Each one in its outbox is either here or
   // postponed at its recipient, so a restart spends nothing on those that still can't be sent.

@@ -130,7 +130,9 @@ fn Simulation.work_sent_by(edit self, sender: NodeId) -> Text {
   var names = List<Text>()
   while @step(none) is some(events) {
     for event in events {
-      if event is :sent(message) and message.id.sender == sender and message.body is :work(to, _) {
+      if event is :sent(message)
+          and message.id.sender == sender
+          and message.body is :work(to, _, _) {
         names.push(@scenario.name_of(to))
       }
     }
@@ -512,7 +514,7 @@ type Errand { is_work: Bool, orders: Chains }
 
 fn orders_in(message: Message) -> Set<OrderId> {
   match message.body {
-    :work(_, job) => Set.of(job.shares.by_order.keys())
+    :work(_, job, _) => Set.of(job.shares.by_order.keys())
     :credit_return(order, _, _) => Set.of([order])
     :notice(_, _) => Set()
   }
@@ -528,7 +530,7 @@ fn Census.observe(edit self, event: Event) {
     :sent(message) => {
       carried = orders_in(message)
       expect carried.all(order => @batch.has(order))
-      is_work = message.body is :work(_, _)
+      is_work = message.body is :work(_, _, _)
       var orders =
         @batch.filter((order, hops) => if is_work { hops < @max_hops } else { carried.has(order) })
       for _, edit hops in orders { hops += 1 }
@@ -800,7 +802,7 @@ fn Simulation.check_retries(edit self, world: World, local_patience: Tick, remot
       match event {
         :sent(message) => {
           habits = world.services[message.id.sender]
-          standby = if message.body is :work(to, _) { habits.standby_for(to) } else { none }
+          standby = if message.body is :work(to, _, _) { habits.standby_for(to) } else { none }
           parcels[message.id] = Parcel { to: message.recipient(), standby, due: now }
         }
         :sent_again(id) => expect parcels[id].due <= now and not is_down[parcels[id].to]
@@ -918,7 +920,7 @@ test "a batch starts when it's full or its wait ends, and leaves no job behind i
     for event in events {
       match event {
         :placed(order) => loaders[order.origin].arrive(Arrival { at: now, may_miss: false })
-        :sent(message) if message.body is :work(_, _) => work_sent_at[message.id] = now
+        :sent(message) if message.body is :work(_, _, _) => work_sent_at[message.id] = now
         :sent_again(id) | :moved(id, _) if work_sent_at.has(id) => work_sent_at[id] = now
         :accepted(node, id) => if work_sent_at.get(id) is some(sent_at) {
           may_miss = sent_at == now and rush.least_delay == 0
@@ -1104,7 +1106,7 @@ fn Office.send(edit self, message: Message) {
   @unaccepted[message.id] = message
   edit clerk = @clerks[message.id.sender]
   match message.body {
-    :work(to, _) => {
+    :work(to, _, _) => {
       (due_to, job) = clerk.work_due.remove(0)
       expect to == due_to and orders_in(message) == Set.of(job.keys())
       @jobs[message.id] = job
@@ -1117,7 +1119,7 @@ fn Office.send(edit self, message: Message) {
 fn Office.accept(edit self, node: NodeId, id: MessageId, run: Simulation) {
   message = @unaccepted.swap_remove(id) else panic("a message was accepted twice")
   match message.body {
-    :work(_, _) => {
+    :work(_, _, _) => {
       [word] = @word_in.filter((ticket, _) => not run.network.wire.has(ticket)).values() else {
         panic("a step takes one packet off the wire")
       }

@@ -30,7 +30,7 @@ fn label(run: Simulation, id: MessageId) -> Text { "{run.scenario.name_of(id.sen
 
 fn contents(run: Simulation, message: Message) -> Text {
   match message.body {
-    :work(_, job) => {
+    :work(_, job, _) => {
       shares =
         job.shares.by_order.map((order, share) => "{share.amount} of {run.order_names[order]}")
       "work with {shares.join(", ")}"

@@ -124,7 +124,7 @@ fn add_messages(edit found: Whereabouts, network: Network, at: NodeId) {
     // Once a message is accepted its credit has moved on, even if the sender hasn't heard.
     if network.nodes[message.recipient()].accepted.has(message.id) { continue }
     match message.body {
-      :work(to, job) => add_all(edit found, :going_to(at, to), job.shares)
+      :work(to, job, _) => add_all(edit found, :going_to(at, to), job.shares)
       :credit_return(order, amount, _) => add(edit found, order, :returning_from(at), amount)
       :notice(_, _) => {}
     }

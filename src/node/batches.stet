@@ -136,8 +136,9 @@ fn follow_ups(batch: Shares, targets: [Target]) -> List<Body> {
 
   claim result.size == targets.size
   claim every at, body in result {
-    body is :work(to, job)
+    body is :work(to, job, standby)
       and to == targets[at].to
+      and standby == targets[at].standby
       and every order: OrderId { batch.passes_to(job.shares, order, targets[at].max_hops) }
   }
 
@@ -152,7 +153,7 @@ fn follow_ups(batch: Shares, targets: [Target]) -> List<Body> {
       bodies.sum(body => body.grains(order)) == parts[..at].sum(part => part.grains(order))
     }
 
-    bodies.push(:work(targets[at].to, Job(shares)))
+    bodies.push(:work(targets[at].to, Job(shares), targets[at].standby))
   }
 
   bodies
@@ -207,7 +208,7 @@ pub spec fn Node.sends_all_work(
 ) -> Bool {
   targets = spelled_out(@bursts_taken(bursts, declined))
   messages.size >= targets.size
-    and every at, target in targets { messages[at].body is :work(to, _) and to == target.to }
+    and every at, target in targets { messages[at].body is :work(to, _, _) and to == target.to }
 }
 
 // What a batch may send as its message number `at`. Work goes to its target, and holds some credit
@@ -221,8 +222,9 @@ pub spec fn Node.may_send(
   body: Body,
 ) -> Bool {
   match body {
-    :work(to, job) => spelled_out(@bursts_taken(bursts, declined)).get(at) is some(target)
+    :work(to, job, standby) => spelled_out(@bursts_taken(bursts, declined)).get(at) is some(target)
       and to == target.to
+      and standby == target.standby
       and every order: OrderId {
         if @goes_to(target, order, declined) {
           job.shares.grains(order) > 0 and job.shares.hops(order) == @jobs.batch_hops(order) + 1

@@ -60,7 +60,7 @@ pub fn Node.word_for(self, message: Message) -> List<OrderId> {
     result.has(order) == (message.body.work_grains(order) > 0 and @cancelled.has(order))
   }
 
-  :work(_, job) = message.body else return []
+  :work(_, job, _) = message.body else return []
   if @cancelled.is_empty() { return [] }
   job.shares.by_order.keys().filter(order => @cancelled.has(order))
 }

@@ -65,8 +65,8 @@ pub fn Node.readdress(edit self, number: Size, to: NodeId) {
   require @outbox.has(number)
   claim has_readdressed(old self, self, number, to)
 
-  :work(_, job) = @outbox[number].body else panic("only work moves")
-  @outbox[number].body = :work(to, job)
+  :work(_, job, standby) = @outbox[number].body else panic("only work moves")
+  @outbox[number].body = :work(to, job, standby)
 }
 
 // This work has the same shares and the same place in its chain, but another recipient. The node is
@@ -75,8 +75,8 @@ pub spec fn has_readdressed(before: Node, after: Node, number: Size, to: NodeId)
   before.outbox.get(number) is some(was)
     and after.outbox.get(number) is some(now)
     and now.id == was.id
-    and was.body is :work(_, job)
-    and identical(now.body, :work(to, job))
+    and was.body is :work(_, job, standby)
+    and identical(now.body, :work(to, job, standby))
     and identical(after, Node { ..before, outbox: after.outbox })
     and every other: Size {
       other == number or identical(after.outbox.get(other), before.outbox.get(other))

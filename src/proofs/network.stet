@@ -76,7 +76,7 @@ proof fn carries_credit(network: Network, id: MessageId) {
 
   if network.in_transit.get(id) is some(message) and message.body is not :notice(_, _) {
     order = match message.body {
-      :work(_, job) => job.first_order()
+      :work(_, job, _) => job.first_order()
       :credit_return(named, _, _) | :notice(_, named) => named
     }
 

@@ -56,7 +56,6 @@ fn Simulation.finish(edit self, node: NodeId) {
 
   // allow(slow-guard): checking a route costs no more than drawing its count.
   messages = @network.finish(node, bursts, declined)
-  note_standbys(edit @processes[node].standbys, outcome.sent, messages)
   @events.push(:finished(node, count))
   @note_saved(node, messages)
   @send_saved(node, messages)
@@ -71,24 +70,12 @@ fn Simulation.choose_bursts(edit self, node: NodeId) -> List<Burst> {
     // No count is drawn for a route that's closed to all of the batch's orders.
     max_hops: Int = route.max_hops else no_max_hops
     if fewest_hops >= max_hops { continue }
+    standby = route.standby.map(name => @scenario.node_of(name))
     bursts.push(Burst {
-      target: Target { to: @scenario.node_of(route.to), max_hops },
-      standby: route.standby.map(name => @scenario.node_of(name)),
+      target: Target { to: @scenario.node_of(route.to), standby, max_hops },
       count: draw(edit @dice, route.count),
     })
   }
 
   bursts
-}
-
-// A batch's messages begin with its work, one burst after another.
-fn note_standbys(edit standbys: Map<Size, NodeId>, bursts: [Burst], messages: [Message]) {
-  var first = 0
-  for burst in bursts {
-    if burst.standby is some(standby) {
-      for message in messages[first..first + burst.count] { standbys[message.id.number] = standby }
-    }
-
-    first += burst.count
-  }
 }

@@ -25,13 +25,9 @@ fn Simulation.send(edit self, id: MessageId) {
 // else leaves it to wait for an end that's down.
 fn Simulation.retry(edit self, id: MessageId) {
   _ = @processes[id.sender].to_retry.swap_remove(id.number)
-  message = @network.nodes[id.sender].outbox.get(id.number) else {
-    _ = @processes[id.sender].standbys.swap_remove(id.number)
-    return
-  }
-
+  message = @network.nodes[id.sender].outbox.get(id.number) else return
   recipient = message.recipient()
-  standby = if @is_down(recipient) { @standby_of(id) } else { none }
+  standby = if @is_down(recipient) { @standby_of(message) } else { none }
 
   // Retries can't reach a node that's down. Pausing them lets a run end if it never comes back.
   if @is_down(standby else recipient) {
@@ -58,9 +54,9 @@ fn Simulation.retry(edit self, id: MessageId) {
 }
 
 // The node that this message may still move to, if there is one.
-fn Simulation.standby_of(self, id: MessageId) -> NodeId? {
-  standby = try @processes[id.sender].standbys.get(id.number)
-  if @network.can_move(id) { standby } else { none }
+fn Simulation.standby_of(self, message: Message) -> NodeId? {
+  standby = try message.standby()
+  if @network.can_move(message.id) { standby } else { none }
 }
 
 fn Simulation.move(edit self, id: MessageId, standby: NodeId) {
@@ -74,7 +70,7 @@ fn Simulation.move(edit self, id: MessageId, standby: NodeId) {
 
 // Work with a standby may still be listed from an earlier wait, which the other node ended.
 fn Simulation.postpone(edit self, id: MessageId, node: NodeId) {
-  has_standby = @processes[id.sender].standbys.has(id.number)
+  has_standby = @network.nodes[id.sender].outbox[id.number].standby() is not none
   if has_standby and not @processes[node].awaited_by.add(id) { return }
   @processes[node].postponed.push_back(:message(id))
 }
