@@ -10,9 +10,19 @@ pub const no_max_hops = Int.max_value()
 pub data Target { to: NodeId, standby: NodeId? = none, max_hops: Int = no_max_hops }
 
 // The messages that one route calls for.
-pub data Burst { target: Target, count: Size = 1 }
+pub data Burst { target: Target, count: Size }
 
 pub fn Burst.is_open_to(self, hops: Int) -> Bool { @count > 0 and hops < @target.max_hops }
+
+// Draws a count for each route that's open to a chain of this many hops, and for no other.
+pub fn draw_bursts(routes: [Target], hops: Int, draw_count: fn(Size) -> Size) -> List<Burst> {
+  var bursts = List<Burst>()
+  for at, target in routes {
+    if hops < target.max_hops { bursts.push(Burst { target, count: draw_count(at) }) }
+  }
+
+  bursts
+}
 
 // True if there's a message for an order whose chain has this many hops.
 pub spec fn calls_for_work(bursts: [Burst], hops: Int) -> Bool {

@@ -1,6 +1,5 @@
 // The nodes, and the packets on the wire between them. The caller decides which packets are lost,
 // repeated or delivered, and when each node works, so the claims here hold under any schedule.
-import ./burst { Burst }
 import ./credit { Credit, unit }
 import ./message { Message, MessageId }
 import ./node { Node, Outcome, has_noted, has_readdressed, is_dropped, notifies_others, only_loses }
@@ -260,19 +259,17 @@ pub fn Network.load_after(self, at: NodeId, outcome: Outcome) -> i128 {
 }
 
 // Has a node finish its batch. The new messages wait in its outbox until they're transmitted.
-pub fn Network.finish(
-  edit self,
-  at: NodeId,
-  bursts: [Burst],
-  declined: Set<OrderId> = Set(),
-) -> List<Message> {
+pub fn Network.finish(edit self, at: NodeId, outcome: Outcome) -> List<Message> {
   require at < @nodes.size, @nodes[at].jobs.batch_size >= 1
-  require bursts.all(burst => burst.target.to < @nodes.size)
+  require outcome.sent.all(burst => burst.target.to < @nodes.size)
+  proved require @nodes[at].is_outcome(outcome)
   claim differs_only_at(old self, self, at) and identical(@wire, old @wire)
   claim identical(@nodes[at].jobs.slots.items(), (old @nodes)[at].jobs.waiting())
-  claim @load == (old self).load_after(at, (old @nodes)[at].outcome(bursts, declined))
-  claim (old @nodes)[at].sends_all_work(bursts, declined, result)
-  claim every i, sent in result { (old @nodes)[at].may_send(bursts, declined, i, sent.body) }
+  claim @load == (old self).load_after(at, outcome)
+  claim (old @nodes)[at].sends_all_work(outcome.bursts, outcome.declined, result)
+  claim every i, sent in result {
+    (old @nodes)[at].may_send(outcome.bursts, outcome.declined, i, sent.body)
+  }
 
   // The caller is told of every message, since one that it didn't transmit would strand its credit.
   claim every order: OrderId {
@@ -289,7 +286,7 @@ pub fn Network.finish(
 
   proof only_placed_orders_are_held(self, at)
   @load -= @nodes[at].jobs.batch_size
-  messages = @nodes[at].finish(bursts, declined)
+  messages = @nodes[at].finish(outcome)
 
   // So nothing new in transit tells of a cancel.
   prove every sent in messages { sent.body is not :notice(_, _) }

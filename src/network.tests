@@ -1,6 +1,8 @@
+import ./burst { Target }
+
 fn Network.do_batch(edit self, at: NodeId, count: Size, targets: [NodeId]) -> List<Message> {
   @start(at, count)
-  @finish(at, targets.map(to => Burst { target: burst.Target { to } }))
+  @finish(at, @nodes[at].route_batch(targets.map(to => Target { to }), Set(), _ => 1))
 }
 
 // Carries a message to its recipient, and the acknowledgment back.

@@ -1,9 +1,11 @@
 // The rules that every node follows. A Node is what a node has saved, and each method is one step,
 // which is saved whole before anything is sent. So a crash may lose packets, but not half a step.
-import ./burst { Burst, Target, calls_for_work, reach_of, spelled_out, targets_of }
+import ./burst {
+  Burst, Target, calls_for_work, draw_bursts, no_max_hops, reach_of, spelled_out, targets_of,
+}
 import ./credit { Credit, unit }
 import ./message { Body, Fate, Job, Message, MessageId }
-import ./queue { Queue, grains_in, hops_in, longest_chain, total_grains }
+import ./queue { Chains, Queue, grains_in, hops_in, longest_chain, total_grains }
 import ./shares { NodeId, OrderId, Shares }
 
 part node/batches

@@ -1,6 +1,11 @@
+// Finishes the batch, with one message for each of these nodes.
+fn Node.finish_to(edit self, targets: [NodeId], declined: [OrderId] = []) -> List<Message> {
+  @finish(@route_batch(targets.map(to => Target { to }), Set.of(declined), _ => 1))
+}
+
 fn Node.do_batch(edit self, count: Size, targets: [NodeId]) -> List<Message> {
   @start(count)
-  @finish(targets.map(to => Burst { target: Target { to } }))
+  @finish_to(targets)
 }
 
 // Places an order at the origin, and sends `count` messages for it to node 1.
@@ -88,7 +93,7 @@ test "a batch that's interrupted is begun again, and may then take more jobs" {
   origin.interrupt()
   origin.start(2)
   expect origin.jobs.batch_orders().keys() == [first, second]
-  expect origin.finish([]).size == 2 and origin.jobs.is_empty()
+  expect origin.finish_to([]).size == 2 and origin.jobs.is_empty()
 }
 
 // Describes what each message returns, with the order's number.
@@ -136,10 +141,10 @@ test "a cancelled share in a batch is only dropped if there was more to do, and 
   expect origin.drop_cancelled().is_empty()
 
   var at_the_end = copy origin
-  expect returns_in(at_the_end.finish([], Set.of([orders[1]])))
+  expect returns_in(at_the_end.finish_to([], declined: [orders[1]]))
     == ["1 of 0 done", "1 of 1 declined", "1 of 2 done"]
 
-  sent = origin.finish([Burst { target: Target { to: 0 } }], Set.of([orders[1]]))
+  sent = origin.finish_to([0], declined: [orders[1]])
   expect returns_in(sent) == ["1 of 0 dropped", "1 of 1 declined"]
   expect sent[0].body is :work(_, job, _) and job.shares.by_order.keys() == [orders[2]]
 }

@@ -1,6 +1,7 @@
 // The scenario file, which says what to simulate. README.md describes its fields.
 import graph { Graph }
 import json { Json }
+import ./burst { Target, no_max_hops }
 import ./shares { NodeId }
 
 // Names are printed in the report, where a line break in one could pass for another order's line.
@@ -70,6 +71,7 @@ pub Plan is Json
 pub type Scenario {
   pub readonly plan: Plan,
   ids: Map<Text, NodeId>,
+  pub readonly targets: List<List<Target>>,    // for each service, where each of its routes leads
   pub readonly decliners: List<List<NodeId>>,  // for each order, the services that decline it
 }
   claim has_fit_names(@plan)
@@ -129,7 +131,8 @@ pub fn Scenario.new(take plan: Plan) -> Scenario {
   }
 
   for crash in plan.crashes { _ = look_up(ids, crash.service) }
-  check_routes(plan.services, ids)
+  targets = plan.services.map(service => service.sends.map(route => target_of(route, ids)))
+  check_loops(plan.services, targets)
 
   var decliners = List.filled(plan.orders.size, List<NodeId>())
   for id, service in plan.services {
@@ -140,7 +143,7 @@ pub fn Scenario.new(take plan: Plan) -> Scenario {
     }
   }
 
-  Scenario { plan, ids, decliners }
+  Scenario { plan, ids, targets, decliners }
 }
 
 fn check_names(plan: Plan) {
@@ -164,17 +167,23 @@ fn look_up(ids: Map<Text, NodeId>, name: Str) -> NodeId {
   ids.get(name) else fail Mistake.unknown_service(name)
 }
 
-fn check_routes(services: [Service], ids: Map<Text, NodeId>) {
-  var unlimited = Graph.new()
-  for service in services {
-    for route in service.sends {
-      target = look_up(ids, route.to)
-      if route.max_hops is none { unlimited.add(target) }
+fn target_of(route: Route, ids: Map<Text, NodeId>) -> Target {
+  var target = Target { to: look_up(ids, route.to), max_hops: route.max_hops else no_max_hops }
+  if route.standby is some(name) {
+    target.standby = look_up(ids, name)
+    if target.standby == target.to { fail Mistake.own_standby(name) }
+  }
 
-      name = route.standby else continue
-      standby = look_up(ids, name)
-      if standby == target { fail Mistake.own_standby(name) }
-      if route.max_hops is none { unlimited.add(standby) }
+  target
+}
+
+fn check_loops(services: [Service], targets: [List<Target>]) {
+  var unlimited = Graph.new()
+  for routes in targets {
+    for route in routes {
+      if route.max_hops != no_max_hops { continue }
+      unlimited.add(route.to)
+      if route.standby is some(standby) { unlimited.add(standby) }
     }
 
     unlimited.end_node()

@@ -114,8 +114,9 @@ pub fn Shares.listed_as(take self, orders: [OrderId]) -> Shares {
   listed
 }
 
-// Takes out the shares of these orders. Both parts list their orders as the whole did.
-pub fn Shares.split_off(edit self, orders: Set<OrderId>) -> Shares {
+// Takes out the shares of the orders that are this map's keys. Both parts list their orders as the
+// whole did.
+pub fn Shares.split_off<V>(edit self, orders: Map<OrderId, V>) -> Shares {
   claim every order: OrderId {
     result.grains(order) == (if orders.has(order) { (old self).grains(order) } else { 0 })
       and @grains(order) + result.grains(order) == (old self).grains(order)

@@ -2,7 +2,6 @@
 // by the Network's methods, so none of its choices can break the Network's claims.
 import random
 import ./agenda { Agenda, Tick }
-import ./burst { Burst, Target, no_max_hops }
 import ./credit { Credit }
 import ./message { Message, MessageId }
 import ./network { Network, Packet, Ticket }

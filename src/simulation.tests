@@ -1,4 +1,5 @@
 import big
+import ./burst { no_max_hops }
 import ./message { Fate }
 import ./whereabouts { whereabouts }
 

@@ -20,66 +20,82 @@ pub fn Node.interrupt(edit self) {
   @to_drop.extend(@jobs.interrupt())
 }
 
-// What finishing a batch would do: the bursts that are sent, and the orders whose shares go back.
-pub data Outcome { sent: List<Burst>, stopped: Set<OrderId> }
+// What finishing a batch will do. It's worked out first, so that its messages can be counted before
+// they're made.
+pub data Outcome {
+  sent: List<Burst>,
+  returns: Map<OrderId, Fate>,  // the orders whose shares go back to their origins, and why
 
-pub fn Outcome.message_count(self) -> i128 { @sent.sum(burst => i128(burst.count)) + @stopped.size }
+  // What it was worked out from: all the work that the routes called for, and the declined orders.
+  bursts: ProofOnly<List<Burst>>,
+  declined: ProofOnly<Set<OrderId>>,
+}
 
-pub fn Node.outcome(self, bursts: [Burst], declined: Set<OrderId>) -> Outcome {
-  claim identical(result.sent, @bursts_taken(bursts, declined))
-  claim every order: OrderId {
-    result.stopped.has(order)
-      == (@jobs.batch_grains(order) > 0
-        and not (@goes_on(order, declined) and calls_for_work(bursts, @jobs.batch_hops(order))))
-  }
+pub fn Outcome.message_count(self) -> i128 { @sent.sum(burst => i128(burst.count)) + @returns.size }
+
+// Decides where the batch's orders go. `draw_count` says how many messages a route calls for, given
+// the route's position.
+pub fn Node.route_batch(
+  self,
+  routes: [Target],
+  declined: Set<OrderId>,
+  draw_count: fn(Size) -> Size,
+) -> Outcome {
+  claim @is_outcome(result) and identical(result.declined, declined)
+
+  // A route's count is drawn if any order may take it, even one that's declined or cancelled.
+  var chains = @jobs.batch_orders()
+  bursts = draw_bursts(routes, fewest_hops(chains), draw_count)
 
   reach = reach_of(bursts)
-  var stopped = Set<OrderId>(), fewest_hops = reach
-  chains = @jobs.batch_orders()
+  var returns = Map<OrderId, Fate>()
   for order, hops in chains {
     invariant every other: OrderId {
-      stopped.has(other)
-        == (@jobs.batch_grains(other) > 0
-          and not _rest.has(other)
-          and not (@goes_on(other, declined) and @jobs.batch_hops(other) < reach))
+      returns.get(other) == if _rest.has(other) { none } else { @fate_due(other, bursts, declined) }
     }
 
-    invariant fewest_hops <= reach and every other: OrderId {
-      if @goes_on(other, declined) and not _rest.has(other) {
-        fewest_hops <= @jobs.batch_hops(other)
-      }
-    }
-
-    invariant fewest_hops == reach or any other: OrderId {
-      @goes_on(other, declined) and @jobs.batch_hops(other) == fewest_hops
-    }
-
-    if hops >= reach or declined.has(order) or @cancelled.has(order) {
-      stopped.add(order)
-    } else {
-      fewest_hops = min(fewest_hops, hops)
+    if fate_of(declined.has(order), hops < reach, @cancelled.has(order)) is some(fate) {
+      returns[order] = fate
     }
   }
 
-  proof filter_same(
-    bursts,
-    burst => burst.is_open_to(fewest_hops),
-    burst => @is_taken(burst, declined),
-  )
-  Outcome { sent: bursts.filter(burst => burst.is_open_to(fewest_hops)), stopped }
+  // Its messages are only sent if one of the orders that are left may take it.
+  chains.retain((order, _) => not returns.has(order))
+  hops = fewest_hops(chains)
+  proof filter_same(bursts, burst => burst.is_open_to(hops), burst => @is_taken(burst, declined))
+  Outcome {
+    sent: bursts.filter(burst => burst.is_open_to(hops)),
+    returns,
+    bursts: proof_only(bursts),
+    declined: proof_only(declined),
+  }
 }
 
-table fate_of(is_declined: Bool, had_work_to_send: Bool) -> Fate {
-  true  | _     => :declined
-  false | true  => :dropped
-  false | false => :done
+// The shortest of these chains. Some order may take a route just if that one may.
+fn fewest_hops(chains: Chains) -> Int {
+  claim every _, hops in chains { result <= hops }
+  claim result == no_max_hops or any _, hops in chains { hops == result }
+
+  var fewest = no_max_hops
+  for _, hops in chains { fewest = min(fewest, hops) }
+
+  fewest
 }
 
-// Finishes the batch, and returns the messages that this sends. Each order's share is divided among
-// the messages that its own chain allows, or goes back to its origin if there are none or the order
-// is declined or cancelled.
-pub fn Node.finish(edit self, bursts: [Burst], declined: Set<OrderId> = Set()) -> List<Message> {
+// Why an order's share goes back, or none if it's passed on.
+table fate_of(is_declined: Bool, has_work_to_send: Bool, is_cancelled: Bool) -> Fate? {
+  true  | _     | _     => :declined
+  false | false | _     => :done
+  false | true  | true  => :dropped
+  false | true  | false => none
+}
+
+// Finishes the batch as `route_batch` decided, and returns the messages that this sends. Each
+// order's share is divided among the messages that its own chain allows, or else goes back to its
+// origin.
+pub fn Node.finish(edit self, outcome: Outcome) -> List<Message> {
   require @jobs.batch_size >= 1
+  proved require @is_outcome(outcome)
   claim identical(@jobs.slots.items(), (old @jobs).waiting()) and @jobs.batch_size == 0
   claim @jobs.size == old @jobs.size - old @jobs.batch_size
 
@@ -89,37 +105,38 @@ pub fn Node.finish(edit self, bursts: [Burst], declined: Set<OrderId> = Set()) -
       == (old self).held_grains(order)
   }
 
-  claim every at, sent in result { (old self).may_send(bursts, declined, at, sent.body) }
+  claim every at, sent in result {
+    (old self).may_send(outcome.bursts, outcome.declined, at, sent.body)
+  }
 
   claim every sent in result {
     if sent.body is :credit_return(order, _, _) { (old self).held_grains(order) > 0 }
   }
 
-  claim result.size == (old self).outcome(bursts, declined).message_count()
-  claim (old self).sends_all_work(bursts, declined, result)
+  claim result.size == outcome.message_count()
+  claim (old self).sends_all_work(outcome.bursts, outcome.declined, result)
 
   claim has_posted(old self, self, result)
   claim identical(self, Node { ..old self, jobs: @jobs, outbox: @outbox, sent_count: @sent_count })
 
-  outcome = @outcome(bursts, declined)
   var batch = @jobs.take_batch()
-  stopped = batch.split_off(outcome.stopped)
-  proof one_share_each(stopped, outcome.stopped)
+  returned = batch.split_off(outcome.returns)
+  proof one_share_each(returned, outcome.returns)
   targets = targets_of(outcome.sent)
 
   // What's left of the batch is just the orders that go to some target.
   prove every target in targets {
     every order: OrderId {
-      (old self).goes_to(target, order, declined)
+      (old self).goes_to(target, order, outcome.declined)
         == (batch.grains(order) > 0 and batch.hops(order) < target.max_hops)
     }
   }
 
   prove every target in targets {
-    any order: OrderId { (old self).goes_to(target, order, declined) }
+    any order: OrderId { (old self).goes_to(target, order, outcome.declined) }
   }
 
-  @post(follow_ups(batch, targets) + returns_of(stopped, bursts, declined))
+  @post(follow_ups(batch, targets) + returns_of(returned, outcome.returns))
 }
 
 fn follow_ups(batch: Shares, targets: [Target]) -> List<Body> {
@@ -159,11 +176,12 @@ fn follow_ups(batch: Shares, targets: [Target]) -> List<Body> {
   bodies
 }
 
-fn returns_of(batch: Shares, bursts: [Burst], declined: Set<OrderId>) -> List<Body> {
+fn returns_of(batch: Shares, fates: Map<OrderId, Fate>) -> List<Body> {
+  proved require every order, _ in batch.by_order { fates.has(order) }
   claim result.size == batch.by_order.size
   claim every body in result {
     body is :credit_return(order, amount, fate)
-      and fate == fate_of(declined.has(order), calls_for_work(bursts, batch.hops(order)))
+      and fates.get(order) == fate
       and amount.grains() == batch.grains(order)
       and amount.grains() > 0
   }
@@ -172,14 +190,27 @@ fn returns_of(batch: Shares, bursts: [Burst], declined: Set<OrderId>) -> List<Bo
     result.sum(body => body.grains(order)) == batch.grains(order)
   }
 
-  reach = reach_of(bursts)
   var bodies = List<Body>()
   for order, share in batch.by_order {
-    fate = fate_of(declined.has(order), share.hops < reach)
-    bodies.push(:credit_return(order, share.amount, fate))
+    bodies.push(:credit_return(order, share.amount, fates[order]))
   }
 
   bodies
+}
+
+// The outcome is the one that the rules give for this batch.
+pub spec fn Node.is_outcome(self, outcome: Outcome) -> Bool {
+  identical(outcome.sent, @bursts_taken(outcome.bursts, outcome.declined))
+    and every order: OrderId {
+      outcome.returns.get(order) == @fate_due(order, outcome.bursts, outcome.declined)
+    }
+}
+
+// An order in the batch goes back, unless it goes on and its own routes call for work.
+spec fn Node.fate_due(self, order: OrderId, bursts: [Burst], declined: Set<OrderId>) -> Fate? {
+  has_work = calls_for_work(bursts, @jobs.batch_hops(order))
+  if @jobs.batch_grains(order) == 0 or @goes_on(order, declined) and has_work { return none }
+  if declined.has(order) { :declined } else if has_work { :dropped } else { :done }
 }
 
 pub spec fn Node.goes_on(self, order: OrderId, declined: Set<OrderId>) -> Bool {

@@ -1,7 +1,7 @@
 part of node
 
 // A batch has as many shares as it has orders.
-proof fn one_share_each(batch: Shares, orders: Set<OrderId>) {
+proof fn one_share_each(batch: Shares, orders: Map<OrderId, Fate>) {
   require every order: OrderId { orders.has(order) == (batch.grains(order) > 0) }
   claim batch.by_order.size == orders.size
 

@@ -47,35 +47,22 @@ fn Simulation.finish(edit self, node: NodeId) {
   }
 
   count = @network.nodes[node].jobs.batch_size
-  bursts = @choose_bursts(node)
-  declined = @processes[node].declined
+
+  // The dice stand in for a service's own logic. Nobody learns how many messages it sends until
+  // now.
+  sends = @scenario.plan.services[node].sends
+  outcome = @network.nodes[node].route_batch(
+    @scenario.targets[node],
+    @processes[node].declined,
+    route => draw(edit @dice, sends[route].count),
+  )
 
   // The messages are counted before they're made, since they might not fit in memory.
-  outcome = @network.nodes[node].outcome(bursts, declined)
   if @network.load_after(node, outcome) > @limit { fail OverLimit { node } }
 
   // allow(slow-guard): checking a route costs no more than drawing its count.
-  messages = @network.finish(node, bursts, declined)
+  messages = @network.finish(node, outcome)
   @events.push(:finished(node, count))
   @note_saved(node, messages)
   @send_saved(node, messages)
-}
-
-// Stands in for a service's own logic. Nobody learns how many messages it sends until it does.
-fn Simulation.choose_bursts(edit self, node: NodeId) -> List<Burst> {
-  fewest_hops =
-    @network.nodes[node].jobs.batch_orders().values().min() else panic("a batch has an order")
-  var bursts = List<Burst>()
-  for route in @scenario.plan.services[node].sends {
-    // No count is drawn for a route that's closed to all of the batch's orders.
-    max_hops: Int = route.max_hops else no_max_hops
-    if fewest_hops >= max_hops { continue }
-    standby = route.standby.map(name => @scenario.node_of(name))
-    bursts.push(Burst {
-      target: Target { to: @scenario.node_of(route.to), standby, max_hops },
-      count: draw(edit @dice, route.count),
-    })
-  }
-
-  bursts
 }
