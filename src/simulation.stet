@@ -7,6 +7,7 @@ import ./message { Message, MessageId }
 import ./network { Network, Packet, Ticket }
 import ./scenario { Percent, Range, Scenario }
 import ./shares { NodeId, OrderId }
+import ./waitlists { Waitlists }
 
 part simulation/orders
 part simulation/cancels
@@ -26,9 +27,6 @@ type Action =
   | restart(NodeId)
   | catch_up(NodeId)
 
-// What has to wait for a node that's down.
-type Postponed = next_order | message(MessageId)
-
 type Activity = idle | gathering(until: Tick) | working(until: Tick)
 
 // The running side of a node. All that it has saved is in the Network.
@@ -37,15 +35,9 @@ type Process {
   crash_count: Size = 0,  // A timer only goes off if this hasn't changed since it was set.
   outages: Size = 0,  // Outages may overlap, and the node is down until the last has ended.
   back_at: Tick? = 0,  // when the last of those that have begun ends, if it ever does
-  postponed: Deque<Postponed> = Deque(),  // what waits for this node to be back, oldest first
-  awaited_by: Set<MessageId> = Set(),  // the work in `postponed` whose route has a standby
   due_orders: Deque<Size> = Deque(),  // the orders that it has yet to place, earliest first
   cancel_times: Heap<CancelTime> = Heap(),  // those of its orders that no restart has passed yet
   declined: Set<OrderId> = Set(),  // the placed orders that its service declines
-
-  // The numbers of the messages that it has yet to retry. Each one in its outbox is either here or
-  // postponed at its recipient, so a restart spends nothing on those that still can't be sent.
-  to_retry: Set<Size> = Set(),
 }
 
 pub type Event =
@@ -80,6 +72,7 @@ pub type Simulation {
   pub readonly order_names: Map<OrderId, Text>,
   completed_at: Map<OrderId, Tick>,
   processes: List<Process>,
+  waitlists: Waitlists,
   agenda: Agenda<Action>,
   dice: random.Rng,
   events: List<Event>,          // what has happened in the current step
@@ -125,6 +118,7 @@ pub fn Simulation.new(
     order_names: Map(),
     completed_at: Map(),
     processes,
+    waitlists: Waitlists(node_count),
     agenda,
     dice: random.new(seed),
     events: [],

@@ -1,6 +1,7 @@
 import big
 import ./burst { no_max_hops }
 import ./message { Fate }
+import ./waitlists { postponed_at }
 import ./whereabouts { whereabouts }
 
 fn start(json: Str, seed: Int = 1) -> Simulation { Simulation(Scenario.read(json), seed) }
@@ -439,7 +440,7 @@ fn stranded(work_ticks: Int) -> Simulation {
 test "retries for a service that's down don't pile up when their sender keeps restarting" {
   var simulation = stranded(1)
   expect simulation.count_events(event => event is :restarted(_)) == 200
-  expect simulation.processes[1].postponed.size == 200
+  expect postponed_at(simulation.waitlists, 1).size == 200
 }
 
 test "orders that wait for their origin aren't all tried again at each of its restarts" {
@@ -721,10 +722,11 @@ test "an order or a message waits for a service only once, however often anythin
 ) {
   var simulation = world.start_with(last_crash, seed)
   while simulation.step(none) is not none {
-    for process in simulation.processes {
-      messages = process.postponed.filter(each => each is :message(_))
+    for node, process in simulation.processes {
+      postponed = postponed_at(simulation.waitlists, node)
+      messages = postponed.filter(each => each is :message(_))
       waiting = messages.map(each => "{each}") + process.due_orders.map(index => "{index}")
-      expect Set.of(waiting).size == waiting.size == process.postponed.size
+      expect Set.of(waiting).size == waiting.size == postponed.size
     }
   }
 }

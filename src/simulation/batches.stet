@@ -63,6 +63,6 @@ fn Simulation.finish(edit self, node: NodeId) {
   // allow(slow-guard): checking a route costs no more than drawing its count.
   messages = @network.finish(node, outcome)
   @events.push(:finished(node, count))
-  @note_saved(node, messages)
+  @note_saved(messages)
   @send_saved(node, messages)
 }

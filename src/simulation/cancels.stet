@@ -38,12 +38,12 @@ fn Simulation.cancel_and_drop(edit self, node: NodeId, orders: [OrderId]) -> Lis
     notices = @network.cancel(order) else continue
     @unchecked = proof_only(Tally { count: @unchecked.count + notices.size })
     @events.push(:cancelled(order))
-    @note_saved(node, notices)
+    @note_saved(notices)
     messages.append(notices)
   }
 
   dropped = @network.drop_cancelled(node)
   @unchecked = proof_only(Tally { count: @unchecked.count + dropped.size })
-  @note_saved(node, dropped)
+  @note_saved(dropped)
   messages + dropped
 }

@@ -34,7 +34,7 @@ fn Simulation.restart(edit self, node: NodeId) {
 
   @events.push(:restarted(node))
   @network.interrupt(node)
-  unacknowledged = @processes[node].to_retry.keys().sorted()
+  unacknowledged = @waitlists.to_retry(node)
 
   // It cancels first, so that the work that it sends again brings word of that.
   messages = @cancel_and_drop(node, @take_due_cancels(node))
@@ -47,14 +47,9 @@ fn Simulation.restart(edit self, node: NodeId) {
 // Does what was waiting for the node. If it crashes again, the rest stays where it is.
 fn Simulation.catch_up(edit self, node: NodeId) {
   while not @is_down(node) {
-    match @processes[node].postponed.pop_front() else return {
+    match @waitlists.resume_next(node) else return {
       :next_order => @place_next(node)
-      :message(id) => {
-        _ = @processes[node].awaited_by.swap_remove(id)
-
-        // Work that waited for two nodes may have been taken up when the other came back.
-        if not @processes[id.sender].to_retry.has(id.number) { @retry(id) }
-      }
+      :message(id) => @retry(id)
     }
   }
 }

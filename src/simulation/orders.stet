@@ -9,7 +9,7 @@ fn Simulation.line_up(edit self, index: Size) {
 }
 
 fn Simulation.place_next(edit self, origin: NodeId) {
-  if @is_down(origin) { return @processes[origin].postponed.push_back(:next_order) }
+  if @is_down(origin) { return @waitlists.postpone_order(origin) }
   index = @processes[origin].due_orders.pop_front() else panic("each order has one turn")
   @place(index, origin)
 }

@@ -1,10 +1,10 @@
 // When a message is sent, sent again or moved to a standby.
 part of simulation
 
-fn Simulation.note_saved(edit self, node: NodeId, messages: [Message]) {
+fn Simulation.note_saved(edit self, messages: [Message]) {
   for message in messages {
     @events.push(:sent(message))
-    @processes[node].to_retry.add(message.id.number)
+    @waitlists.add(message.id)
   }
 }
 
@@ -24,19 +24,18 @@ fn Simulation.send(edit self, id: MessageId) {
 // Sends a message again if it's still unacknowledged, to its standby if its recipient is down. Or
 // else leaves it to wait for an end that's down.
 fn Simulation.retry(edit self, id: MessageId) {
-  _ = @processes[id.sender].to_retry.swap_remove(id.number)
-  message = @network.nodes[id.sender].outbox.get(id.number) else return
+  message = @network.nodes[id.sender].outbox.get(id.number) else return @waitlists.remove(id)
   recipient = message.recipient()
   standby = if @is_down(recipient) { @standby_of(message) } else { none }
 
   // Retries can't reach a node that's down. Pausing them lets a run end if it never comes back.
   if @is_down(standby else recipient) {
-    @postpone(id, recipient)
-    if standby is some(node) { @postpone(id, node) }
+    has_standby = message.standby() is not none
+    @waitlists.postpone(id, recipient, has_standby)
+    if standby is some(node) { @waitlists.postpone(id, node, has_standby) }
     return
   }
 
-  @processes[id.sender].to_retry.add(id.number)
   if @is_down(id.sender) { return }
   if standby is some(node) {
     // The recipient's restart may only be waiting for its turn in this tick, so let it go first.
@@ -66,11 +65,4 @@ fn Simulation.move(edit self, id: MessageId, standby: NodeId) {
 
   @network.move(id, standby)
   @events.push(:moved(id, standby))
-}
-
-// Work with a standby may still be listed from an earlier wait, which the other node ended.
-fn Simulation.postpone(edit self, id: MessageId, node: NodeId) {
-  has_standby = @network.nodes[id.sender].outbox[id.number].standby() is not none
-  if has_standby and not @processes[node].awaited_by.add(id) { return }
-  @processes[node].postponed.push_back(:message(id))
 }
