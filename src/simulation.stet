@@ -5,6 +5,7 @@ import ./agenda { Agenda, Tick }
 import ./credit { Credit }
 import ./message { Message, MessageId }
 import ./network { Network, Packet, Ticket }
+import ./outages { Outages }
 import ./scenario { Percent, Range, Scenario }
 import ./shares { NodeId, OrderId }
 import ./waitlists { Waitlists }
@@ -12,7 +13,7 @@ import ./waitlists { Waitlists }
 part simulation/orders
 part simulation/cancels
 part simulation/batches
-part simulation/sending
+part simulation/retries
 part simulation/packets
 part simulation/crashes
 
@@ -22,7 +23,7 @@ type Action =
   | wake(NodeId)
   | end_wait(NodeId)
   | arrive(Ticket)
-  | retry(MessageId, crash_count: Size)
+  | retry(RetryTimer)
   | crash(NodeId, down_for: Size?)
   | restart(NodeId)
   | catch_up(NodeId)
@@ -32,12 +33,10 @@ type Activity = idle | gathering(until: Tick) | working(until: Tick)
 // The running side of a node. All that it has saved is in the Network.
 type Process {
   activity: Activity = :idle,
-  crash_count: Size = 0,  // A timer only goes off if this hasn't changed since it was set.
-  outages: Size = 0,  // Outages may overlap, and the node is down until the last has ended.
-  back_at: Tick? = 0,  // when the last of those that have begun ends, if it ever does
-  due_orders: Deque<Size> = Deque(),  // the orders that it has yet to place, earliest first
+  outages: Outages = Outages(),
+  due_orders: Deque<Size> = Deque(),        // the orders that it has yet to place, earliest first
   cancel_times: Heap<CancelTime> = Heap(),  // those of its orders that no restart has passed yet
-  declined: Set<OrderId> = Set(),  // the placed orders that its service declines
+  declined: Set<OrderId> = Set(),           // the placed orders that its service declines
 }
 
 pub type Event =
@@ -160,7 +159,7 @@ fn processes_for(scenario: Scenario) -> List<Process> {
 
 pub fn Simulation.now(self) -> Tick { @agenda.now }
 
-pub fn Simulation.is_down(self, node: NodeId) -> Bool { @processes[node].outages > 0 }
+pub fn Simulation.is_down(self, node: NodeId) -> Bool { @processes[node].outages.is_down() }
 
 // Does the next thing that's due, and returns what came of it. Returns none once nothing more can
 // happen by the end of the tick `until`, or the limit has stopped the run.
@@ -182,7 +181,7 @@ fn Simulation.perform(edit self, action: Action) {
     :wake(node) => @advance(node)
     :end_wait(node) => @end_wait(node)
     :arrive(ticket) => @arrive(ticket)
-    :retry(id, crash_count) => if crash_count == @processes[id.sender].crash_count { @retry(id) }
+    :retry(timer) => if @has_survived(timer) { @retry(timer.id) }
     :crash(node, down_for) => @crash(node, down_for)
     :restart(node) => @restart(node)
     :catch_up(node) => @catch_up(node)

@@ -1,7 +1,7 @@
 // Who each unacknowledged message is waiting for. Its sender has it at first, and retries it by a
 // timer or on restarting. While nobody is up to take it, it's postponed instead, and is listed at
 // each node that could. So a restart spends nothing on the messages that still can't be sent.
-import ./message { MessageId }
+import ./message { Message, MessageId }
 import ./shares { NodeId }
 
 // What has to wait for a node that's down. Orders are in the same line, so that all keep their
@@ -32,13 +32,18 @@ pub fn Waitlists.to_retry(self, sender: NodeId) -> List<Size> {
   @by_node[sender].to_retry.keys().sorted()
 }
 
-// Takes a message from its sender until `node` is back.
-pub fn Waitlists.postpone(edit self, id: MessageId, node: NodeId, has_standby: Bool) {
-  @remove(id)
+// Takes a message from its sender until its recipient is back, or else the standby, if one is
+// given.
+pub fn Waitlists.postpone(edit self, message: Message, standby: NodeId?) {
+  @remove(message.id)
+  @by_node[message.recipient()].list(message)
+  if standby is some(node) { @by_node[node].list(message) }
+}
 
+fn Waitlist.list(edit self, message: Message) {
   // Work with a standby may still be listed from an earlier wait, which the other node ended.
-  if has_standby and not @by_node[node].with_standby.add(id) { return }
-  @by_node[node].postponed.push_back(:message(id))
+  if message.standby() is not none and not @with_standby.add(message.id) { return }
+  @postponed.push_back(:message(message.id))
 }
 
 pub fn Waitlists.postpone_order(edit self, origin: NodeId) {

@@ -15,21 +15,15 @@ fn Simulation.crashes_after_saving(edit self, node: NodeId) -> Bool {
 // The node's timers and its work in progress are lost.
 fn Simulation.crash(edit self, node: NodeId, down_for: Size?) {
   if not @is_down(node) { @events.push(:crashed(node)) }
-  edit process = @processes[node]
-  process.activity = :idle
-  process.crash_count += 1
-  process.outages += 1
-  process.back_at = match (process.back_at, down_for) {
-    (some(tick), some(ticks)) => max(tick, @agenda.now + ticks)
-    else => none
-  }
+  @processes[node].activity = :idle
+  @processes[node].outages.begin(@agenda.now, down_for)
 }
 
 // The node carries on from what it saved. It can't know which of its messages got through, so it
 // sends all that aren't acknowledged, and it begins its unfinished jobs again, but for what's
 // cancelled.
 fn Simulation.restart(edit self, node: NodeId) {
-  @processes[node].outages -= 1
+  @processes[node].outages.end_one()
   if @is_down(node) { return }
 
   @events.push(:restarted(node))
