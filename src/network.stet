@@ -107,7 +107,7 @@ pub type Network {
     }
   }
 
-  // What's outstanding never grows, and a complete order stays complete.
+  // What's outstanding never grows, and an order that has ended stays ended.
   claim every method {
     every order: OrderId {
       if (old self).is_placed(order) {
@@ -482,7 +482,7 @@ pub fn Network.deliver(edit self, ticket: Ticket) -> Delivery {
     }
   }
 
-  // Even a repeat is acknowledged, or its sender might never stop.
+  // Even a repeat is acknowledged, or its sender might retry for ever.
   claim if (old @wire)[ticket] is :message(message, _) {
     result is :accepted(reply) | :ignored_repeat(reply)
       and @wire.get(reply) is some(:acknowledgment(id))
@@ -566,13 +566,13 @@ pub spec fn Network.has_work_left(self, order: OrderId) -> Bool {
 }
 
 // The origin answers from its own records alone, and yet it's right about the whole network.
-pub fn Network.is_complete(self, order: OrderId) -> Bool {
+pub fn Network.has_ended(self, order: OrderId) -> Bool {
   require order.origin < @nodes.size
   claim result == (@is_placed(order) and not @has_work_left(order))
 
   proof credit_means_work(self, order)
   proof work_holds_credit(self, order)
-  @nodes[order.origin].is_complete(order)
+  @nodes[order.origin].has_ended(order)
 }
 
 pub fn Network.outstanding(self, order: OrderId) -> Credit {
@@ -582,11 +582,11 @@ pub fn Network.outstanding(self, order: OrderId) -> Credit {
   @nodes[order.origin].outstanding(order)
 }
 
-// The harm that credit is there to prevent, stated without it: once every order is complete, no
+// The harm that credit is there to prevent, stated without it: once every order has ended, no
 // node has a job of any kind, and no message but a notice is still to be accepted.
 pub proof fn nothing_outlives_the_orders(network: Network) {
   require every order: OrderId {
-    if network.is_placed(order) { network.nodes[order.origin].is_complete(order) }
+    if network.is_placed(order) { network.nodes[order.origin].has_ended(order) }
   }
 
   claim every node in network.nodes { node.jobs.is_empty() }

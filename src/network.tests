@@ -22,10 +22,10 @@ test "a message whose acknowledgment was lost is sent again, and counts once" {
   :accepted(reply) = network.deliver(network.transmit(half)) else panic("the return is new")
   network.lose(reply)
   expect network.deliver(network.transmit(half)) is :ignored_repeat(_)
-  expect "{network.outstanding(order)}" == "1/2" and not network.is_complete(order)
+  expect "{network.outstanding(order)}" == "1/2" and not network.has_ended(order)
 }
 
-test "copies that arrive after an order is complete start nothing and count for nothing" {
+test "copies that arrive after an order has ended start nothing and count for nothing" {
   var network = Network(2)
   order = network.place_order(0)
   work = network.do_batch(0, 1, [1])[0].id
@@ -34,11 +34,11 @@ test "copies that arrive after an order is complete start nothing and count for 
   credit_return = network.do_batch(1, 1, [])[0].id
   late_return = network.transmit(credit_return)
   network.carry(credit_return)
-  expect network.is_complete(order)
+  expect network.has_ended(order)
 
   for late in [network.repeat(late_return), late_return, late_work] {
     expect network.deliver(late) is :ignored_repeat(_)
-    expect network.is_complete(order) and network.nodes.all(node => node.jobs.is_empty())
+    expect network.has_ended(order) and network.nodes.all(node => node.jobs.is_empty())
   }
 }
 
@@ -143,9 +143,7 @@ fn Network.carry_everything(edit self) {
   }
 }
 
-test "whatever the nodes and the wire have done, every order can still complete" (
-  moves: List<Move>,
-) {
+test "whatever the nodes and the wire have done, every order can still end" (moves: List<Move>) {
   var network = Network(3), orders = List<OrderId>()
   for origin in 0..3 { network.play(:place(origin), edit orders) }
   for move in moves { network.play(move, edit orders) }
@@ -155,7 +153,7 @@ test "whatever the nodes and the wire have done, every order can still complete"
     has_job = network.nodes.any(
       node => node.jobs.slots.any(slot => slot is some(job) and job.shares.by_order.has(order))
     )
-    expect network.is_complete(order) == not has_job
+    expect network.has_ended(order) == not has_job
   }
 
   for at in 0..3 {
@@ -167,5 +165,5 @@ test "whatever the nodes and the wire have done, every order can still complete"
 
   network.carry_everything()
   for stale in network.wire.keys() { network.land(stale) }
-  expect orders.all(order => network.is_complete(order))
+  expect orders.all(order => network.has_ended(order))
 }

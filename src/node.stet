@@ -15,10 +15,11 @@ part proofs/node
 
 must only panic explicitly
 
-// Where and why some of an order's work stopped short.
-pub data Stop { node: NodeId, fate: Fate }
+// Which node declined or dropped some of an order's credit, and which of the two it did.
+pub data Shortfall { node: NodeId, fate: Fate }
 
-pub type Stops = Map<OrderId, Map<Stop, Credit>>
+// Each order's total for each such node and fate.
+pub type Shortfalls = Map<OrderId, Map<Shortfall, Credit>>
 
 pub type Node {
   pub readonly id: NodeId,
@@ -28,7 +29,7 @@ pub type Node {
   pub readonly sent_count: Size,
   pub readonly order_count: Size,        // how many orders started here
   pub readonly returned: Shares,         // the credit that has come back for those orders
-  pub readonly stops: Stops,             // the part of it whose work stopped short
+  pub readonly shortfalls: Shortfalls,   // the part of it that was declined or dropped
   pub readonly cancelled: Set<OrderId>,  // the orders that it has heard are cancelled
   pub readonly to_drop: Set<OrderId>,    // those of them that a waiting job may still be for
 }
@@ -63,7 +64,7 @@ pub spec fn Node.held_grains(self, order: OrderId) -> Int {
 pub fn Node.new(id: NodeId) -> Node {
   claim result.id == id and result.order_count == 0
   claim result.accepted.is_empty() and result.outbox.is_empty()
-  claim result.jobs.size == 0 and result.stops.is_empty() and result.cancelled.is_empty()
+  claim result.jobs.size == 0 and result.shortfalls.is_empty() and result.cancelled.is_empty()
   claim every order: OrderId {
     result.held_grains(order) == 0 and result.returned.grains(order) == 0
   }
@@ -76,7 +77,7 @@ pub fn Node.new(id: NodeId) -> Node {
     sent_count: 0,
     order_count: 0,
     returned: Shares.new(),
-    stops: Map(),
+    shortfalls: Map(),
     cancelled: Set(),
     to_drop: Set(),
   }
@@ -160,7 +161,7 @@ pub fn Node.receive(edit self, message: Message, word: [OrderId] = []) -> Bool {
     jobs: @jobs,
     accepted: @accepted,
     returned: @returned,
-    stops: @stops,
+    shortfalls: @shortfalls,
     cancelled: @cancelled,
     to_drop: @to_drop,
   })
@@ -174,7 +175,7 @@ pub fn Node.receive(edit self, message: Message, word: [OrderId] = []) -> Bool {
     :credit_return(order, amount, fate) => {
       @returned.add(order, amount)
       if fate != :done {
-        add_stop(edit @stops, order, Stop { node: message.id.sender, fate }, amount)
+        add_shortfall(edit @shortfalls, order, Shortfall { node: message.id.sender, fate }, amount)
       }
     }
   }
@@ -192,38 +193,56 @@ pub spec fn has_noted(before: Node, after: Node, message: Message, word: [OrderI
         or message.body is :notice(_, named) and named == order)
   })
     and if message.body is :credit_return(order, amount, fate) and fate != :done {
-      adds_stop(before.stops, after.stops, order, Stop { node: message.id.sender, fate }, amount)
+      adds_shortfall(
+        before.shortfalls,
+        after.shortfalls,
+        order,
+        Shortfall { node: message.id.sender, fate },
+        amount,
+      )
     } else {
-      identical(after.stops, before.stops)
+      identical(after.shortfalls, before.shortfalls)
     }
 }
 
-spec fn stopped_grains(stops: Stops, order: OrderId, stop: Stop) -> Int {
-  if stops.get(order) is some(totals) and totals.get(stop) is some(total) {
+spec fn shortfall_grains(shortfalls: Shortfalls, order: OrderId, shortfall: Shortfall) -> Int {
+  if shortfalls.get(order) is some(totals) and totals.get(shortfall) is some(total) {
     total.grains()
   } else {
     0
   }
 }
 
-spec fn adds_stop(before: Stops, after: Stops, order: OrderId, stop: Stop, amount: Credit) -> Bool {
+spec fn adds_shortfall(
+  before: Shortfalls,
+  after: Shortfalls,
+  order: OrderId,
+  shortfall: Shortfall,
+  amount: Credit,
+) -> Bool {
   every each: OrderId {
-    after.has(each) == (before.has(each) or each == order) and every other: Stop {
-      stopped_grains(after, each, other)
-        == stopped_grains(before, each, other)
-          + if each == order and other == stop { amount.grains() } else { 0 }
+    after.has(each) == (before.has(each) or each == order) and every other: Shortfall {
+      shortfall_grains(after, each, other)
+        == shortfall_grains(before, each, other)
+          + if each == order and other == shortfall { amount.grains() } else { 0 }
     }
   }
 }
 
-fn add_stop(edit stops: Stops, order: OrderId, stop: Stop, amount: Credit) {
-  claim adds_stop(old stops, stops, order, stop, amount)
+fn add_shortfall(
+  edit shortfalls: Shortfalls,
+  order: OrderId,
+  shortfall: Shortfall,
+  amount: Credit,
+) {
+  claim adds_shortfall(old shortfalls, shortfalls, order, shortfall, amount)
 
-  edit total = stops.get_or_insert(order, Map()).get_or_insert(stop, Credit.zero())
+  edit total = shortfalls.get_or_insert(order, Map()).get_or_insert(shortfall, Credit.zero())
   total = total.plus(amount)
 }
 
-pub fn Node.is_complete(self, order: OrderId) -> Bool {
+// True once the whole unit is back, whether the order is complete or cancelled.
+pub fn Node.has_ended(self, order: OrderId) -> Bool {
   claim result == (@returned.grains(order) == unit())
 
   @returned.share_of(order).is_whole()

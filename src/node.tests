@@ -21,15 +21,15 @@ fn work_on(edit service: Node, message: Message) -> Message {
   credit_return
 }
 
-test "an order is complete when its last share comes back" {
+test "an order ends when its last share comes back" {
   var origin = Node(0), service = Node(1)
   (order, messages) = fan_out(edit origin, 3)
   for at, outstanding in ["1", "1/2", "1/4"] {
-    expect "{origin.outstanding(order)}" == outstanding and not origin.is_complete(order)
+    expect "{origin.outstanding(order)}" == outstanding and not origin.has_ended(order)
     expect origin.receive(work_on(edit service, messages[at]))
   }
 
-  expect origin.is_complete(order) and origin.outstanding(order).is_zero()
+  expect origin.has_ended(order) and origin.outstanding(order).is_zero()
 }
 
 test "a repeated return counts once" {
@@ -38,7 +38,7 @@ test "a repeated return counts once" {
   half = work_on(edit service, messages[0])
   expect origin.receive(half)
   expect not origin.receive(half)
-  expect "{origin.outstanding(order)}" == "1/2" and not origin.is_complete(order)
+  expect "{origin.outstanding(order)}" == "1/2" and not origin.has_ended(order)
 }
 
 test "a repeated message is worked on once, even after its job is finished" {

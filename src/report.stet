@@ -22,17 +22,19 @@ pub fn report(run: Simulation) -> Text {
       for place, amount in places { text.add("  {amount} {describe(run, place, id.origin)}\n") }
     }
 
-    text.add(stop_lines(run, id))
+    text.add(shortfall_lines(run, id))
   }
 
   text
 }
 
-fn stop_lines(run: Simulation, order: OrderId) -> Text {
-  totals = run.network.nodes[order.origin].stops.get(order) else return ""
+fn shortfall_lines(run: Simulation, order: OrderId) -> Text {
+  totals = run.network.nodes[order.origin].shortfalls.get(order) else return ""
   totals.keys()
-    .sorted_by(stop => (stop.node, stop.fate != :declined))
-    .map(stop => "  {totals[stop]} {stop.fate.name} by {run.scenario.name_of(stop.node)}\n")
+    .sorted_by(shortfall => (shortfall.node, shortfall.fate != :declined))
+    .map(
+      shortfall => "  {totals[shortfall]} {shortfall.fate.name} by {run.scenario.name_of(shortfall.node)}\n"
+    )
     .join("")
 }
 

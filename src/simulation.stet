@@ -49,7 +49,7 @@ pub type Event =
   | lost(Packet)
   | accepted(NodeId, MessageId)
   | ignored_repeat(NodeId, MessageId)
-  | completed(OrderId)
+  | ended(OrderId)  // Its whole unit is back, so it's now complete or cancelled.
   | crashed(NodeId)
   | restarted(NodeId)
 
@@ -60,7 +60,8 @@ pub const default_limit: Limit = 1_000_000
 
 type OverLimit { node: NodeId }
 
-spec data Tally { count: Int }
+// This is a spec type so that the count can't overflow.
+spec data MessageCount { count: Int }
 
 pub type Simulation {
   pub readonly scenario: Scenario,
@@ -69,13 +70,13 @@ pub type Simulation {
   pub readonly network: Network,
   pub readonly order_ids: List<OrderId?>,  // for each of the scenario's orders, once it's placed
   pub readonly order_names: Map<OrderId, Text>,
-  completed_at: Map<OrderId, Tick>,
+  ended_at: Map<OrderId, Tick>,
   processes: List<Process>,
   waitlists: Waitlists,
   agenda: Agenda<Action>,
   dice: random.Rng,
-  events: List<Event>,          // what has happened in the current step
-  unchecked: ProofOnly<Tally>,  // the notices, and the returns that no finish sent
+  events: List<Event>,                          // what has happened in the current step
+  sent_by_cancelling: ProofOnly<MessageCount>,  // notices, and returns that no finish sent
 }
   // Nothing, not even a crash, takes the network back to an earlier state, or gives one of the
   // scenario's orders a second unit.
@@ -83,8 +84,8 @@ pub type Simulation {
 
   // Only the orders themselves, with one job each, and cancelling them can take a run past its
   // limit.
-  claim @network.load <= @limit + @order_ids.count(id => id is not none) + @unchecked.count
-  claim @unchecked.count >= 0
+  claim @network.load <= @limit + @order_ids.count(id => id is not none) + @sent_by_cancelling.count
+  claim @sent_by_cancelling.count >= 0
   claim every method { @limit == old @limit }
 
 // Each order that was placed keeps its id, and has no more outstanding than it had.
@@ -115,13 +116,13 @@ pub fn Simulation.new(
     network: Network(node_count),
     order_ids,
     order_names: Map(),
-    completed_at: Map(),
+    ended_at: Map(),
     processes,
     waitlists: Waitlists(node_count),
     agenda,
     dice: random.new(seed),
     events: [],
-    unchecked: proof_only(Tally { count: 0 }),
+    sent_by_cancelling: proof_only(MessageCount { count: 0 }),
   }
 }
 

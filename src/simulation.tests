@@ -12,7 +12,7 @@ fn Simulation.orders_at(edit self, until: Size?) -> Text {
   List
     .filled_by(@order_ids.size, index => match @status(index) {
       :not_placed => "not placed"
-      :complete(at) => "done at {at}"
+      :complete(at) => "complete at {at}"
       :cancelled(at) => "cancelled at {at}"
       :cancelling(rest) => "cancelling {rest}"
       :outstanding(rest) => "{rest}"
@@ -40,7 +40,7 @@ test "credit comes back as each branch ends" {
   expect simulation.orders_at(16) == "3/4"
   expect simulation.orders_at(20) == "1/4"
   expect simulation.orders_at(71) == "1/4"
-  expect simulation.orders_at(none) == "done at 72"
+  expect simulation.orders_at(none) == "complete at 72"
 }
 
 test "a service works on one job at a time" {
@@ -51,7 +51,7 @@ test "a service works on one job at a time" {
       "network": {"local_delay": {"min": 0, "max": 0}}
     }
     `)
-  expect simulation.orders_at(none) == "done at 10, done at 20"
+  expect simulation.orders_at(none) == "complete at 10, complete at 20"
 }
 
 test "a chain of 500 splits ends exactly when its last link does" {
@@ -66,7 +66,7 @@ test "a chain of 500 splits ends exactly when its last link does" {
     }
     `)
   expect simulation.orders_at(1001) == "1/{big.Nat.from_u64(2).pow(500)}"
-  expect simulation.orders_at(none) == "done at 1002"
+  expect simulation.orders_at(none) == "complete at 1002"
 }
 
 // Europe sends the packer half of an order's credit, and America sends it a quarter.
@@ -92,12 +92,12 @@ test "orders that share a batch keep their own shares" {
   var simulation = start(packing)
   expect simulation.orders_at(24) == "1/2, 1/4, not placed"
   expect simulation.orders_at(74) == "1/4, 1/8, 1/2"
-  expect simulation.orders_at(75) == "done at 75, done at 75, 1/2"
+  expect simulation.orders_at(75) == "complete at 75, complete at 75, 1/2"
 }
 
 test "a batch that doesn't fill goes when its own wait is over" {
   var simulation = start(packing)
-  expect simulation.orders_at(none) == "done at 75, done at 75, done at 185"
+  expect simulation.orders_at(none) == "complete at 75, complete at 75, complete at 185"
 }
 
 test "a long queue is taken one full batch at a time" {
@@ -113,7 +113,8 @@ test "a long queue is taken one full batch at a time" {
       "network": {"local_delay": {"min": 0, "max": 0}}
     }
     `)
-  expect simulation.orders_at(none) == "done at 10, done at 20, done at 20, done at 30"
+  expect simulation.orders_at(none)
+    == "complete at 10, complete at 20, complete at 20, complete at 30"
 }
 
 // Runs to the end, and returns the tick of each event of one kind.
@@ -193,7 +194,7 @@ test "repeating every packet changes nothing that the origin knows" {
   json = with_faults(two_regions, `"repeat_percent": 100`)
   var simulation = start(json)
   expect simulation.orders_at(71) == "1/4"
-  expect simulation.orders_at(none) == "done at 72"
+  expect simulation.orders_at(none) == "complete at 72"
 
   simulation = start(json)
   expect simulation.count_events(event => event is :ignored_repeat(_, _)) == 6
@@ -218,7 +219,7 @@ test "work that a crash interrupts is begun again" {
   var simulation =
     start(with_crashes(two_regions, `{"service": "bank", "at": 16, "down_for": 100}`))
   expect simulation.orders_at(122) == "1/2"
-  expect simulation.orders_at(none) == "done at 123"
+  expect simulation.orders_at(none) == "complete at 123"
 }
 
 test "an origin remembers what came back before it crashed, and gets what it missed" {
@@ -226,7 +227,7 @@ test "an origin remembers what came back before it crashed, and gets what it mis
     start(with_crashes(two_regions, `{"service": "shop", "at": 17, "down_for": 100}`))
   expect simulation.orders_at(118) == "3/4"
   expect simulation.orders_at(119) == "1/4"
-  expect simulation.orders_at(none) == "done at 147"
+  expect simulation.orders_at(none) == "complete at 147"
 }
 
 test "credit stays outstanding at a service that never restarts" {
@@ -239,7 +240,7 @@ test "an order waits for its origin, until the last of its outages ends" {
     `{"service": "shop", "at": 5, "down_for": 95}, {"service": "shop", "at": 8, "down_for": 9}`
   var simulation = start(with_crashes(two_regions, crashes))
   expect simulation.orders_at(99) == "not placed"
-  expect simulation.orders_at(none) == "done at 162"
+  expect simulation.orders_at(none) == "complete at 162"
 }
 
 test "a service stays down if one outage begins just as another ends" {
@@ -268,12 +269,12 @@ const lone_packer = `
   `
 
 test "orders that are placed together go as one batch, even if it takes no time" {
-  (work_ticks, done_at) = each((10, 11), (0, 1))
+  (work_ticks, complete_at) = each((10, 11), (0, 1))
   count = each(3, 5)
   json = with_orders(lone_packer.replace("10", "{work_ticks}"), "packer", List.filled(count, 0))
   var simulation = start(json)
   expect simulation.ticks_of(event => event is :finished(_, _)) == [work_ticks]
-  expect simulation.orders_at(none) == List.filled(count, "done at {done_at}").join(", ")
+  expect simulation.orders_at(none) == List.filled(count, "complete at {complete_at}").join(", ")
 }
 
 test "a batch takes the messages that arrive just as its wait ends, and no later one" {
@@ -293,25 +294,27 @@ test "a batch takes the messages that arrive just as its wait ends, and no later
       "network": {"local_delay": {"min": 2, "max": 2}}
     }
     `)
-  expect simulation.orders_at(none) == "done at 22, done at 22, done at 22, done at 42"
+  expect simulation.orders_at(none)
+    == "complete at 22, complete at 22, complete at 22, complete at 42"
 }
 
 test "a batch takes what's left over, and what arrives just as its service becomes free" {
   var simulation = start(with_orders(lone_packer, "packer", [0, 0, 0, 0, 0, 0, 0, 10, 11]))
   expect simulation.orders_at(none)
-    == "{"done at 11, ".repeat(5)}{"done at 21, ".repeat(3)}done at 31"
+    == "{"complete at 11, ".repeat(5)}{"complete at 21, ".repeat(3)}complete at 31"
 }
 
 test "a batch after a restart takes the saved job, the order that waited and the new one" {
   crash = `{"service": "packer", "at": 5, "down_for": 15}`
   var simulation = start(with_crashes(with_orders(lone_packer, "packer", [0, 10, 20]), crash))
-  expect simulation.orders_at(none) == "done at 31, done at 31, done at 31"
+  expect simulation.orders_at(none) == "complete at 31, complete at 31, complete at 31"
 }
 
 test "an order that's due just as its origin restarts goes behind those that waited" {
   json = with_orders(lone_packer.replace(`"batch_size": 5, `, ""), "packer", [20, 9, 5, 9])
   var simulation = start(with_crashes(json, `{"service": "packer", "at": 0, "down_for": 20}`))
-  expect simulation.orders_at(none) == "done at 61, done at 41, done at 31, done at 51"
+  expect simulation.orders_at(none)
+    == "complete at 61, complete at 41, complete at 31, complete at 51"
 }
 
 test "a batch's wait isn't extended by later jobs, but starts over after a crash" {
@@ -420,7 +423,7 @@ test "a batch counts one return for each order, however many jobs it has for it"
     }
     `
   var simulation = Simulation(Scenario.read(json), 1, limit: 5)
-  expect simulation.orders_at(none) == "done at 13, done at 106"
+  expect simulation.orders_at(none) == "complete at 13, complete at 106"
 }
 
 // A shop takes 200 orders at once, and crashes after every step. Its van never comes back.
@@ -462,20 +465,20 @@ test "an order that's cancelled before its origin is back is placed, and no work
   var simulation = start(with_crashes(json, `{"service": "packer", "at": 0, "down_for": 20}`))
   expect simulation.orders_at(19) == "not placed, not placed"
   expect simulation.orders_at(20) == "cancelling 1, 1"
-  expect simulation.orders_at(none) == "cancelled at 21, done at 31"
+  expect simulation.orders_at(none) == "cancelled at 21, complete at 31"
 }
 
 test "an origin that restarts cancels before it begins its batch again" {
   json = with_cancel(with_orders(lone_packer, "packer", [0, 0, 0, 0, 0]), "o0", 7)
   var simulation = start(with_crashes(json, `{"service": "packer", "at": 5, "down_for": 15}`))
   expect simulation.orders_at(19) == "1, 1, 1, 1, 1"
-  expect simulation.orders_at(none) == "cancelled at 21{", done at 31".repeat(4)}"
+  expect simulation.orders_at(none) == "cancelled at 21{", complete at 31".repeat(4)}"
 }
 
 test "a job that's gone doesn't fill a batch, and the wait goes on while another is left" {
   json = lone_packer.replace(`"batch_size": 5`, `"batch_size": 3, "batch_wait": 50`)
   var simulation = start(with_cancel(with_orders(json, "packer", [0, 10, 30]), "o0", 20))
-  expect simulation.orders_at(none) == "cancelled at 21, done at 61, done at 61"
+  expect simulation.orders_at(none) == "cancelled at 21, complete at 61, complete at 61"
 }
 
 test "notices count towards the limit, but only a finish stops the run" {
@@ -487,7 +490,7 @@ test "notices count towards the limit, but only a finish stops the run" {
   expect simulation.stopped_by == 1 and simulation.now() == 18
 
   simulation = Simulation(Scenario.read(json), 1, limit: 5)
-  expect simulation.orders_at(none) == "done at 72"
+  expect simulation.orders_at(none) == "complete at 72"
 }
 
 // The orders in a job, each with the number of messages in its own chain.
@@ -509,7 +512,7 @@ type Census {
   queues: List<List<Chains>>,  // the orders in each job at each node
   unaccepted: Map<MessageId, Errand> = Map(),
   batch: Chains = Map(),  // the orders in the batch that finished last
-  completed: Set<OrderId> = Set(),
+  ended: Set<OrderId> = Set(),
 }
 
 type Errand { is_work: Bool, orders: Chains }
@@ -543,9 +546,9 @@ fn Census.observe(edit self, event: Event) {
       if errand.is_work { @queues[node].push(errand.orders) }
     }
     :ignored_repeat(_, id) => expect not @unaccepted.has(id)
-    :completed(order) => {
-      expect not @completed.has(order)
-      @completed.add(order)
+    :ended(order) => {
+      expect not @ended.has(order)
+      @ended.add(order)
     }
     else => {}
   }
@@ -564,7 +567,7 @@ fn Simulation.run_beside_census(edit self, max_hops: Int = no_max_hops) {
     for index, placed in @order_ids {
       order = placed else continue
       expect (@status(index) is :complete(_)) == not census.is_busy_with(order)
-      expect (@status(index) is :complete(_)) == census.completed.has(order)
+      expect (@status(index) is :complete(_)) == census.ended.has(order)
     }
   }
 }
@@ -574,7 +577,7 @@ test "an order that has reached max_hops ends, while the rest of its batch goes 
     lone_packer.replace(`"batch_size"`, `"sends": [{"to": "packer", "max_hops": 1}], "batch_size"`)
   var simulation = start(with_orders(json, "packer", [0, 11]))
   simulation.run_beside_census(max_hops: 1)
-  expect simulation.orders_at(none) == "done at 22, done at 33"
+  expect simulation.orders_at(none) == "complete at 22, complete at 33"
 }
 
 type Place = Int where 0 <= it <= 2
@@ -678,7 +681,7 @@ test "at every step, the credit that can be found adds up to what's outstanding"
 // The node that has to be running for this to happen.
 fn actor(event: Event) -> NodeId? {
   match event {
-    :placed(order) | :cancelled(order) | :completed(order) => order.origin
+    :placed(order) | :cancelled(order) | :ended(order) => order.origin
     :finished(node, _) | :accepted(node, _) | :ignored_repeat(node, _) | :restarted(node) => node
     :sent(message) => message.id.sender
     :sent_again(id) | :moved(id, _) => id.sender
@@ -1057,9 +1060,9 @@ type Office {
   unaccepted: Map<MessageId, Message> = Map(),
   jobs: Map<MessageId, Chains> = Map(),  // what each piece of work should hold
   to_notify: List<(OrderId, NodeId)> = [],
-  declined: Set<OrderId> = Set(),   // the orders whose origin has accepted a declined return
-  cut_short: Set<OrderId> = Set(),  // the same, for declined or dropped
-  overdue: Set<OrderId> = Set(),    // what an origin that has just restarted has yet to cancel
+  declined: Set<OrderId> = Set(),    // the orders whose origin has accepted a declined return
+  fell_short: Set<OrderId> = Set(),  // the same, for declined or dropped
+  overdue: Set<OrderId> = Set(),     // what an origin that has just restarted has yet to cancel
 
   // Those of a message's orders that its sender had heard were cancelled: when it last sent it, and
   // when it sent each copy that was on the wire as this step began.
@@ -1132,7 +1135,7 @@ fn Office.accept(edit self, node: NodeId, id: MessageId, run: Simulation) {
     }
     :credit_return(order, _, fate) => {
       if fate is :declined { @declined.add(order) }
-      if fate is not :done { @cut_short.add(order) }
+      if fate is not :done { @fell_short.add(order) }
     }
     :notice(_, order) => @clerks[node].heard.add(order)
   }
@@ -1182,8 +1185,8 @@ fn Office.end_step(edit self, run: Simulation) -> Bool {
       :not_placed => false
       :outstanding(_) => is_busy and not has_heard and not @declined.has(order)
       :cancelling(_) => is_busy and has_heard
-      :complete(_) => not is_busy and not @cut_short.has(order)
-      :cancelled(_) => not is_busy and @cut_short.has(order)
+      :complete(_) => not is_busy and not @fell_short.has(order)
+      :cancelled(_) => not is_busy and @fell_short.has(order)
     }
 
     if is_busy and not has_heard and @is_due(order, run) and not run.is_down(order.origin) {
@@ -1282,7 +1285,7 @@ fn outage(service: Str, at: Int, down_for: Int? = none) -> Text {
 fn with_outages(json: Str, outages: [Text]) -> Text { with_crashes(json, outages.join(", ")) }
 
 test "work that was accepted doesn't move, even if the acknowledgment was lost" {
-  (down_for, expected) = each<(Int?, Str)>((none, "1"), (85, "done at 210"))
+  (down_for, expected) = each<(Int?, Str)>((none, "1"), (85, "complete at 210"))
   json = with_outages(two_couriers, [outage("shop", 20, 5), outage("courier", 15, down_for)])
   var simulation = start(json)
   expect simulation.count_events(event => event is :moved(_, _)) == 0
@@ -1294,7 +1297,7 @@ test "a copy that reaches its service after the work has moved is lost" {
   var simulation =
     start(with_outages(two_couriers, [outage("shop", 2, 2), outage("courier", 3, 5)]))
   expect simulation.ticks_of(event => event is :lost(_)) == [11]
-  expect simulation.orders_at(none) == "done at 25"
+  expect simulation.orders_at(none) == "complete at 25"
   expect simulation.network.nodes[1].accepted.is_empty()
 }
 
@@ -1367,7 +1370,7 @@ test "a route that only a declined order could take adds nothing to the limit, n
       "network": {"local_delay": {"min": 1, "max": 1}}
     }
     `
-  (limit, expected) = each((1, "1, 1"), (2, "done at 9, cancelled at 4"))
+  (limit, expected) = each((1, "1, 1"), (2, "complete at 9, cancelled at 4"))
   var simulation = Simulation(Scenario.read(json.replace("MANY", "1000000000000")), 1, limit)
   expect simulation.orders_at(none) == expected
 }

@@ -20,7 +20,7 @@ fn describe(run: Simulation, event: Event) -> Text {
     :lost(:acknowledgment(id)) => "the acknowledgment of {label(run, id)} is lost"
     :accepted(node, id) => "{names.name_of(node)} accepts {label(run, id)}"
     :ignored_repeat(node, id) => "{names.name_of(node)} ignores a repeat of {label(run, id)}"
-    :completed(order) => "{names.name_of(order.origin)} has all of {run.order_names[order]} back"
+    :ended(order) => "{names.name_of(order.origin)} has all of {run.order_names[order]} back"
     :crashed(node) => "{names.name_of(node)} crashes"
     :restarted(node) => "{names.name_of(node)} restarts"
   }

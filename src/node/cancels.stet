@@ -23,7 +23,7 @@ pub fn Node.cancel(edit self, order: OrderId, node_count: Size) -> List<Message>
     to_drop: @to_drop,
   })
 
-  if @cancelled.has(order) or @is_complete(order) { return none }
+  if @cancelled.has(order) or @has_ended(order) { return none }
   @hear([order])
 
   var notices = List<Body>()

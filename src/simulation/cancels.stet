@@ -36,14 +36,15 @@ fn Simulation.cancel_and_drop(edit self, node: NodeId, orders: [OrderId]) -> Lis
   var messages = List<Message>()
   for order in orders {
     notices = @network.cancel(order) else continue
-    @unchecked = proof_only(Tally { count: @unchecked.count + notices.size })
+    @sent_by_cancelling =
+      proof_only(MessageCount { count: @sent_by_cancelling.count + notices.size })
     @events.push(:cancelled(order))
     @note_saved(notices)
     messages.append(notices)
   }
 
   dropped = @network.drop_cancelled(node)
-  @unchecked = proof_only(Tally { count: @unchecked.count + dropped.size })
+  @sent_by_cancelling = proof_only(MessageCount { count: @sent_by_cancelling.count + dropped.size })
   @note_saved(dropped)
   messages + dropped
 }

@@ -29,10 +29,10 @@ fn Simulation.place(edit self, index: Size, origin: NodeId) {
   @advance(origin)
 }
 
-fn Simulation.note_completion(edit self, accepted: Message) {
-  if accepted.body is :credit_return(order, _, _) and @network.is_complete(order) {
-    @completed_at[order] = @agenda.now
-    @events.push(:completed(order))
+fn Simulation.note_ending(edit self, accepted: Message) {
+  if accepted.body is :credit_return(order, _, _) and @network.has_ended(order) {
+    @ended_at[order] = @agenda.now
+    @events.push(:ended(order))
   }
 }
 
@@ -52,7 +52,7 @@ pub fn Simulation.status(self, index: Size) -> Status {
       result is :outstanding(rest) | :cancelling(rest)
         and rest.grains() == @network.unfinished_grains(order)
         and (result is :cancelling(_)) == @network.nodes[order.origin].cancelled.has(order)
-    } else if @network.nodes[order.origin].stops.has(order) {
+    } else if @network.nodes[order.origin].shortfalls.has(order) {
       result is :cancelled(_)
     } else {
       result is :complete(_)
@@ -62,10 +62,10 @@ pub fn Simulation.status(self, index: Size) -> Status {
   order = @order_ids[index] else return :not_placed
   rest = @network.outstanding(order)
   origin = @network.nodes[order.origin]
-  if not @network.is_complete(order) {
+  if not @network.has_ended(order) {
     return if origin.cancelled.has(order) { :cancelling(rest) } else { :outstanding(rest) }
   }
 
-  at = @completed_at[order]
-  if origin.stops.has(order) { :cancelled(at) } else { :complete(at) }
+  at = @ended_at[order]
+  if origin.shortfalls.has(order) { :cancelled(at) } else { :complete(at) }
 }

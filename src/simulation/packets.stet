@@ -40,7 +40,7 @@ fn Simulation.receive(edit self, ticket: Ticket, message: Message) {
   match @network.deliver(ticket) {
     :accepted(reply) => {
       @events.push(:accepted(node, message.id))
-      @note_completion(message)
+      @note_ending(message)
       messages = match message.body {
         :credit_return(order, _, :declined) => @cancel_and_drop(node, [order])
         else => @cancel_and_drop(node, [])
