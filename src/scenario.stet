@@ -2,26 +2,15 @@
 import graph { Graph }
 import json { Json }
 import ./burst { Target, no_max_hops }
+import ./names { RawName, is_fit, look_up }
 import ./shares { NodeId }
-
-// Names are printed in the report, where a line break in one could pass for another order's line.
-// One that begins with a space is left for Scenario.new to refuse, since that can quote it.
-pub type Name = Text
-  where is_printable(it) or begins_with_space(it), "must be one line of printable text"
-
-fn is_printable(text: Str) -> Bool {
-  not text.is_blank() and not text.chars.any(char => char.is_unsafe_to_print())
-}
-
-// Unlike is_space, is_blank also knows the spaces that have no width.
-fn begins_with_space(text: Str) -> Bool { not text.is_empty() and text.first_chars(1).is_blank() }
 
 // A number that's drawn at random each time it's needed. Both ends are included.
 pub data Range { min: Size, max: Size } where min <= max, "min is above max"
 
 pub data Route {
-  to: Name,
-  standby: Name? = none,  // It takes the work that's due to be sent again while `to` is down.
+  to: RawName,
+  standby: RawName? = none,  // It takes the work that's due to be sent again while `to` is down.
   count: Range = Range { min: 1, max: 1 },
   max_hops: Size?,  // An order doesn't take the route once its own chain has this many messages.
 }
@@ -29,19 +18,19 @@ pub data Route {
 pub type BatchSize = Size where it >= 1
 
 pub data Service {
-  name: Name,
+  name: RawName,
   region: Text = "",
   work_ticks: Size = 1,
   batch_size: BatchSize = 1,
   batch_wait: Size = 0,  // how many ticks to wait for a batch to fill
   sends: List<Route> = [],
-  declines: List<Name> = [],  // the orders that go no further than this service
+  declines: List<RawName> = [],  // the orders that go no further than this service
 }
 
-pub data Order { name: Name, origin: Name, at: Size = 0, cancel_at: Size? = none }
+pub data Order { name: RawName, origin: RawName, at: Size = 0, cancel_at: Size? = none }
 
 // Without `down_for`, the service never restarts.
-pub data Crash { service: Name, at: Size, down_for: Size? }
+pub data Crash { service: RawName, at: Size, down_for: Size? }
 
 pub type Percent = Int where 0 <= it <= 100
 
@@ -78,19 +67,13 @@ pub type Scenario {
 
 // None of the names that the report prints can pass for another part of it.
 spec fn has_fit_names(plan: Plan) -> Bool {
-  (every service in plan.services { is_fit(service.name) and not service.name.contains("(down)") })
-    and every order in plan.orders { is_fit(order.name) }
+  (every service in plan.services { is_fit(service.name, :service) })
+    and every order in plan.orders { is_fit(order.name, :order) }
 }
 
-spec fn is_fit(name: Name) -> Bool { is_printable(name) and not begins_with_space(name) }
-
 pub type Mistake =
-  | indented_name(Text)
-  | marked_down(Text)
   | repeated_service(Text)
   | repeated_order(Text)
-  | unknown_service(Text)
-  | unknown_order(Text)
   | early_cancel(Text)
   | own_standby(Text)
   | endless_loop(List<Text>)
@@ -98,15 +81,12 @@ pub type Mistake =
 pub Mistake is Shown {
   fn text(self) -> Text {
     match self {
-      :indented_name(name) => "the name \"{name}\" can't begin with a space"
-      :marked_down(name) => "the service name \"{name}\" can't contain \"(down)\""
       :repeated_service(name) => "two services are named {name}"
       :repeated_order(name) => "two orders are named {name}"
-      :unknown_service(name) => "no service is named {name}"
-      :unknown_order(name) => "no order is named {name}"
       :early_cancel(name) => "the order {name} has a cancel_at before its at"
       :own_standby(name) => "a route to {name} can't have {name} as its standby"
-      :endless_loop(names) => "the loop through {names.join(", ")} needs a route with max_hops"
+      :endless_loop(services) =>
+        "the loop through {services.join(", ")} needs a route with max_hops"
     }
   }
 }
@@ -126,21 +106,17 @@ pub fn Scenario.new(take plan: Plan) -> Scenario {
   for index, order in plan.orders {
     if order_indexes.has(order.name) { fail Mistake.repeated_order(order.name) }
     order_indexes[order.name] = index
-    _ = look_up(ids, order.origin)
+    _ = look_up(ids, order.origin, :service)
     if order.cancel_at is some(tick) and tick < order.at { fail Mistake.early_cancel(order.name) }
   }
 
-  for crash in plan.crashes { _ = look_up(ids, crash.service) }
+  for crash in plan.crashes { _ = look_up(ids, crash.service, :service) }
   targets = plan.services.map(service => service.sends.map(route => target_of(route, ids)))
   check_loops(plan.services, targets)
 
   var decliners = List.filled(plan.orders.size, List<NodeId>())
   for id, service in plan.services {
-    for name in service.declines {
-      check_start(name)
-      index = order_indexes.get(name) else fail Mistake.unknown_order(name)
-      decliners[index].push(id)
-    }
+    for name in service.declines { decliners[look_up(order_indexes, name, :order)].push(id) }
   }
 
   Scenario { plan, ids, targets, decliners }
@@ -149,28 +125,18 @@ pub fn Scenario.new(take plan: Plan) -> Scenario {
 fn check_names(plan: Plan) {
   claim if succeeds { has_fit_names(plan) }
 
-  for service in plan.services {
-    check_start(service.name)
-    if service.name.contains("(down)") { fail Mistake.marked_down(service.name) }
-  }
-
-  for order in plan.orders { check_start(order.name) }
-}
-
-// The report indents its lines on an order's credit, so an indented name could pass for one.
-fn check_start(name: Str) {
-  if begins_with_space(name) { fail Mistake.indented_name(name) }
-}
-
-fn look_up(ids: Map<Text, NodeId>, name: Str) -> NodeId {
-  check_start(name)
-  ids.get(name) else fail Mistake.unknown_service(name)
+  for service in plan.services { names.check(service.name, :service) }
+  for order in plan.orders { names.check(order.name, :order) }
 }
 
 fn target_of(route: Route, ids: Map<Text, NodeId>) -> Target {
-  var target = Target { to: look_up(ids, route.to), max_hops: route.max_hops else no_max_hops }
+  var target = Target {
+    to: look_up(ids, route.to, :service),
+    max_hops: route.max_hops else no_max_hops,
+  }
+
   if route.standby is some(name) {
-    target.standby = look_up(ids, name)
+    target.standby = look_up(ids, name, :service)
     if target.standby == target.to { fail Mistake.own_standby(name) }
   }
 

@@ -48,7 +48,7 @@ expect Scenario.read(
 
 expect Scenario.read(
   `{"services": [], "orders": [], "crashes": [{"service": "van", "at": 1}]}`
-) fails Mistake.unknown_service("van")
+) fails names.BadName.unknown(:service, "van")
 
 test "a service can only decline orders that exist" {
   expect complaint(`{"name": "shop", "declines": ["A", "A"]}`, order) == "none"
@@ -91,4 +91,19 @@ test "a name that begins with any kind of space is refused and quoted, wherever 
     services.replace("NAME", json.quote(name)),
     orders.replace("NAME", json.quote(name)),
   ) == "the name \"{name}\" can't begin with a space"
+}
+
+test "of two mistakes with names, an unprintable one is named first, and then a service's own" {
+  expect complaint(`{"name": " a"}, {"name": ""}`)
+    == `"services[1].name": must be one line of printable text`
+  expect complaint(`{"name": "a", "sends": [{"to": " b"}]}, {"name": "c (down)"}`)
+    == `the service name "c (down)" can't contain "(down)"`
+  expect complaint(`{"name": " (down)"}`) == `the name " (down)" can't begin with a space`
+  expect complaint(`{"name": "a", "sends": [{"to": "b (down)"}, {"to": " c"}]}`)
+    == "no service is named b (down)"
+}
+
+test "a name that only looks like a refused one is accepted" {
+  name = each("\u{ad}shop", "\u{2800}shop", "shop (d\u{43e}wn)")
+  expect complaint(shop.replace("shop", name), order.replace("shop", name)) == "none"
 }

@@ -1,6 +1,7 @@
 import big
 import ./burst { no_max_hops }
 import ./message { Fate }
+import ./names { RawName }
 import ./waitlists { postponed_at }
 import ./whereabouts { whereabouts }
 
@@ -625,7 +626,7 @@ fn World.plan(self) -> scenario.Plan {
       batch_wait: habits.wait,
       sends: habits.sends.filter_map(to => scenario.Route {
         to: "s{try to}",
-        standby: habits.standby_for(try to).map(standby => scenario.Name("s{standby}")),
+        standby: habits.standby_for(try to).map(standby => RawName("s{standby}")),
         count: Range { min: 0, max: 2 },
         max_hops: world_max_hops,
       }),
