@@ -187,6 +187,10 @@ test "a route sends any number of messages in its range, and no other" {
   expect seen.keys().sorted() == ["a a a b", "a a b", "a b"]
 }
 
+fn with_outages(json: Str, outages: [Text]) -> Text {
+  json.replace(`"network":`, `"crashes": [` + outages.join(", ") + `], "network":`)
+}
+
 fn with_faults(json: Str, faults: Str) -> Text {
   json.replace(`"network": {`, `"network": {` + faults + ",")
 }
@@ -212,43 +216,34 @@ test "an order gets through a network that loses 99 packets in 100" {
   expect simulation.status(0) is :complete(_)
 }
 
-fn with_crashes(json: Str, crashes: Str) -> Text {
-  json.replace(`"network":`, `"crashes": [` + crashes + `], "network":`)
-}
-
 test "work that a crash interrupts is begun again" {
-  var simulation =
-    start(with_crashes(two_regions, `{"service": "bank", "at": 16, "down_for": 100}`))
+  var simulation = start(with_outages(two_regions, [outage("bank", 16, 100)]))
   expect simulation.orders_at(122) == "1/2"
   expect simulation.orders_at(none) == "complete at 123"
 }
 
 test "an origin remembers what came back before it crashed, and gets what it missed" {
-  var simulation =
-    start(with_crashes(two_regions, `{"service": "shop", "at": 17, "down_for": 100}`))
+  var simulation = start(with_outages(two_regions, [outage("shop", 17, 100)]))
   expect simulation.orders_at(118) == "3/4"
   expect simulation.orders_at(119) == "1/4"
   expect simulation.orders_at(none) == "complete at 147"
 }
 
 test "credit stays outstanding at a service that never restarts" {
-  var simulation = start(with_crashes(packing, `{"service": "van", "at": 50}`))
+  var simulation = start(with_outages(packing, [outage("van", 50)]))
   expect simulation.orders_at(none) == "1/4, 1/8, 1/4"
 }
 
 test "an order waits for its origin, until the last of its outages ends" {
-  crashes =
-    `{"service": "shop", "at": 5, "down_for": 95}, {"service": "shop", "at": 8, "down_for": 9}`
-  var simulation = start(with_crashes(two_regions, crashes))
+  var simulation = start(with_outages(two_regions, [outage("shop", 5, 95), outage("shop", 8, 9)]))
   expect simulation.orders_at(99) == "not placed"
   expect simulation.orders_at(none) == "complete at 162"
 }
 
 test "a service stays down if one outage begins just as another ends" {
-  earlier = `{"service": "shop", "at": 12, "down_for": 8}`
-  later = `{"service": "shop", "at": 20, "down_for": 80}`
-  var simulation =
-    start(with_crashes(two_regions, each("{earlier}, {later}", "{later}, {earlier}")))
+  earlier = outage("shop", 12, 8)
+  later = outage("shop", 20, 80)
+  var simulation = start(with_outages(two_regions, each([earlier, later], [later, earlier])))
   expect simulation.ticks_of(event => event is :restarted(_)) == [100]
 }
 
@@ -306,14 +301,14 @@ test "a batch takes what's left over, and what arrives just as its service becom
 }
 
 test "a batch after a restart takes the saved job, the order that waited and the new one" {
-  crash = `{"service": "packer", "at": 5, "down_for": 15}`
-  var simulation = start(with_crashes(with_orders(lone_packer, "packer", [0, 10, 20]), crash))
+  json = with_orders(lone_packer, "packer", [0, 10, 20])
+  var simulation = start(with_outages(json, [outage("packer", 5, 15)]))
   expect simulation.orders_at(none) == "complete at 31, complete at 31, complete at 31"
 }
 
 test "an order that's due just as its origin restarts goes behind those that waited" {
   json = with_orders(lone_packer.replace(`"batch_size": 5, `, ""), "packer", [20, 9, 5, 9])
-  var simulation = start(with_crashes(json, `{"service": "packer", "at": 0, "down_for": 20}`))
+  var simulation = start(with_outages(json, [outage("packer", 0, 20)]))
   expect simulation.orders_at(none)
     == "complete at 61, complete at 41, complete at 31, complete at 51"
 }
@@ -326,8 +321,8 @@ test "a batch's wait isn't extended by later jobs, but starts over after a crash
       "network": {}
     }
     `
-  (crash, finished_at) = each(("", 51), (`{"service": "shop", "at": 20, "down_for": 5}`, 76))
-  var simulation = start(with_crashes(json, crash))
+  (outages, finished_at) = each<(List<Text>, Tick)>(([], 51), ([outage("shop", 20, 5)], 76))
+  var simulation = start(with_outages(json, outages))
   expect simulation.ticks_of(event => event is :finished(_, _)) == [finished_at]
 }
 
@@ -355,8 +350,7 @@ test "a packet takes any time in its range, and no other" {
 
 test "a message is sent again after the slowest round trip, or once its recipient is back" {
   (down_for, again_at) = each((40, 62), (500, 500))
-  crash = "\{\"service\": \"stock\", \"at\": 0, \"down_for\": {down_for}}"
-  var simulation = start(with_crashes(one_hop, crash))
+  var simulation = start(with_outages(one_hop, [outage("stock", 0, down_for)]))
   expect simulation.ticks_of(event => event is :sent_again(_)) == [again_at]
 }
 
@@ -384,8 +378,7 @@ test "a crash of any service at any tick only delays the orders" {
   service = each("europe", "america", "packer", "van", "mail")
   down_for = each(0, 40)
   for at in 0..190 {
-    crash = "\{\"service\": \"{service}\", \"at\": {at}, \"down_for\": {down_for}}"
-    var simulation = start(with_crashes(packing, crash))
+    var simulation = start(with_outages(packing, [outage(service, at, down_for)]))
     simulation.run_beside_census()
     for index in 0..3 { expect simulation.status(index) is :complete(_) }
   }
@@ -429,7 +422,6 @@ test "a batch counts one return for each order, however many jobs it has for it"
 
 // A shop takes 200 orders at once, and crashes after every step. Its van never comes back.
 fn stranded(work_ticks: Int) -> Simulation {
-  orders = List.filled_by(200, i => "\{\"name\": \"o{i}\", \"origin\": \"shop\"}").join(", ")
   json = `
     {
       "services": [{"name": "shop", "work_ticks": TICKS, "sends": [{"to": "van"}]}, {"name": "van"}],
@@ -438,7 +430,7 @@ fn stranded(work_ticks: Int) -> Simulation {
       "network": {"crash_percent": 100}
     }
     `
-  start(json.replace("TICKS", "{work_ticks}").replace("ORDERS", orders))
+  start(with_orders(json.replace("TICKS", "{work_ticks}"), "shop", List.filled(200, 0)))
 }
 
 test "retries for a service that's down don't pile up when their sender keeps restarting" {
@@ -463,7 +455,7 @@ fn with_cancel(json: Str, name: Str, tick: Int) -> Text {
 
 test "an order that's cancelled before its origin is back is placed, and no work is done for it" {
   json = with_cancel(with_orders(lone_packer, "packer", [5, 6]), "o0", each(5, 9, 20))
-  var simulation = start(with_crashes(json, `{"service": "packer", "at": 0, "down_for": 20}`))
+  var simulation = start(with_outages(json, [outage("packer", 0, 20)]))
   expect simulation.orders_at(19) == "not placed, not placed"
   expect simulation.orders_at(20) == "cancelling 1, 1"
   expect simulation.orders_at(none) == "cancelled at 21, complete at 31"
@@ -471,7 +463,7 @@ test "an order that's cancelled before its origin is back is placed, and no work
 
 test "an origin that restarts cancels before it begins its batch again" {
   json = with_cancel(with_orders(lone_packer, "packer", [0, 0, 0, 0, 0]), "o0", 7)
-  var simulation = start(with_crashes(json, `{"service": "packer", "at": 5, "down_for": 15}`))
+  var simulation = start(with_outages(json, [outage("packer", 5, 15)]))
   expect simulation.orders_at(19) == "1, 1, 1, 1, 1"
   expect simulation.orders_at(none) == "cancelled at 21{", complete at 31".repeat(4)}"
 }
@@ -581,7 +573,7 @@ test "an order that has reached max_hops ends, while the rest of its batch goes 
   expect simulation.orders_at(none) == "complete at 22, complete at 33"
 }
 
-type Place = Int where 0 <= it <= 2
+type NodeNumber = Int where 0 <= it <= 2
 type Few = Int where 0 <= it <= 2
 type Soon = Int where 0 <= it <= 30
 type Often = Int where 0 <= it <= 60
@@ -591,7 +583,7 @@ data Habits {
   work_ticks: Few,
   spare_room: Few,
   wait: Soon,
-  sends: [Place?; 2],
+  sends: [NodeNumber?; 2],
   has_standby: [Bool; 3],  // for its routes to each service
   standby_is_next: Bool,
 }
@@ -606,8 +598,8 @@ fn Habits.standby_for(self, to: NodeId) -> NodeId? {
 
 data World {
   services: [Habits; 3],
-  orders: [(Place, Soon); 4],
-  crashes: List<(Place, u8, Often)>,
+  orders: [(NodeNumber, Soon); 4],
+  crashes: List<(NodeNumber, u8, Often)>,
   loss_percent: Often,
   repeat_percent: Percent,
   crash_percent: Percent,
@@ -710,7 +702,7 @@ test "a service does nothing during an outage, or between a crash and its restar
 }
 
 // Starts a world in which one service may also go down for good.
-fn World.start_with(self, last_crash: (Place, u8)?, seed: Int) -> Simulation {
+fn World.start_with(self, last_crash: (NodeNumber, u8)?, seed: Int) -> Simulation {
   var plan = @plan()
   if last_crash is some((id, at)) {
     plan.crashes.push(scenario.Crash { service: "s{id}", at, down_for: none })
@@ -721,7 +713,7 @@ fn World.start_with(self, last_crash: (Place, u8)?, seed: Int) -> Simulation {
 
 test "an order or a message waits for a service only once, however often anything restarts" (
   world: World,
-  last_crash: (Place, u8)?,
+  last_crash: (NodeNumber, u8)?,
   seed: Int,
 ) {
   var simulation = world.start_with(last_crash, seed)
@@ -765,8 +757,8 @@ type Early = Int where 0 <= it <= 6
 // A world in which much happens within each tick: its times are all short, and many are 0.
 data Rush {
   world: World,
-  orders: [(Place, Early); 10],
-  outages: [(Place, Early, Early)?; 3],
+  orders: [(NodeNumber, Early); 10],
+  outages: [(NodeNumber, Early, Early)?; 3],
   least_delay: Few,
   has_random_crashes: Bool,
 }
@@ -863,14 +855,14 @@ fn Simulation.check_retries(edit self, world: World, local_patience: Tick, remot
 
 test "a message is sent again or moves just when it's due, and both of its ends are up" (
   world: World,
-  last_crash: (Place, u8)?,
+  last_crash: (NodeNumber, u8)?,
   seed: Int,
 ) {
   var simulation = world.start_with(last_crash, seed)
   simulation.check_retries(world, local_patience: 11, remote_patience: 121)
 }
 
-test "it's also sent again or moves on time when much happens within each tick" (
+test "a message is sent again or moves on time, even when much happens within each tick" (
   rush: Rush,
   seed: Int,
 ) {
@@ -973,7 +965,7 @@ test "each origin places its orders by their time, and ties as listed, as soon a
 }
 
 // What goes wrong with a plan's orders, in turn: how soon each is cancelled, and who declines it.
-data Regrets { cancels: [Soon?; 7], decliners: [Place?; 5] }
+data Regrets { cancels: [Soon?; 7], decliners: [NodeNumber?; 5] }
 
 fn Regrets.added_to(self, take plan: scenario.Plan, spread: Size) -> scenario.Plan {
   for i in 0..plan.orders.size {
@@ -1239,7 +1231,11 @@ test "services cancel, drop and decline just as their models do" (
   run_beside_office(regrets.added_to(world.plan(), spread: 31), seed)
 }
 
-test "they also do when much happens within each tick" (rush: Rush, regrets: Regrets, seed: Int) {
+test "services cancel, drop and decline as their models do, even when much happens within each tick" (
+  rush: Rush,
+  regrets: Regrets,
+  seed: Int,
+) {
   run_beside_office(regrets.added_to(rush.plan(), spread: 7), seed)
 }
 
@@ -1256,8 +1252,8 @@ test "a cancel and a crash at any ticks end the cancelled order, and only delay 
   service = each("europe", "packer", "van")
   for cancel_at in 0..32 by 3 {
     for at in 0..32 by 2 {
-      crash = "\{\"service\": \"{service}\", \"at\": {at}, \"down_for\": 4}"
-      var simulation = start(with_crashes(with_cancel(packing, "A", cancel_at), crash))
+      json = with_cancel(packing, "A", cancel_at)
+      var simulation = start(with_outages(json, [outage(service, at, 4)]))
       while simulation.step(none) is not none {}
       expect simulation.status(0) is :complete(_) | :cancelled(_)
       expect simulation.status(1) is :complete(_) and simulation.status(2) is :complete(_)
@@ -1283,8 +1279,6 @@ fn outage(service: Str, at: Int, down_for: Int? = none) -> Text {
   "\{\"service\": \"{service}\", \"at\": {at}{ending}}"
 }
 
-fn with_outages(json: Str, outages: [Text]) -> Text { with_crashes(json, outages.join(", ")) }
-
 test "work that was accepted doesn't move, even if the acknowledgment was lost" {
   (down_for, expected) = each<(Int?, Str)>((none, "1"), (85, "complete at 210"))
   json = with_outages(two_couriers, [outage("shop", 20, 5), outage("courier", 15, down_for)])
@@ -1308,7 +1302,7 @@ test "each piece of work goes to its own route's standby" {
   json = two_couriers
     .replace(`"standby": "van"`, routes)
     .replace(`{"name": "van"}`, `{"name": "van"}, {"name": "bike"}`)
-  var simulation = start(with_crashes(json, outage("courier", 0)))
+  var simulation = start(with_outages(json, [outage("courier", 0)]))
   expect simulation.orders_at(22) == "1"
   outbox = simulation.network.nodes[0].outbox
   expect List.filled_by(4, number => outbox[number].recipient()) == [2, 2, 1, 3]
@@ -1317,7 +1311,7 @@ test "each piece of work goes to its own route's standby" {
 test "work that moves keeps its place in the chain, and the count for the limit" {
   (max_hops, expected) = each((1, ""), (2, "shop"))
   route = "\"name\": \"van\", \"sends\": [\{\"to\": \"shop\", \"max_hops\": {max_hops}}]"
-  json = with_crashes(two_couriers.replace(`"name": "van"`, route), outage("courier", 0))
+  json = with_outages(two_couriers.replace(`"name": "van"`, route), [outage("courier", 0)])
   var simulation = Simulation(Scenario.read(json), 1, limit: 1)
   expect simulation.work_sent_by(2) == expected
   expect simulation.status(0) is :complete(_)
@@ -1343,7 +1337,7 @@ test "work doesn't move in the tick in which its service restarts, whichever is 
   expect simulation.count_events(event => event is :moved(_, _)) == 0
 }
 
-test "work does move if only one of its service's outages ends in that tick" {
+test "work moves in a tick in which one of its service's outages ends, if another goes on" {
   longer = outage("courier", each(0, 5, 50), each<Int?>(none, 60))
   outages = [outage("shop", 5, 45), outage("courier", 3, 47), longer]
   var simulation = start(with_outages(two_couriers, outages))
