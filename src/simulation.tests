@@ -1,7 +1,8 @@
 import big
-import ./burst { no_max_hops }
 import ./message { Fate }
-import ./names { RawName }
+import ./models/census { run_beside_census }
+import ./models/chains { Chains, longest_chains, orders_in }
+import ./models/worlds { NodeNumber, Regrets, Rush, Soon, World }
 import ./waitlists { postponed_at }
 import ./whereabouts { whereabouts }
 
@@ -379,7 +380,7 @@ test "a crash of any service at any tick only delays the orders" {
   down_for = each(0, 40)
   for at in 0..190 {
     var simulation = start(with_outages(packing, [outage(service, at, down_for)]))
-    simulation.run_beside_census()
+    run_beside_census(edit simulation)
     for index in 0..3 { expect simulation.status(index) is :complete(_) }
   }
 }
@@ -387,7 +388,7 @@ test "a crash of any service at any tick only delays the orders" {
 test "orders complete even if a crash follows every step" {
   json = with_faults(two_regions, `"crash_percent": 100`)
   var simulation = start(json, each(0..20))
-  simulation.run_beside_census()
+  run_beside_census(edit simulation)
   expect simulation.status(0) is :complete(_)
 
   // Four jobs are finished, and six messages are accepted.
@@ -486,171 +487,12 @@ test "notices count towards the limit, but only a finish stops the run" {
   expect simulation.orders_at(none) == "complete at 72"
 }
 
-// The orders in a job, each with the number of messages in its own chain.
-type Chains = Map<OrderId, Int>
-
-fn longest_chains(jobs: [Chains]) -> Chains {
-  var longest = Chains()
-  for job in jobs {
-    for order, hops in job { longest[order] = max(hops, longest.get(order) else 0) }
-  }
-
-  longest
-}
-
-// An observer that follows each order by counting its jobs and messages, without any credit. Work
-// is for every order below `max_hops` in the batch that sent it, whatever shares it carries.
-type Census {
-  max_hops: Int,               // It's the same for every route.
-  queues: List<List<Chains>>,  // the orders in each job at each node
-  unaccepted: Map<MessageId, Errand> = Map(),
-  batch: Chains = Map(),  // the orders in the batch that finished last
-  ended: Set<OrderId> = Set(),
-}
-
-type Errand { is_work: Bool, orders: Chains }
-
-fn orders_in(message: Message) -> Set<OrderId> {
-  match message.body {
-    :work(_, job, _) => Set.of(job.shares.by_order.keys())
-    :credit_return(order, _, _) => Set.of([order])
-    :notice(_, _) => Set()
-  }
-}
-
-fn Census.observe(edit self, event: Event) {
-  match event {
-    :placed(order) => @queues[order.origin].push(Map.of_pairs([(order, 0)]))
-    :finished(node, count) => {
-      @batch = longest_chains(@queues[node][..count])
-      @queues[node].remove_range(0, count)
-    }
-    :sent(message) => {
-      carried = orders_in(message)
-      expect carried.all(order => @batch.has(order))
-      is_work = message.body is :work(_, _, _)
-      var orders =
-        @batch.filter((order, hops) => if is_work { hops < @max_hops } else { carried.has(order) })
-      for _, edit hops in orders { hops += 1 }
-      @unaccepted[message.id] = Errand { is_work, orders }
-    }
-    :accepted(node, id) => {
-      errand = @unaccepted.swap_remove(id) else panic("a message was accepted twice")
-      if errand.is_work { @queues[node].push(errand.orders) }
-    }
-    :ignored_repeat(_, id) => expect not @unaccepted.has(id)
-    :ended(order) => {
-      expect not @ended.has(order)
-      @ended.add(order)
-    }
-    else => {}
-  }
-}
-
-fn Census.is_busy_with(self, order: OrderId) -> Bool {
-  @queues.any(queue => queue.any(job => job.has(order)))
-    or @unaccepted.any((_, errand) => errand.orders.has(order))
-}
-
-// Runs to the end, and compares what each origin says with the census after every step.
-fn Simulation.run_beside_census(edit self, max_hops: Int = no_max_hops) {
-  var census = Census { max_hops, queues: List.filled(@network.nodes.size, List<Chains>()) }
-  while @step(none) is some(events) {
-    for event in events { census.observe(event) }
-    for index, placed in @order_ids {
-      order = placed else continue
-      expect (@status(index) is :complete(_)) == not census.is_busy_with(order)
-      expect (@status(index) is :complete(_)) == census.ended.has(order)
-    }
-  }
-}
-
 test "an order that has reached max_hops ends, while the rest of its batch goes on" {
   json =
     lone_packer.replace(`"batch_size"`, `"sends": [{"to": "packer", "max_hops": 1}], "batch_size"`)
   var simulation = start(with_orders(json, "packer", [0, 11]))
-  simulation.run_beside_census(max_hops: 1)
+  run_beside_census(edit simulation, max_hops: 1)
   expect simulation.orders_at(none) == "complete at 22, complete at 33"
-}
-
-type NodeNumber = Int where 0 <= it <= 2
-type Few = Int where 0 <= it <= 2
-type Soon = Int where 0 <= it <= 30
-type Often = Int where 0 <= it <= 60
-
-data Habits {
-  is_abroad: Bool,
-  work_ticks: Few,
-  spare_room: Few,
-  wait: Soon,
-  sends: [NodeNumber?; 2],
-  has_standby: [Bool; 3],  // for its routes to each service
-  standby_is_next: Bool,
-}
-
-fn Habits.standby_for(self, to: NodeId) -> NodeId? {
-  if @has_standby[to] {
-    (to + if @standby_is_next { 1 } else { 2 }) % 3
-  } else {
-    none
-  }
-}
-
-data World {
-  services: [Habits; 3],
-  orders: [(NodeNumber, Soon); 4],
-  crashes: List<(NodeNumber, u8, Often)>,
-  loss_percent: Often,
-  repeat_percent: Percent,
-  crash_percent: Percent,
-}
-
-const world_max_hops = 3
-
-fn World.plan(self) -> scenario.Plan {
-  services = List.filled_by(3, id => {
-    habits = @services[id]
-    scenario.Service {
-      name: "s{id}",
-      region: if habits.is_abroad { "us" } else { "eu" },
-      work_ticks: habits.work_ticks,
-      batch_size: 1 + habits.spare_room,
-      batch_wait: habits.wait,
-      sends: habits.sends.filter_map(to => scenario.Route {
-        to: "s{try to}",
-        standby: habits.standby_for(try to).map(standby => RawName("s{standby}")),
-        count: Range { min: 0, max: 2 },
-        max_hops: world_max_hops,
-      }),
-    }
-  })
-
-  scenario.Plan {
-    services,
-    orders: List.filled_by(4, i => scenario.Order {
-      name: "o{i}",
-      origin: "s{@orders[i].0}",
-      at: @orders[i].1,
-    }),
-    crashes: @crashes.map(((id, at, down_for)) => scenario.Crash {
-      service: "s{id}",
-      at,
-      down_for,
-    }),
-    network: scenario.Conditions {
-      loss_percent: @loss_percent,
-      repeat_percent: @repeat_percent,
-      crash_percent: @crash_percent,
-    },
-  }
-}
-
-test "every order completes, and just when its last piece of work ends" (world: World, seed: Int) {
-  var simulation = Simulation(Scenario(world.plan()), seed)
-  simulation.run_beside_census(world_max_hops)
-  for index in 0..4 { expect simulation.status(index) is :complete(_) }
-  expect simulation.network.wire.is_empty()
-  expect simulation.network.nodes.all(node => node.outbox.is_empty() and node.jobs.is_empty())
 }
 
 test "at every step, the credit that can be found adds up to what's outstanding" (
@@ -701,16 +543,6 @@ test "a service does nothing during an outage, or between a crash and its restar
   }
 }
 
-// Starts a world in which one service may also go down for good.
-fn World.start_with(self, last_crash: (NodeNumber, u8)?, seed: Int) -> Simulation {
-  var plan = @plan()
-  if last_crash is some((id, at)) {
-    plan.crashes.push(scenario.Crash { service: "s{id}", at, down_for: none })
-  }
-
-  Simulation(Scenario(plan), seed)
-}
-
 test "an order or a message waits for a service only once, however often anything restarts" (
   world: World,
   last_crash: (NodeNumber, u8)?,
@@ -750,41 +582,6 @@ test "the work of a run is in proportion to its scenario and its trace" (
     allowance += if events.is_empty() { -1 } else { 2 * events.size }
     expect allowance >= 0
   }
-}
-
-type Early = Int where 0 <= it <= 6
-
-// A world in which much happens within each tick: its times are all short, and many are 0.
-data Rush {
-  world: World,
-  orders: [(NodeNumber, Early); 10],
-  outages: [(NodeNumber, Early, Early)?; 3],
-  least_delay: Few,
-  has_random_crashes: Bool,
-}
-
-fn Rush.plan(self) -> scenario.Plan {
-  var plan = @world.plan()
-  plan.crashes = @outages.filter_map(outage => {
-    (id, at, down_for) = try outage
-    scenario.Crash { service: "s{id}", at, down_for }
-  })
-
-  for i, (id, at) in @orders {
-    plan.orders.push(scenario.Order { name: "rush{i}", origin: "s{id}", at })
-  }
-
-  for edit service in plan.services {
-    service.batch_size = 2 * service.batch_size - 1
-    service.batch_wait %= 4
-    for edit route in service.sends { route.max_hops = 2 }
-  }
-
-  plan.network.local_delay = Range { min: @least_delay, max: 2 }
-  plan.network.remote_delay = Range { min: @least_delay, max: 3 }
-  plan.network.downtime = Range { min: 0, max: 3 }
-  if not @has_random_crashes { plan.network.crash_percent = 0 }
-  plan
 }
 
 // What the rules say of a message that hasn't been acknowledged.
@@ -962,21 +759,6 @@ test "each origin places its orders by their time, and ties as listed, as soon a
   }
 
   expect unplaced.is_empty()
-}
-
-// What goes wrong with a plan's orders, in turn: how soon each is cancelled, and who declines it.
-data Regrets { cancels: [Soon?; 7], decliners: [NodeNumber?; 5] }
-
-fn Regrets.added_to(self, take plan: scenario.Plan, spread: Size) -> scenario.Plan {
-  for i in 0..plan.orders.size {
-    plan.orders[i].cancel_at =
-      @cancels[i % 7].map(delay => Size(plan.orders[i].at + delay % spread))
-    if @decliners[i % 5] is some(id) and i % 2 == 1 {
-      plan.services[id].declines.push(plan.orders[i].name)
-    }
-  }
-
-  plan
 }
 
 // A model of one service, written from the rules for cancelling and for routes. It has orders but
