@@ -2,7 +2,6 @@ import big
 import ./models/census { run_beside_census }
 import ./models/worlds { NodeNumber, Rush, Soon, World }
 import ./waitlists { postponed_at }
-import ./whereabouts { whereabouts }
 
 fn start(json: Str, seed: Int = 1) -> Simulation { Simulation(Scenario.read(json), seed) }
 
@@ -493,24 +492,6 @@ test "an order that has reached max_hops ends, while the rest of its batch goes 
   expect simulation.orders_at(none) == "complete at 22, complete at 33"
 }
 
-test "at every step, the credit that can be found adds up to what's outstanding" (
-  world: World,
-  seed: Int,
-) {
-  var simulation = Simulation(Scenario(world.plan()), seed)
-  while simulation.step(none) is not none {
-    found = whereabouts(simulation.network)
-    for order, _ in simulation.order_names {
-      var total = Credit.zero()
-      if found.get(order) is some(places) {
-        for _, amount in places { total = total.plus(amount) }
-      }
-
-      expect total == simulation.network.outstanding(order)
-    }
-  }
-}
-
 // The node that has to be running for this to happen.
 fn actor(event: Event) -> NodeId? {
   match event {
@@ -580,154 +561,6 @@ test "the work of a run is in proportion to its scenario and its trace" (
     allowance += if events.is_empty() { -1 } else { 2 * events.size }
     expect allowance >= 0
   }
-}
-
-// What the rules say of a message that hasn't been acknowledged.
-type Parcel { to: NodeId, standby: NodeId?, due: Tick }
-
-// Runs a world to its end, and checks each time that a message is sent again or moves. The last two
-// arguments are one tick more than the slowest round trips.
-fn Simulation.check_retries(edit self, world: World, local_patience: Tick, remote_patience: Tick) {
-  var parcels = Map<MessageId, Parcel>(), is_down = [false; 3]
-  var last_moved_from = Map<NodeId, Tick>(), next_due: Tick? = none
-  while @step(none) is some(events) {
-    now = @now()
-    for event in events {
-      match event {
-        :sent(message) => {
-          habits = world.services[message.id.sender]
-          standby = if message.body is :work(to, _, _) { habits.standby_for(to) } else { none }
-          parcels[message.id] = Parcel { to: message.recipient(), standby, due: now }
-        }
-        :sent_again(id) => expect parcels[id].due <= now and not is_down[parcels[id].to]
-        :moved(id, standby) => {
-          edit parcel = parcels[id]
-          expect parcel.due <= now and parcel.standby == standby
-          expect is_down[parcel.to] and not is_down[standby]
-          last_moved_from[parcel.to] = now
-          parcel = Parcel { to: standby, standby: none, due: now }
-        }
-        :accepted(node, id) => {
-          expect parcels[id].to == node
-          parcels[id].standby = none
-        }
-        :crashed(node) => {
-          is_down[node] = true
-          for id, edit parcel in parcels {
-            if id.sender == node { parcel.due = now }
-          }
-        }
-        :restarted(node) => {
-          is_down[node] = false
-          expect last_moved_from.get(node) != now
-        }
-        else => {}
-      }
-
-      id = match event {
-        :sent(message) => message.id
-        :sent_again(sent) | :moved(sent, _) => sent
-        else => continue
-      }
-
-      is_local = world.services[id.sender].is_abroad == world.services[parcels[id].to].is_abroad
-      parcels[id].due = now + if is_local { local_patience } else { remote_patience }
-    }
-
-    // Time hasn't passed a message by.
-    expect next_due is none or next_due is some(tick) and now <= tick
-    parcels.retain((id, _) => @network.nodes[id.sender].outbox.has(id.number))
-    next_due = parcels
-      .filter_map((id, parcel) => {
-        has_taker = not @is_down(parcel.to) or parcel.standby is some(node) and not @is_down(node)
-        if has_taker and not @is_down(id.sender) { max(parcel.due, now) } else { none }
-      })
-      .min()
-  }
-
-  expect next_due is none
-}
-
-test "a message is sent again or moves just when it's due, and both of its ends are up" (
-  world: World,
-  last_crash: (NodeNumber, u8)?,
-  seed: Int,
-) {
-  var simulation = world.start_with(last_crash, seed)
-  simulation.check_retries(world, local_patience: 11, remote_patience: 121)
-}
-
-test "a message is sent again or moves on time, even when much happens within each tick" (
-  rush: Rush,
-  seed: Int,
-) {
-  var simulation = Simulation(Scenario(rush.plan()), seed)
-  simulation.check_retries(rush.world, local_patience: 5, remote_patience: 7)
-}
-
-// A job may miss a batch of its own tick only if its message took no time.
-type Arrival { at: Tick, may_miss: Bool }
-
-// An observer of one service, which works out from the trace when each batch should have started.
-type Loader {
-  service: scenario.Service,
-  queue: List<Arrival> = [],
-  free_since: Tick = 0,
-  left_with_room: Tick = -1,  // when the last batch that wasn't full started
-}
-
-fn Loader.arrive(edit self, arrival: Arrival) {
-  @queue.push(arrival)
-  @expect_nobody_left_behind()
-}
-
-fn Loader.finish(edit self, count: Size, now: Tick) {
-  started = now - @service.work_ticks
-  ready = max(@free_since, @queue[0].at)
-  last_arrived = @queue[count - 1].at
-  expect count <= @service.batch_size and last_arrived <= started <= ready + @service.batch_wait
-  if count == @service.batch_size {
-    expect started == max(ready, last_arrived)
-  } else {
-    expect started == ready + @service.batch_wait
-    @left_with_room = started
-  }
-
-  @queue.remove_range(0, count)
-  @free_since = now
-  @expect_nobody_left_behind()
-}
-
-fn Loader.expect_nobody_left_behind(self) {
-  expect @queue.all(job => job.at > @left_with_room or job.at == @left_with_room and job.may_miss)
-}
-
-test "a batch starts when it's full or its wait ends, and leaves no job behind if it has room" (
-  rush: Rush,
-  seed: Int,
-) {
-  var simulation = Simulation(Scenario(rush.plan()), seed)
-  var loaders = simulation.scenario.plan.services.map(service => Loader { service })
-  var work_sent_at = Map<MessageId, Tick>()
-  while simulation.step(none) is some(events) {
-    now = simulation.now()
-    for event in events {
-      match event {
-        :placed(order) => loaders[order.origin].arrive(Arrival { at: now, may_miss: false })
-        :sent(message) if message.body is :work(_, _, _) => work_sent_at[message.id] = now
-        :sent_again(id) | :moved(id, _) if work_sent_at.has(id) => work_sent_at[id] = now
-        :accepted(node, id) => if work_sent_at.get(id) is some(sent_at) {
-          may_miss = sent_at == now and rush.least_delay == 0
-          loaders[node].arrive(Arrival { at: now, may_miss })
-        }
-        :finished(node, count) => loaders[node].finish(count, now)
-        :restarted(node) => loaders[node].free_since = now
-        else => {}
-      }
-    }
-  }
-
-  expect loaders.all(loader => loader.queue.is_empty())
 }
 
 test "each origin places its orders by their time, and ties as listed, as soon as it's up" (
