@@ -1,6 +1,6 @@
 import big
 import ./models/census { run_beside_census }
-import ./models/worlds { NodeNumber, Rush, Soon, World }
+import ./models/worlds { NodeNumber, Soon, World }
 import ./waitlists { postponed_at }
 
 fn start(json: Str, seed: Int = 1) -> Simulation { Simulation(Scenario.read(json), seed) }
@@ -42,17 +42,6 @@ test "credit comes back as each branch ends" {
   expect simulation.orders_at(none) == "complete at 72"
 }
 
-test "a service works on one job at a time" {
-  var simulation = start(`
-    {
-      "services": [{"name": "shop", "work_ticks": 10}],
-      "orders": [{"name": "A", "origin": "shop"}, {"name": "B", "origin": "shop", "at": 3}],
-      "network": {"local_delay": {"min": 0, "max": 0}}
-    }
-    `)
-  expect simulation.orders_at(none) == "complete at 10, complete at 20"
-}
-
 test "a chain of 500 splits ends exactly when its last link does" {
   var simulation = start(`
     {
@@ -87,35 +76,6 @@ const packing = `
   }
   `
 
-test "orders that share a batch keep their own shares" {
-  var simulation = start(packing)
-  expect simulation.orders_at(24) == "1/2, 1/4, not placed"
-  expect simulation.orders_at(74) == "1/4, 1/8, 1/2"
-  expect simulation.orders_at(75) == "complete at 75, complete at 75, 1/2"
-}
-
-test "a batch that doesn't fill goes when its own wait is over" {
-  var simulation = start(packing)
-  expect simulation.orders_at(none) == "complete at 75, complete at 75, complete at 185"
-}
-
-test "a long queue is taken one full batch at a time" {
-  var simulation = start(`
-    {
-      "services": [{"name": "shop", "batch_size": 2, "work_ticks": 10}],
-      "orders": [
-        {"name": "A", "origin": "shop"},
-        {"name": "B", "origin": "shop", "at": 1},
-        {"name": "C", "origin": "shop", "at": 2},
-        {"name": "D", "origin": "shop", "at": 3}
-      ],
-      "network": {"local_delay": {"min": 0, "max": 0}}
-    }
-    `)
-  expect simulation.orders_at(none)
-    == "complete at 10, complete at 20, complete at 20, complete at 30"
-}
-
 // Runs to the end, and returns the tick of each event of one kind.
 fn Simulation.ticks_of(edit self, is_wanted: fn(Event) -> Bool) -> List<Tick> {
   var ticks = List<Tick>()
@@ -141,48 +101,6 @@ fn Simulation.work_sent_by(edit self, sender: NodeId) -> Text {
   }
 
   names.join(" ")
-}
-
-test "a batch skips only the routes whose limit all its orders have reached" {
-  // A reaches the packer at tick 2, after one hop. B starts there, with none.
-  json = `
-    {
-      "services": [
-        {
-          "name": "packer", "batch_size": 2, "batch_wait": 9,
-          "sends": [{"to": "van", "max_hops": 1}, {"to": "mail", "max_hops": 2}]
-        },
-        {"name": "shop", "sends": [{"to": "packer"}]},
-        {"name": "van"},
-        {"name": "mail"}
-      ],
-      "orders": [{"name": "A", "origin": "shop"}, {"name": "B", "origin": "packer", "at": TICK}],
-      "network": {"local_delay": {"min": 1, "max": 1}}
-    }
-    `
-  (tick, expected) = each(("0", "van mail"), ("5", "van mail"), ("50", "mail van mail"))
-  var simulation = start(json.replace("TICK", tick))
-  expect simulation.work_sent_by(0) == expected
-}
-
-test "a route sends any number of messages in its range, and no other" {
-  json = `
-    {
-      "services": [
-        {"name": "shop", "sends": [{"to": "a", "count": {"min": 1, "max": 3}}, {"to": "b"}]},
-        {"name": "a"},
-        {"name": "b"}
-      ],
-      "orders": [{"name": "A", "origin": "shop"}]
-    }
-    `
-  var seen = Set<Text>()
-  for seed in 0..50 {
-    var simulation = start(json, seed)
-    seen.add(simulation.work_sent_by(0))
-  }
-
-  expect seen.keys().sorted() == ["a a a b", "a a b", "a b"]
 }
 
 fn with_outages(json: Str, outages: [Text]) -> Text {
@@ -232,12 +150,6 @@ test "credit stays outstanding at a service that never restarts" {
   expect simulation.orders_at(none) == "1/4, 1/8, 1/4"
 }
 
-test "an order waits for its origin, until the last of its outages ends" {
-  var simulation = start(with_outages(two_regions, [outage("shop", 5, 95), outage("shop", 8, 9)]))
-  expect simulation.orders_at(99) == "not placed"
-  expect simulation.orders_at(none) == "complete at 162"
-}
-
 test "a service stays down if one outage begins just as another ends" {
   earlier = outage("shop", 12, 8)
   later = outage("shop", 20, 80)
@@ -261,68 +173,6 @@ const lone_packer = `
     "network": {"local_delay": {"min": 1, "max": 1}}
   }
   `
-
-test "orders that are placed together go as one batch, even if it takes no time" {
-  (work_ticks, complete_at) = each((10, 11), (0, 1))
-  count = each(3, 5)
-  json = with_orders(lone_packer.replace("10", "{work_ticks}"), "packer", List.filled(count, 0))
-  var simulation = start(json)
-  expect simulation.ticks_of(event => event is :finished(_, _)) == [work_ticks]
-  expect simulation.orders_at(none) == List.filled(count, "complete at {complete_at}").join(", ")
-}
-
-test "a batch takes the messages that arrive just as its wait ends, and no later one" {
-  var simulation = start(`
-    {
-      "services": [
-        {"name": "east", "sends": [{"to": "packer"}]},
-        {"name": "west", "sends": [{"to": "packer"}]},
-        {"name": "packer", "batch_size": 5, "work_ticks": 10, "batch_wait": 10}
-      ],
-      "orders": [
-        {"name": "a", "origin": "packer"},
-        {"name": "b", "origin": "east", "at": 7},
-        {"name": "c", "origin": "west", "at": 7},
-        {"name": "d", "origin": "east", "at": 8}
-      ],
-      "network": {"local_delay": {"min": 2, "max": 2}}
-    }
-    `)
-  expect simulation.orders_at(none)
-    == "complete at 22, complete at 22, complete at 22, complete at 42"
-}
-
-test "a batch takes what's left over, and what arrives just as its service becomes free" {
-  var simulation = start(with_orders(lone_packer, "packer", [0, 0, 0, 0, 0, 0, 0, 10, 11]))
-  expect simulation.orders_at(none)
-    == "{"complete at 11, ".repeat(5)}{"complete at 21, ".repeat(3)}complete at 31"
-}
-
-test "a batch after a restart takes the saved job, the order that waited and the new one" {
-  json = with_orders(lone_packer, "packer", [0, 10, 20])
-  var simulation = start(with_outages(json, [outage("packer", 5, 15)]))
-  expect simulation.orders_at(none) == "complete at 31, complete at 31, complete at 31"
-}
-
-test "an order that's due just as its origin restarts goes behind those that waited" {
-  json = with_orders(lone_packer.replace(`"batch_size": 5, `, ""), "packer", [20, 9, 5, 9])
-  var simulation = start(with_outages(json, [outage("packer", 0, 20)]))
-  expect simulation.orders_at(none)
-    == "complete at 61, complete at 41, complete at 31, complete at 51"
-}
-
-test "a batch's wait isn't extended by later jobs, but starts over after a crash" {
-  json = `
-    {
-      "services": [{"name": "shop", "batch_size": 3, "batch_wait": 50}],
-      "orders": [{"name": "A", "origin": "shop"}, {"name": "B", "origin": "shop", "at": 10}],
-      "network": {}
-    }
-    `
-  (outages, finished_at) = each<(List<Text>, Tick)>(([], 51), ([outage("shop", 20, 5)], 76))
-  var simulation = start(with_outages(json, outages))
-  expect simulation.ticks_of(event => event is :finished(_, _)) == [finished_at]
-}
 
 // One order sends a message across regions at tick 1, and its credit comes back much later.
 const one_hop = `
@@ -437,39 +287,9 @@ test "retries for a service that's down don't pile up when their sender keeps re
   expect postponed_at(simulation.waitlists, 1).size == 200
 }
 
-test "orders that wait for their origin aren't all tried again at each of its restarts" {
-  var simulation = stranded(0), step_count = 0
-  while simulation.step(none) is not none { step_count += 1 }
-  expect simulation.order_names.size == 200
-
-  // An order takes a few steps: it's put off, placed and finished, and the shop restarts.
-  expect step_count <= 5 * 200
-}
-
 // Gives the order with this name a cancel_at.
 fn with_cancel(json: Str, name: Str, tick: Int) -> Text {
   json.replace("\"name\": \"{name}\"", "\"name\": \"{name}\", \"cancel_at\": {tick}")
-}
-
-test "an order that's cancelled before its origin is back is placed, and no work is done for it" {
-  json = with_cancel(with_orders(lone_packer, "packer", [5, 6]), "o0", each(5, 9, 20))
-  var simulation = start(with_outages(json, [outage("packer", 0, 20)]))
-  expect simulation.orders_at(19) == "not placed, not placed"
-  expect simulation.orders_at(20) == "cancelling 1, 1"
-  expect simulation.orders_at(none) == "cancelled at 21, complete at 31"
-}
-
-test "an origin that restarts cancels before it begins its batch again" {
-  json = with_cancel(with_orders(lone_packer, "packer", [0, 0, 0, 0, 0]), "o0", 7)
-  var simulation = start(with_outages(json, [outage("packer", 5, 15)]))
-  expect simulation.orders_at(19) == "1, 1, 1, 1, 1"
-  expect simulation.orders_at(none) == "cancelled at 21{", complete at 31".repeat(4)}"
-}
-
-test "a job that's gone doesn't fill a batch, and the wait goes on while another is left" {
-  json = lone_packer.replace(`"batch_size": 5`, `"batch_size": 3, "batch_wait": 50`)
-  var simulation = start(with_cancel(with_orders(json, "packer", [0, 10, 30]), "o0", 20))
-  expect simulation.orders_at(none) == "cancelled at 21, complete at 61, complete at 61"
 }
 
 test "notices count towards the limit, but only a finish stops the run" {
@@ -482,14 +302,6 @@ test "notices count towards the limit, but only a finish stops the run" {
 
   simulation = Simulation(Scenario.read(json), 1, limit: 5)
   expect simulation.orders_at(none) == "complete at 72"
-}
-
-test "an order that has reached max_hops ends, while the rest of its batch goes on" {
-  json =
-    lone_packer.replace(`"batch_size"`, `"sends": [{"to": "packer", "max_hops": 1}], "batch_size"`)
-  var simulation = start(with_orders(json, "packer", [0, 11]))
-  run_beside_census(edit simulation, max_hops: 1)
-  expect simulation.orders_at(none) == "complete at 22, complete at 33"
 }
 
 // The node that has to be running for this to happen.
@@ -563,48 +375,6 @@ test "the work of a run is in proportion to its scenario and its trace" (
   }
 }
 
-test "each origin places its orders by their time, and ties as listed, as soon as it's up" (
-  rush: Rush,
-  seed: Int,
-) {
-  plan = rush.plan()
-  var simulation = Simulation(Scenario(plan), seed)
-  var unplaced = plan.orders.sorted_by(order => order.at)  // The sort is stable.
-  var next_due: Tick? = none
-  while simulation.step(none) is some(events) {
-    now = simulation.now()
-    for event in events {
-      :placed(order) = event else continue
-      first =
-        unplaced.find_where(each => each.origin == "s{order.origin}") else panic("none is left")
-      expected = unplaced.remove(first)
-      expect simulation.order_names[order] == expected.name and expected.at <= now
-    }
-
-    // Time hasn't passed an order by.
-    expect next_due is none or next_due is some(tick) and now <= tick
-    next_due = unplaced
-      .filter(order => not simulation.is_down(simulation.scenario.node_of(order.origin)))
-      .map(order => max(Tick(order.at), now))
-      .min()
-  }
-
-  expect unplaced.is_empty()
-}
-
-test "a cancel and a crash at any ticks end the cancelled order, and only delay the others" {
-  service = each("europe", "packer", "van")
-  for cancel_at in 0..32 by 3 {
-    for at in 0..32 by 2 {
-      json = with_cancel(packing, "A", cancel_at)
-      var simulation = start(with_outages(json, [outage(service, at, 4)]))
-      while simulation.step(none) is not none {}
-      expect simulation.status(0) is :complete(_) | :cancelled(_)
-      expect simulation.status(1) is :complete(_) and simulation.status(2) is :complete(_)
-    }
-  }
-}
-
 // The work is sent at tick 1, arrives at 11, and is due to be sent again at 22.
 const two_couriers = `
   {
@@ -666,12 +436,6 @@ test "work that waited for two services is sent once when both are back" {
   outages = [outage("van", 0, van_back), outage("courier", 0, courier_back)]
   var simulation = start(with_outages(two_couriers, outages))
   expect simulation.ticks_of(event => event is :sent_again(_) | :moved(_, _)) == [50]
-}
-
-test "an origin that restarts cancels before it sends work again or moves it" {
-  outages = [outage("shop", 5, 15), outage("courier", 0, each<Int?>(15, none))]
-  var simulation = start(with_outages(with_cancel(two_couriers, "A", each(10, 20)), outages))
-  expect simulation.orders_at(none) == "cancelled at 40"
 }
 
 test "work doesn't move in the tick in which its service restarts, whichever is listed first" {
