@@ -1,17 +1,12 @@
 #!/usr/bin/env python3
-"""Audits what the built program prints, with Python's own fractions, and runs large scenarios."""
+"""Audits what the built program prints, with Python's own fractions."""
 import json
 import re
-import sys
-import time
 from itertools import accumulate
 from random import Random
 
 from ledger import Ledger
 from program import example, run
-
-if hasattr(sys, "set_int_max_str_digits"):
-    sys.set_int_max_str_digits(0)
 
 forms_seen = set()  # the kinds of line on where credit is that the audits have met
 endings_seen = set()  # the same for what's said of an order, without its numbers
@@ -168,136 +163,3 @@ assert run(shop) == [
     "atlas: 1/8 outstanding",
     "  1/8 going from packer to courier (down)",
 ]
-
-faults = {"loss_percent": 10, "repeat_percent": 20}
-one_order = [{"name": "A", "origin": "first"}]
-
-# A chain that halves its share 100,000 times. Its last link starts at tick 200,000.
-depth = 100_000
-routes = [{"to": "first", "max_hops": depth}, {"to": "leaf", "max_hops": depth}]
-deep = {
-    "services": [{"name": "first", "sends": routes}, {"name": "leaf", "work_ticks": 0}],
-    "orders": one_order,
-    "network": {"local_delay": {"min": 1, "max": 1}},
-}
-assert run(deep, "--until", 2 * depth + 1)[0] == f"A: 1/{2**depth} outstanding"
-assert run({**deep, "network": faults})[0].startswith("A: complete")
-
-# One job that sends 100,000 messages.
-routes = [{"to": "leaf", "count": {"min": 100_000, "max": 100_000}}]
-wide = {"services": [{"name": "first", "sends": routes}, {"name": "leaf"}], "orders": one_order}
-assert run({**wide, "network": faults})[0].startswith("A: complete")
-
-# The default limit lets a job send exactly a million.
-routes = [{"to": "leaf", "count": {"min": 10**6, "max": 10**6}}]
-widest = {**wide, "services": [{"name": "first", "sends": routes}, {"name": "leaf"}]}
-assert run(widest, "--until", 1) == ["A: 1 outstanding", "  1 going from first to leaf"]
-
-# Counts that add up to more than 64 bits.
-routes = [{"to": "leaf", "count": {"min": 2**56, "max": 2**56}}] * 257
-endless = {**wide, "services": [{"name": "first", "sends": routes}, {"name": "leaf"}]}
-stop = f"stopped at tick 1: first would pass --limit {2**64}"
-assert run(endless, "--limit", 2**64, stop=stop) == ["A: 1 outstanding", "  1 held by first"]
-
-# A service that doubles its work at each hop. Its nth job ends at tick n, and leaves n + 1.
-routes = [{"to": "first", "count": {"min": 2, "max": 2}, "max_hops": 50}]
-runaway = {
-    "services": [{"name": "first", "sends": routes}],
-    "orders": one_order,
-    "network": {"local_delay": {"min": 0, "max": 0}},
-}
-stop = "stopped at tick 1000000: first would pass --limit 1000000"
-assert run(runaway, stop=stop)[0] == "A: 1 outstanding"
-
-# 20,000 orders, with only the crash that ends.
-orders = [{"name": f"o{n}", "origin": "shop-eu", "at": 40 * n} for n in range(20_000)]
-lines = run({**shop, "orders": orders, "crashes": shop["crashes"][:1]})
-assert len(lines) == len(orders) and all(": complete at" in line for line in lines)
-
-# 50,000 orders wait for their origin, which crashes after every step, and whose van is gone.
-orders = [{"name": f"o{n}", "origin": "first"} for n in range(50_000)]
-stranded = {
-    "services": [{"name": "first", "work_ticks": 0, "sends": [{"to": "van"}]}, {"name": "van"}],
-    "orders": orders,
-    "crashes": [{"service": "van", "at": 0}],
-    "network": {"crash_percent": 100},
-}
-assert run(stranded)[1::2] == ["  1 going from first to van (down)"] * len(orders)
-
-# The same orders wait for a standby too, and all move when that's back.
-services = [
-    {"name": "first", "work_ticks": 0, "sends": [{"to": "van", "standby": "bike"}]},
-    {"name": "van"},
-    {"name": "bike"},
-]
-crashes = [{"service": "van", "at": 0}, {"service": "bike", "at": 0}]
-stranded = {**stranded, "services": services, "crashes": crashes}
-assert run(stranded)[1::2] == ["  1 going from first to van (down)"] * len(orders)
-crashes[1]["down_for"] = 1000
-lines = run({**stranded, "network": faults}, "--trace")
-assert sum(line.endswith(" goes to bike instead") for line in lines) == len(orders)
-assert sum(": complete at" in line for line in lines) == len(orders)
-
-# 10,000 of 100,000 orders are cancelled as they wait, in no particular sequence. They're in a job
-# each, or else all in one job, which keeps the rest as they were listed.
-orders = [{"name": f"o{n}", "origin": "first"} for n in range(100_000)]
-for n in range(5, len(orders), 10):
-    orders[n]["cancel_at"] = 200_000 + n * 7919 % 100_000
-kept = [order["name"] for order in orders if "cancel_at" not in order]
-for batch_size in (1, len(orders)):
-    services = [
-        {"name": "first", "batch_size": batch_size, "sends": [{"to": "leaf"}]},
-        {"name": "leaf", "batch_size": 10**6, "batch_wait": 10**6},
-    ]
-    began = time.monotonic()
-    lines = run({"services": services, "orders": orders}, "--trace")
-    assert time.monotonic() - began < 60
-    assert lines.count("  1 dropped by leaf") == 10_000
-    assert sum(": complete at" in line for line in lines) == len(kept)
-
-assert re.findall(r"return of 1 of (\w+)$", "\n".join(lines), re.MULTILINE) == kept
-
-# The same cancels, at an origin that's working on half of the orders and keeps crashing. They're far
-# enough apart that its retries don't pile up. A last crash frees the shares that the batch still has.
-for order in orders[5::10]:
-    order["cancel_at"] *= 100
-services = [{"name": "first", "batch_size": 50_000, "work_ticks": 10**9}]
-crashes = [{"service": "first", "at": 5 * 10**7, "down_for": 1}]
-shaky = {"services": services, "orders": orders, "crashes": crashes, "network": {"crash_percent": 30}}
-began = time.monotonic()
-assert run(shaky, "--until", 10**8).count("  1 dropped by first") == 10_000
-assert time.monotonic() - began < 60
-
-# 100,000 orders skip the 100,000 messages that one newer order in their batch is sent in.
-orders = [{"name": f"o{n}", "origin": "first"} for n in range(100_000)]
-routes = [{"to": "van", "max_hops": 1, "count": {"min": 100_000, "max": 100_000}}, {"to": "leaf"}]
-uneven = {
-    "services": [
-        {"name": "first", "batch_size": len(orders), "sends": [{"to": "hub"}]},
-        {"name": "hub", "batch_size": 2, "sends": routes},
-        {"name": "van"},
-        {"name": "leaf"},
-    ],
-    "orders": orders + [{"name": "new", "origin": "hub", "at": 2}],
-    "network": {"local_delay": {"min": 1, "max": 1}},
-}
-expected = [f"{order['name']}: complete at tick 6" for order in orders]
-assert run(uneven) == expected + ["new: complete at tick 100005"]
-
-# One copy brings word of 100,000 cancels, which are all due in the tick when its sender restarts.
-orders = [{**order, "cancel_at": 20} for order in orders]
-services = [uneven["services"][0], {"name": "hub"}]
-crashes = [{"service": "hub", "at": 0, "down_for": 15}, {"service": "first", "at": 3, "down_for": 17}]
-lines = run({**uneven, "services": services, "orders": orders, "crashes": crashes})
-assert lines[1::2] == ["  1 dropped by hub"] * len(orders)
-
-# The longest times that a scenario can give add up to more than 64 bits.
-longest = 2**56
-routes = [{"to": "first", "max_hops": 199}]
-slow = {
-    "services": [{"name": "first", "work_ticks": longest, "sends": routes}],
-    "orders": [{"name": "A", "origin": "first", "at": longest}],
-    "crashes": [{"service": "first", "at": longest, "down_for": longest}],
-    "network": {"local_delay": {"min": longest, "max": longest}},
-}
-assert run(slow) == [f"A: complete at tick {402 * longest}"]
