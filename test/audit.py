@@ -1,19 +1,24 @@
 #!/usr/bin/env python3
-"""Audits what the built program prints, with Python's own fractions."""
+"""Compares the reports of drawn runs with what the ledger finds in their traces.
+
+To run one: PROGRAM=tmp/main test/audit.py -k WORD
+"""
 import json
 import re
+import unittest
+from collections import namedtuple
 from itertools import accumulate
 from random import Random
 
 from ledger import Ledger
 from program import example, run
 
-forms_seen = set()  # the kinds of line on where credit is that the audits have met
-endings_seen = set()  # the same for what's said of an order, without its numbers
+# The report has a status, the lines on where credit is, and the shortfalls for each order.
+Audited = namedtuple("Audited", "trace report")
 
 
 def audit(scenario, *options, stop=None):
-    """Compares the whole report with what the trace says has happened, and returns the trace."""
+    """Compares the whole report with what the trace says has happened."""
     ledger, trace, report = Ledger(scenario), [], []
     for line in run(scenario, "--trace", *options, stop=stop):
         if line.startswith("["):
@@ -27,7 +32,6 @@ def audit(scenario, *options, stop=None):
         elif line.startswith("  "):
             assert not report[-1][2], f"the declined and dropped totals should come after: {line}"
             report[-1][1].append(line)
-            forms_seen.add(tuple(re.findall(r"held|going|returning| to |\(down\)", line)))
         else:
             report.append((line, [], []))
 
@@ -37,15 +41,13 @@ def audit(scenario, *options, stop=None):
         (f"{name}: {ledger.status(name)}", ledger.places(name), ledger.shortfall_lines(name))
         for name in ledger.origins
     ]
-    endings_seen.update(re.sub(r"[^a-z]", "", status.split(":")[1]) for status, _, _ in report)
-    endings_seen.update(line.split()[1] for _, _, shortfalls in report for line in shortfalls)
     assert reported == expected, (reported, expected, options, scenario)
-    return trace
+    return Audited(trace, report)
 
 
 def audit_limits(scenario, *options):
     """Tries the limits on both sides of each new peak in a run. Each should only cut it short."""
-    trace, ledger = audit(scenario, *options), Ledger(scenario)
+    trace, ledger = audit(scenario, *options).trace, Ledger(scenario)
     loads = {}  # what each job or batch leaves, by the position of the line where it finishes
     finished_at = None
     for at, line in enumerate(trace):
@@ -64,13 +66,14 @@ def audit_limits(scenario, *options):
             tick, service = re.match(r"\[(\d+)\] (\S+)", trace[cut]).groups()
             stop = f"stopped at tick {tick}: {service} would pass --limit {limit}"
         limited = audit(scenario, *options, "--limit", limit, stop=stop)
-        assert limited == trace[:cut], (limit, options, scenario)
+        assert limited.trace == trace[:cut], (limit, options, scenario)
 
 
-shop = example("shop.json")
-stormy = {**shop, "network": {"loss_percent": 50, "repeat_percent": 80, "crash_percent": 20}}
+SHOP = example("shop.json")
+STORMY = {**SHOP, "network": {"loss_percent": 50, "repeat_percent": 80, "crash_percent": 20}}
+
 # Two services that are often down together, and whose batches mix orders from both origins.
-frail = {
+FRAIL = {
     "services": [
         {"name": name, "batch_size": 3, "sends": [{"to": other, "max_hops": 2}] * 2}
         for name, other in (("east", "west"), ("west", "east"))
@@ -78,19 +81,14 @@ frail = {
     "orders": [{"name": f"o{n}", "origin": ("east", "west")[n % 2], "at": 9 * n} for n in range(6)],
     "network": {"repeat_percent": 20, "crash_percent": 30, "downtime": {"min": 5, "max": 20}},
 }
-for seed in range(40):
-    for scenario in (shop, stormy, frail):
-        audit(scenario, "--seed", seed)
-        audit(scenario, "--seed", seed, "--until", 30 * seed)
-        audit(scenario, "--seed", seed, "--until", 100 + 5 * seed)
 
 # Steps that take no time, so that a job often finishes amid other events. Orders pile up behind an
 # outage, and a batch may hold several jobs of one order, or send nothing on.
-routes = [{"to": "hub", "count": {"min": 0, "max": 3}, "max_hops": 3}]
-hasty = {
+TO_HUB = [{"to": "hub", "count": {"min": 0, "max": 3}, "max_hops": 3}]
+HASTY = {
     "services": [
-        {"name": "gate", "work_ticks": 0, "sends": routes},
-        {"name": "hub", "work_ticks": 0, "batch_size": 3, "sends": routes},
+        {"name": "gate", "work_ticks": 0, "sends": TO_HUB},
+        {"name": "hub", "work_ticks": 0, "batch_size": 3, "sends": TO_HUB},
     ],
     "orders": [{"name": f"o{n}", "origin": ("gate", "hub")[n % 2], "at": n // 2} for n in range(10)],
     "crashes": [{"service": "gate", "at": 1, "down_for": 3}],
@@ -102,9 +100,9 @@ hasty = {
         "local_delay": {"min": 0, "max": 1},
     },
 }
-for seed in range(12):
-    for scenario in (shop, stormy, frail, hasty):
-        audit_limits(scenario, "--seed", seed)
+
+# Each scenario, with a span of ticks in which a cancel may still find work to drop.
+SPANS = ((SHOP, 200), (STORMY, 500), (FRAIL, 30), (HASTY, 4))
 
 
 def regretted(scenario, seed, within):
@@ -116,15 +114,6 @@ def regretted(scenario, seed, within):
         if dice.random() < 0.4:
             dice.choice(scenario["services"]).setdefault("declines", []).append(order["name"])
     return scenario
-
-
-for seed in range(40):
-    for scenario, within in ((shop, 200), (stormy, 500), (frail, 30), (hasty, 4)):
-        scenario = regretted(scenario, seed, within)
-        audit(scenario, "--seed", seed)
-        audit(scenario, "--seed", seed, "--until", within * seed // 20)
-        if seed < 6:
-            audit_limits(scenario, "--seed", seed)
 
 
 def covered(scenario, seed):
@@ -139,27 +128,76 @@ def covered(scenario, seed):
     return scenario
 
 
-move_count = 0
-for seed in range(40):
-    for scenario, within in ((shop, 200), (stormy, 500), (frail, 30), (hasty, 4)):
-        scenario = covered(regretted(scenario, seed, within) if seed % 2 else scenario, seed)
-        move_count += sum(line.endswith(" instead") for line in audit(scenario, "--seed", seed))
-        audit(scenario, "--seed", seed, "--until", within * seed // 20)
-        if seed < 4:
-            audit_limits(scenario, "--seed", seed)
+def forms_of_place(runs):
+    """The kinds of line on where credit is that these runs' reports have."""
+    return {
+        tuple(re.findall(r"held|going|returning| to |\(down\)", line))
+        for each in runs
+        for _, places, _ in each.report
+        for line in places
+    }
 
-assert move_count > 200, move_count
-assert endings_seen >= {"cancellingoutstanding", "cancelledattick", "declined", "dropped"}
 
-# Each kind of place was met, with every choice of its services being down.
-assert len(forms_seen) == 2 + 4 + 4, forms_seen
+def forms_of_status(runs):
+    """What these runs' reports say of their orders, without the numbers or names."""
+    orders = [order for each in runs for order in each.report]
+    statuses = {re.sub(r"[^a-z]", "", status.split(":")[1]) for status, _, _ in orders}
+    return statuses | {line.split()[1] for _, _, shortfalls in orders for line in shortfalls}
 
-# README.md shows this run.
-assert run(shop) == [
-    "boots: complete at tick 148",
-    "kettle: complete at tick 226",
-    "lamp: 5/16 outstanding",
-    "  5/16 going from packer to courier (down)",
-    "atlas: 1/8 outstanding",
-    "  1/8 going from packer to courier (down)",
-]
+
+class DrawnRuns(unittest.TestCase):
+    def test_reports_account_for_all_credit_wherever_it_is(self):
+        runs = []
+        for seed in range(40):
+            for scenario in (SHOP, STORMY, FRAIL):
+                runs.append(audit(scenario, "--seed", seed))
+                runs.append(audit(scenario, "--seed", seed, "--until", 30 * seed))
+                runs.append(audit(scenario, "--seed", seed, "--until", 100 + 5 * seed))
+
+        # Each kind of place was met, with every choice of its services being down.
+        assert len(forms_of_place(runs)) == 2 + 4 + 4, forms_of_place(runs)
+
+    def test_a_limit_only_cuts_a_run_short(self):
+        for seed in range(12):
+            for scenario in (SHOP, STORMY, FRAIL, HASTY):
+                audit_limits(scenario, "--seed", seed)
+
+    def test_reports_account_for_cancelled_and_declined_orders(self):
+        runs = []
+        for seed in range(40):
+            for scenario, within in SPANS:
+                scenario = regretted(scenario, seed, within)
+                runs.append(audit(scenario, "--seed", seed))
+                runs.append(audit(scenario, "--seed", seed, "--until", within * seed // 20))
+                if seed < 6:
+                    audit_limits(scenario, "--seed", seed)
+
+        wanted = {"cancellingoutstanding", "cancelledattick", "declined", "dropped"}
+        assert forms_of_status(runs) >= wanted, forms_of_status(runs)
+
+    def test_reports_account_for_work_that_moves_to_a_standby(self):
+        move_count = 0
+        for seed in range(40):
+            for scenario, within in SPANS:
+                scenario = covered(regretted(scenario, seed, within) if seed % 2 else scenario, seed)
+                trace = audit(scenario, "--seed", seed).trace
+                move_count += sum(line.endswith(" instead") for line in trace)
+                audit(scenario, "--seed", seed, "--until", within * seed // 20)
+                if seed < 4:
+                    audit_limits(scenario, "--seed", seed)
+
+        assert move_count > 200, move_count
+
+    def test_the_example_shop_runs_as_the_readme_shows(self):
+        assert run(SHOP) == [
+            "boots: complete at tick 148",
+            "kettle: complete at tick 226",
+            "lamp: 5/16 outstanding",
+            "  5/16 going from packer to courier (down)",
+            "atlas: 1/8 outstanding",
+            "  1/8 going from packer to courier (down)",
+        ]
+
+
+if __name__ == "__main__":
+    unittest.main()
