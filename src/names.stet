@@ -11,16 +11,15 @@ type Flaw =
 // This is the whole rule. A name with several flaws is refused for the first.
 fn flaw_in(name: Str, kind: Kind) -> Flaw? {
   if begins_with_space(name) { return :indented }
-  if not is_printable(name) { return :unprintable }
+  if name.is_empty() or name.chars.any(char => char.is_unsafe_to_print()) { return :unprintable }
   if kind is :service and name.contains("(down)") { return :marked_down }
   none
 }
 
-// Unlike is_space, is_blank also knows the spaces that have no width.
-fn begins_with_space(text: Str) -> Bool { not text.is_empty() and text.first_chars(1).is_blank() }
-
-fn is_printable(text: Str) -> Bool {
-  not text.is_blank() and not text.chars.any(char => char.is_unsafe_to_print())
+// Unlike is_space, is_blank also knows the spaces that have no width. Most names are settled
+// sooner, by their first byte.
+fn begins_with_space(text: Str) -> Bool {
+  not text.is_empty() and text[0] is not '!'..='~' and text.first_chars(1).is_blank()
 }
 
 // A name as the file gives it, which may still have a flaw. Only an unprintable one is refused as
@@ -60,7 +59,8 @@ pub fn look_up(positions: Map<Text, Size>, name: RawName, kind: Kind) -> Size {
 }
 
 pub spec fn is_fit(name: RawName, kind: Kind) -> Bool {
-  is_printable(name)
-    and not begins_with_space(name)
+  not name.is_blank()
+    and not name.chars.any(char => char.is_unsafe_to_print())
+    and not name.first_chars(1).is_blank()
     and not (kind is :service and name.contains("(down)"))
 }
