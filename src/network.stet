@@ -453,13 +453,15 @@ pub fn Network.repeat(edit self, ticket: Ticket) -> Ticket {
   put(edit @wire, edit @next_ticket, @wire[ticket])
 }
 
-pub fn Network.lose(edit self, ticket: Ticket) {
+// Takes a packet off the wire, and returns it.
+pub fn Network.lose(edit self, ticket: Ticket) -> ignorable Packet {
+  require @wire.has(ticket)
   claim identical(@nodes, old @nodes) and not @wire.has(ticket)
   claim every other: Ticket {
     other == ticket or identical(@wire.get(other), (old @wire).get(other))
   }
 
-  _ = @wire.swap_remove(ticket)
+  @wire.swap_remove(ticket) else panic("the packet is on the wire")
 }
 
 pub type Delivery =

@@ -2,28 +2,28 @@
 part of node
 
 // Numbers these messages, and puts them in the outbox.
-fn Node.post(edit self, bodies: [Body]) -> List<Message> {
+fn Node.post(edit self, take bodies: List<Body>) -> List<Message> {
   proved require every body in bodies {
     if body is :credit_return(_, amount, _) { amount.grains() > 0 }
   }
 
-  claim has_posted(old self, self, result) and result.size == bodies.size
-  claim every at, sent in result { identical(sent.body, bodies[at]) }
+  claim has_posted(old self, self, result) and result.size == (old bodies).size
+  claim every at, sent in result { identical(sent.body, (old bodies)[at]) }
   claim every order: OrderId {
-    result.sum(sent => sent.body.grains(order)) == bodies.sum(body => body.grains(order))
+    result.sum(sent => sent.body.grains(order)) == (old bodies).sum(body => body.grains(order))
   }
 
   claim identical(self, Node { ..old self, outbox: @outbox, sent_count: @sent_count })
 
   var messages = List<Message>()
-  for at, body in bodies {
+  for at, body in take bodies {
     invariant messages.size == at and @sent_count == old @sent_count + at
 
     // Each body so far has become a message, under the next number.
     invariant every i, sent in messages {
       sent.id.sender == @id
         and sent.id.number == old @sent_count + i
-        and identical(sent.body, bodies[i])
+        and identical(sent.body, (old bodies)[i])
     }
 
     // The outbox has gained those messages, and is otherwise as it was.

@@ -19,10 +19,7 @@ fn Simulation.launch(edit self, ticket: Ticket, delay: Range) {
   }
 }
 
-fn Simulation.lose(edit self, ticket: Ticket) {
-  @events.push(:lost(@network.wire[ticket]))
-  @network.lose(ticket)
-}
+fn Simulation.lose(edit self, ticket: Ticket) { @events.push(:lost(@network.lose(ticket))) }
 
 fn Simulation.arrive(edit self, ticket: Ticket) {
   match copy @network.wire[ticket] {
