@@ -31,46 +31,43 @@ None.
   1/4 and 1/4, and every fraction has a power of two below the line.
 - A share that no work carries on goes back to its order's origin, in a message of its own. Those are
   numbered after the batch's work, as the batch lists its orders.
-- A service that sends work keeps no credit. An order's larger pieces go to the first of its routes.
+- A service that sends work keeps no credit.
 - A route's count is drawn if any order in the batch is below its `max_hops`, even a cancelled or
   declined one. An order's routes call for work if their counts add up to 1 or more.
 - A declined return that brings the last of an order's credit back cancels nothing, and no notices go
   out. The order is still reported as cancelled.
-- An order whose `cancel_at` has come is cancelled as it's placed. An origin that restarts cancels every
-  placed order that's due, that tick's included, before it starts a batch or sends anything again. Its
-  notices are numbered before its own return, and both set out after what it sends again.
+- An order whose `cancel_at` has come is cancelled as it's placed. What's due to be cancelled at a restart
+  includes that tick's orders. The origin's notices are numbered before its own return, and both set out
+  after what it sends again.
 - Accepting a message, and the cancelling and dropping that follow from it, are saved as one step. So
   are the cancelling and dropping at a restart. `crash_percent` applies to each such step that sends
   a packet.
 - A packet that the network repeats has the same word of cancels as the copy that it repeats.
-- If a crash cuts a batch short, a cancelled order's share is dropped even where it would have been
-  declined. Until the restart, it's reported as held there.
+- If a crash cuts a batch short, a cancelled order's share is reported as held there until the restart.
 - In an order's report, a service's declined and dropped totals are next to each other.
 - `batch_wait` starts when the service is free and has a job waiting, and starts over after a crash.
 - A batch takes the oldest jobs. A full one starts at once, and any other at the end of the tick in
   which its wait is over.
 - An order whose origin is down is placed when that restarts. It's reported as "not placed" if that
   never happens, or if `--until` or the limit ends the run first.
-- Each step is saved whole before anything is sent, and a crash spares what a node saved. It destroys
-  the node's timers, the work in progress and whatever arrives while it's down. Credit at a node that
-  never restarts stays outstanding for good.
+- A crash destroys the node's timers, the work in progress and whatever arrives while it's down. Credit
+  at a node that never restarts stays outstanding for good.
 - A service is down from tick `at` until tick `at + down_for`, and until all outages that overlap
   or meet have ended.
 - A message is sent again just after the slowest possible round trip, and when its sender restarts.
   Retries pause while the recipient is down, unless the work can move to a standby, so a run ends even
-  if a service never comes back. Senders don't hold back after losses.
+  if a service never comes back.
 - Work doesn't move in the tick in which its `to` restarts, unless that then crashes again. So `to`
   has it if it's back in the same tick as the sender or the standby.
-- A copy that's still on its way to `to` when the work moves is lost as it arrives, even if `to` is back.
 - `crash_percent` doesn't apply to a move, just as it doesn't to sending again.
-- A service may be the standby of its own route. That's a loop, so it needs `max_hops`.
+- A service may be the standby of its own route.
 - Returns and acknowledgments cross the network like any other packet, even from a node to itself.
 - The report lists orders as the scenario does, from what each origin has saved, even if it's down.
-- A name is one line of printable text. The spaces that it can't begin with are Unicode's, and the
-  zero-width U+200B to U+200D, U+2060 and U+FEFF. A name that only looks like a refused one is accepted.
+- The spaces that a name can't begin with are Unicode's, and the zero-width U+200B to U+200D, U+2060
+  and U+FEFF.
 - Unknown fields are refused, and so are numbers over 2^56.
 - If orders, notices or dropped shares take a run past its limit, it stops at the next job or batch
-  that would leave it past the limit, even one that adds nothing. A notice to a service that never
-  comes back counts for good. Work that isn't sent, since no order takes it, doesn't count.
+  that would leave it past the limit, even one that adds nothing. Work that isn't sent, since no order
+  takes it, doesn't count.
 - If a stopped run's output is lost, it ends with 3 or 141, and says nothing of the stop.
 - `--limit` is read as a 128-bit number, so one of 2^127 or more is a bad option.

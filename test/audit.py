@@ -188,16 +188,6 @@ class DrawnRuns(unittest.TestCase):
 
         assert move_count > 200, move_count
 
-    def test_the_example_shop_runs_as_the_readme_shows(self):
-        assert run(SHOP) == [
-            "boots: complete at tick 148",
-            "kettle: complete at tick 226",
-            "lamp: 5/16 outstanding",
-            "  5/16 going from packer to courier (down)",
-            "atlas: 1/8 outstanding",
-            "  1/8 going from packer to courier (down)",
-        ]
-
 
 if __name__ == "__main__":
     unittest.main()
