@@ -454,14 +454,13 @@ pub fn Network.repeat(edit self, ticket: Ticket) -> Ticket {
 }
 
 // Takes a packet off the wire, and returns it.
-pub fn Network.lose(edit self, ticket: Ticket) -> ignorable Packet {
-  require @wire.has(ticket)
+pub fn Network.lose(edit self, ticket: Ticket) -> ignorable Packet? {
   claim identical(@nodes, old @nodes) and not @wire.has(ticket)
   claim every other: Ticket {
     other == ticket or identical(@wire.get(other), (old @wire).get(other))
   }
 
-  @wire.swap_remove(ticket) else panic("the packet is on the wire")
+  @wire.swap_remove(ticket)
 }
 
 pub type Delivery =

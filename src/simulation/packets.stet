@@ -19,7 +19,10 @@ fn Simulation.launch(edit self, ticket: Ticket, delay: Range) {
   }
 }
 
-fn Simulation.lose(edit self, ticket: Ticket) { @events.push(:lost(@network.lose(ticket))) }
+fn Simulation.lose(edit self, ticket: Ticket) {
+  packet = @network.lose(ticket) else panic("the packet is on the wire")
+  @events.push(:lost(packet))
+}
 
 fn Simulation.arrive(edit self, ticket: Ticket) {
   match copy @network.wire[ticket] {
