@@ -98,12 +98,14 @@ pub fn Scenario.new(take plan: Plan) -> Scenario {
 
   var ids = Map<Text, NodeId>()
   for id, service in plan.services {
-    if ids.put(service.name, id) is not none { fail Mistake.repeated_service(service.name) }
+    if ids.has(service.name) { fail Mistake.repeated_service(service.name) }
+    ids[service.name] = id
   }
 
   var order_indexes = Map<Text, Size>()
   for index, order in plan.orders {
-    if order_indexes.put(order.name, index) is not none { fail Mistake.repeated_order(order.name) }
+    if order_indexes.has(order.name) { fail Mistake.repeated_order(order.name) }
+    order_indexes[order.name] = index
     _ = look_up(ids, order.origin, :service)
     if order.cancel_at is some(tick) and tick < order.at { fail Mistake.early_cancel(order.name) }
   }

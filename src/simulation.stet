@@ -148,7 +148,7 @@ fn agenda_for(scenario: Scenario) -> Agenda<Action> {
 }
 
 fn processes_for(scenario: Scenario) -> List<Process> {
-  var processes = List.filled(scenario.plan.services.size, Process {})
+  var processes = scenario.plan.services.map(_ => Process {})
   for order_index, order in scenario.plan.orders {
     at = order.cancel_at else continue
     edit origin = processes[scenario.node_of(order.origin)]

@@ -17,7 +17,7 @@ type Waitlist {
 pub type Waitlists { by_node: List<Waitlist> }
 
 pub fn Waitlists.new(node_count: Size) -> Waitlists {
-  Waitlists { by_node: List.filled(node_count, Waitlist {}) }
+  Waitlists { by_node: List.filled_by(node_count, _ => Waitlist {}) }
 }
 
 pub fn Waitlists.add(edit self, id: MessageId) { @by_node[id.sender].to_retry.add(id.number) }
